@@ -24,6 +24,24 @@ test "only an admin names an area" {
   })
 }
 
+test "an admin appoints and dismisses an area's crew" {
+  with_server(() => {
+    (root, mo) = (log_in("root"), sign_up("mo"))
+    _ = root.put("/areas/kibera", `{"name":"Kibera"}`)
+    _ = root.put("/areas/mathare", `{"name":"Mathare"}`)
+    duties = `{"duties":["courier","mapper","courier"]}`
+    expect mo.put("/areas/kibera/crew/mo", duties).status() == 403
+    expect root.put("/areas/nowhere/crew/mo", duties).status() == 404
+    expect root.put("/areas/kibera/crew/nobody", duties).status() == 404
+    expect root.put("/areas/kibera/crew/mo", duties).status() == 204
+    expect mo.get("/areas").json_at("areas.0.your_duties") == `["mapper","courier"]`
+    expect mo.get("/areas").json_at("areas.1.your_duties") == "[]"
+
+    expect root.put("/areas/kibera/crew/mo", `{"duties":[]}`).status() == 204
+    expect mo.get("/areas").json_at("areas.0.your_duties") == "[]"
+  })
+}
+
 test "an old session needs the password to delete the account" {
   with_server(() => {
     ann = sign_up("ann")

@@ -1,0 +1,35 @@
+// These tests break each rule in `State.rules` on purpose. The routes never do, so nothing else
+// would notice if a rule were weakened or removed.
+
+// Mo maps Kibera, and Cy delivers there.
+fn kibera() -> State {
+  var state = State {}
+  state.areas.put("kibera", Area { name: "Kibera" })
+  state.crew.put(("mo", "kibera"), Crew { duties: [:mapper] })
+  state.crew.put(("cy", "kibera"), Crew { duties: [:courier] })
+  state
+}
+
+fn is_allowed(member: Str, make_edit: fn(edit State)) -> Bool {
+  role = if member == "root" { admin_role } else { 0 }
+  before = kibera()
+  var after = copy before, tx = saved_state.fake_tx(member, Moment.epoch(), role)
+  make_edit(edit after)
+  saved_state.run_rules(before, after, edit tx)
+  tx.broken_rule is none
+}
+
+test "only an admin names areas and appoints crew" {
+  member = each("root", "mo", "ann")
+  crew = Crew { duties: [:mapper, :courier] }
+  expect is_allowed(member, state => state.areas.put("new", Area { name: "New" }))
+    == (member == "root")
+  expect is_allowed(member, state => state.crew.put(("mo", "kibera"), crew)) == (member == "root")
+  expect is_allowed(member, state => state.crew.remove(("mo", "kibera"))) == (member != "ann")
+}
+
+test "a removed member's rows are deleted, and nobody else's are" {
+  var state = kibera(), tx = saved_state.fake_tx("mo", Moment.epoch())
+  state.remove_member(edit tx, "mo")
+  expect state.crew.all().keys() == [("cy", "kibera")]
+}
