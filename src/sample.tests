@@ -1,0 +1,60 @@
+// A small area that many tests use. North is up, and each landmark is drawn on its side of the lane.
+//
+//                            hill (100, 300)
+//                              :  a footpath
+//                              :
+//                            top (100, 200)
+//                              |
+//                              | water tank
+//                   blue kiosk |
+//   well (0, 100) --------- cross (100, 100) --------- school (200, 100)       end (400, 100)
+//                              |                                                 |
+//                       mosque |                                                 | green kiosk
+//                              |                                                 |
+//   west (0, 0) =========== market (100, 0) ================================= east (400, 0)
+//                 petrol                         Ngong Road
+import json
+import ./survey { Changes, Survey }
+
+pub const map_json = """
+  \{"junctions": \{
+    "west": \{"at": \{"east": 0, "north": 0}},
+    "market": \{"at": \{"east": 100, "north": 0}, "name": "Toi Market"},
+    "east": \{"at": \{"east": 400, "north": 0}},
+    "cross": \{"at": \{"east": 100, "north": 100}},
+    "well": \{"at": \{"east": 0, "north": 100}},
+    "school": \{"at": \{"east": 200, "north": 100}},
+    "top": \{"at": \{"east": 100, "north": 200}},
+    "hill": \{"at": \{"east": 100, "north": 300}},
+    "end": \{"at": \{"east": 400, "north": 100}}
+  }, "lanes": \{
+    "road-west": \{"from": "west", "to": "market", "kind": "main_road", "name": "Ngong Road"},
+    "road-east": \{"from": "market", "to": "east", "kind": "main_road", "name": "Ngong Road"},
+    "mosque-lane": \{"from": "market", "to": "cross", "kind": "lane"},
+    "well-lane": \{"from": "well", "to": "cross", "kind": "lane"},
+    "school-lane": \{"from": "cross", "to": "school", "kind": "lane"},
+    "tank-lane": \{"from": "top", "to": "cross", "kind": "lane"},
+    "hill-path": \{"from": "top", "to": "hill", "kind": "footpath"},
+    "far-lane": \{"from": "east", "to": "end", "kind": "lane"}
+  }, "landmarks": \{
+    "petrol": \{"name": "Petrol Station", "lane": "road-west", "metres": 60, "side": "right"},
+    "mosque": \{"name": "Makina Mosque", "nicknames": ["Msikiti"], "lane": "mosque-lane",
+      "metres": 50, "side": "left"},
+    "blue": \{"name": "Blue Kiosk", "nicknames": ["Mama Njeri's"], "lane": "tank-lane",
+      "metres": 70, "side": "right"},
+    "tank": \{"name": "Water Tank", "lane": "tank-lane", "metres": 40, "side": "left"},
+    "green": \{"name": "Green Kiosk", "lane": "far-lane", "metres": 50, "side": "right"}
+  }}
+  """
+
+// The sample, after changes that are written as a mapper would send them.
+pub fn survey_with(changes: Str) -> Survey {
+  var survey = Survey {}
+  for text in [map_json, changes] {
+    survey.apply(json.try_decode<Changes>(text) else panic("the test's JSON is wrong"))
+  }
+
+  survey
+}
+
+pub fn survey() -> Survey { survey_with(`{}`) }
