@@ -5,6 +5,7 @@ import server/http { Request, Response, SignedIn, Staff }
 import server/verbs { Verbs }
 import ./names { Name, Slug }
 import ./state { Area, Crew, Duty, database }
+import ./survey { Survey }
 
 pub fn add_routes(edit router: http.Router<Text>) {
   router.read("GET /areas", list_areas)
@@ -32,6 +33,7 @@ data AreaReply is Json { id: Text, name: Text }
 
 fn put_area(caller: Staff<Text>, request: Request, area: Slug, body: AreaBody) -> Response {
   database.write(request, caller, (state, _) => {
+    if not state.areas.has(area) { state.surveys.put(area, Survey {}) }
     state.areas.put(area, Area { name: body.name })
     http.json_of(200, AreaReply { id: area, name: body.name })
   })

@@ -11,11 +11,13 @@ import server/members
 import server/saved_state
 import ./accounts
 import ./areas
+import ./mapping
 import ./state { admin_role, database }
 
 fn add_routes(edit router: http.Router<Text>) {
   accounts.add_routes(edit router)
   areas.add_routes(edit router)
+  mapping.add_routes(edit router)
   router.health("/healthz", () => true)
 }
 

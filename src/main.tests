@@ -1,5 +1,7 @@
 // These tests run the real server on a simulated network, disk and clock.
+import tasks
 import server/scenarios { TestClient, anonymous, as_user, day, wait }
+import ./sample
 
 with scenarios
 
@@ -39,6 +41,39 @@ test "an admin appoints and dismisses an area's crew" {
 
     expect root.put("/areas/kibera/crew/mo", `{"duties":[]}`).status() == 204
     expect mo.get("/areas").json_at("areas.0.your_duties") == "[]"
+  })
+}
+
+// Makes an area with the sample's map, and returns its mapper.
+fn map_area(area: Str) -> TestClient {
+  (root, mapper) = (log_in("root"), sign_up("{area}-mapper"))
+  _ = root.put("/areas/{area}", `{"name":"A neighbourhood"}`)
+  _ = root.put("/areas/{area}/crew/{area}-mapper", `{"duties":["mapper"]}`)
+  expect mapper.patch("/areas/{area}/map", sample.map_json).int_at("lanes") == 8
+  mapper
+}
+
+test "a mapper edits only their own area, and a flawed edit changes nothing" {
+  with_server(() => {
+    (mo, other) = (map_area("kibera"), map_area("mathare"))
+    expect other.patch("/areas/kibera/map", `{}`).text_at("error") == "not_mapper"
+    expect mo.patch("/areas/nowhere/map", `{}`).status() == 404
+
+    refused = mo.patch("/areas/kibera/map", `{"lanes":{"far-lane":null},"landmarks":{"tank":null}}`)
+    expect refused.status() == 422 and refused.text_at("error") == "unknown_lane"
+    expect refused.text_at("field") == "landmarks.green"
+
+    _ = log_in("root").put("/areas/kibera", `{"name":"Renamed"}`)
+    expect other.get("/areas/kibera/map").text_at("landmarks.tank.name") == "Water Tank"
+  })
+}
+
+test "edits that are made at the same time are all kept" {
+  with_server(() => {
+    mo = map_area("kibera")
+    edits = [`{"landmarks":{"tank":null}}`, `{"landmarks":{"blue":null}}`]
+    _ = simulate(only: [], () => tasks.map_index(2, at => mo.patch("/areas/kibera/map", edits[at])))
+    expect mo.patch("/areas/kibera/map", `{}`).int_at("landmarks") == 3
   })
 }
 

@@ -1,4 +1,5 @@
-// A small area that many tests use. North is up, and each landmark is drawn on its side of the lane.
+// A small area that many tests use. North is up, and each landmark is drawn on its side of the
+// lane.
 //
 //                            hill (100, 300)
 //                              :  a footpath

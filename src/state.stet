@@ -4,6 +4,7 @@ import json { Json }
 import server/saved_state { Tx }
 import server/store
 import ./names { Name }
+import ./survey { Survey }
 
 pub const admin_role = 1
 
@@ -18,6 +19,7 @@ pub data Crew { duties: List<Duty> }
 pub type State {
   pub areas: store.Table<Text, Area> = store.Table(),
   pub crew: store.Table<(Text, Text), Crew> = store.Table(),  // by member and area
+  pub surveys: store.Table<Text, Survey> = store.Table(),     // by area
 }
 
 pub State is store.Tables
@@ -26,11 +28,16 @@ pub fn State.has_duty(self, member: Str, area: Str, duty: Duty) -> Bool {
   @crew.get((member, area)) is some(crew) and crew.duties.has(duty)
 }
 
+pub fn State.survey(self, area: Str) -> Survey {
+  @surveys.get(area) else panic("an area gets a survey as it's made, and neither is removed")
+}
+
 pub const database = saved_state.Database<State>.new()
 
 // Deletes a removed member's rows. The library calls it as that member.
 pub fn State.remove_member(edit self, edit tx: Tx, _member_id: Str) {
-  State { areas: _, crew: _ } = self  // A new table won't compile until it's listed here.
+  // A new table won't compile until it's listed here.
+  State { areas: _, crew: _, surveys: _ } = self
   _ = @crew.remove_range(:under(tx.user_id))
 }
 
@@ -39,7 +46,7 @@ pub State is saved_state.Stored {
 
   // This runs after every change, whichever route made it. If a rule is broken, nothing is saved.
   fn rules(before: State, after: State, edit tx: Tx) {
-    State { areas, crew } = after  // A new table won't compile until it's listed here.
+    State { areas, crew, surveys } = after  // A new table won't compile until it's listed here.
 
     is_admin = tx.role >= admin_role
     named_by_admin = areas.all_changes(before.areas, (_, _, _) => is_admin)
@@ -50,5 +57,17 @@ pub State is saved_state.Stored {
     })
 
     tx.guard_rule("only an admin appoints mappers and couriers", appointed_by_admin)
+
+    drawn_by_mapper = surveys.all_changes(before.surveys, (area, was, now) => {
+      before.has_duty(tx.user_id, area, :mapper) or (is_admin and was is none and now == Survey {})
+    })
+
+    tx.guard_rule("only an area's mappers change its map", drawn_by_mapper)
+
+    usable = surveys.all_changes(before.surveys, (_, _, now) => {
+      now is some(survey) and survey.flaw() is none
+    })
+
+    tx.guard_rule("a saved map has no flaws", usable)
   }
 }

@@ -1,10 +1,12 @@
 // These tests break each rule in `State.rules` on purpose. The routes never do, so nothing else
 // would notice if a rule were weakened or removed.
+import ./sample
 
 // Mo maps Kibera, and Cy delivers there.
 fn kibera() -> State {
   var state = State {}
   state.areas.put("kibera", Area { name: "Kibera" })
+  state.surveys.put("kibera", sample.survey())
   state.crew.put(("mo", "kibera"), Crew { duties: [:mapper] })
   state.crew.put(("cy", "kibera"), Crew { duties: [:courier] })
   state
@@ -26,6 +28,14 @@ test "only an admin names areas and appoints crew" {
     == (member == "root")
   expect is_allowed(member, state => state.crew.put(("mo", "kibera"), crew)) == (member == "root")
   expect is_allowed(member, state => state.crew.remove(("mo", "kibera"))) == (member != "ann")
+}
+
+test "only an area's mappers change its map, and never to one with a flaw" {
+  member = each("root", "mo", "cy")
+  (sound, flawed) = (Survey {}, sample.survey_with(`{"junctions":{"hill":null}}`))
+  expect is_allowed(member, state => state.surveys.put("kibera", sound)) == (member == "mo")
+  expect not is_allowed(member, state => state.surveys.put("kibera", flawed))
+  expect not is_allowed(member, state => state.surveys.put("other", sample.survey()))
 }
 
 test "a removed member's rows are deleted, and nobody else's are" {

@@ -22,7 +22,7 @@ type Nicknames = List<Name> where it.size <= 8, "can have at most 8 names"
 // `metres` and `side` are for someone who goes from the lane's `from` to its `to`.
 pub data Landmark { name: Name, nicknames: Nicknames = [], lane: Slug, metres: Int, side: Side }
 
-pub data Survey {
+pub data Survey is Json {
   junctions: Map<Slug, Junction> = Map(),
   lanes: Map<Slug, Lane> = Map(),
   landmarks: Map<Slug, Landmark> = Map(),

@@ -1,0 +1,45 @@
+// The routes that read and edit an area's map.
+import error
+import json { Json }
+import server/http { Request, Response, SignedIn }
+import server/verbs { Verbs }
+import ./access
+import ./names { Slug }
+import ./state { database }
+import ./survey { Changes }
+
+pub fn add_routes(edit router: http.Router<Text>) {
+  router.read("GET /areas/:area/map", show_map)
+
+  // The largest map fits in one request.
+  router.with(http.Options { max_body: 16 << 20, cpu: 2s }, group => {
+    group.write("PATCH /areas/:area/map", edit_map)
+  })
+}
+
+fn show_map(_: SignedIn<Text>, request: Request, area: Slug) -> Response {
+  database.read(request, state => http.json_of(200, error.found(state.surveys.get(area))))
+}
+
+data Totals is Json { junctions: Int, lanes: Int, landmarks: Int }
+
+fn edit_map(caller: SignedIn<Text>, request: Request, area: Slug, changes: Changes) -> Response {
+  database.write(request, caller, (state, tx) => {
+    access.permit(state, tx.user_id, area, :mapper)
+    var survey = state.survey(area)
+    survey.apply(changes)
+    if survey.flaw() is some(flaw) {
+      refusal = error.new(422, "{flaw.problem.explanation}", code: "{flaw.problem}")
+      fail error.with_field(refusal, flaw.item)
+    }
+
+    totals = Totals {
+      junctions: survey.junctions.size,
+      lanes: survey.lanes.size,
+      landmarks: survey.landmarks.size,
+    }
+
+    state.surveys.put(area, survey)
+    http.json_of(200, totals)
+  })
+}
