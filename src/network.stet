@@ -1,0 +1,205 @@
+// A survey's lanes cut into stretches, and the search for the doors that fit what a customer saw.
+import graph
+import ./geometry { Heading, Side, Turn }
+import ./names { Slug }
+import ./survey { Leg, Survey }
+
+// The part of a lane between one landmark or junction and the next.
+pub data Stretch { lane: Slug, from_metres: Int, to_metres: Int }
+
+// `side` is for someone who goes forward along the lane.
+pub data Door { stretch: Size, side: Side }
+
+// A junction, or a spot on a lane that has landmarks. It's a turning if it has three or more exits.
+data Spot { exits: List<Size> = [], landmarks: List<Slug> = [] }
+
+// A stretch, travelled one way. The headings are those at the ends of its whole lane, which is
+// where any turning is.
+data Pass {
+  stretch: Size,
+  is_forward: Bool,
+  start: Size,
+  end: Size,
+  entering: Heading,
+  leaving: Heading,
+  leads_home: Bool = true,
+}
+
+pub type Network {
+  pub readonly stretches: List<Stretch> = [],
+  spots: List<Spot> = [],
+  passes: List<Pass> = [],
+  landmarks: Map<Text, (Size, Side)> = Map(),  // each one's spot and side
+}
+
+// The survey must have no flaw.
+pub fn Network.of(survey: Survey) -> Network {
+  var network = Network {}, junctions = Map<Text, Size>(), stops = Map<Text, List<(Int, Size)>>()
+  for id, _ in survey.junctions { junctions[id] = network.add_spot() }
+
+  for id, landmark in survey.landmarks {
+    edit on_lane = stops.get_or_insert(landmark.lane, [])
+    spot = match on_lane.find_where(((metres, _)) => metres == landmark.metres) {
+      some(at) => on_lane[at].1
+      none => network.add_spot()
+    }
+
+    on_lane.push_unique((landmark.metres, spot))
+    network.spots[spot].landmarks.push(id)
+    network.landmarks[id] = (spot, landmark.side)
+  }
+
+  for id, lane in survey.lanes {
+    edit on_lane = stops.get_or_insert(id, [])
+    on_lane.push((0, spot_of(junctions, lane.from)))
+    on_lane.push((survey.length(id), spot_of(junctions, lane.to)))
+    on_lane.sort()
+    network.add_lane(survey, id, on_lane)
+  }
+
+  network.mark_ways_out(survey.main_road_junctions().map(id => spot_of(junctions, id)))
+  network
+}
+
+fn spot_of(junctions: Map<Text, Size>, id: Str) -> Size {
+  junctions.get(id) else panic("a survey has each junction that its lanes name")
+}
+
+fn Network.add_spot(edit self) -> Size {
+  @spots.push(Spot {})
+  @spots.size - 1
+}
+
+// `stops` has the distance and the spot of each end and landmark, in order.
+fn Network.add_lane(edit self, survey: Survey, lane: Slug, stops: [(Int, Size)]) {
+  for is_forward in [true, false] {
+    leg = Leg { lane, is_forward }
+    (entering, leaving) = (survey.heading_into(leg), survey.heading_out_of(leg))
+    for at in 1..stops.size {
+      (earlier, later) = (stops[at - 1].1, stops[at].1)
+      (start, end) = if is_forward { (earlier, later) } else { (later, earlier) }
+      stretch = @stretches.size + at - 1
+      @spots[start].exits.push(@passes.size)
+      @passes.push(Pass { stretch, is_forward, start, end, entering, leaving })
+    }
+  }
+
+  for at in 1..stops.size {
+    @stretches.push(Stretch { lane, from_metres: stops[at - 1].0, to_metres: stops[at].0 })
+  }
+}
+
+// Nobody goes home from a main road by coming out of a dead end. So a pass doesn't lead home if its
+// own stretch is the only way to reach its start.
+fn Network.mark_ways_out(edit self, main_road: [Size]) {
+  // The graph's nodes are the spots, then the stretches, and last one for all of the main roads.
+  first_stretch = @spots.size
+  root = first_stretch + @stretches.size
+  var edges = main_road.map(spot => (Int(root), Int(spot)))
+  for pass in @passes {
+    edges.push((pass.start, first_stretch + pass.stretch))
+    edges.push((first_stretch + pass.stretch, pass.end))
+  }
+
+  links = graph.Graph.from_edges(root + 1, edges) else panic("each edge joins two of the nodes")
+  dominators = links.dominators(root)
+  for edit pass in @passes {
+    pass.leads_home = not dominators.dominates(first_stretch + pass.stretch, pass.start)
+  }
+}
+
+// What a customer says of her way home from one landmark to her door. Whatever she hasn't said, or
+// is unsure of, is none, and rules nothing out. Sides and turns are all for the way home.
+pub data Clue {
+  landmarks: List<Slug>,  // each one that she might mean
+  side: Side? = none,
+  turnings: Size? = none,
+  turns: List<Turn?> = [],  // the way that she goes at the first few of those turnings
+  door: Side? = none,
+}
+
+// What's left after one clue. `gates` has the landmarks just before the doors, which are the ones
+// that could tell them apart.
+pub data Fit { doors: Set<Door>, gates: Set<Slug> }
+
+// Follows every way home that matches the clue, and not only the shortest. `missed` has the
+// landmarks that she doesn't pass.
+pub fn Network.fit(self, clue: Clue, missed: Set<Slug>) -> Fit {
+  is_open = @passes.map(pass => {
+    pass.leads_home and not @spots[pass.start].landmarks.any(id => missed.has(id))
+  })
+
+  var fit = Fit { doors: Set(), gates: Set() }
+  for at in @arrivals(clue, is_open) {
+    pass = @passes[at]
+    fit.gates.extend(@spots[pass.start].landmarks)
+    for side in Side.all {
+      if agrees(clue.door, side.facing(pass.is_forward)) {
+        fit.doors.add(Door { stretch: pass.stretch, side })
+      }
+    }
+  }
+
+  fit
+}
+
+fn agrees(said: Side?, seen: Side) -> Bool { said is none or said == seen }
+
+// The passes on which she could be as she reaches her door.
+fn Network.arrivals(self, clue: Clue, is_open: [Bool]) -> List<Size> {
+  var reached = List<Size>()
+  for id in clue.landmarks {
+    (spot, side) = @landmarks.get(id) else panic("a clue's landmarks come from the same survey")
+    reached.append(@spots[spot].exits.filter(at => {
+      agrees(clue.side, side.facing(@passes[at].is_forward))
+    }))
+  }
+
+  turnings = clue.turnings else return @carry_on(reached, is_open, crosses_turnings: true)
+  for turning in 0..turnings {
+    turn = if turning < clue.turns.size { clue.turns[turning] } else { none }
+    reached = @cross_turning(@carry_on(reached, is_open), turn)
+  }
+
+  @carry_on(reached, is_open)
+}
+
+// Returns the open ones among `starts`, and all that follow them up to the next turning, once each.
+fn Network.carry_on(
+  self,
+  starts: [Size],
+  is_open: [Bool],
+  crosses_turnings: Bool = false,
+) -> List<Size> {
+  var reached = List<Size>(), is_seen = List.filled(@passes.size, false), waiting = copy starts
+  while waiting.pop() is some(at) {
+    if is_seen[at] or not is_open[at] { continue }
+    is_seen[at] = true
+    reached.push(at)
+    pass = @passes[at]
+    if crosses_turnings or not @ends_at_turning(pass) { waiting.append(@onward(pass)) }
+  }
+
+  reached
+}
+
+fn Network.cross_turning(self, reached: [Size], turn: Turn?) -> List<Size> {
+  var beyond = List<Size>()
+  for at in reached {
+    pass = @passes[at]
+    if not @ends_at_turning(pass) { continue }
+    for next in @onward(pass) {
+      if turn is some(way) and not way.describes(pass.leaving, @passes[next].entering) { continue }
+      beyond.push(next)
+    }
+  }
+
+  beyond
+}
+
+fn Network.ends_at_turning(self, pass: Pass) -> Bool { @spots[pass.end].exits.size >= 3 }
+
+// Every way on from the end of a pass, apart from turning back.
+fn Network.onward(self, pass: Pass) -> List<Size> {
+  @spots[pass.end].exits.filter(next => @passes[next].stretch != pass.stretch)
+}
