@@ -1,0 +1,66 @@
+// An area's map, prepared for one request's questions.
+import text_search
+import unicode
+import ./names { Slug }
+import ./network { Network }
+import ./survey { Landmark, Survey }
+
+pub type Atlas {
+  pub readonly survey: Survey,
+  pub readonly network: Network,
+  names: List<(Slug, List<Text>)>,  // the words of each landmark's name, and of each nickname
+}
+
+pub fn Atlas.new(take survey: Survey) -> Atlas {
+  var names = List<(Slug, List<Text>)>()
+  for id, landmark in survey.landmarks {
+    names.push((id, words_of(landmark.name)))
+    for nickname in landmark.nicknames { names.push((id, words_of(nickname))) }
+  }
+
+  Atlas { network: Network.of(survey), survey, names }
+}
+
+pub fn Atlas.landmark(self, id: Str) -> read Landmark {
+  @survey.landmarks.get(id) else panic("a landmark's id comes from the same survey")
+}
+
+// Every landmark that has all of these words in one of its names. An exact match doesn't win, since
+// someone who says "mosque" may mean the Old Mosque even if another is called just Mosque.
+pub fn Atlas.landmarks_called(self, name: Str) -> List<Slug> {
+  said = words_of(name)
+  @landmarks_where(words => not said.is_empty() and said.all(word => words.has(word)))
+}
+
+// Up to five names to offer for one that isn't known. Each has a word that begins as one of its
+// words does.
+pub fn Atlas.suggestions(self, name: Str) -> List<Text> {
+  starts = words_of(name).map(word => unicode.first_graphemes(word, 3) + "")
+  alike = @landmarks_where(words => words.any(word => starts.any(start => word.starts_with(start))))
+  alike.first_items(5).map(id => copy @landmark(id).name)
+}
+
+fn Atlas.landmarks_where(self, matches: fn([Text]) -> Bool) -> List<Slug> {
+  var found = List<Slug>()
+  for (id, words) in @names {
+    if found.last() != id and matches(words) { found.push(id) }
+  }
+
+  found
+}
+
+// A name's words, without case, accents, punctuation or "the".
+pub fn words_of(name: Str) -> List<Text> {
+  var plain = ""
+  for char in text_search.fold(name).chars {
+    if char is '\'' | '’' { continue }
+    plain.push_char(if unicode.is_punctuation_or_symbol(char) { ' ' } else { char })
+  }
+
+  var words = List<Text>()
+  for word in unicode.words(plain) {
+    if word != "the" { words.push(word) }
+  }
+
+  words
+}

@@ -1,0 +1,28 @@
+import ./sample
+
+expect words_of("The  Café-Bar (Njeri’s)") == ["cafe", "bar", "njeris"]
+
+test "a landmark is found by any words of its name or of a nickname" {
+  atlas = Atlas(sample.survey())
+  expect atlas.landmarks_called("the MOSQUE") == ["mosque"]
+  expect atlas.landmarks_called("msikiti") == ["mosque"]
+  expect atlas.landmarks_called("mama njeris") == ["blue"]
+  expect atlas.landmarks_called("kiosk") == ["blue", "green"]
+  expect atlas.landmarks_called("kiosk, green") == ["green"]
+  expect atlas.landmarks_called(each("red kiosk", "the", "mos")).is_empty()
+}
+
+test "an exact name doesn't hide a longer one" {
+  atlas = Atlas(
+    sample.survey_with(
+      `{"landmarks":{"k":{"name":"Kiosk","nicknames":["kiosk"],"lane":"far-lane","metres":9,"side":"left"}}}`
+    )
+  )
+  expect atlas.landmarks_called("kiosk") == ["blue", "green", "k"]
+}
+
+test "an unknown name gets suggestions" {
+  atlas = Atlas(sample.survey())
+  expect atlas.suggestions("big mosk") == ["Makina Mosque"]
+  expect atlas.suggestions("church").is_empty()
+}
