@@ -119,8 +119,8 @@ pub data Clue {
 }
 
 // What's left after one clue. `gates` has the landmarks just before the doors, which are the ones
-// that could tell them apart.
-pub data Fit { doors: Set<Door>, gates: Set<Slug> }
+// that could tell them apart, each with the stretch that it leads to.
+pub data Fit { doors: Set<Door>, gates: List<(Slug, Size)> }
 
 // Follows every way home that matches the clue, and not only the shortest. `missed` has the
 // landmarks that she doesn't pass.
@@ -129,10 +129,11 @@ pub fn Network.fit(self, clue: Clue, missed: Set<Slug>) -> Fit {
     pass.leads_home and not @spots[pass.start].landmarks.any(id => missed.has(id))
   })
 
-  var fit = Fit { doors: Set(), gates: Set() }
+  var fit = Fit { doors: Set(), gates: [] }
   for at in @arrivals(clue, is_open) {
     pass = @passes[at]
-    fit.gates.extend(@spots[pass.start].landmarks)
+    for id in @spots[pass.start].landmarks { fit.gates.push((id, pass.stretch)) }
+
     for side in Side.all {
       if agrees(clue.door, side.facing(pass.is_forward)) {
         fit.doors.add(Door { stretch: pass.stretch, side })

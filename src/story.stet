@@ -1,0 +1,142 @@
+// What a customer has said about her way home, and the places that it leaves.
+import ./atlas { Atlas, words_of }
+import ./geometry { Side, Turn }
+import ./names { Name, Slug }
+import ./network { Clue, Door }
+
+pub const max_turnings = 20
+pub type Turnings = Int where 0 <= it <= max_turnings
+
+// Sides and turns are stored for the way home, and none means that she's unsure. Landmarks are
+// stored by name, since she can't tell two with the same name apart.
+pub type Answer =
+  | passes(Name)  // The sides, turnings and turns that follow are about this landmark.
+  | side(Side?)
+  | turnings(Turnings?)
+  | turn(Turn?)
+  | misses(Name)
+  | unsure_of(Name)
+  | on_footpath(Bool?)
+  | nothing_else
+  | door(Side?)
+
+// In this and in Story, the outer none means that she hasn't been asked.
+pub data Sighting {
+  name: Name,
+  side: Side?? = none,
+  turnings: Turnings?? = none,
+  turns: List<Turn?> = [],
+}
+
+pub data Story {
+  sightings: List<Sighting> = [],
+  missed: Set<List<Text>> = Set(),     // the words of each name that she doesn't pass
+  mentioned: Set<List<Text>> = Set(),  // the words of every name so far
+  on_footpath: Bool?? = none,
+  has_nothing_else: Bool = false,
+  door: Side?? = none,
+}
+
+pub fn Story.of(answers: [Answer]) -> Story {
+  var story = Story {}
+  for answer in answers {
+    if answer is :passes(name) | :misses(name) | :unsure_of(name) {
+      story.mentioned.add(words_of(name))
+    }
+
+    match answer {
+      :passes(name) => story.sightings.push(Sighting { name })
+      :side(side) => story.latest().side = some(side)
+      :turnings(count) => story.latest().turnings = some(count)
+      :turn(turn) => story.latest().turns.push(turn)
+      :misses(name) => story.missed.add(words_of(name))
+      :unsure_of(_) => {}
+      :on_footpath(is_on_one) => story.on_footpath = some(is_on_one)
+      :nothing_else => story.has_nothing_else = true
+      :door(side) => story.door = some(side)
+    }
+  }
+
+  story
+}
+
+fn Story.latest(self) -> edit Sighting {
+  @sightings.last() else panic("she's only asked about a landmark once she has named it")
+}
+
+// Returns none if the sighting can't be used, as when its landmark has left the map.
+pub fn Sighting.landmarks(self, atlas: Atlas) -> List<Slug>? {
+  landmarks = atlas.landmarks_called(@name)
+  if landmarks.is_empty() { none } else { landmarks }
+}
+
+// A stretch that fits. `side` is for someone who goes forward along its lane, or none if both fit.
+pub data Place { stretch: Size, side: Side? }
+
+pub data Findings {
+  places: List<Place>,
+  clues: List<Clue>,  // from the sightings that could be used
+  gates: List<Slug>,  // the landmarks that she'd pass just before one of the places
+}
+
+pub fn Story.findings(self, atlas: Atlas) -> Findings {
+  clues = @sightings.filter_map(sighting => Clue {
+    landmarks: try sighting.landmarks(atlas),
+    side: sighting.side else none,
+    turnings: sighting.turnings else none,
+    turns: sighting.turns,
+    door: @door else none,
+  })
+
+  var missed = Set<Slug>()
+  for id, landmark in atlas.survey.landmarks {
+    if @missed.has(words_of(landmark.name)) { missed.add(id) }
+  }
+
+  var allowed = List<Set<Door>>(), gates = List<(Slug, Size)>()
+  for clue in clues {
+    fit = atlas.network.fit(clue, missed)
+    allowed.push(fit.doors)
+    gates = fit.gates
+  }
+
+  if @on_footpath is some(some(is_on_one)) { allowed.push(doors_by_footpath(atlas, is_on_one)) }
+  places = places_left(atlas.network.stretches.size, allowed)
+  left = Set.of(places.map(place => place.stretch))
+  Findings {
+    places,
+    clues,
+    gates: gates.filter_map(((id, stretch)) => if left.has(stretch) { copy id } else { none }),
+  }
+}
+
+pub fn is_footpath(atlas: Atlas, stretch: Size) -> Bool {
+  atlas.survey.lane(atlas.network.stretches[stretch].lane).kind is :footpath
+}
+
+fn doors_by_footpath(atlas: Atlas, is_on_one: Bool) -> Set<Door> {
+  var doors = Set<Door>()
+  for stretch in 0..atlas.network.stretches.size {
+    if is_footpath(atlas, stretch) != is_on_one { continue }
+    for side in Side.all { doors.add(Door { stretch, side }) }
+  }
+
+  doors
+}
+
+// Each set has the doors that one thing she said allows.
+fn places_left(stretch_count: Size, allowed: [Set<Door>]) -> List<Place> {
+  var places = List<Place>()
+  for stretch in 0..stretch_count {
+    fits_left = allowed.all(doors => doors.has(Door { stretch, side: :left }))
+    fits_right = allowed.all(doors => doors.has(Door { stretch, side: :right }))
+    match (fits_left, fits_right) {
+      (true, true) => places.push(Place { stretch, side: none })
+      (true, false) => places.push(Place { stretch, side: :left })
+      (false, true) => places.push(Place { stretch, side: :right })
+      (false, false) => {}
+    }
+  }
+
+  places
+}
