@@ -1,0 +1,182 @@
+// Choosing the next question, wording it, and reading its answer.
+import json { Json }
+import ./atlas { Atlas, words_of }
+import ./geometry { Side, Turn }
+import ./names { Name, Slug }
+import ./story { Answer, Findings, Story, Turnings, is_footpath, max_turnings }
+
+// Past either of these, she's asked about no more landmarks.
+const max_sightings = 12
+const max_answers = 200
+
+pub type Question =
+  | first_landmark
+  | side(Name)
+  | turnings(Name)
+  | turn(Name, Int)  // at the nth turning after the landmark, counting from 1
+  | footpath
+  | passes(Slug)
+  | another_landmark
+  | door
+
+pub data Progress { findings: Findings, question: Question? }
+
+pub fn progress(atlas: Atlas, answers: [Answer]) -> Progress {
+  story = Story.of(answers)
+  findings = story.findings(atlas)
+  if findings.places.is_empty() { return Progress { findings, question: none } }
+
+  var question = follow_up(atlas, story, findings)
+  has_room = story.sightings.size < max_sightings and answers.size < max_answers
+  if question is none and has_room and findings.places.size > 1 {
+    question = narrowing_question(atlas, story, findings)
+  }
+
+  if question is none and story.door is none and not findings.clues.is_empty() { question = :door }
+  Progress { findings, question }
+}
+
+// The side and the turnings are asked even if one place is left, since they can expose a mix-up.
+fn follow_up(atlas: Atlas, story: Story, findings: Findings) -> Question? {
+  sighting = try story.sightings.last()
+  if sighting.landmarks(atlas) is none { return none }
+  if sighting.side is none { return :side(sighting.name) }
+  turnings = try (sighting.turnings else return :turnings(sighting.name))
+  if findings.places.size > 1 and sighting.turns.size < turnings {
+    return :turn(sighting.name, sighting.turns.size + 1)
+  }
+
+  none
+}
+
+fn narrowing_question(atlas: Atlas, story: Story, findings: Findings) -> Question? {
+  if story.sightings.is_empty() and not story.has_nothing_else { return :first_landmark }
+
+  on_footpaths = findings.places.count(place => is_footpath(atlas, place.stretch))
+  is_mixed = 0 < on_footpaths < findings.places.size
+  if is_mixed and story.on_footpath is none and not findings.clues.is_empty() { return :footpath }
+  if best_gate(atlas, story, findings) is some(id) { return :passes(id) }
+  if story.has_nothing_else { none } else { :another_landmark }
+}
+
+// Gates come in the order that they lie along a lane, so the middle one halves it.
+fn best_gate(atlas: Atlas, story: Story, findings: Findings) -> Slug? {
+  gates = findings.gates.filter(id => {
+    not story.mentioned.has(words_of(atlas.landmark(id).name))
+      and not findings.clues.any(clue => clue.landmarks == [id])
+  })
+
+  copy try gates.get(gates.size / 2)
+}
+
+// An answer quotes this, so that it can't be taken for the answer to another question, after a
+// retry or a change to the map.
+pub fn Question.id(self, answered: Size) -> Text {
+  topic: Text = match self {
+    :first_landmark | :another_landmark => "landmark"
+    :side(_) => "side"
+    :turnings(_) => "turnings"
+    :turn(_, _) => "turn"
+    :footpath => "footpath"
+    :passes(id) => "passes-{id}"
+    :door => "door"
+  }
+
+  "{answered + 1}-{topic}"
+}
+
+pub fn Question.wording(self, atlas: Atlas) -> Text {
+  match self {
+    :first_landmark => "On your way home from the main road, what do you pass near your door?"
+    :side(name) => "On your way home, is {name} on your left or your right?"
+    :turnings(name) => "After {name}, how many turnings do you come to before your door? Count each place where lanes meet once, whether or not you turn there."
+    :turn(name, nth) =>
+      "On your way home, at turning {nth} after {name}, do you go left, right or straight on?"
+    :footpath => "Is your door on a footpath that a motorcycle can't use?"
+    :passes(id) => {
+      landmark = atlas.landmark(id)
+      others = landmark.nicknames.join(", ")
+      also: Text = if others.is_empty() { "" } else { " (also called {others})" }
+      "Do you pass {landmark.name}{also} before you reach your door?"
+    }
+    :another_landmark => "What else do you pass on your way home?"
+    :door => "As you arrive home, is your door on your left or your right?"
+  }
+}
+
+// A question that asks for a landmark also takes any name.
+pub fn Question.choices(self) -> List<Text> {
+  var choices = List<Text>()
+  match self {
+    :first_landmark | :another_landmark => {}
+    :side(_) | :door => for side in Side.all { choices.push(side.name) }
+    :turnings(_) => for count in 0..=max_turnings { choices.push("{count}") }
+    :turn(_, _) => for turn in Turn.all { choices.push(turn.name) }
+    :footpath | :passes(_) => choices = ["yes", "no"]
+  }
+
+  choices + ["unsure"]
+}
+
+// The direction of travel that a left or a right is given for.
+pub type Travelling = home | out
+pub Travelling is Json
+
+pub type Misheard = not_a_choice | unknown_landmark
+
+pub fn Question.hear(self, atlas: Atlas, said: Str, travelling: Travelling) -> Answer {
+  word = said.trim().lower_ascii()
+  match self {
+    :first_landmark | :another_landmark => if word == "unsure" {
+      :nothing_else
+    } else {
+      :passes(known_name(atlas, said.trim()))
+    }
+    :side(_) => :side(hear_side(word, travelling))
+    :turnings(_) => :turnings(hear_turnings(word))
+    :turn(_, _) => :turn(hear_turn(word, travelling))
+    :footpath => :on_footpath(hear_yes(word))
+    :passes(id) => {
+      name = atlas.landmark(id).name
+      match hear_yes(word) {
+        some(true) => :passes(name)
+        some(false) => :misses(name)
+        none => :unsure_of(name)
+      }
+    }
+    :door => :door(hear_side(word, travelling))
+  }
+}
+
+fn known_name(atlas: Atlas, said: Str) -> Name {
+  name = Name.of(said) else fail Misheard.unknown_landmark
+  if atlas.landmarks_called(name).is_empty() { fail Misheard.unknown_landmark }
+  name
+}
+
+fn hear_side(word: Str, travelling: Travelling) -> Side? {
+  if word == "unsure" { return none }
+  side = Side.from_name(word) else fail Misheard.not_a_choice
+  side.facing(travelling is :home)
+}
+
+fn hear_turn(word: Str, travelling: Travelling) -> Turn? {
+  if word == "unsure" { return none }
+  turn = Turn.from_name(word) else fail Misheard.not_a_choice
+  turn.facing(travelling is :home)
+}
+
+fn hear_turnings(word: Str) -> Turnings? {
+  if word == "unsure" { return none }
+  count = word.to_int() else fail Misheard.not_a_choice
+  some(Turnings.of(count) else fail Misheard.not_a_choice)
+}
+
+fn hear_yes(word: Str) -> Bool? {
+  match word {
+    "yes" => true
+    "no" => false
+    "unsure" => none
+    else => fail Misheard.not_a_choice
+  }
+}

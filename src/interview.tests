@@ -1,0 +1,52 @@
+import ./sample
+
+// The id of each question that's asked, and then how many places are left.
+fn transcript(replies: [Str], travelling: Travelling = :home) -> Text {
+  atlas = Atlas(sample.survey())
+  var answers = List<Answer>(), asked = ""
+  for reply in replies {
+    question = progress(atlas, answers).question else panic("the interview ended early")
+    asked.add("{question.id(answers.size)} ")
+    answers.push(question.hear(atlas, reply, travelling))
+  }
+
+  last = progress(atlas, answers)
+  expect last.question is none
+  "{asked}= {last.findings.places.size}"
+}
+
+test "the questions go on until one place is left" {
+  expect transcript(["mosque", "left", "1", "right", "left"])
+    == "1-landmark 2-side 3-turnings 4-turn 5-door = 1"
+  expect transcript(["Msikiti", " LEFT ", "1", "straight", "no", "no", "yes", "left", "0", "left"])
+    == "1-landmark 2-side 3-turnings 4-turn 5-footpath 6-passes-tank 7-passes-blue 8-side 9-turnings 10-door = 1"
+}
+
+test "the questions end when she knows no more" {
+  expect transcript(["kiosk", "left", "0", "no", "unsure", "unsure", "unsure", "unsure"])
+    == "1-landmark 2-side 3-turnings 4-footpath 5-passes-tank 6-passes-blue 7-landmark 8-door = 2"
+  expect transcript(["unsure"]) == "1-landmark = 13"
+}
+
+test "a left on the way out is a right on the way home" {
+  atlas = Atlas(sample.survey())
+  expect Question.side("x").hear(atlas, "left", :out) == :side(:right)
+  expect Question.door.hear(atlas, "right", :out) == :door(:left)
+  expect Question.turn("x", 1).hear(atlas, "left", :out) == :turn(:right)
+  expect Question.turn("x", 1).hear(atlas, "straight", :out) == :turn(:straight)
+}
+
+test "every choice is understood, and nothing else is" {
+  atlas = Atlas(sample.survey())
+  question: Question =
+    each(:side("x"), :turnings("x"), :turn("x", 1), :footpath, :passes("blue"), :door)
+  for choice in question.choices() { _ = question.hear(atlas, choice, :home) }
+
+  expect question.hear(atlas, each("", "21", "-1", "maybe"), :home) fails :not_a_choice
+  expect Question.first_landmark.hear(atlas, each("", "church"), :home) fails :unknown_landmark
+}
+
+test "a question about a landmark gives its nicknames" {
+  expect Question.passes("blue").wording(Atlas(sample.survey()))
+    == "Do you pass Blue Kiosk (also called Mama Njeri's) before you reach your door?"
+}
