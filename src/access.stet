@@ -1,6 +1,9 @@
 // Who may do what. Handlers don't test the caller themselves.
 import error
-import ./state { Duty, State }
+import server/http { SignedIn }
+import server/private_rows
+import server/saved_state { Tx }
+import ./state { Address, Duty, State }
 
 // Fails unless the area exists and the member has this duty in it.
 pub fn permit(state: State, member: Str, area: Str, duty: Duty) {
@@ -10,4 +13,22 @@ pub fn permit(state: State, member: Str, area: Str, duty: Duty) {
   if not state.has_duty(member, area, duty) {
     fail error.forbidden("You aren't a {duty} in this area.", code: "not_{duty}")
   }
+}
+
+pub fn address_to_read(state: State, caller: SignedIn<Text>, id: Str) -> Address {
+  claim succeeds == (state.addresses.row(id)?.owner == caller.id)
+
+  own_address(state, caller.id, id)
+}
+
+pub fn address_to_change(state: State, tx: Tx, id: Str) -> Address {
+  claim succeeds == (state.addresses.row(id)?.owner == tx.user_id)
+
+  own_address(state, tx.user_id, id)
+}
+
+// Someone else's address gets 404, as if it didn't exist.
+fn own_address(state: State, member: Str, id: Str) -> Address {
+  stored = error.found(state.addresses.get(id))
+  copy error.found(stored.read(private_rows.read_as(member)))
 }

@@ -8,16 +8,23 @@ import server/auth
 import server/config
 import server/http
 import server/members
+import server/private_rows
 import server/saved_state
+import ./access
 import ./accounts
+import ./addresses
 import ./areas
 import ./mapping
 import ./state { admin_role, database }
+
+// An address can only be opened by these, whose own claims say for whom.
+claim never uses private_rows.read_as except [access.address_to_read, access.address_to_change]
 
 fn add_routes(edit router: http.Router<Text>) {
   accounts.add_routes(edit router)
   areas.add_routes(edit router)
   mapping.add_routes(edit router)
+  addresses.add_routes(edit router)
   router.health("/healthz", () => true)
 }
 

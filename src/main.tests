@@ -1,6 +1,7 @@
 // These tests run the real server on a simulated network, disk and clock.
+import json
 import tasks
-import server/scenarios { TestClient, anonymous, as_user, day, wait }
+import server/scenarios { Reply, TestClient, anonymous, as_user, day, wait }
 import ./sample
 
 with scenarios
@@ -74,6 +75,76 @@ test "edits that are made at the same time are all kept" {
     edits = [`{"landmarks":{"tank":null}}`, `{"landmarks":{"blue":null}}`]
     _ = simulate(only: [], () => tasks.map_index(2, at => mo.patch("/areas/kibera/map", edits[at])))
     expect mo.patch("/areas/kibera/map", `{}`).int_at("landmarks") == 3
+  })
+}
+
+// Returns the new address's path.
+fn new_address(customer: TestClient, area: Str = "kibera") -> Text {
+  body = json.object().put("area", area).put("label", "{customer.name} home").finish()
+  "/addresses/{customer.post("/addresses", body).text_at("id")}"
+}
+
+// Answers the question that's being asked.
+fn say(customer: TestClient, address: Str, answer: Str, travelling: Str = "home") -> Reply {
+  question = customer.get(address).text_at("question.id")
+  body = json.object().put("question", question).put("answer", answer).put("travelling", travelling)
+  customer.post("{address}/answers", body.finish())
+}
+
+test "each answer narrows the places, and can be taken back" {
+  with_server(() => {
+    _ = map_area("kibera")
+    ann = sign_up("ann")
+    home = new_address(ann)
+    expect ann.get(home).int_at("places_left") == 13
+    expect say(ann, home, "the mosque").text_at("question.text")
+      == "On your way home, is the mosque on your left or your right?"
+    expect say(ann, home, "right", travelling: "out").int_at("places_left") == 7
+    expect say(ann, home, "1").int_at("places_left") == 6
+    expect say(ann, home, "right").int_at("places_left") == 1
+    expect say(ann, home, "left").json_at("question") == "null"
+
+    undone = ann.delete("{home}/answers/3")
+    expect undone.json_at("answers") == `["passes the mosque","its side, going home: left"]`
+    expect undone.text_at("question.id") == "3-turnings"
+    expect ann.delete("{home}/answers/{each(0, 3)}").status() == 404
+  })
+}
+
+test "an answer that can't be used is refused, and not kept" {
+  with_server(() => {
+    _ = map_area("kibera")
+    ann = sign_up("ann")
+    expect ann.post("/addresses", `{"area":"nowhere","label":"Home"}`).status() == 422
+    home = new_address(ann)
+    expect say(ann, home, "mosk").json_at("suggestions") == `["Makina Mosque"]`
+    expect say(ann, home, "mosque").status() == 200
+    expect say(ann, home, "up").text_at("error") == "not_a_choice"
+    expect say(ann, home, "right").text_at("error") == "nothing_fits"
+    expect ann.get(home).int_at("answers.size") == 1
+  })
+}
+
+test "when a question is answered twice at once, only one answer counts" {
+  with_server(() => {
+    _ = map_area("kibera")
+    ann = sign_up("ann")
+    home = new_address(ann)
+    body = `{"question":"1-landmark","answer":"kiosk"}`
+    statuses =
+      simulate(only: [], () => tasks.map_index(2, _ => ann.post("{home}/answers", body).status()))
+    expect statuses.sorted() == [200, 409] and ann.get(home).int_at("answers.size") == 1
+  })
+}
+
+test "only its owner sees or deletes an address" {
+  with_server(() => {
+    (mapper, ann) = (map_area("kibera"), sign_up("ann"))
+    home = new_address(ann)
+    expect mapper.get(home).status() == 404 and mapper.delete(home).status() == 404
+    expect mapper.get("/addresses").int_at("addresses.size") == 0
+    expect ann.get("/addresses").text_at("addresses.0.label") == "ann home"
+    expect ann.delete(home).status() == 204 and ann.get(home).status() == 404
   })
 }
 

@@ -1,12 +1,16 @@
 // The stored data, and the rules that it follows. Rows are kept in memory, and each change is
 // synced to a log on disk before its response is sent.
 import json { Json }
+import server/private_rows { Private }
 import server/saved_state { Tx }
 import server/store
-import ./names { Name }
+import ./atlas { Atlas }
+import ./names { Name, Slug }
+import ./story { Answer }
 import ./survey { Survey }
 
 pub const admin_role = 1
+const max_addresses = 100  // for each member
 
 // A neighbourhood that's mapped as a whole.
 pub data Area { name: Name }
@@ -16,10 +20,20 @@ pub Duty is Json
 
 pub data Crew { duties: List<Duty> }
 
+pub data Address { area: Slug, label: Name, answers: List<Answer> = [] }
+
+pub data AddressIndexes { owner: store.Index<Text> }
+
+pub AddressIndexes is store.Indexes<Text, Private<Address>> {
+  fn add_keys(edit self, _id: Text, address: Private<Address>) { @owner.add(address.owner) }
+}
+
 pub type State {
   pub areas: store.Table<Text, Area> = store.Table(),
   pub crew: store.Table<(Text, Text), Crew> = store.Table(),  // by member and area
   pub surveys: store.Table<Text, Survey> = store.Table(),     // by area
+  pub addresses: store.Table<Text, Private<Address>, store.InMemory, AddressIndexes> =
+    store.Table(),
 }
 
 pub State is store.Tables
@@ -32,13 +46,20 @@ pub fn State.survey(self, area: Str) -> Survey {
   @surveys.get(area) else panic("an area gets a survey as it's made, and neither is removed")
 }
 
+pub fn State.atlas(self, area: Str) -> Atlas { Atlas(@survey(area)) }
+
+pub fn State.address_ids(self, owner: Str) -> List<Text> {
+  @addresses.all_with_key(it => it.owner, owner).keys()
+}
+
 pub const database = saved_state.Database<State>.new()
 
 // Deletes a removed member's rows. The library calls it as that member.
 pub fn State.remove_member(edit self, edit tx: Tx, _member_id: Str) {
   // A new table won't compile until it's listed here.
-  State { areas: _, crew: _, surveys: _ } = self
+  State { areas: _, crew: _, surveys: _, addresses: _ } = self
   _ = @crew.remove_range(:under(tx.user_id))
+  for id in @address_ids(tx.user_id) { @addresses.remove(id) }
 }
 
 pub State is saved_state.Stored {
@@ -46,7 +67,8 @@ pub State is saved_state.Stored {
 
   // This runs after every change, whichever route made it. If a rule is broken, nothing is saved.
   fn rules(before: State, after: State, edit tx: Tx) {
-    State { areas, crew, surveys } = after  // A new table won't compile until it's listed here.
+    // A new table won't compile until it's listed here.
+    State { areas, crew, surveys, addresses } = after
 
     is_admin = tx.role >= admin_role
     named_by_admin = areas.all_changes(before.areas, (_, _, _) => is_admin)
@@ -69,5 +91,19 @@ pub State is saved_state.Stored {
     })
 
     tx.guard_rule("a saved map has no flaws", usable)
+
+    only_own = addresses.all_old_rows(before.addresses, address => address.owner == tx.user_id)
+      and addresses.all_new_values(
+        before.addresses,
+        address => address.owner,
+        id => id == tx.user_id,
+      )
+    tx.guard_rule("a member changes only their own addresses", only_own)
+
+    tx.guard_rule(
+      "a member has at most 100 addresses",
+      addresses.count_by(it => it.owner, tx.user_id) <= max_addresses,
+      message: "You have too many addresses.",
+    )
   }
 }

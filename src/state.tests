@@ -2,14 +2,19 @@
 // would notice if a rule were weakened or removed.
 import ./sample
 
-// Mo maps Kibera, and Cy delivers there.
+// Mo maps Kibera, and Cy delivers there. Ann has an address.
 fn kibera() -> State {
   var state = State {}
   state.areas.put("kibera", Area { name: "Kibera" })
   state.surveys.put("kibera", sample.survey())
   state.crew.put(("mo", "kibera"), Crew { duties: [:mapper] })
   state.crew.put(("cy", "kibera"), Crew { duties: [:courier] })
+  add_address(edit state, "ann", "home")
   state
+}
+
+fn add_address(edit state: State, owner: Str, id: Str) {
+  state.addresses.put(id, Private(owner, Address { area: "kibera", label: "Home" }))
 }
 
 fn is_allowed(member: Str, make_edit: fn(edit State)) -> Bool {
@@ -38,8 +43,18 @@ test "only an area's mappers change its map, and never to one with a flaw" {
   expect not is_allowed(member, state => state.surveys.put("other", sample.survey()))
 }
 
+test "a member changes only their own addresses, and has at most 100" {
+  member = each("ann", "mo", "root")
+  expect is_allowed(member, state => state.addresses.remove("home")) == (member == "ann")
+  expect is_allowed(member, state => add_address(edit state, member, "home")) == (member == "ann")
+  expect is_allowed(member, state => add_address(edit state, "ann", "new")) == (member == "ann")
+  expect is_allowed("ann", state => for n in 1..100 { add_address(edit state, "ann", "{n}") })
+  expect not is_allowed("ann", state => for n in 1..101 { add_address(edit state, "ann", "{n}") })
+}
+
 test "a removed member's rows are deleted, and nobody else's are" {
   var state = kibera(), tx = saved_state.fake_tx("mo", Moment.epoch())
+  add_address(edit state, "mo", "shop")
   state.remove_member(edit tx, "mo")
-  expect state.crew.all().keys() == [("cy", "kibera")]
+  expect state.crew.all().keys() == [("cy", "kibera")] and state.addresses.all().keys() == ["home"]
 }

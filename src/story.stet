@@ -20,6 +20,26 @@ pub type Answer =
   | nothing_else
   | door(Side?)
 
+pub fn Answer.summary(self) -> Text {
+  match self {
+    :passes(name) => "passes {name}"
+    :side(side) => "its side, going home: {side?.name else "unsure"}"
+    :turnings(count) => if count is some(known) {
+      "turnings after it: {known}"
+    } else {
+      "turnings after it: unsure"
+    }
+    :turn(turn) => "at the next turning, going home: {turn?.name else "unsure"}"
+    :misses(name) => "doesn't pass {name}"
+    :unsure_of(name) => "unsure about {name}"
+    :on_footpath(some(true)) => "on a footpath"
+    :on_footpath(some(false)) => "not on a footpath"
+    :on_footpath(none) => "unsure about the footpath"
+    :nothing_else => "knows no other landmark"
+    :door(side) => "the door's side, going home: {side?.name else "unsure"}"
+  }
+}
+
 // In this and in Story, the outer none means that she hasn't been asked.
 pub data Sighting {
   name: Name,

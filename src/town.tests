@@ -5,7 +5,10 @@ import ./geometry { Point }
 import ./survey { Junction, Landmark, Lane, LaneKind, Survey }
 
 const blocks = 4  // Junctions are 100 m apart, and there are this many each way.
-const names: List<Text> = ["Kiosk", "Blue Kiosk", "Mosque", "Old Mosque", "Well", "School", "Clinic"]
+
+const names: List<Text> = [
+  "Kiosk", "Blue Kiosk", "Mosque", "Old Mosque", "Well", "School", "Clinic",
+]
 
 // Directions go anticlockwise from east, so adding 1 turns left.
 const steps: List<(Int, Int)> = [(1, 0), (0, 1), (-1, 0), (0, -1)]
@@ -51,7 +54,12 @@ pub fn random_town(edit rng: random.Rng) -> Town {
 }
 
 fn Town.build(edit self, edit rng: random.Rng, corner: Corner, way: Int, kind: LaneKind) {
-  (from, direction) = if rng.below(2) == 0 { (corner, way) } else { (corner.next(way), (way + 2) % 4) }
+  (from, direction) = if rng.below(2) == 0 {
+    (corner, way)
+  } else {
+    (corner.next(way), (way + 2) % 4)
+  }
+
   var sights = List<Sight>()
   for metres in [30, 70, 70] {
     if rng.below(3) > 0 { continue }
@@ -67,10 +75,18 @@ pub fn Town.survey(self) -> Survey {
   var survey = Survey {}
   for street in @streets {
     for corner in [street.from, street.to()] {
-      survey.junctions[corner.id()] = Junction { at: Point { east: 100 * corner.x, north: 100 * corner.y } }
+      survey.junctions[corner.id()] = Junction {
+        at: Point { east: 100 * corner.x, north: 100 * corner.y },
+      }
     }
 
-    survey.lanes[street.id] = Lane { from: street.from.id(), to: street.to().id(), kind: street.kind, name: some(street.id) }
+    survey.lanes[street.id] = Lane {
+      from: street.from.id(),
+      to: street.to().id(),
+      kind: street.kind,
+      name: some(street.id),
+    }
+
     for at, sight in street.sights {
       survey.landmarks["{street.id}-{at}"] = Landmark {
         name: sight.name,
@@ -125,7 +141,13 @@ pub fn Town.random_journey(self, edit rng: random.Rng) -> Journey {
 
     if is_last {
       door_to = (facing + 1 + 2 * rng.below(2)) % 4
-      return Journey { events, street, metres: if is_forward { gone } else { 100 - gone }, facing, door_to }
+      return Journey {
+        events,
+        street,
+        metres: if is_forward { gone } else { 100 - gone },
+        facing,
+        door_to,
+      }
     }
 
     visited.push(corner)

@@ -1,0 +1,159 @@
+// The routes by which a customer sets up her address.
+import error
+import json { Json }
+import server/http { Created, Reply, Request, Response, SignedIn }
+import server/private_rows { Private }
+import server/verbs { Verbs }
+import ./access
+import ./atlas { Atlas }
+import ./interview { Progress, Travelling }
+import ./names { Name, Slug }
+import ./state { Address, database }
+
+pub fn add_routes(edit router: http.Router<Text>) {
+  router.read("GET /addresses", list)
+  router.write("DELETE /addresses/:id", delete)
+
+  // These search the area's map.
+  router.with(http.Options { cpu: 2s }, group => {
+    group.write("POST /addresses", create)
+    group.read("GET /addresses/:id", show)
+    group.write("POST /addresses/:id/answers", answer)
+    group.write("DELETE /addresses/:id/answers/:number", take_back)
+  })
+}
+
+data QuestionReply { id: Text, text: Text, choices: List<Text> }
+
+data AddressReply {
+  id: Text,
+  area: Text,
+  label: Text,
+  answers: List<Text>,
+  places_left: Int,
+  question: QuestionReply?,
+}
+
+AddressReply is Json { writes_null = true }
+
+fn reply(id: Str, address: Address, atlas: Atlas, progress: Progress) -> AddressReply {
+  AddressReply {
+    id,
+    area: address.area,
+    label: address.label,
+    answers: address.answers.map(answer => answer.summary()),
+    places_left: progress.findings.places.size,
+    question: progress.question.map(question => QuestionReply {
+      id: question.id(address.answers.size),
+      text: question.wording(atlas),
+      choices: question.choices(),
+    }),
+  }
+}
+
+fn current_reply(id: Str, address: Address, atlas: Atlas) -> AddressReply {
+  reply(id, address, atlas, interview.progress(atlas, address.answers))
+}
+
+data ListedAddress { id: Text, area: Text, label: Text }
+data AddressesReply is Json { addresses: List<ListedAddress> }
+
+fn list(caller: SignedIn<Text>, request: Request) -> AddressesReply {
+  database.read(request, state => {
+    var addresses = List<ListedAddress>()
+    for id in state.address_ids(caller.id) {
+      address = access.address_to_read(state, caller, id)
+      addresses.push(ListedAddress { id, area: address.area, label: address.label })
+    }
+
+    AddressesReply { addresses }
+  })
+}
+
+fn show(caller: SignedIn<Text>, request: Request, id: Str) -> AddressReply {
+  database.read(request, state => {
+    address = access.address_to_read(state, caller, id)
+    current_reply(id, address, state.atlas(address.area))
+  })
+}
+
+data NewAddress is Json { area: Slug, label: Name }
+
+fn create(caller: SignedIn<Text>, request: Request, new: NewAddress) -> Response {
+  database.write(request, caller, (state, tx) => {
+    if not state.areas.has(new.area) {
+      fail error.new(422, "There's no such area.", code: "unknown_area")
+    }
+
+    id = tx.new_id()
+    address = Address { area: new.area, label: new.label }
+    state.addresses.insert(id, Private(tx.user_id, address))
+    Created(current_reply(id, address, state.atlas(address.area))).respond()
+  })
+}
+
+fn delete(caller: SignedIn<Text>, request: Request, id: Str) -> Response {
+  database.write(request, caller, (state, tx) => {
+    _ = access.address_to_change(state, tx, id)
+    state.addresses.remove(id)
+    http.empty(204)
+  })
+}
+
+// Questions ask about the way home, so that's the direction unless she states the other.
+data NewAnswer is Json { question: Text, answer: Text, travelling: Travelling = :home }
+data UnknownLandmark is Json { error: Text, message: Text, suggestions: List<Text> }
+
+fn answer(caller: SignedIn<Text>, request: Request, id: Str, new: NewAnswer) -> Response {
+  database.write(request, caller, (state, tx) => {
+    var address = access.address_to_change(state, tx, id)
+    atlas = state.atlas(address.area)
+    question = interview.progress(atlas, address.answers).question else fail wrong_question()
+    if question.id(address.answers.size) != new.question { fail wrong_question() }
+
+    heard = question.hear(atlas, new.answer, new.travelling) catch misheard {
+      match misheard {
+        :not_a_choice =>
+          fail error.new(422, "Answer with one of the choices.", code: "not_a_choice")
+        :unknown_landmark => return unknown_landmark(atlas, new.answer)
+      }
+    }
+
+    address.answers.push(heard)
+    progress = interview.progress(atlas, address.answers)
+    if progress.findings.places.is_empty() {
+      fail error.conflict(
+        "No place on the map fits that. Check it, say that you're unsure, or take back an earlier answer.",
+        code: "nothing_fits",
+      )
+    }
+
+    state.addresses.put(id, Private(tx.user_id, address))
+    http.json_of(200, reply(id, address, atlas, progress))
+  })
+}
+
+fn wrong_question() -> error.Error {
+  error.conflict("That isn't the question that's being asked now.", code: "wrong_question")
+}
+
+fn unknown_landmark(atlas: Atlas, said: Str) -> Response {
+  refusal = UnknownLandmark {
+    error: "unknown_landmark",
+    message: "That landmark isn't on the map. Try another name, or another landmark.",
+    suggestions: if Name.of(said.trim()) is some(name) { atlas.suggestions(name) } else { [] },
+  }
+
+  http.json(422, json.encode(refusal))
+}
+
+// Later answers go too, since their questions depended on this one.
+fn take_back(caller: SignedIn<Text>, request: Request, id: Str, number: Int) -> Response {
+  database.write(request, caller, (state, tx) => {
+    var address = access.address_to_change(state, tx, id)
+    if not 1 <= number <= address.answers.size { fail error.not_found() }
+    address.answers.truncate(number - 1)
+    state.addresses.put(id, Private(tx.user_id, address))
+    http.json_of(200, current_reply(id, address, state.atlas(address.area)))
+  })
+}
