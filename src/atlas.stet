@@ -1,28 +1,56 @@
 // An area's map, prepared for one request's questions.
 import text_search
 import unicode
+import ./geometry { Side }
 import ./names { Slug }
 import ./network { Network }
-import ./survey { Landmark, Survey }
+import ./survey { Landmark, Leg, Survey }
 
 pub type Atlas {
   pub readonly survey: Survey,
   pub readonly network: Network,
   names: List<(Slug, List<Text>)>,  // the words of each landmark's name, and of each nickname
+  on_lane: Map<Text, List<Slug>>,   // each lane's landmarks
+  exits: Map<Text, List<Leg>>,
 }
 
 pub fn Atlas.new(take survey: Survey) -> Atlas {
-  var names = List<(Slug, List<Text>)>()
+  var names = List<(Slug, List<Text>)>(), on_lane = Map<Text, List<Slug>>()
   for id, landmark in survey.landmarks {
+    on_lane.get_or_insert(landmark.lane, []).push(id)
     names.push((id, words_of(landmark.name)))
     for nickname in landmark.nicknames { names.push((id, words_of(nickname))) }
   }
 
-  Atlas { network: Network.of(survey), survey, names }
+  Atlas { network: Network.of(survey), exits: survey.exits(), survey, names, on_lane }
 }
 
 pub fn Atlas.landmark(self, id: Str) -> read Landmark {
   @survey.landmarks.get(id) else panic("a landmark's id comes from the same survey")
+}
+
+pub fn Atlas.exits_from(self, junction: Str) -> [Leg] {
+  @exits.get(junction) else panic("a lane's end has an exit")
+}
+
+// A landmark, as someone who travels along a leg finds it.
+pub data Sight { id: Slug, name: Text, metres: Int, side: Side }
+
+// The landmarks along a leg, in the order that they're passed.
+pub fn Atlas.sights(self, leg: Leg) -> List<Sight> {
+  length = @survey.length(leg.lane)
+  ids = @on_lane.get(leg.lane) else return []
+  sights = ids.map(id => {
+    Landmark { name, metres, side, .. } = @landmark(id)
+    Sight {
+      id,
+      name,
+      metres: if leg.is_forward { metres } else { length - metres },
+      side: side.facing(leg.is_forward),
+    }
+  })
+
+  sights.sorted_by(sight => sight.metres)
 }
 
 // Every landmark that has all of these words in one of its names. An exact match doesn't win, since

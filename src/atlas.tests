@@ -26,3 +26,9 @@ test "an unknown name gets suggestions" {
   expect atlas.suggestions("big mosk") == ["Makina Mosque"]
   expect atlas.suggestions("church").is_empty()
 }
+
+test "a leg's landmarks are given as its traveller finds them" {
+  sights = Atlas(sample.survey()).sights(Leg { lane: "tank-lane", is_forward: false })
+  expect sights.map(sight => "{sight.id} {sight.metres} {sight.side}")
+    == ["blue 30 left", "tank 60 right"]
+}
