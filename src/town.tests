@@ -26,6 +26,10 @@ pub data Street { id: Text, from: Corner, direction: Int, kind: LaneKind, sights
 
 pub fn Street.to(self) -> Corner { @from.next(@direction) }
 
+pub fn Street.direction_from(self, corner: Corner) -> Int {
+  if corner == @from { @direction } else { (@direction + 2) % 4 }
+}
+
 pub data Town { streets: List<Street> }
 
 pub fn Town.streets_at(self, corner: Corner) -> List<Street> {
@@ -126,7 +130,7 @@ pub fn Town.random_journey(self, edit rng: random.Rng) -> Journey {
     exits = @streets_at(corner).filter(street => came?.0 != street.id)
     street = exits[rng.below(exits.size)]
     is_forward = street.from == corner
-    facing = if is_forward { street.direction } else { (street.direction + 2) % 4 }
+    facing = street.direction_from(corner)
     if came is some((_, was_facing)) and exits.size > 1 {
       events.push(Event { name: none, side: side_of(facing, was_facing) })
     }

@@ -1,0 +1,178 @@
+// Putting a route into words. Every left and right is for someone who is following it.
+import json { Json }
+import ./atlas { Atlas, Sight }
+import ./geometry { Side, Turn }
+import ./network { Stretch }
+import ./route { Route }
+import ./survey { Leg, Survey }
+
+pub type Means = motorcycle | foot
+
+// One lane of the route, which goes between the junctions `from` and `to`. `landmarks` has the ids
+// of those that the text mentions, for a courier's corrections.
+pub data Step {
+  lane: Text,
+  from: Text,
+  to: Text,
+  by: Means,
+  turn: Turn?,
+  metres: Int,
+  landmarks: List<Text>,
+  text: Text,
+}
+
+pub data MotorcycleStop { junction: Text, metres_on_foot: Int }
+
+// The steps end where the door's stretch begins, and the door is within `door_within_metres` of
+// there. `motorcycle_stop` is none if a motorcycle can go all the way.
+pub data Directions {
+  main_road: Text,
+  steps: List<Step>,
+  door_within_metres: Int,
+  door_side: Side?,
+  motorcycle_stop: MotorcycleStop?,
+  motorcycle: Text,
+}
+
+pub Directions is Json { writes_null = true }
+pub Step is Json { writes_null = true }
+
+// The route has to be sound on this map. `side` is for someone who goes forward along the lane.
+pub fn describe(atlas: Atlas, route: Route, stretch: Stretch, side: Side?) -> Directions {
+  last = route.legs[route.legs.size - 1]
+  door_side = side.map(known => known.facing(last.is_forward))
+  door_within_metres = stretch.to_metres - stretch.from_metres
+  var steps = List<Step>()
+  for at, leg in route.legs {
+    is_last = at == route.legs.size - 1
+    metres = if is_last {
+      metres_to_stretch(atlas.survey, leg, stretch)
+    } else {
+      atlas.survey.length(leg.lane)
+    }
+
+    var words = Words { metres }
+    if at == route.ridden { words.say("Stop the motorcycle here, and go on by foot.") }
+    if at == 0 {
+      words.start(atlas, leg, is_last)
+    } else {
+      words.enter(atlas, route.legs[at - 1], leg)
+    }
+
+    if is_last { words.arrive(atlas, leg, door_within_metres, door_side) }
+    steps.push(Step {
+      lane: leg.lane,
+      from: atlas.survey.start_of(leg),
+      to: atlas.survey.end_of(leg),
+      by: if at < route.ridden { :motorcycle } else { :foot },
+      turn: words.turn,
+      metres: words.metres,
+      landmarks: words.landmarks,
+      text: words.sentences.join(" "),
+    })
+  }
+
+  motorcycle_stop = steps.get(route.ridden).map(step => MotorcycleStop {
+    junction: step.from,
+    metres_on_foot: steps[route.ridden..].sum(walked => walked.metres) + door_within_metres,
+  })
+
+  Directions {
+    main_road: lane_name(atlas.survey, route.legs[0]),
+    motorcycle: match motorcycle_stop {
+      some(stop) => "A motorcycle must stop after step {route.ridden}. The door is up to {stop.metres_on_foot} m further, on foot."
+      none => "A motorcycle can go all the way to the door."
+    },
+    steps,
+    door_within_metres,
+    door_side,
+    motorcycle_stop,
+  }
+}
+
+fn metres_to_stretch(survey: Survey, leg: Leg, stretch: Stretch) -> Int {
+  if leg.is_forward { stretch.from_metres } else { survey.length(leg.lane) - stretch.to_metres }
+}
+
+// A step that's being written. `metres` is how far it goes.
+type Words {
+  metres: Int,
+  turn: Turn? = none,
+  landmarks: List<Text> = [],
+  sentences: List<Text> = [],
+}
+
+fn Words.say(edit self, take sentence: Text) { @sentences.push(sentence) }
+
+fn Words.mention(edit self, sight: Sight) -> Text {
+  @landmarks.push(sight.id)
+  "{sight.name} on your {sight.side}"
+}
+
+// A landmark is easier to find than a junction, so this starts at one if it can.
+fn Words.start(edit self, atlas: Atlas, leg: Leg, is_last: Bool) {
+  road = lane_name(atlas.survey, leg)
+  sight = best_sight(atlas, leg, @metres)
+  if sight is some(landmark) and not is_last {
+    @metres -= landmark.metres
+    is_straight = atlas.survey.lane(leg.lane).bends.is_empty()
+    heading: Text = if is_straight { " {atlas.survey.heading_into(leg).compass()}" } else { "" }
+    @say("Start on {road} with {@mention(landmark)}, and go {@metres} m{heading}.")
+  } else {
+    junction = atlas.survey.start_of(leg)
+    name = atlas.survey.junction(junction).name else "the {junction} junction"
+    @say("Start on {road} at {name}, heading {atlas.survey.heading_into(leg).compass()}.")
+    @go(atlas, leg)
+  }
+}
+
+fn Words.enter(edit self, atlas: Atlas, came: Leg, leg: Leg) {
+  junction = atlas.survey.start_of(leg)
+  (before, after) = (atlas.survey.heading_out_of(came), atlas.survey.heading_into(leg))
+  turn = Turn.between(before, after)
+  @turn = turn
+
+  place: Text = if atlas.survey.junction(junction).name is some(name) { " at {name}" } else { "" }
+  verb: Text = if turn is :straight { "Go straight on" } else { "Turn {turn}" }
+  @say("{verb}{place} into {lane_name(atlas.survey, leg)}.")
+
+  // If the same words could mean another lane, this says which.
+  others = atlas.exits_from(junction)
+    .filter(exit => exit.lane != came.lane and exit.lane != leg.lane)
+    .map(exit => atlas.survey.heading_into(exit))
+  if others.any(other => turn.describes(before, other)) {
+    position = others.count(other => before.sees_left_of(other, after)) + 1
+    @say("Of the {others.size + 1} ways on, it's number {position} from your left.")
+  }
+
+  @go(atlas, leg)
+}
+
+fn Words.go(edit self, atlas: Atlas, leg: Leg) {
+  if @metres == 0 { return }
+  match best_sight(atlas, leg, @metres) {
+    none => @say("Go {@metres} m.")
+    some(sight) if sight.metres == @metres => @say("Go {@metres} m, to {@mention(sight)}.")
+    some(sight) => @say("Go {@metres} m, passing {@mention(sight)} after {sight.metres} m.")
+  }
+}
+
+fn Words.arrive(edit self, atlas: Atlas, leg: Leg, within: Int, door_side: Side?) {
+  side: Text = if door_side is some(known) { "on your {known}" } else { "on one side or the other" }
+  var limit = ""
+  if atlas.sights(leg).first_where(sight => sight.metres >= @metres + within) is some(sight) {
+    limit = ", before {@mention(sight)}"
+  }
+
+  @say("The door is {side} within the next {within} m{limit}.")
+}
+
+// The last landmark in the first `metres` of a leg, since it's nearest to what comes next.
+fn best_sight(atlas: Atlas, leg: Leg, metres: Int) -> Sight? {
+  copy try atlas.sights(leg).last_where(sight => sight.metres <= metres)
+}
+
+fn lane_name(survey: Survey, leg: Leg) -> Text {
+  lane = survey.lane(leg.lane)
+  lane.name else if lane.kind is :footpath { "a footpath" } else { "an unnamed lane" }
+}
