@@ -1,0 +1,70 @@
+// The places and routes that an address was saved with, and how they read on today's map.
+import json { Json }
+import ./atlas { Atlas }
+import ./directions { Directions }
+import ./geometry { Point, Side }
+import ./network { Stretch }
+import ./route { Planner, Route }
+import ./story { Findings, Place }
+
+// No place is ever left out, so an address that has more than this isn't saved.
+pub const max_places = 50
+
+// `shape` is the lane as it was drawn then. If that changes, the stretch may be somewhere else.
+pub data SavedPlace { stretch: Stretch, side: Side?, shape: List<Point>, route: Route }
+
+pub data Saved { places: List<SavedPlace> }
+
+pub type Unsavable = nothing_fits | too_many_places
+
+pub fn Saved.of(atlas: Atlas, findings: Findings) -> Saved {
+  if findings.places.is_empty() { fail Unsavable.nothing_fits }
+  if findings.places.size > max_places { fail Unsavable.too_many_places }
+
+  planner = Planner(atlas.survey)
+  Saved { places: findings.places.map(place => save_place(atlas, planner, place)) }
+}
+
+fn save_place(atlas: Atlas, planner: Planner, place: Place) -> SavedPlace {
+  stretch = atlas.network.stretches[place.stretch]
+  SavedPlace {
+    stretch,
+    side: place.side,
+    shape: atlas.survey.shape(stretch.lane),
+    route: planner.route_to(atlas, stretch),
+  }
+}
+
+pub type Status = certain | uncertain
+
+// A place has no directions if its lane has been redrawn or removed.
+pub data ListedPlace { stretch: Stretch, directions: Directions? }
+pub ListedPlace is Json { writes_null = true }
+
+pub data Sheet is Json { status: Status, is_out_of_date: Bool, places: List<ListedPlace> }
+
+// What a courier is given.
+pub fn Saved.sheet(self, atlas: Atlas) -> Sheet {
+  planner = Planner(atlas.survey)
+  places = @places.map(place => list_place(atlas, planner, place))
+  Sheet {
+    status: if places.size == 1 { :certain } else { :uncertain },
+    is_out_of_date: places.any(place => place.directions is none),
+    places,
+  }
+}
+
+fn list_place(atlas: Atlas, planner: Planner, place: SavedPlace) -> ListedPlace {
+  route = place.route_today(atlas, planner)
+  ListedPlace {
+    stretch: place.stretch,
+    directions: route.map(way => directions.describe(atlas, way, place.stretch, place.side)),
+  }
+}
+
+// The saved route is kept for as long as it can be followed.
+fn SavedPlace.route_today(self, atlas: Atlas, planner: Planner) -> Route? {
+  lane = @stretch.lane
+  if not atlas.survey.lanes.has(lane) or atlas.survey.shape(lane) != @shape { return none }
+  if @route.is_sound(atlas.survey, lane) { @route } else { planner.route_to(atlas, @stretch) }
+}
