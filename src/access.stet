@@ -3,6 +3,7 @@ import error
 import server/http { SignedIn }
 import server/private_rows
 import server/saved_state { Tx }
+import ./saved { Saved }
 import ./state { Address, Duty, State }
 
 // Fails unless the area exists and the member has this duty in it.
@@ -31,4 +32,22 @@ pub fn address_to_change(state: State, tx: Tx, id: Str) -> Address {
 fn own_address(state: State, member: Str, id: Str) -> Address {
   stored = error.found(state.addresses.get(id))
   copy error.found(stored.read(private_rows.read_as(member)))
+}
+
+// The part of an address that a courier may see.
+pub data Delivery { area: Text, saved: Saved? }
+
+// A courier has to be given the id, since nothing lists other people's addresses.
+pub fn delivery(state: State, caller: SignedIn<Text>, id: Str) -> Delivery {
+  claim if succeeds {
+    state.addresses.row(id)?.owner == caller.id or state.has_duty(caller.id, result.area, :courier)
+  }
+
+  stored = error.found(state.addresses.get(id))
+  Address { area, saved, .. } = own_address(state, stored.owner, id)
+  if stored.owner != caller.id and not state.has_duty(caller.id, area, :courier) {
+    fail error.not_found()
+  }
+
+  Delivery { area, saved }
 }

@@ -30,6 +30,7 @@ data AddressReply {
   area: Text,
   label: Text,
   answers: List<Text>,
+  is_saved: Bool,
   places_left: Int,
   question: QuestionReply?,
 }
@@ -42,6 +43,7 @@ fn reply(id: Str, address: Address, atlas: Atlas, progress: Progress) -> Address
     area: address.area,
     label: address.label,
     answers: address.answers.map(answer => answer.summary()),
+    is_saved: address.saved is not none,
     places_left: progress.findings.places.size,
     question: progress.question.map(question => QuestionReply {
       id: question.id(address.answers.size),

@@ -14,17 +14,23 @@ import ./access
 import ./accounts
 import ./addresses
 import ./areas
+import ./deliveries
 import ./mapping
 import ./state { admin_role, database }
 
 // An address can only be opened by these, whose own claims say for whom.
-claim never uses private_rows.read_as except [access.address_to_read, access.address_to_change]
+claim never uses private_rows.read_as except [
+  access.address_to_read,
+  access.address_to_change,
+  access.delivery,
+]
 
 fn add_routes(edit router: http.Router<Text>) {
   accounts.add_routes(edit router)
   areas.add_routes(edit router)
   mapping.add_routes(edit router)
   addresses.add_routes(edit router)
+  deliveries.add_routes(edit router)
   router.health("/healthz", () => true)
 }
 

@@ -1,7 +1,7 @@
 // These tests run the real server on a simulated network, disk and clock.
 import json
 import tasks
-import server/scenarios { Reply, TestClient, anonymous, as_user, day, wait }
+import server/scenarios { Reply, TestClient, anonymous, as_user, day, kill, start, wait }
 import ./sample
 
 with scenarios
@@ -145,6 +145,72 @@ test "only its owner sees or deletes an address" {
     expect mapper.get("/addresses").int_at("addresses.size") == 0
     expect ann.get("/addresses").text_at("addresses.0.label") == "ann home"
     expect ann.delete(home).status() == 204 and ann.get(home).status() == 404
+  })
+}
+
+fn new_courier(name: Str, area: Str = "kibera") -> TestClient {
+  courier = sign_up(name)
+  expect log_in("root").put("/areas/{area}/crew/{name}", `{"duties":["courier"]}`).status() == 204
+  courier
+}
+
+// Saves a door on school-lane, and returns the address's path.
+fn save_school_address(customer: TestClient, area: Str = "kibera") -> Text {
+  home = new_address(customer, area)
+  for answer in ["mosque", "left", "1", "right", "left"] { _ = say(customer, home, answer) }
+
+  expect customer.put("{home}/directions", "").text_at("status") == "certain"
+  home
+}
+
+test "saved directions outlast a crash, and only the area's couriers see them" {
+  with_server(() => {
+    (mapper, _) = (map_area("kibera"), map_area("mathare"))
+    (ann, cy, far) = (sign_up("ann"), new_courier("cy"), new_courier("far", "mathare"))
+    home = save_school_address(ann)
+    kill()
+    start([])
+
+    sheet = cy.get("{home}/directions")
+    expect sheet.text_at("places.0.directions.main_road") == "Ngong Road"
+    expect sheet.text_at("places.0.directions.steps.2.text")
+      == "Turn right into an unnamed lane. The door is on your left within the next 100 m."
+    expect not sheet.contains("ann home") and cy.get(home).status() == 404
+    expect cy.put("{home}/directions", "").status() == 404
+    expect far.get("{home}/directions").status() == 404
+    expect mapper.get("{home}/directions").status() == 404
+
+    _ = log_in("root").put("/areas/kibera/crew/cy", `{"duties":[]}`)
+    expect cy.get("{home}/directions").status() == 404
+  })
+}
+
+test "an uncertain address stays as it was saved until she saves again" {
+  with_server(() => {
+    _ = map_area("kibera")
+    ann = sign_up("ann")
+    home = new_address(ann)
+    expect ann.get("{home}/directions").text_at("error") == "not_saved"
+    for answer in ["mosque", "left", "1"] { _ = say(ann, home, answer) }
+
+    sheet = ann.put("{home}/directions", "")
+    expect sheet.text_at("status") == "uncertain" and sheet.int_at("places.size") == 6
+    _ = say(ann, home, "left")
+    expect ann.get("{home}/directions").body == sheet.body
+    expect ann.put("{home}/directions", "").text_at("status") == "certain"
+  })
+}
+
+test "saving again mends an address whose lane was redrawn" {
+  with_server(() => {
+    (mapper, ann) = (map_area("kibera"), sign_up("ann"))
+    home = save_school_address(ann)
+    _ = mapper.patch(
+      "/areas/kibera/map",
+      `{"junctions":{"school":{"at":{"east":150,"north":100}}}}`,
+    )
+    expect ann.get("{home}/directions").json_at("is_out_of_date") == "true"
+    expect ann.put("{home}/directions", "").int_at("places.0.directions.door_within_metres") == 50
   })
 }
 

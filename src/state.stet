@@ -6,6 +6,7 @@ import server/saved_state { Tx }
 import server/store
 import ./atlas { Atlas }
 import ./names { Name, Slug }
+import ./saved { Saved }
 import ./story { Answer }
 import ./survey { Survey }
 
@@ -20,7 +21,7 @@ pub Duty is Json
 
 pub data Crew { duties: List<Duty> }
 
-pub data Address { area: Slug, label: Name, answers: List<Answer> = [] }
+pub data Address { area: Slug, label: Name, answers: List<Answer> = [], saved: Saved? = none }
 
 pub data AddressIndexes { owner: store.Index<Text> }
 

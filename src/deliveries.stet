@@ -1,0 +1,49 @@
+// The routes that save an address's directions, and give them to couriers.
+import error
+import server/http { Request, Response, SignedIn }
+import server/private_rows { Private }
+import server/verbs { Verbs }
+import ./access
+import ./saved { Saved, Sheet, max_places }
+import ./state { database }
+import ./story { Story }
+
+pub fn add_routes(edit router: http.Router<Text>) {
+  router.with(http.Options { cpu: 2s }, group => {
+    group.write("PUT /addresses/:id/directions", save)
+    group.read("GET /addresses/:id/directions", show)
+  })
+}
+
+// She may save at any point in the interview, and later answers change nothing until she saves
+// again.
+fn save(caller: SignedIn<Text>, request: Request, id: Str) -> Response {
+  database.write(request, caller, (state, tx) => {
+    var address = access.address_to_change(state, tx, id)
+    atlas = state.atlas(address.area)
+    saved = Saved.of(atlas, Story.of(address.answers).findings(atlas)) catch reason {
+      fail match reason {
+        :nothing_fits =>
+          error.conflict("No place on the map fits now. Take back an answer.", code: "nothing_fits")
+        :too_many_places => error.conflict(
+          "Over {max_places} places fit. Answer more questions.",
+          code: "too_many_places",
+        )
+      }
+    }
+
+    response = http.json_of(200, saved.sheet(atlas))
+    address.saved = saved
+    state.addresses.put(id, Private(tx.user_id, address))
+    response
+  })
+}
+
+fn show(caller: SignedIn<Text>, request: Request, id: Str) -> Sheet {
+  database.read(request, state => {
+    delivery = access.delivery(state, caller, id)
+    saved = delivery.saved
+      else fail error.conflict("The address hasn't been saved yet.", code: "not_saved")
+    saved.sheet(state.atlas(delivery.area))
+  })
+}
