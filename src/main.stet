@@ -14,6 +14,7 @@ import ./access
 import ./accounts
 import ./addresses
 import ./areas
+import ./corrections
 import ./deliveries
 import ./mapping
 import ./state { admin_role, database }
@@ -31,6 +32,7 @@ fn add_routes(edit router: http.Router<Text>) {
   mapping.add_routes(edit router)
   addresses.add_routes(edit router)
   deliveries.add_routes(edit router)
+  corrections.add_routes(edit router)
   router.health("/healthz", () => true)
 }
 
@@ -44,7 +46,11 @@ fn main() {
   host = settings.host("HOST") else "127.0.0.1"
   port = settings.port("PORT") else 8080
 
-  http_config = http.Config { max_body: 65_536, staff_role: admin_role, logged_params: ["area"] }
+  http_config = http.Config {
+    max_body: 65_536,
+    staff_role: admin_role,
+    logged_params: ["area", "landmark"],
+  }
 
   // Check the settings first, since opening the data may upgrade it, and that can't be undone.
   http_config.validate(host)

@@ -214,6 +214,40 @@ test "saving again mends an address whose lane was redrawn" {
   })
 }
 
+fn correct(courier: TestClient, landmark: Str, area: Str = "kibera") -> Reply {
+  courier.post("/areas/{area}/landmarks/{landmark}/corrections", `{"fault":"gone"}`)
+}
+
+test "each courier lowers a landmark's trust once, even if they all report together" {
+  with_server(() => {
+    mapper = map_area("kibera")
+    (cy, di) = (new_courier("cy"), new_courier("di"))
+    expect correct(mapper, "mosque").status() == 403 and correct(cy, "church").status() == 404
+    expect correct(cy, "tank").int_at("trust") == 50
+    _ = simulate(
+      only: [],
+      () => tasks.map_index(4, at => correct(if at < 2 { cy } else { di }, "mosque")),
+    )
+    expect cy.delete("/me").status() == 204
+    expect mapper.get("/areas/kibera/corrections").json_at("landmarks.0")
+      == `{"landmark":"mosque","trust":25,"is_doubted":true,"faults":["gone","gone"]}`
+  })
+}
+
+test "corrections last until a mapper clears them or removes the landmark" {
+  with_server(() => {
+    (mapper, cy) = (map_area("kibera"), new_courier("cy"))
+    for landmark in ["mosque", "tank", "blue"] { _ = correct(cy, landmark) }
+
+    expect cy.delete("/areas/kibera/landmarks/mosque/corrections").status() == 403
+    expect mapper.delete("/areas/kibera/landmarks/mosque/corrections").status() == 204
+    _ = mapper.patch("/areas/kibera/map", `{"landmarks":{"tank":null}}`)
+    _ = mapper.patch("/areas/kibera/map", sample.map_json)
+    left = mapper.get("/areas/kibera/corrections")
+    expect left.int_at("landmarks.size") == 1 and left.text_at("landmarks.0.landmark") == "blue"
+  })
+}
+
 test "an old session needs the password to delete the account" {
   with_server(() => {
     ann = sign_up("ann")

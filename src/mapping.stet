@@ -33,6 +33,11 @@ fn edit_map(caller: SignedIn<Text>, request: Request, area: Slug, changes: Chang
       fail error.with_field(refusal, flaw.item)
     }
 
+    // A new landmark that reuses the id mustn't inherit these.
+    for id, change in changes.landmarks {
+      if change is none { state.clear_corrections(area, id) }
+    }
+
     totals = Totals {
       junctions: survey.junctions.size,
       lanes: survey.lanes.size,

@@ -29,12 +29,21 @@ pub AddressIndexes is store.Indexes<Text, Private<Address>> {
   fn add_keys(edit self, _id: Text, address: Private<Address>) { @owner.add(address.owner) }
 }
 
+// How a landmark misled a courier.
+pub type Fault = gone | wrong_side | wrong_place | easily_confused
+pub Fault is Json
+
+pub data Correction { fault: Fault }
+
 pub type State {
   pub areas: store.Table<Text, Area> = store.Table(),
   pub crew: store.Table<(Text, Text), Crew> = store.Table(),  // by member and area
   pub surveys: store.Table<Text, Survey> = store.Table(),     // by area
   pub addresses: store.Table<Text, Private<Address>, store.InMemory, AddressIndexes> =
     store.Table(),
+
+  // By area, landmark and courier, so each courier counts once.
+  pub corrections: store.Table<(Text, Text, Text), Correction> = store.Table(),
 }
 
 pub State is store.Tables
@@ -47,6 +56,20 @@ pub fn State.survey(self, area: Str) -> Survey {
   @surveys.get(area) else panic("an area gets a survey as it's made, and neither is removed")
 }
 
+// How many couriers have corrected each landmark, if any have.
+pub fn State.couriers_misled(self, area: Str) -> Map<Text, Size> {
+  var counts = Map<Text, Size>()
+  for (_, landmark, _) in @corrections.all().under(area).keys() {
+    counts.get_or_insert(landmark, 0) += 1
+  }
+
+  counts
+}
+
+pub fn State.clear_corrections(edit self, area: Str, landmark: Str) {
+  _ = @corrections.remove_range(:under((area, landmark)))
+}
+
 pub fn State.atlas(self, area: Str) -> Atlas { Atlas(@survey(area)) }
 
 pub fn State.address_ids(self, owner: Str) -> List<Text> {
@@ -55,10 +78,11 @@ pub fn State.address_ids(self, owner: Str) -> List<Text> {
 
 pub const database = saved_state.Database<State>.new()
 
-// Deletes a removed member's rows. The library calls it as that member.
+// Deletes a removed member's rows, apart from their corrections, which are about the map. The
+// library calls it as that member.
 pub fn State.remove_member(edit self, edit tx: Tx, _member_id: Str) {
   // A new table won't compile until it's listed here.
-  State { areas: _, crew: _, surveys: _, addresses: _ } = self
+  State { areas: _, crew: _, surveys: _, addresses: _, corrections: _ } = self
   _ = @crew.remove_range(:under(tx.user_id))
   for id in @address_ids(tx.user_id) { @addresses.remove(id) }
 }
@@ -69,7 +93,7 @@ pub State is saved_state.Stored {
   // This runs after every change, whichever route made it. If a rule is broken, nothing is saved.
   fn rules(before: State, after: State, edit tx: Tx) {
     // A new table won't compile until it's listed here.
-    State { areas, crew, surveys, addresses } = after
+    State { areas, crew, surveys, addresses, corrections } = after
 
     is_admin = tx.role >= admin_role
     named_by_admin = areas.all_changes(before.areas, (_, _, _) => is_admin)
@@ -100,6 +124,18 @@ pub State is saved_state.Stored {
         id => id == tx.user_id,
       )
     tx.guard_rule("a member changes only their own addresses", only_own)
+
+    rightly_corrected = corrections.all_changes(
+      before.corrections,
+      ((area, _, courier), _, now) => {
+        if now is none {
+          before.has_duty(tx.user_id, area, :mapper)
+        } else {
+          courier == tx.user_id and before.has_duty(courier, area, :courier)
+        }
+      },
+    )
+    tx.guard_rule("couriers correct in their own name, and only mappers clear", rightly_corrected)
 
     tx.guard_rule(
       "a member has at most 100 addresses",

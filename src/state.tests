@@ -10,7 +10,12 @@ fn kibera() -> State {
   state.crew.put(("mo", "kibera"), Crew { duties: [:mapper] })
   state.crew.put(("cy", "kibera"), Crew { duties: [:courier] })
   add_address(edit state, "ann", "home")
+  correct(edit state, "tank", "cy")
   state
+}
+
+fn correct(edit state: State, landmark: Str, courier: Str) {
+  state.corrections.put(("kibera", landmark, courier), Correction { fault: :gone })
 }
 
 fn add_address(edit state: State, owner: Str, id: Str) {
@@ -50,6 +55,13 @@ test "a member changes only their own addresses, and has at most 100" {
   expect is_allowed(member, state => add_address(edit state, "ann", "new")) == (member == "ann")
   expect is_allowed("ann", state => for n in 1..100 { add_address(edit state, "ann", "{n}") })
   expect not is_allowed("ann", state => for n in 1..101 { add_address(edit state, "ann", "{n}") })
+}
+
+test "couriers correct in their own name, and only mappers clear" {
+  member = each("cy", "mo", "ann", "root")
+  expect is_allowed(member, state => correct(edit state, "blue", member)) == (member == "cy")
+  expect not is_allowed(member, state => correct(edit state, "blue", "someone"))
+  expect is_allowed(member, state => state.clear_corrections("kibera", "tank")) == (member == "mo")
 }
 
 test "a removed member's rows are deleted, and nobody else's are" {
