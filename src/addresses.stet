@@ -30,6 +30,7 @@ data AddressReply {
   area: Text,
   label: Text,
   answers: List<Text>,
+  set_aside: List<Text>,
   is_saved: Bool,
   places_left: Int,
   question: QuestionReply?,
@@ -43,6 +44,7 @@ fn reply(id: Str, address: Address, atlas: Atlas, progress: Progress) -> Address
     area: address.area,
     label: address.label,
     answers: address.answers.map(answer => answer.summary()),
+    set_aside: progress.findings.set_aside.map(name => "{name}"),
     is_saved: address.saved is not none,
     places_left: progress.findings.places.size,
     question: progress.question.map(question => QuestionReply {

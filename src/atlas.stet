@@ -1,29 +1,47 @@
-// An area's map, prepared for one request's questions.
+// An area's map and the trust in its landmarks, prepared for one request's questions.
 import text_search
 import unicode
 import ./geometry { Side }
 import ./names { Slug }
 import ./network { Network }
 import ./survey { Landmark, Leg, Survey }
+import ./trust { Trust, trust_after }
 
 pub type Atlas {
   pub readonly survey: Survey,
   pub readonly network: Network,
   names: List<(Slug, List<Text>)>,  // the words of each landmark's name, and of each nickname
-  on_lane: Map<Text, List<Slug>>,   // each lane's landmarks
+  on_lane: Map<Text, List<Slug>>,   // each lane's landmarks, unless they're doubted
   exits: Map<Text, List<Leg>>,
+  couriers_misled: Map<Text, Size>,
 }
 
-pub fn Atlas.new(take survey: Survey) -> Atlas {
+pub fn Atlas.new(take survey: Survey, couriers_misled: Map<Text, Size> = Map()) -> Atlas {
+  var doubted = Set<Text>()
+  for id, count in couriers_misled {
+    if trust.is_doubted(trust_after(count)) { doubted.add(id) }
+  }
+
   var names = List<(Slug, List<Text>)>(), on_lane = Map<Text, List<Slug>>()
   for id, landmark in survey.landmarks {
-    on_lane.get_or_insert(landmark.lane, []).push(id)
+    if not doubted.has(id) { on_lane.get_or_insert(landmark.lane, []).push(id) }
     names.push((id, words_of(landmark.name)))
     for nickname in landmark.nicknames { names.push((id, words_of(nickname))) }
   }
 
-  Atlas { network: Network.of(survey), exits: survey.exits(), survey, names, on_lane }
+  Atlas {
+    network: Network.of(survey, doubted),
+    exits: survey.exits(),
+    survey,
+    names,
+    on_lane,
+    couriers_misled,
+  }
 }
+
+pub fn Atlas.trust_in(self, id: Str) -> Trust { trust_after(@couriers_misled.get(id) else 0) }
+
+pub fn Atlas.doubts(self, id: Str) -> Bool { trust.is_doubted(@trust_in(id)) }
 
 pub fn Atlas.landmark(self, id: Str) -> read Landmark {
   @survey.landmarks.get(id) else panic("a landmark's id comes from the same survey")
@@ -36,7 +54,7 @@ pub fn Atlas.exits_from(self, junction: Str) -> [Leg] {
 // A landmark, as someone who travels along a leg finds it.
 pub data Sight { id: Slug, name: Text, metres: Int, side: Side }
 
-// The landmarks along a leg, in the order that they're passed.
+// The landmarks along a leg, in the order that they're passed, apart from any that are doubted.
 pub fn Atlas.sights(self, leg: Leg) -> List<Sight> {
   length = @survey.length(leg.lane)
   ids = @on_lane.get(leg.lane) else return []

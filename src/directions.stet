@@ -167,9 +167,11 @@ fn Words.arrive(edit self, atlas: Atlas, leg: Leg, within: Int, door_side: Side?
   @say("The door is {side} within the next {within} m{limit}.")
 }
 
-// The last landmark in the first `metres` of a leg, since it's nearest to what comes next.
+// The most trusted landmark in the first `metres` of a leg. The last wins a tie, since it's nearest
+// to what comes next.
 fn best_sight(atlas: Atlas, leg: Leg, metres: Int) -> Sight? {
-  copy try atlas.sights(leg).last_where(sight => sight.metres <= metres)
+  passed = atlas.sights(leg).filter(sight => sight.metres <= metres)
+  copy try passed.max_by(sight => (atlas.trust_in(sight.id), sight.metres))
 }
 
 fn lane_name(survey: Survey, leg: Leg) -> Text {

@@ -59,14 +59,17 @@ fn narrowing_question(atlas: Atlas, story: Story, findings: Findings) -> Questio
   if story.has_nothing_else { none } else { :another_landmark }
 }
 
-// Gates come in the order that they lie along a lane, so the middle one halves it.
+// Chooses among the most trusted. They come in the order that they lie along a lane, so the middle
+// one halves it.
 fn best_gate(atlas: Atlas, story: Story, findings: Findings) -> Slug? {
   gates = findings.gates.filter(id => {
     not story.mentioned.has(words_of(atlas.landmark(id).name))
       and not findings.clues.any(clue => clue.landmarks == [id])
   })
 
-  copy try gates.get(gates.size / 2)
+  most_trust = try gates.map(id => atlas.trust_in(id)).max()
+  best = gates.filter(id => atlas.trust_in(id) == most_trust)
+  best[best.size / 2]
 }
 
 // An answer quotes this, so that it can't be taken for the answer to another question, after a

@@ -30,6 +30,19 @@ test "the questions end when she knows no more" {
   expect transcript(["unsure"]) == "1-landmark = 13"
 }
 
+test "the more trusted landmark is asked about first" {
+  (corrected, other) = each(("tank", "blue"), ("blue", "tank"))
+  atlas = Atlas(sample.survey(), Map.of_pairs([("{corrected}", Size(1))]))
+  answers: List<Answer> = [
+    :passes("mosque"),
+    :side(:left),
+    :turnings(1),
+    :turn(:straight),
+    :on_footpath(false),
+  ]
+  expect progress(atlas, answers).question == :passes(other)
+}
+
 test "a left on the way out is a right on the way home" {
   atlas = Atlas(sample.survey())
   expect Question.side("x").hear(atlas, "left", :out) == :side(:right)

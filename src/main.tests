@@ -248,6 +248,33 @@ test "corrections last until a mapper clears them or removes the landmark" {
   })
 }
 
+test "directions prefer trusted landmarks, and leave out doubted ones" {
+  with_server(() => {
+    _ = map_area("kibera")
+    (ann, cy, di) = (sign_up("ann"), new_courier("cy"), new_courier("di"))
+    home = new_address(ann)
+    for answer in ["mosque", "left", "1", "straight", "yes"] { _ = say(ann, home, answer) }
+
+    path = "{home}/directions"
+    expect ann.put(path, "").json_at("places.0.directions.steps.2.landmarks") == `["tank"]`
+    _ = correct(cy, "tank")
+    expect cy.get(path).json_at("places.0.directions.steps.2.landmarks") == `["blue"]`
+
+    _ = correct(cy, "mosque")
+    expect cy.get(path).json_at("doubted_landmarks") == "[]"
+    _ = correct(di, "mosque")
+    sheet = cy.get(path)
+    expect sheet.text_at("places.0.directions.steps.1.text")
+      == "Turn left at Toi Market into an unnamed lane. Go 100 m."
+    expect sheet.json_at("doubted_landmarks") == `["Makina Mosque"]`
+
+    // A new customer who names it is asked for something else.
+    asked = say(ann, new_address(ann), "mosque")
+    expect asked.json_at("set_aside") == `["mosque"]`
+      and asked.text_at("question.id") == "2-landmark"
+  })
+}
+
 test "an old session needs the password to delete the account" {
   with_server(() => {
     ann = sign_up("ann")

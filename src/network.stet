@@ -32,12 +32,13 @@ pub type Network {
   landmarks: Map<Text, (Size, Side)> = Map(),  // each one's spot and side
 }
 
-// The survey must have no flaw.
-pub fn Network.of(survey: Survey) -> Network {
+// The survey must have no flaw. An ignored landmark doesn't cut its lane, and no clue may name it.
+pub fn Network.of(survey: Survey, ignored: Set<Text> = Set()) -> Network {
   var network = Network {}, junctions = Map<Text, Size>(), stops = Map<Text, List<(Int, Size)>>()
   for id, _ in survey.junctions { junctions[id] = network.add_spot() }
 
   for id, landmark in survey.landmarks {
+    if ignored.has(id) { continue }
     edit on_lane = stops.get_or_insert(landmark.lane, [])
     spot = match on_lane.find_where(((metres, _)) => metres == landmark.metres) {
       some(at) => on_lane[at].1
@@ -150,7 +151,7 @@ fn agrees(said: Side?, seen: Side) -> Bool { said is none or said == seen }
 fn Network.arrivals(self, clue: Clue, is_open: [Bool]) -> List<Size> {
   var reached = List<Size>()
   for id in clue.landmarks {
-    (spot, side) = @landmarks.get(id) else panic("a clue's landmarks come from the same survey")
+    (spot, side) = @landmarks.get(id) else panic("a clue's landmarks are in the network")
     reached.append(@spots[spot].exits.filter(at => {
       agrees(clue.side, side.facing(@passes[at].is_forward))
     }))

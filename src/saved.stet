@@ -3,6 +3,7 @@ import json { Json }
 import ./atlas { Atlas }
 import ./directions { Directions }
 import ./geometry { Point, Side }
+import ./names { Slug }
 import ./network { Stretch }
 import ./route { Planner, Route }
 import ./story { Findings, Place }
@@ -13,7 +14,7 @@ pub const max_places = 50
 // `shape` is the lane as it was drawn then. If that changes, the stretch may be somewhere else.
 pub data SavedPlace { stretch: Stretch, side: Side?, shape: List<Point>, route: Route }
 
-pub data Saved { places: List<SavedPlace> }
+pub data Saved { places: List<SavedPlace>, relied_on: List<Slug> }
 
 pub type Unsavable = nothing_fits | too_many_places
 
@@ -22,7 +23,10 @@ pub fn Saved.of(atlas: Atlas, findings: Findings) -> Saved {
   if findings.places.size > max_places { fail Unsavable.too_many_places }
 
   planner = Planner(atlas.survey)
-  Saved { places: findings.places.map(place => save_place(atlas, planner, place)) }
+  Saved {
+    places: findings.places.map(place => save_place(atlas, planner, place)),
+    relied_on: findings.relied_on,
+  }
 }
 
 fn save_place(atlas: Atlas, planner: Planner, place: Place) -> SavedPlace {
@@ -41,7 +45,13 @@ pub type Status = certain | uncertain
 pub data ListedPlace { stretch: Stretch, directions: Directions? }
 pub ListedPlace is Json { writes_null = true }
 
-pub data Sheet is Json { status: Status, is_out_of_date: Bool, places: List<ListedPlace> }
+// `doubted_landmarks` names those that the places were found by, and that have been doubted since.
+pub data Sheet is Json {
+  status: Status,
+  is_out_of_date: Bool,
+  doubted_landmarks: List<Text>,
+  places: List<ListedPlace>,
+}
 
 // What a courier is given.
 pub fn Saved.sheet(self, atlas: Atlas) -> Sheet {
@@ -50,6 +60,9 @@ pub fn Saved.sheet(self, atlas: Atlas) -> Sheet {
   Sheet {
     status: if places.size == 1 { :certain } else { :uncertain },
     is_out_of_date: places.any(place => place.directions is none),
+    doubted_landmarks: @relied_on
+      .filter(id => atlas.doubts(id))
+      .map(id => "{atlas.landmark(id).name}"),
     places,
   }
 }

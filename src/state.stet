@@ -70,7 +70,7 @@ pub fn State.clear_corrections(edit self, area: Str, landmark: Str) {
   _ = @corrections.remove_range(:under((area, landmark)))
 }
 
-pub fn State.atlas(self, area: Str) -> Atlas { Atlas(@survey(area)) }
+pub fn State.atlas(self, area: Str) -> Atlas { Atlas(@survey(area), @couriers_misled(area)) }
 
 pub fn State.address_ids(self, owner: Str) -> List<Text> {
   @addresses.all_with_key(it => it.owner, owner).keys()

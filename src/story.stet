@@ -84,10 +84,11 @@ fn Story.latest(self) -> edit Sighting {
   @sightings.last() else panic("she's only asked about a landmark once she has named it")
 }
 
-// Returns none if the sighting can't be used, as when its landmark has left the map.
+// Returns none if the sighting has to be set aside, because its landmark has left the map or may be
+// a doubted one. Dropping just the doubted matches would send her to a look-alike.
 pub fn Sighting.landmarks(self, atlas: Atlas) -> List<Slug>? {
   landmarks = atlas.landmarks_called(@name)
-  if landmarks.is_empty() { none } else { landmarks }
+  if landmarks.is_empty() or landmarks.any(id => atlas.doubts(id)) { none } else { landmarks }
 }
 
 // A stretch that fits. `side` is for someone who goes forward along its lane, or none if both fit.
@@ -95,8 +96,10 @@ pub data Place { stretch: Size, side: Side? }
 
 pub data Findings {
   places: List<Place>,
-  clues: List<Clue>,  // from the sightings that could be used
-  gates: List<Slug>,  // the landmarks that she'd pass just before one of the places
+  clues: List<Clue>,      // from the sightings that could be used
+  relied_on: List<Slug>,  // the landmarks that those name, and the ones that she doesn't pass
+  set_aside: List<Name>,  // the names in the other sightings
+  gates: List<Slug>,      // the landmarks that she'd pass just before one of the places
 }
 
 pub fn Story.findings(self, atlas: Atlas) -> Findings {
@@ -110,7 +113,7 @@ pub fn Story.findings(self, atlas: Atlas) -> Findings {
 
   var missed = Set<Slug>()
   for id, landmark in atlas.survey.landmarks {
-    if @missed.has(words_of(landmark.name)) { missed.add(id) }
+    if not atlas.doubts(id) and @missed.has(words_of(landmark.name)) { missed.add(id) }
   }
 
   var allowed = List<Set<Door>>(), gates = List<(Slug, Size)>()
@@ -123,8 +126,13 @@ pub fn Story.findings(self, atlas: Atlas) -> Findings {
   if @on_footpath is some(some(is_on_one)) { allowed.push(doors_by_footpath(atlas, is_on_one)) }
   places = places_left(atlas.network.stretches.size, allowed)
   left = Set.of(places.map(place => place.stretch))
+  var relied_on = Set<Slug>()
+  for clue in clues { relied_on.extend(clue.landmarks) }
+
   Findings {
     places,
+    relied_on: relied_on.union(missed).keys(),
+    set_aside: @sightings.filter(it => it.landmarks(atlas) is none).map(it => copy it.name),
     clues,
     gates: gates.filter_map(((id, stretch)) => if left.has(stretch) { copy id } else { none }),
   }

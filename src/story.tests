@@ -35,3 +35,18 @@ test "being unsure rules nothing out" {
 test "a landmark that has left the map rules nothing out" {
   expect places_after([:passes("church"), :side(:left), :turnings(0)]) == places_after([])
 }
+
+fn findings_doubting(landmark: Str, answers: List<Answer>) -> Findings {
+  Story.of(answers).findings(Atlas(sample.survey(), Map.of_pairs([("{landmark}", Size(2))])))
+}
+
+test "a name that may mean a doubted landmark rules nothing out" {
+  findings = findings_doubting("blue", [:passes("kiosk"), :side(:right), :turnings(0)])
+  expect findings.set_aside == ["kiosk"] and findings.places.size == 12
+  expect findings_doubting("blue", [:passes("green kiosk"), :turnings(0)]).places.size == 1
+}
+
+test "a doubted landmark neither divides its lane nor rules out what's beyond it" {
+  findings = findings_doubting("tank", [:passes("blue"), :turnings(0), :misses("Water Tank")])
+  expect findings.places.size == 2 and findings.relied_on == ["blue"]
+}
