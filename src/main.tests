@@ -1,7 +1,10 @@
 // These tests run the real server on a simulated network, disk and clock.
 import json
 import tasks
+import server/access_test { Customer }
+import server/request_search
 import server/scenarios { Reply, TestClient, anonymous, as_user, day, kill, start, wait }
+import server/two_worlds
 import ./sample
 
 with scenarios
@@ -281,5 +284,82 @@ test "an old session needs the password to delete the account" {
     wait(day)
     expect ann.delete("/me").status() == 403
     expect ann.call("DELETE", "/me", `{"password":"ann password"}`).status() == 204
+  })
+}
+
+// Each run has a different fault: a crash, a power loss, a full disk or a failed sync.
+test "whatever fails, acknowledged directions and corrections are kept, and a retry counts once" {
+  with_server(() => {
+    mapper = map_area("kibera")
+    (ann, cy) = (sign_up("ann"), new_courier("cy"))
+    home = new_address(ann)
+    for answer in ["mosque", "left", "1"] { _ = say(ann, home, answer) }
+
+    (saved, corrected) = simulate(() => (ann.put("{home}/directions", ""), correct(cy, "tank")))
+    if saved.end is :status(200) {
+      expect cy.get("{home}/directions").int_at("places.size") == 6
+    }
+
+    if corrected.end is :status(200) {
+      expect mapper.get("/areas/kibera/corrections").int_at("landmarks.0.trust") == 50
+    }
+
+    expect correct(cy, "tank").int_at("trust") == 50
+  })
+}
+
+// For the next three tests, which find each route by themselves, a customer is an area with its own
+// resident, mapper and courier.
+fn set_up_customer(name: Str) -> Customer {
+  (mapper, resident) = (map_area(name), sign_up(name))
+  (courier, spare) = (new_courier("{name}-courier", name), log_in(name))
+  edit_json = """
+    \{"lanes": \{"school-lane": \{"from": "cross", "to": "school", "kind": "lane", "name": "{name} Close",
+      "bends": [\{"east": 150, "north": 100}]}},
+    "landmarks": \{"shop": \{"name": "Shop", "nicknames": ["Duka"], "lane": "far-lane", "metres": 9, "side": "left"}}}
+    """
+  expect mapper.patch("/areas/{name}/map", edit_json).status() == 200
+  home = save_school_address(resident, name)
+  _ = courier.get("{home}/directions")
+  _ = say(resident, new_address(resident, name), "kiosk")
+  for landmark in ["tank", "green"] { _ = correct(courier, landmark, name) }
+
+  _ = mapper.delete("/areas/{name}/landmarks/green/corrections")
+  Customer {
+    people: [resident, mapper, courier],
+    staff: [log_in("root")],
+    staff_only: ["PUT /areas/:area", "PUT /areas/:area/crew/:name"],
+    refused: [(resident, "POST PATCH DELETE /areas/:area/*")],
+    leavers: [(spare, spare.new_request("POST", "/logout", ""))],
+  }
+}
+
+test "each route keeps customers apart" {
+  set_time_limit(5m)
+
+  // Any member may list the areas, read their maps, and live in any of them.
+  access_test.run(with_server, set_up_customer, [
+    :shared_reply("GET /areas"),
+    :shared("GET /areas/:area/map"),
+    :shared_input("POST /addresses", "area"),
+  ])
+}
+
+test "no sequence of requests breaks a rule or causes a panic" (seed: request_search.Seed) {
+  request_search.run(with_server, seed, set_up_customer)
+}
+
+test "nobody else can tell that Ann has an address" {
+  set_time_limit(5m)
+  two_worlds.run(with_server, worlds => {
+    mapper = map_area("kibera")
+    (ann, bo) = (sign_up("ann"), sign_up("bo"))
+    _ = say(bo, new_address(bo), "kiosk")
+    _ = worlds.secretly(
+      owner: ann,
+      outsiders: [bo, mapper, anonymous()],
+      () => ann.post("/addresses", `{"area":"kibera","label":"Home"}`),
+    )
+    _ = say(bo, new_address(bo), "mosque")
   })
 }
