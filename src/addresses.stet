@@ -84,15 +84,49 @@ fn show(caller: SignedIn<Text>, request: Request, id: Str) -> AddressReply {
 data NewAddress is Json { area: Slug, label: Name }
 
 fn create(caller: SignedIn<Text>, request: Request, new: NewAddress) -> Response {
-  database.write(request, caller, (state, tx) => {
+  address = Address { area: new.area, label: new.label }
+  opening = database.read(request, state => {
     if not state.areas.has(new.area) {
       fail error.new(422, "There's no such area.", code: "unknown_area")
     }
 
+    current_reply("", address, state.atlas(new.area))
+  })
+
+  database.write(request, caller, (state, tx) => {
     id = tx.new_id()
-    address = Address { area: new.area, label: new.label }
     state.addresses.insert(id, Private(tx.user_id, address))
-    Created(current_reply(id, address, state.atlas(address.area))).respond()
+    Created(AddressReply { ..opening, id }).respond()
+  })
+}
+
+// Searching a large map can take a good part of a second, and every other writer would wait for
+// that inside a change. So `make_edit` runs first, and its edit is saved only if the address is
+// still as it was. The map may have changed by then, which is harmless: it can change at any later
+// time too.
+pub fn revise(
+  caller: SignedIn<Text>,
+  request: Request,
+  id: Str,
+  make_edit: pure fn(Atlas, edit Address) -> Response fails error.Error,
+) -> Response {
+  (before, after, response) = database.read(request, state => {
+    original = access.address_to_read(state, caller, id)
+    var edited = copy original
+    made = make_edit(state.atlas(original.area), edit edited)
+    (original, edited, made)
+  }) catch refusal {
+    // A retry is refused once its first try has worked. The write gives it that first reply.
+    return database.write(request, caller, (_, _) => fail refusal)
+  }
+
+  database.write(request, caller, (state, tx) => {
+    if access.address_to_change(state, tx, id) != before {
+      fail error.conflict("Another request has just changed this address.", code: "changed")
+    }
+
+    state.addresses.put(id, Private(tx.user_id, after))
+    response
   })
 }
 
@@ -109,9 +143,7 @@ data NewAnswer is Json { question: Text, answer: Text, travelling: Travelling = 
 data UnknownLandmark is Json { error: Text, message: Text, suggestions: List<Text> }
 
 fn answer(caller: SignedIn<Text>, request: Request, id: Str, new: NewAnswer) -> Response {
-  database.write(request, caller, (state, tx) => {
-    var address = access.address_to_change(state, tx, id)
-    atlas = state.atlas(address.area)
+  revise(caller, request, id, (atlas, address) => {
     question = interview.progress(atlas, address.answers).question else fail wrong_question()
     if question.id(address.answers.size) != new.question { fail wrong_question() }
 
@@ -132,7 +164,6 @@ fn answer(caller: SignedIn<Text>, request: Request, id: Str, new: NewAnswer) -> 
       )
     }
 
-    state.addresses.put(id, Private(tx.user_id, address))
     http.json_of(200, reply(id, address, atlas, progress))
   })
 }
@@ -153,11 +184,9 @@ fn unknown_landmark(atlas: Atlas, said: Str) -> Response {
 
 // Later answers go too, since their questions depended on this one.
 fn take_back(caller: SignedIn<Text>, request: Request, id: Str, number: Int) -> Response {
-  database.write(request, caller, (state, tx) => {
-    var address = access.address_to_change(state, tx, id)
+  revise(caller, request, id, (atlas, address) => {
     if not 1 <= number <= address.answers.size { fail error.not_found() }
     address.answers.truncate(number - 1)
-    state.addresses.put(id, Private(tx.user_id, address))
-    http.json_of(200, current_reply(id, address, state.atlas(address.area)))
+    http.json_of(200, current_reply(id, address, atlas))
   })
 }

@@ -1,9 +1,9 @@
 // The routes that save an address's directions, and give them to couriers.
 import error
 import server/http { Request, Response, SignedIn }
-import server/private_rows { Private }
 import server/verbs { Verbs }
 import ./access
+import ./addresses
 import ./saved { Saved, Sheet, max_places }
 import ./state { database }
 import ./story { Story }
@@ -18,9 +18,7 @@ pub fn add_routes(edit router: http.Router<Text>) {
 // She may save at any point in the interview, and later answers change nothing until she saves
 // again.
 fn save(caller: SignedIn<Text>, request: Request, id: Str) -> Response {
-  database.write(request, caller, (state, tx) => {
-    var address = access.address_to_change(state, tx, id)
-    atlas = state.atlas(address.area)
+  addresses.revise(caller, request, id, (atlas, address) => {
     saved = Saved.of(atlas, Story.of(address.answers).findings(atlas)) catch reason {
       fail match reason {
         :nothing_fits =>
@@ -34,7 +32,6 @@ fn save(caller: SignedIn<Text>, request: Request, id: Str) -> Response {
 
     response = http.json_of(200, saved.sheet(atlas))
     address.saved = saved
-    state.addresses.put(id, Private(tx.user_id, address))
     response
   })
 }

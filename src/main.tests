@@ -140,6 +140,19 @@ test "when a question is answered twice at once, only one answer counts" {
   })
 }
 
+test "a retried answer gets its first reply" {
+  with_server(() => {
+    _ = map_area("kibera")
+    ann = sign_up("ann")
+    path = "{new_address(ann)}/answers"
+    (retrier, body) =
+      (ann.with_header("idempotency-key", "k"), `{"question":"1-landmark","answer":"kiosk"}`)
+    first = retrier.post(path, body)
+    expect first.status() == 200 and retrier.post(path, body).body == first.body
+    expect ann.post(path, body).text_at("error") == "wrong_question"
+  })
+}
+
 test "only its owner sees or deletes an address" {
   with_server(() => {
     (mapper, ann) = (map_area("kibera"), sign_up("ann"))
@@ -201,6 +214,27 @@ test "an uncertain address stays as it was saved until she saves again" {
     _ = say(ann, home, "left")
     expect ann.get("{home}/directions").body == sheet.body
     expect ann.put("{home}/directions", "").text_at("status") == "certain"
+  })
+}
+
+test "an answer and a save at the same time never undo each other" {
+  with_server(() => {
+    _ = map_area("kibera")
+    ann = sign_up("ann")
+    home = new_address(ann)
+    body = `{"question":"1-landmark","answer":"kiosk"}`
+    worked = simulate(only: [], () => tasks.map_index(2, at => {
+      reply = if at == 0 {
+        ann.post("{home}/answers", body)
+      } else {
+        ann.put("{home}/directions", "")
+      }
+
+      reply.status() == 200
+    }))
+
+    expect worked.has(true) and (ann.get(home).int_at("answers.size") == 1) == worked[0]
+    expect (ann.get("{home}/directions").status() == 200) == worked[1]
   })
 }
 
