@@ -15,7 +15,7 @@ pub fn add_routes(edit router: http.Router<Text>) {
   router.write("DELETE /addresses/:id", delete)
 
   // These search the area's map.
-  router.with(http.Options { cpu: 2s }, group => {
+  router.with(http.Options { cpu: 5s }, group => {
     group.write("POST /addresses", create)
     group.read("GET /addresses/:id", show)
     group.write("POST /addresses/:id/answers", answer)

@@ -10,8 +10,8 @@ import ./trust { Trust, trust_after }
 pub type Atlas {
   pub readonly survey: Survey,
   pub readonly network: Network,
-  names: List<(Slug, List<Text>)>,  // the words of each landmark's name, and of each nickname
-  on_lane: Map<Text, List<Slug>>,   // each lane's landmarks, unless they're doubted
+  names: List<(Slug, Text)>,       // the key of each landmark's name, and of each nickname
+  on_lane: Map<Text, List<Slug>>,  // each lane's landmarks, unless they're doubted
   exits: Map<Text, List<Leg>>,
   couriers_misled: Map<Text, Size>,
 }
@@ -22,11 +22,11 @@ pub fn Atlas.new(take survey: Survey, couriers_misled: Map<Text, Size> = Map()) 
     if trust.is_doubted(trust_after(count)) { doubted.add(id) }
   }
 
-  var names = List<(Slug, List<Text>)>(), on_lane = Map<Text, List<Slug>>()
+  var names = List<(Slug, Text)>(), on_lane = Map<Text, List<Slug>>()
   for id, landmark in survey.landmarks {
     if not doubted.has(id) { on_lane.get_or_insert(landmark.lane, []).push(id) }
-    names.push((id, words_of(landmark.name)))
-    for nickname in landmark.nicknames { names.push((id, words_of(nickname))) }
+    names.push((id, name_key(landmark.name)))
+    for nickname in landmark.nicknames { names.push((id, name_key(nickname))) }
   }
 
   Atlas {
@@ -74,39 +74,41 @@ pub fn Atlas.sights(self, leg: Leg) -> List<Sight> {
 // Every landmark that has all of these words in one of its names. An exact match doesn't win, since
 // someone who says "mosque" may mean the Old Mosque even if another is called just Mosque.
 pub fn Atlas.landmarks_called(self, name: Str) -> List<Slug> {
-  said = words_of(name)
-  @landmarks_where(words => not said.is_empty() and said.all(word => words.has(word)))
+  said = name_key(name).words().map(word => " {word} ")
+  @landmarks_where(key => not said.is_empty() and said.all(word => key.contains(word)))
 }
 
 // Up to five names to offer for one that isn't known. Each has a word that begins as one of its
 // words does.
 pub fn Atlas.suggestions(self, name: Str) -> List<Text> {
-  starts = words_of(name).map(word => unicode.first_graphemes(word, 3) + "")
-  alike = @landmarks_where(words => words.any(word => starts.any(start => word.starts_with(start))))
+  starts = name_key(name).words().map(word => " {unicode.first_graphemes(word, 3)}")
+  alike = @landmarks_where(key => starts.any(start => key.contains(start)))
   alike.first_items(5).map(id => copy @landmark(id).name)
 }
 
-fn Atlas.landmarks_where(self, matches: fn([Text]) -> Bool) -> List<Slug> {
+fn Atlas.landmarks_where(self, matches: fn(Str) -> Bool) -> List<Slug> {
   var found = List<Slug>()
-  for (id, words) in @names {
-    if found.last() != id and matches(words) { found.push(id) }
+  for (id, key) in @names {
+    if found.last() != id and matches(key) { found.push(id) }
   }
 
   found
 }
 
-// A name's words, without case, accents, punctuation or "the".
-pub fn words_of(name: Str) -> List<Text> {
-  var plain = ""
-  for char in text_search.fold(name).chars {
+// A name's words, without case, accents, punctuation or "the". Each has a space on both sides, so
+// that a search for " word " finds only whole words.
+pub fn name_key(name: Str) -> Text {
+  var key = " "
+  for char in "{text_search.fold(name)} ".chars {
     if char is '\'' | '’' { continue }
-    plain.push_char(if unicode.is_punctuation_or_symbol(char) { ' ' } else { char })
+    if char is 'a'..='z' or not (char.is_space() or unicode.is_punctuation_or_symbol(char)) {
+      key.push_char(char)
+    } else if key.ends_with(" the") {
+      key.truncate(key.size - "the".size)
+    } else if not key.ends_with(" ") {
+      key.push(' ')
+    }
   }
 
-  var words = List<Text>()
-  for word in unicode.words(plain) {
-    if word != "the" { words.push(word) }
-  }
-
-  words
+  key
 }

@@ -1,6 +1,7 @@
 import ./sample
 
-expect words_of("The  Café-Bar (Njeri’s)") == ["cafe", "bar", "njeris"]
+expect name_key("The  Café-Bar (Njeri’s)") == " cafe bar njeris "
+expect name_key("Bathe the theatre") == " bathe theatre "
 
 test "a landmark is found by any words of its name or of a nickname" {
   atlas = Atlas(sample.survey())

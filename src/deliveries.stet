@@ -9,7 +9,7 @@ import ./state { database }
 import ./story { Story }
 
 pub fn add_routes(edit router: http.Router<Text>) {
-  router.with(http.Options { cpu: 2s }, group => {
+  router.with(http.Options { cpu: 5s }, group => {
     group.write("PUT /addresses/:id/directions", save)
     group.read("GET /addresses/:id/directions", show)
   })

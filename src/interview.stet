@@ -1,6 +1,6 @@
 // Choosing the next question, wording it, and reading its answer.
 import json { Json }
-import ./atlas { Atlas, words_of }
+import ./atlas { Atlas, name_key }
 import ./geometry { Side, Turn }
 import ./names { Name, Slug }
 import ./story { Answer, Findings, Story, Turnings, is_footpath, max_turnings }
@@ -63,7 +63,7 @@ fn narrowing_question(atlas: Atlas, story: Story, findings: Findings) -> Questio
 // one halves it.
 fn best_gate(atlas: Atlas, story: Story, findings: Findings) -> Slug? {
   gates = findings.gates.filter(id => {
-    not story.mentioned.has(words_of(atlas.landmark(id).name))
+    not story.mentioned.has(name_key(atlas.landmark(id).name))
       and not findings.clues.any(clue => clue.landmarks == [id])
   })
 

@@ -12,7 +12,7 @@ pub fn add_routes(edit router: http.Router<Text>) {
   router.read("GET /areas/:area/map", show_map)
 
   // The largest map fits in one request.
-  router.with(http.Options { max_body: 16 << 20, cpu: 2s }, group => {
+  router.with(http.Options { max_body: 16 << 20, cpu: 5s }, group => {
     group.write("PATCH /areas/:area/map", edit_map)
   })
 }

@@ -1,5 +1,5 @@
 // What a customer has said about her way home, and the places that it leaves.
-import ./atlas { Atlas, words_of }
+import ./atlas { Atlas, name_key }
 import ./geometry { Side, Turn }
 import ./names { Name, Slug }
 import ./network { Clue, Door }
@@ -50,8 +50,8 @@ pub data Sighting {
 
 pub data Story {
   sightings: List<Sighting> = [],
-  missed: Set<List<Text>> = Set(),     // the words of each name that she doesn't pass
-  mentioned: Set<List<Text>> = Set(),  // the words of every name so far
+  missed: Set<Text> = Set(),     // the key of each name that she doesn't pass
+  mentioned: Set<Text> = Set(),  // the key of every name so far
   on_footpath: Bool?? = none,
   has_nothing_else: Bool = false,
   door: Side?? = none,
@@ -61,7 +61,7 @@ pub fn Story.of(answers: [Answer]) -> Story {
   var story = Story {}
   for answer in answers {
     if answer is :passes(name) | :misses(name) | :unsure_of(name) {
-      story.mentioned.add(words_of(name))
+      story.mentioned.add(name_key(name))
     }
 
     match answer {
@@ -69,7 +69,7 @@ pub fn Story.of(answers: [Answer]) -> Story {
       :side(side) => story.latest().side = some(side)
       :turnings(count) => story.latest().turnings = some(count)
       :turn(turn) => story.latest().turns.push(turn)
-      :misses(name) => story.missed.add(words_of(name))
+      :misses(name) => story.missed.add(name_key(name))
       :unsure_of(_) => {}
       :on_footpath(is_on_one) => story.on_footpath = some(is_on_one)
       :nothing_else => story.has_nothing_else = true
@@ -113,7 +113,7 @@ pub fn Story.findings(self, atlas: Atlas) -> Findings {
 
   var missed = Set<Slug>()
   for id, landmark in atlas.survey.landmarks {
-    if not atlas.doubts(id) and @missed.has(words_of(landmark.name)) { missed.add(id) }
+    if not atlas.doubts(id) and @missed.has(name_key(landmark.name)) { missed.add(id) }
   }
 
   var allowed = List<Set<Door>>(), gates = List<(Slug, Size)>()

@@ -1,0 +1,159 @@
+// Runs the largest maps, the longest interview and the longest directions through the built server.
+// It starts in an empty folder, with the program's path in PROGRAM and its address in URL.
+import exec
+import json
+import settings
+import web
+
+const admin = `{"name":"root","password":"a long password"}`
+
+// Starts the server, and waits until it says that it's ready.
+fn start() -> exec.Child {
+  program = settings.program("PROGRAM") else panic("PROGRAM isn't set")
+  options = exec.Start {
+    output: :pipe,
+    error: :discard,
+    overrides: exec.any_environment(),
+    env: [
+      exec.Variable { name: "ADMIN_NAME", value: "root" },
+      exec.Variable { name: "ADMIN_PASSWORD", value: "a long password" },
+    ],
+  }
+
+  :started(server) = exec.start(program, options) else panic("the server didn't start")
+  if Exec.stream(server, :output)?.next() is none { panic("the server didn't start") }
+  server
+}
+
+// This fails unless the reply is a 2xx.
+fn send(api: web.Client, method: Str, path: Url, body: Str = "") -> json.Doc {
+  began = Clock.monotonic()
+  request = web.Request {
+    method,
+    body: if body == "" { :empty } else { :bytes("application/json", body) },
+    max_body: 128 << 20,
+  }
+
+  response = api.request(path, request)
+  took = Clock.monotonic() - began
+  if took > 200ms {
+    Console.print("{method} took {took}, and returned {response.body.size} bytes")
+  }
+
+  json.parse(if response.body.is_empty() { "null" } else { response.text() })
+}
+
+type Draft { junctions: List<Text> = [], lanes: List<Text> = [], landmarks: List<Text> = [] }
+
+fn point(east: Int, north: Int) -> Text { "\{\"east\":{east},\"north\":{north}}" }
+
+fn Draft.add_junction(edit self, number: Int, east: Int, north: Int) {
+  @junctions.push("\"j{number}\":\{\"at\":{point(east, north)}}")
+}
+
+// The first lane is the main road.
+fn Draft.add_lane(edit self, from: Int, to: Int, bends: [Text]) {
+  kind: Text = if @lanes.is_empty() { "main_road" } else { "lane" }
+  fields = "\"from\":\"j{from}\",\"to\":\"j{to}\",\"kind\":\"{kind}\",\"bends\":[{bends.join(",")}]"
+  @lanes.push("\"l{@lanes.size}\":\{{fields},\"name\":\"{"é".repeat(80)}\"}")
+}
+
+// Its name and its eight nicknames are as long as they can be, and all begin with `word`.
+fn Draft.add_landmark(edit self, word: Str, lane: Int, metres: Int) {
+  name = json.quote(
+    "{word} {@landmarks.size} {"élan ".repeat(16)}".char_list()[..80].map(char => "{char}").join("")
+  )
+  place = "\"lane\":\"l{lane}\",\"metres\":{metres},\"side\":\"left\""
+  nicknames = List.filled(8, name).join(",")
+  @landmarks.push("\"m{@landmarks.size}\":\{\"name\":{name},\"nicknames\":[{nicknames}],{place}}")
+}
+
+// Returns the id of a new address in the area.
+fn Draft.publish(self, api: web.Client, area: Str) -> Text {
+  _ = send(api, "PUT", "/areas/{area}", `{"name":"Large"}`)
+  _ = send(api, "PUT", "/areas/{area}/crew/root", `{"duties":["mapper","courier"]}`)
+  parts = [("junctions", @junctions), ("lanes", @lanes), ("landmarks", @landmarks)]
+  body = parts.map(((name, items)) => "\"{name}\":\{{items.join(",")}}").join(",")
+  _ = send(api, "PATCH", "/areas/{area}/map", "\{{body}}")
+  _ = send(api, "GET", "/areas/{area}/map")
+  address = json.object().put("area", area).put("label", "Home").finish()
+  send(api, "POST", "/addresses", address).at("id").text()
+}
+
+fn answer(api: web.Client, id: Str, question: Str, said: Str) -> json.Doc {
+  body = json.object().put("question", question).put("answer", said).finish()
+  send(api, "POST", "/addresses/{id}/answers", body)
+}
+
+// In a 32 by 32 grid of winding lanes with 2,000 kiosks, vague answers keep every search at its
+// widest.
+fn longest_interview(api: web.Client) {
+  var draft = Draft {}
+  for at in 0..1_024 {
+    (east, north) = (at % 32 * 100, at / 32 * 100)
+    draft.add_junction(at, east, north)
+    if at % 32 < 31 {
+      draft.add_lane(at, at + 1, List.filled_by(16, n => point(east + 5 + 5 * n, north + n % 2)))
+    }
+
+    if at / 32 < 31 {
+      draft.add_lane(at, at + 32, List.filled_by(16, n => point(east + n % 2, north + 5 + 5 * n)))
+    }
+  }
+
+  for at in 0..2_000 { draft.add_landmark("kiosk", at % 1_984, 30 + at / 1_984) }
+
+  id = draft.publish(api, "grid")
+  var reply = send(api, "GET", "/addresses/{id}")
+  while reply.at("question").at("id").as_text() is some(question) {
+    said = match question.cut('-').1 {
+      some("landmark") => "kiosk"
+      some("turnings") => "20"
+      some(topic) if topic.starts_with("passes") => "yes"
+      else => "unsure"
+    }
+
+    reply = answer(api, id, question, said)
+  }
+
+  if reply.at("answers").items().count() < 200 { panic("the interview ended early") }
+  _ = send(api, "DELETE", "/addresses/{id}/answers/200")
+}
+
+// Fifty places at the end of a chain of 1,999 lanes, with the other landmarks crowded on the way.
+fn longest_directions(api: web.Client) -> Text {
+  var draft = Draft {}
+  for at in 0..2_000 { draft.add_junction(at, at % 2 * 2_000, at * 10) }
+
+  for at in 1..2_000 { draft.add_lane(at - 1, at, []) }
+
+  for at in 1..=1_950 { draft.add_landmark("pole", 1, at) }
+
+  for at in 1..=50 { draft.add_landmark("tree", 1_998, at) }
+
+  id = draft.publish(api, "chain")
+  _ = answer(api, id, "1-landmark", "tree")
+  _ = send(api, "PUT", "/addresses/{id}/directions")
+  _ = send(api, "POST", "/areas/chain/landmarks/m0/corrections", `{"fault":"gone"}`)
+  id
+}
+
+fn main() {
+  url = settings.url("URL") else panic("URL isn't set")
+  var api = web.Client { site: web.site(url) }, server = start()
+  api.auth = web.bearer_from_secret(send(api, "POST", "/login", admin).at("token").text(), url)
+  longest_interview(api)
+  id = longest_directions(api)
+
+  // The directions are really on the disk.
+  _ = exec.stop(server, :kill, 0s)
+  server = start()
+  sheet = send(api, "GET", "/addresses/{id}/directions")
+  steps = sheet.at("places").item(49).at("directions").at("steps").items().count()
+  if sheet.at("status").text() != "uncertain" or steps != 1_999 {
+    panic("the directions are wrong")
+  }
+
+  stopped = exec.stop(server, :term, 10s)
+  if stopped is not :exited(0) { panic("the server didn't stop cleanly") }
+}
