@@ -33,7 +33,7 @@ data AreaReply is Json { id: Text, name: Text }
 
 fn put_area(caller: Staff<Text>, request: Request, area: Slug, body: AreaBody) -> Response {
   database.write(request, caller, (state, _) => {
-    if not state.areas.has(area) { state.surveys.put(area, Survey {}) }
+    if not state.areas.has(area) { state.surveys.insert(area, Survey {}) }
     state.areas.put(area, Area { name: body.name })
     http.json_of(200, AreaReply { id: area, name: body.name })
   })

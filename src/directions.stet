@@ -37,41 +37,39 @@ pub data Directions {
 pub Directions is Json { writes_null = true }
 pub Step is Json { writes_null = true }
 
+// What a courier relies on. The steps start on a main road and follow connected lanes to the
+// door's. None rides on a footpath, and if any is on foot, the stop is where the first of those
+// begins.
+pub spec fn Directions.can_be_followed(self, survey: Survey, door_lane: Str) -> Bool {
+  @steps.size > 0
+    and survey.lanes.get(@steps[0].lane)?.kind == :main_road
+    and @steps[@steps.size - 1].lane == door_lane
+    and (every step in @steps { step.is_on(survey) })
+    and (every at in 1..@steps.size { @steps[at - 1].to == @steps[at].from })
+    and (every at in 1..@steps.size {
+      if @steps[at - 1].by is :motorcycle and @steps[at].by is :foot {
+        @motorcycle_stop?.junction == @steps[at].from
+      }
+    })
+    and @steps[0].by is :motorcycle
+}
+
+spec fn Step.is_on(self, survey: Survey) -> Bool {
+  survey.lanes.get(@lane) is some(lane)
+    and ((@from == lane.from and @to == lane.to) or (@from == lane.to and @to == lane.from))
+    and not (@by is :motorcycle and lane.kind is :footpath)
+}
+
 // The route has to be sound on this map. `side` is for someone who goes forward along the lane.
 pub fn describe(atlas: Atlas, route: Route, stretch: Stretch, side: Side?) -> Directions {
+  claim if route.leads_to(atlas.survey, stretch.lane) and route.stops_rightly(atlas.survey) {
+    result.can_be_followed(atlas.survey, stretch.lane)
+  }
+
   last = route.legs[route.legs.size - 1]
   door_side = side.map(known => known.facing(last.is_forward))
   door_within_metres = stretch.to_metres - stretch.from_metres
-  var steps = List<Step>()
-  for at, leg in route.legs {
-    is_last = at == route.legs.size - 1
-    metres = if is_last {
-      metres_to_stretch(atlas.survey, leg, stretch)
-    } else {
-      atlas.survey.length(leg.lane)
-    }
-
-    var words = Words { metres }
-    if at == route.ridden { words.say("Stop the motorcycle here, and go on by foot.") }
-    if at == 0 {
-      words.start(atlas, leg, is_last)
-    } else {
-      words.enter(atlas, route.legs[at - 1], leg)
-    }
-
-    if is_last { words.arrive(atlas, leg, door_within_metres, door_side) }
-    steps.push(Step {
-      lane: leg.lane,
-      from: atlas.survey.start_of(leg),
-      to: atlas.survey.end_of(leg),
-      by: if at < route.ridden { :motorcycle } else { :foot },
-      turn: words.turn,
-      metres: words.metres,
-      landmarks: words.landmarks,
-      text: words.sentences.join(" "),
-    })
-  }
-
+  steps = List.filled_by(route.legs.size, at => step_at(atlas, route, at, stretch, door_side))
   motorcycle_stop = steps.get(route.ridden).map(step => MotorcycleStop {
     junction: step.from,
     metres_on_foot: steps[route.ridden..].sum(walked => walked.metres) + door_within_metres,
@@ -90,8 +88,37 @@ pub fn describe(atlas: Atlas, route: Route, stretch: Stretch, side: Side?) -> Di
   }
 }
 
-fn metres_to_stretch(survey: Survey, leg: Leg, stretch: Stretch) -> Int {
-  if leg.is_forward { stretch.from_metres } else { survey.length(leg.lane) - stretch.to_metres }
+fn step_at(atlas: Atlas, route: Route, at: Size, stretch: Stretch, door_side: Side?) -> Step {
+  claim result.lane == route.legs[at].lane and (result.by is :motorcycle) == (at < route.ridden)
+  claim atlas.survey.lanes.get(result.lane) is some(lane)
+    and result.from == (if route.legs[at].is_forward { lane.from } else { lane.to })
+    and result.to == (if route.legs[at].is_forward { lane.to } else { lane.from })
+
+  (leg, is_last) = (route.legs[at], at == route.legs.size - 1)
+  length = atlas.survey.length(leg.lane)
+  to_stretch = if leg.is_forward { stretch.from_metres } else { length - stretch.to_metres }
+  var words = Words { metres: if is_last { to_stretch } else { length } }
+  if at == route.ridden { words.say("Stop the motorcycle here, and go on by foot.") }
+  if at == 0 {
+    words.start(atlas, leg, is_last)
+  } else {
+    words.enter(atlas, route.legs[at - 1], leg)
+  }
+
+  if is_last {
+    words.arrive(atlas, leg, stretch.to_metres - stretch.from_metres, door_side)
+  }
+
+  Step {
+    lane: leg.lane,
+    from: atlas.survey.start_of(leg),
+    to: atlas.survey.end_of(leg),
+    by: if at < route.ridden { :motorcycle } else { :foot },
+    turn: words.turn,
+    metres: words.metres,
+    landmarks: words.landmarks,
+    text: words.sentences.join(" "),
+  }
 }
 
 // A step that's being written. `metres` is how far it goes.

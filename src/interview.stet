@@ -158,6 +158,14 @@ fn known_name(atlas: Atlas, said: Str) -> Name {
 }
 
 fn hear_side(word: Str, travelling: Travelling) -> Side? {
+  claim if word == "left" {
+    succeeds and result == if travelling is :home { Side.left } else { Side.right }
+  }
+
+  claim if word == "right" {
+    succeeds and result == if travelling is :home { Side.right } else { Side.left }
+  }
+
   if word == "unsure" { return none }
   side = Side.from_name(word) else fail Misheard.not_a_choice
   side.facing(travelling is :home)

@@ -2,14 +2,39 @@
 import graph
 import ./atlas { Atlas }
 import ./network { Stretch }
-import ./survey { Leg, Survey }
+import ./survey { LaneKind, Leg, Survey }
 
 // The first leg is the main road itself, so that the first turn has a direction of travel. The door
 // is on the last. A motorcycle can take the first `ridden` legs, and has to stop there.
 pub data Route { legs: List<Leg>, ridden: Size }
 
+spec fn kind_of(survey: Survey, leg: Leg) -> LaneKind? { survey.lanes.get(leg.lane)?.kind }
+
+spec fn joins(survey: Survey, first: Leg, second: Leg) -> Bool {
+  survey.lanes.get(first.lane) is some(leaving)
+    and survey.lanes.get(second.lane) is some(entering)
+    and (if first.is_forward { leaving.to } else { leaving.from })
+      == (if second.is_forward { entering.from } else { entering.to })
+}
+
+pub spec fn Route.leads_to(self, survey: Survey, lane: Str) -> Bool {
+  @legs.size > 0
+    and kind_of(survey, @legs[0]) == :main_road
+    and @legs[@legs.size - 1].lane == lane
+    and every at in 1..@legs.size { joins(survey, @legs[at - 1], @legs[at]) }
+}
+
+// The motorcycle takes no footpath, and doesn't stop before it has to.
+pub spec fn Route.stops_rightly(self, survey: Survey) -> Bool {
+  @ridden <= @legs.size
+    and (@ridden == @legs.size or kind_of(survey, @legs[@ridden]) == :footpath)
+    and every at in 0..@ridden { kind_of(survey, @legs[at]) != :footpath }
+}
+
 // Whether the route can be followed on this map to the given lane.
 pub fn Route.is_sound(self, survey: Survey, to_lane: Str) -> Bool {
+  claim if result { @leads_to(survey, to_lane) and @stops_rightly(survey) }
+
   if not @legs.all(leg => survey.lanes.has(leg.lane)) { return false }
   first = @legs.first() else return false
   if survey.lane(first.lane).kind is not :main_road { return false }
@@ -52,6 +77,8 @@ fn node_of(junctions: Map<Text, Size>, id: Str) -> Size {
 
 // The atlas has to have the survey that the planner was made from.
 pub fn Planner.route_to(self, atlas: Atlas, stretch: Stretch) -> Route {
+  claim result.leads_to(atlas.survey, stretch.lane) and result.stops_rightly(atlas.survey)
+
   var legs: List<Leg> = [@last_leg(atlas.survey, stretch)]
   if atlas.survey.lane(stretch.lane).kind is not :main_road {
     var junction = atlas.survey.start_of(legs[0])

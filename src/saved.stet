@@ -19,6 +19,14 @@ pub data Saved { places: List<SavedPlace>, relied_on: List<Slug> }
 pub type Unsavable = nothing_fits | too_many_places
 
 pub fn Saved.of(atlas: Atlas, findings: Findings) -> Saved {
+  claim succeeds == (1 <= findings.places.size <= 50)
+  claim if succeeds {
+    result.places.size == findings.places.size and every at, place in findings.places {
+      result.places[at].stretch == atlas.network.stretches[place.stretch]
+        and result.places[at].side == place.side
+    }
+  }
+
   if findings.places.is_empty() { fail Unsavable.nothing_fits }
   if findings.places.size > max_places { fail Unsavable.too_many_places }
 
@@ -55,6 +63,15 @@ pub data Sheet is Json {
 
 // What a courier is given.
 pub fn Saved.sheet(self, atlas: Atlas) -> Sheet {
+  claim (result.status is :certain) == (@places.size == 1)
+  claim result.places.size == @places.size
+    and every at, place in @places { result.places[at].stretch == place.stretch }
+
+  // This holds whatever has happened to the map since they were saved.
+  claim every place in result.places {
+    if place.directions is some(given) { given.can_be_followed(atlas.survey, place.stretch.lane) }
+  }
+
   planner = Planner(atlas.survey)
   places = @places.map(place => list_place(atlas, planner, place))
   Sheet {
@@ -68,6 +85,11 @@ pub fn Saved.sheet(self, atlas: Atlas) -> Sheet {
 }
 
 fn list_place(atlas: Atlas, planner: Planner, place: SavedPlace) -> ListedPlace {
+  claim result.stretch == place.stretch
+  claim if result.directions is some(given) {
+    given.can_be_followed(atlas.survey, place.stretch.lane)
+  }
+
   route = place.route_today(atlas, planner)
   ListedPlace {
     stretch: place.stretch,
@@ -77,6 +99,10 @@ fn list_place(atlas: Atlas, planner: Planner, place: SavedPlace) -> ListedPlace 
 
 // The saved route is kept for as long as it can be followed.
 fn SavedPlace.route_today(self, atlas: Atlas, planner: Planner) -> Route? {
+  claim if result is some(route) {
+    route.leads_to(atlas.survey, @stretch.lane) and route.stops_rightly(atlas.survey)
+  }
+
   lane = @stretch.lane
   if not atlas.survey.lanes.has(lane) or atlas.survey.shape(lane) != @shape { return none }
   if @route.is_sound(atlas.survey, lane) { @route } else { planner.route_to(atlas, @stretch) }

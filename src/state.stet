@@ -97,19 +97,23 @@ pub State is saved_state.Stored {
 
     is_admin = tx.role >= admin_role
     named_by_admin = areas.all_changes(before.areas, (_, _, _) => is_admin)
-    tx.guard_rule("only an admin names areas", named_by_admin)
+    kept_named_by_admin = tx.keeps_rule("only an admin names areas", named_by_admin)
+    proved require kept_named_by_admin
 
     appointed_by_admin = crew.all_changes(before.crew, ((member, _), _, now) => {
       is_admin or (member == tx.user_id and now is none)
     })
 
-    tx.guard_rule("only an admin appoints mappers and couriers", appointed_by_admin)
+    kept_appointed_by_admin =
+      tx.keeps_rule("only an admin appoints mappers and couriers", appointed_by_admin)
+    proved require kept_appointed_by_admin
 
     drawn_by_mapper = surveys.all_changes(before.surveys, (area, was, now) => {
       before.has_duty(tx.user_id, area, :mapper) or (is_admin and was is none and now == Survey {})
     })
 
-    tx.guard_rule("only an area's mappers change its map", drawn_by_mapper)
+    kept_drawn_by_mapper = tx.keeps_rule("only an area's mappers change its map", drawn_by_mapper)
+    proved require kept_drawn_by_mapper
 
     usable = surveys.all_changes(before.surveys, (_, _, now) => {
       now is some(survey) and survey.flaw() is none
@@ -123,7 +127,8 @@ pub State is saved_state.Stored {
         address => address.owner,
         id => id == tx.user_id,
       )
-    tx.guard_rule("a member changes only their own addresses", only_own)
+    kept_only_own = tx.keeps_rule("a member changes only their own addresses", only_own)
+    proved require kept_only_own
 
     rightly_corrected = corrections.all_changes(
       before.corrections,
@@ -135,7 +140,9 @@ pub State is saved_state.Stored {
         }
       },
     )
-    tx.guard_rule("couriers correct in their own name, and only mappers clear", rightly_corrected)
+    kept_rightly_corrected =
+      tx.keeps_rule("couriers correct in their own name, and only mappers clear", rightly_corrected)
+    proved require kept_rightly_corrected
 
     tx.guard_rule(
       "a member has at most 100 addresses",

@@ -152,8 +152,17 @@ fn doors_by_footpath(atlas: Atlas, is_on_one: Bool) -> Set<Door> {
   doors
 }
 
+spec fn is_allowed(allowed: [Set<Door>], stretch: Size, side: Side) -> Bool {
+  every doors in allowed { doors.has(Door { stretch, side }) }
+}
+
 // Each set has the doors that one thing she said allows.
 fn places_left(stretch_count: Size, allowed: [Set<Door>]) -> List<Place> {
+  claim every stretch in 0..stretch_count {
+    result.any(place => place.stretch == stretch)
+      == (is_allowed(allowed, stretch, :left) or is_allowed(allowed, stretch, :right))
+  }
+
   var places = List<Place>()
   for stretch in 0..stretch_count {
     fits_left = allowed.all(doors => doors.has(Door { stretch, side: :left }))
