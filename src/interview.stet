@@ -128,6 +128,12 @@ pub Travelling is Json
 pub type Misheard = not_a_choice | unknown_landmark
 
 pub fn Question.hear(self, atlas: Atlas, said: Str, travelling: Travelling) -> Answer {
+  claim if self is :side(_) | :door and said.trim().lower_ascii() is "left" | "right" {
+    succeeds
+      and result is :side(some(side)) | :door(some(side))
+      and (side is :left) == ((said.trim().lower_ascii() == "left") == (travelling is :home))
+  }
+
   word = said.trim().lower_ascii()
   match self {
     :first_landmark | :another_landmark => if word == "unsure" {
