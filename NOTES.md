@@ -3,8 +3,12 @@
 ## Open questions
 - **Is "nearest" by distance, even if that means a walk?** Taken as yes. Directions take the shortest
   way from any main road, though a longer one might let a motorcycle get closer.
-- **What happens to a saved address when its own lane is redrawn?** The service doesn't guess. The
-  address is out of date, with no directions, until the customer saves it again.
+- **What happens to a saved address when its own lane is redrawn?** The service doesn't guess. That
+  place has no directions, and the address says `is_out_of_date`, until the customer saves it again.
+- **Should a saved address change when the landmark that found it is doubted?** Taken as no. It keeps
+  its places and status, and warns the courier in `doubted_landmarks`.
+- **How many places can "lists them all" mean?** Up to 50. With more, saving is refused and she has
+  to answer more questions, so a list is never cut short.
 - **Who are mappers and couriers?** Members whom the admin appoints, for one area at a time.
 
 ## What must always hold
@@ -16,3 +20,28 @@
 5. If several places fit, my address says that it's uncertain, and lists every one.
 6. A correction never raises trust in a landmark, and one courier can't discredit it alone.
 7. Only I see my answers or change my address. Only the area's couriers see my directions.
+
+## Other rules
+- A place is a stretch of one lane, between one landmark or junction and the next. Not knowing which
+  side of it the door is on doesn't make an address uncertain.
+- A turning is a junction of three or more lanes that she comes to, whether or not she turns there.
+- She may come home by any way from a main road, and not only the shortest, but not out of a dead end.
+- A fork of about 11 to 45 degrees fits both "straight" and a turn.
+- A name means every landmark that has all of its words in one name or nickname, whatever the case,
+  accents and punctuation. An unknown name is refused, with suggestions.
+- An answer that would leave no place is refused, and not kept. So is one to any question but the current one.
+- She's asked about no more landmarks once she has named 12 or given 200 answers. At most 20 turnings
+  may follow one.
+- She may save at any point. Later answers and new landmarks change no saved place until she saves again.
+- A saved route is kept while it can be followed, even if a nearer main road is mapped later. If a lane
+  on the way closes, narrows or widens so that it can't be, couriers get a newly planned one.
+- Trust starts at 100, and halves for each courier who corrects the landmark. Questions and directions
+  prefer the more trusted.
+- Below 50 a landmark is doubted. Directions and questions leave it out, and an answer whose name may
+  mean it is listed in `set_aside` and rules nothing out.
+- Corrections outlast their courier's account and edits to the landmark. They go when a mapper clears
+  them or removes the landmark.
+- Every lane connects to a main road, and main roads have names. No two lanes leave a junction in
+  exactly the same direction. A landmark is strictly between its lane's ends.
+- An area has up to 2,000 each of junctions, lanes and landmarks, within 100 km each way of its origin.
+  A junction has up to 8 lanes, a lane 16 bends, a landmark 8 nicknames, and a member 100 addresses.
