@@ -29,6 +29,8 @@
 - A fork of about 11 to 45 degrees fits both "straight" and a turn.
 - A name means every landmark that has all of its words in one name or nickname, whatever the case,
   accents and punctuation. An unknown name is refused, with suggestions.
+- A "no" to "Do you pass…?" is about the landmarks that have just that name and those nicknames. A
+  "yes" may mean any landmark of that name, since she may not know their nicknames.
 - An answer that would leave no place is refused, and not kept. So is one to any question but the current one.
 - She's asked about no more landmarks once she has named 12 or given 200 answers. At most 20 turnings
   may follow one.
@@ -39,6 +41,8 @@
   prefer the more trusted.
 - Below 50 a landmark is doubted. Directions and questions leave it out, and an answer whose name may
   mean it is listed in `set_aside` and rules nothing out.
+- An answer is also set aside once a landmark that its name could have meant is removed or renamed. A
+  "no" stops counting if its landmark's name or nicknames change.
 - Corrections outlast their courier's account and edits to the landmark. They go when a mapper clears
   them or removes the landmark.
 - Every lane connects to a main road, and main roads have names. No two lanes leave a junction in

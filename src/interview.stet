@@ -3,7 +3,7 @@ import json { Json }
 import ./atlas { Atlas, name_key }
 import ./geometry { Side, Turn }
 import ./names { Name, Slug }
-import ./story { Answer, Findings, Story, Turnings, is_footpath, max_turnings }
+import ./story { Answer, Asked, Findings, Named, Story, Turnings, is_footpath, max_turnings }
 
 // Past either of these, she's asked about no more landmarks.
 const max_sightings = 12
@@ -62,8 +62,10 @@ fn narrowing_question(atlas: Atlas, story: Story, findings: Findings) -> Questio
 // Chooses among the most trusted. They come in the order that they lie along a lane, so the middle
 // one halves it.
 fn best_gate(atlas: Atlas, story: Story, findings: Findings) -> Slug? {
+  (asked, named) = (story.asked_about(atlas), story.sightings.map(it => name_key(it.name)))
   gates = findings.gates.filter(id => {
-    not story.mentioned.has(name_key(atlas.landmark(id).name))
+    not asked.has(id)
+      and not named.has(name_key(atlas.landmark(id).name))
       and not findings.clues.any(clue => clue.landmarks == [id])
   })
 
@@ -96,12 +98,7 @@ pub fn Question.wording(self, atlas: Atlas) -> Text {
     :turn(name, nth) =>
       "On your way home, at turning {nth} after {name}, do you go left, right or straight on?"
     :footpath => "Is your door on a footpath that a motorcycle can't use?"
-    :passes(id) => {
-      landmark = atlas.landmark(id)
-      others = landmark.nicknames.join(", ")
-      also: Text = if others.is_empty() { "" } else { " (also called {others})" }
-      "Do you pass {landmark.name}{also} before you reach your door?"
-    }
+    :passes(id) => "Do you pass {atlas.landmark(id).title()} before you reach your door?"
     :another_landmark => "What else do you pass on your way home?"
     :door => "As you arrive home, is your door on your left or your right?"
   }
@@ -139,28 +136,25 @@ pub fn Question.hear(self, atlas: Atlas, said: Str, travelling: Travelling) -> A
     :first_landmark | :another_landmark => if word == "unsure" {
       :nothing_else
     } else {
-      :passes(known_name(atlas, said.trim()))
+      :passes(hear_name(atlas, said.trim()))
     }
     :side(_) => :side(hear_side(word, travelling))
     :turnings(_) => :turnings(hear_turnings(word))
     :turn(_, _) => :turn(hear_turn(word, travelling))
     :footpath => :on_footpath(hear_yes(word))
-    :passes(id) => {
-      name = atlas.landmark(id).name
-      match hear_yes(word) {
-        some(true) => :passes(name)
-        some(false) => :misses(name)
-        none => :unsure_of(name)
-      }
+    :passes(id) => match hear_yes(word) {
+      some(true) => :passes(Named.of(atlas, atlas.landmark(id).name))
+      some(false) => :misses(Asked.about(atlas, id))
+      none => :unsure_of(Asked.about(atlas, id))
     }
     :door => :door(hear_side(word, travelling))
   }
 }
 
-fn known_name(atlas: Atlas, said: Str) -> Name {
-  name = Name.of(said) else fail Misheard.unknown_landmark
-  if atlas.landmarks_called(name).is_empty() { fail Misheard.unknown_landmark }
-  name
+fn hear_name(atlas: Atlas, said: Str) -> Named {
+  named = Named.of(atlas, Name.of(said) else fail Misheard.unknown_landmark)
+  if named.landmarks.is_empty() { fail Misheard.unknown_landmark }
+  named
 }
 
 fn hear_side(word: Str, travelling: Travelling) -> Side? {

@@ -34,7 +34,7 @@ test "the more trusted landmark is asked about first" {
   (corrected, other) = each(("tank", "blue"), ("blue", "tank"))
   atlas = Atlas(sample.survey(), Map.of_pairs([("{corrected}", Size(1))]))
   answers: List<Answer> = [
-    :passes("mosque"),
+    sample.passes("mosque"),
     :side(:left),
     :turnings(1),
     :turn(:straight),

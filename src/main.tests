@@ -48,12 +48,12 @@ test "an admin appoints and dismisses an area's crew" {
   })
 }
 
-// Makes an area with the sample's map, and returns its mapper.
-fn map_area(area: Str) -> TestClient {
+// Makes an area with a sample's map, and returns its mapper.
+fn map_area(area: Str, map: Str = sample.map_json, lanes: Int = 8) -> TestClient {
   (root, mapper) = (log_in("root"), sign_up("{area}-mapper"))
   _ = root.put("/areas/{area}", `{"name":"A neighbourhood"}`)
   _ = root.put("/areas/{area}/crew/{area}-mapper", `{"duties":["mapper"]}`)
-  expect mapper.patch("/areas/{area}/map", sample.map_json).int_at("lanes") == 8
+  expect mapper.patch("/areas/{area}/map", map).int_at("lanes") == lanes
   mapper
 }
 
@@ -214,6 +214,27 @@ test "an uncertain address stays as it was saved until she saves again" {
     _ = say(ann, home, "left")
     expect ann.get("{home}/directions").body == sheet.body
     expect ann.put("{home}/directions", "").text_at("status") == "certain"
+  })
+}
+
+test "a no to one water point doesn't rule out the door beyond another" {
+  with_server(() => {
+    _ = map_area("kibera", sample.water_points_json, lanes: 2)
+    ann = sign_up("ann")
+    home = new_address(ann)
+    for answer in ["mosque", "right"] { _ = say(ann, home, answer) }
+
+    expect say(ann, home, "0").text_at("question.text")
+      == "Do you pass Water Point (also called Kwa Njeri) before you reach your door?"
+    expect say(ann, home, "no").text_at("question.text")
+      == "Do you pass Water Point (also called Kwa Otieno) before you reach your door?"
+    early = ann.put("{home}/directions", "")
+    expect early.text_at("status") == "uncertain" and early.int_at("places.size") == 2
+
+    _ = say(ann, home, "yes")
+    sheet = ann.put("{home}/directions", "")
+    expect sheet.text_at("status") == "certain"
+    expect sheet.json_at("places.0.stretch") == `{"lane":"lane","from_metres":50,"to_metres":80}`
   })
 }
 

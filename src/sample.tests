@@ -15,6 +15,9 @@
 //   west (0, 0) =========== market (100, 0) ================================= east (400, 0)
 //                 petrol                         Ngong Road
 import json
+import ./atlas { Atlas }
+import ./names { Name }
+import ./story { Answer, Asked, Named }
 import ./survey { Changes, Survey }
 
 pub const map_json = """
@@ -49,9 +52,11 @@ pub const map_json = """
   """
 
 // The sample, after changes that are written as a mapper would send them.
-pub fn survey_with(changes: Str) -> Survey {
+pub fn survey_with(changes: Str) -> Survey { drawn([map_json, changes]) }
+
+fn drawn(edits: [Str]) -> Survey {
   var survey = Survey {}
-  for text in [map_json, changes] {
+  for text in edits {
     survey.apply(json.try_decode<Changes>(text) else panic("the test's JSON is wrong"))
   }
 
@@ -59,3 +64,29 @@ pub fn survey_with(changes: Str) -> Survey {
 }
 
 pub fn survey() -> Survey { survey_with(`{}`) }
+
+// The answer of a customer who gives this name on the sample's map.
+pub fn passes(name: Name) -> Answer { :passes(Named.of(Atlas(survey()), name)) }
+
+// The question about one of the sample's landmarks.
+pub fn asked(id: Str) -> Asked { Asked.about(Atlas(survey()), id) }
+
+// Another area, with one dead-end lane. Only their nicknames tell its two water points apart.
+pub const water_points_json = """
+  \{"junctions": \{
+    "west": \{"at": \{"east": 0, "north": 0}},
+    "mouth": \{"at": \{"east": 100, "north": 0}},
+    "end": \{"at": \{"east": 100, "north": 100}}
+  }, "lanes": \{
+    "road": \{"from": "west", "to": "mouth", "kind": "main_road", "name": "Ngong Road"},
+    "lane": \{"from": "mouth", "to": "end", "kind": "lane"}
+  }, "landmarks": \{
+    "mosque": \{"name": "Makina Mosque", "lane": "lane", "metres": 20, "side": "right"},
+    "otieno": \{"name": "Water Point", "nicknames": ["Kwa Otieno"], "lane": "lane",
+      "metres": 50, "side": "left"},
+    "njeri": \{"name": "Water Point", "nicknames": ["Kwa Njeri"], "lane": "lane",
+      "metres": 80, "side": "left"}
+  }}
+  """
+
+pub fn water_points(changes: Str = `{}`) -> Survey { drawn([water_points_json, changes]) }

@@ -9,7 +9,7 @@ fn saved_from(answers: List<Answer>, survey: Survey = sample.survey()) -> Saved 
 
 // The sheet for a door on school-lane, after the map has changed.
 fn school_sheet(changes: Str) -> Sheet {
-  saved_from([:passes("mosque"), :turnings(1), :turn(:right)])
+  saved_from([sample.passes("mosque"), :turnings(1), :turn(:right)])
     .sheet(Atlas(sample.survey_with(changes)))
 }
 
@@ -19,8 +19,8 @@ fn Sheet.way(self) -> Text {
 }
 
 test "an address is uncertain if several places fit, and lists them all" {
-  sheet =
-    saved_from([:passes("kiosk"), :turnings(0), :on_footpath(false)]).sheet(Atlas(sample.survey()))
+  sheet = saved_from([sample.passes("kiosk"), :turnings(0), :on_footpath(false)])
+    .sheet(Atlas(sample.survey()))
   expect sheet.status is :uncertain and not sheet.is_out_of_date
   expect sheet.places.map(place => "{place.stretch.lane} {place.stretch.from_metres}")
     == ["tank-lane 0", "tank-lane 40", "far-lane 50"]
@@ -28,7 +28,7 @@ test "an address is uncertain if several places fit, and lists them all" {
 }
 
 test "an address isn't saved with no place, or with more than can be listed" {
-  expect saved_from([:passes("mosque"), :side(:right)]) fails :nothing_fits
+  expect saved_from([sample.passes("mosque"), :side(:right)]) fails :nothing_fits
 
   var survey = sample.survey()
   for metres in 1..=37 {

@@ -6,6 +6,7 @@ import server/saved_state { Tx }
 import server/store
 import ./atlas { Atlas }
 import ./names { Name, Slug }
+import ./old_addresses { AddressV1 }
 import ./saved { Saved }
 import ./story { Answer }
 import ./survey { Survey }
@@ -22,6 +23,11 @@ pub Duty is Json
 pub data Crew { duties: List<Duty> }
 
 pub data Address { area: Slug, label: Name, answers: List<Answer> = [], saved: Saved? = none }
+
+pub Address is store.Row {
+  version = 2
+  fn upgrade(take old: AddressV1) -> Address { old.upgraded() }
+}
 
 pub data AddressIndexes { owner: store.Index<Text> }
 

@@ -1,5 +1,5 @@
 // What a customer has said about her way home, and the places that it leaves.
-import ./atlas { Atlas, name_key }
+import ./atlas { Atlas }
 import ./geometry { Side, Turn }
 import ./names { Name, Slug }
 import ./network { Clue, Door }
@@ -7,22 +7,60 @@ import ./network { Clue, Door }
 pub const max_turnings = 20
 pub type Turnings = Int where 0 <= it <= max_turnings
 
-// Sides and turns are stored for the way home, and none means that she's unsure. Landmarks are
-// stored by name, since she can't tell two with the same name apart.
+// A name that she gave, and the landmarks that it could have meant then. The first release didn't
+// keep those.
+pub data Named { name: Name, landmarks: List<Slug> }
+
+pub fn Named.of(atlas: Atlas, name: Name) -> Named {
+  Named { name, landmarks: atlas.landmarks_called(name) }
+}
+
+// A question about whether she passes a landmark. `title` is how it described that one, and
+// `landmarks` has each one that had just that title, since she can't tell those apart. The first
+// release kept only the name, and no landmarks.
+pub data Asked { title: Text, landmarks: List<Slug>? }
+
+pub fn Asked.about(atlas: Atlas, id: Str) -> Asked {
+  title = atlas.landmark(id).title()
+  landmarks = atlas.survey.landmarks.filter_map((other, landmark) => if landmark.title() == title {
+    copy other
+  } else {
+    none
+  })
+
+  Asked { title, landmarks }
+}
+
+// The landmarks on today's map that her answer is known to be about.
+fn Asked.subjects(self, atlas: Atlas) -> List<Slug> {
+  if @landmarks is some(ids) {
+    return ids.filter(id => atlas.survey.landmarks.get(id)?.title() == @title)
+  }
+
+  named = atlas.survey.landmarks.filter_map((id, landmark) => if landmark.name == @title {
+    copy id
+  } else {
+    none
+  })
+
+  if named.size == 1 { named } else { [] }
+}
+
+// Sides and turns are stored for the way home, and none means that she's unsure.
 pub type Answer =
-  | passes(Name)  // The sides, turnings and turns that follow are about this landmark.
+  | passes(Named)  // The sides, turnings and turns that follow are about this landmark.
   | side(Side?)
   | turnings(Turnings?)
   | turn(Turn?)
-  | misses(Name)
-  | unsure_of(Name)
+  | misses(Asked)
+  | unsure_of(Asked)
   | on_footpath(Bool?)
   | nothing_else
   | door(Side?)
 
 pub fn Answer.summary(self) -> Text {
   match self {
-    :passes(name) => "passes {name}"
+    :passes(named) => "passes {named.name}"
     :side(side) => "its side, going home: {side?.name else "unsure"}"
     :turnings(count) => if count is some(known) {
       "turnings after it: {known}"
@@ -30,8 +68,8 @@ pub fn Answer.summary(self) -> Text {
       "turnings after it: unsure"
     }
     :turn(turn) => "at the next turning, going home: {turn?.name else "unsure"}"
-    :misses(name) => "doesn't pass {name}"
-    :unsure_of(name) => "unsure about {name}"
+    :misses(asked) => "doesn't pass {asked.title}"
+    :unsure_of(asked) => "unsure about {asked.title}"
     :on_footpath(some(true)) => "on a footpath"
     :on_footpath(some(false)) => "not on a footpath"
     :on_footpath(none) => "unsure about the footpath"
@@ -43,6 +81,7 @@ pub fn Answer.summary(self) -> Text {
 // In this and in Story, the outer none means that she hasn't been asked.
 pub data Sighting {
   name: Name,
+  meant: List<Slug>,  // what the name could have meant when she gave it
   side: Side?? = none,
   turnings: Turnings?? = none,
   turns: List<Turn?> = [],
@@ -50,8 +89,8 @@ pub data Sighting {
 
 pub data Story {
   sightings: List<Sighting> = [],
-  missed: Set<Text> = Set(),     // the key of each name that she doesn't pass
-  mentioned: Set<Text> = Set(),  // the key of every name so far
+  missed: List<Asked> = [],
+  unsure_of: List<Asked> = [],
   on_footpath: Bool?? = none,
   has_nothing_else: Bool = false,
   door: Side?? = none,
@@ -60,17 +99,13 @@ pub data Story {
 pub fn Story.of(answers: [Answer]) -> Story {
   var story = Story {}
   for answer in answers {
-    if answer is :passes(name) | :misses(name) | :unsure_of(name) {
-      story.mentioned.add(name_key(name))
-    }
-
     match answer {
-      :passes(name) => story.sightings.push(Sighting { name })
+      :passes(named) => story.sightings.push(Sighting { name: named.name, meant: named.landmarks })
       :side(side) => story.latest().side = some(side)
       :turnings(count) => story.latest().turnings = some(count)
       :turn(turn) => story.latest().turns.push(turn)
-      :misses(name) => story.missed.add(name_key(name))
-      :unsure_of(_) => {}
+      :misses(asked) => story.missed.push(asked)
+      :unsure_of(asked) => story.unsure_of.push(asked)
       :on_footpath(is_on_one) => story.on_footpath = some(is_on_one)
       :nothing_else => story.has_nothing_else = true
       :door(side) => story.door = some(side)
@@ -84,11 +119,17 @@ fn Story.latest(self) -> edit Sighting {
   @sightings.last() else panic("she's only asked about a landmark once she has named it")
 }
 
-// Returns none if the sighting has to be set aside, because its landmark has left the map or may be
-// a doubted one. Dropping just the doubted matches would send her to a look-alike.
+// The landmarks that she has already denied passing, or been unsure of.
+pub fn Story.asked_about(self, atlas: Atlas) -> Set<Slug> {
+  Set.of((@missed + @unsure_of).flat_map(asked => asked.subjects(atlas)))
+}
+
+// Returns none if the sighting has to be set aside, because a landmark that she may have meant is
+// doubted, or has been removed or renamed. Dropping just that one would send her to a look-alike.
 pub fn Sighting.landmarks(self, atlas: Atlas) -> List<Slug>? {
   landmarks = atlas.landmarks_called(@name)
-  if landmarks.is_empty() or landmarks.any(id => atlas.doubts(id)) { none } else { landmarks }
+  if landmarks.is_empty() or landmarks.any(id => atlas.doubts(id)) { return none }
+  if @meant == landmarks or Set.of(landmarks).has_all(Set.of(@meant)) { landmarks } else { none }
 }
 
 // A stretch that fits. `side` is for someone who goes forward along its lane, or none if both fit.
@@ -111,11 +152,8 @@ pub fn Story.findings(self, atlas: Atlas) -> Findings {
     door: @door else none,
   })
 
-  var missed = Set<Slug>()
-  for id, landmark in atlas.survey.landmarks {
-    if not atlas.doubts(id) and @missed.has(name_key(landmark.name)) { missed.add(id) }
-  }
-
+  missed =
+    Set.of(@missed.flat_map(asked => asked.subjects(atlas)).filter(id => not atlas.doubts(id)))
   var allowed = List<Set<Door>>(), gates = List<(Slug, Size)>()
   for clue in clues {
     fit = atlas.network.fit(clue, missed)

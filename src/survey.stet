@@ -22,6 +22,11 @@ type Nicknames = List<Name> where it.size <= 8, "can have at most 8 names"
 // `metres` and `side` are for someone who goes from the lane's `from` to its `to`.
 pub data Landmark { name: Name, nicknames: Nicknames = [], lane: Slug, metres: Int, side: Side }
 
+// How a question describes it. Two landmarks with the same name may differ in this.
+pub fn Landmark.title(self) -> Text {
+  if @nicknames.is_empty() { @name } else { "{@name} (also called {@nicknames.join(", ")})" }
+}
+
 pub data Survey is Json {
   junctions: Map<Slug, Junction> = Map(),
   lanes: Map<Slug, Lane> = Map(),

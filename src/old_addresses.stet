@@ -1,0 +1,40 @@
+// Addresses as the first release saved them, which are converted as they're read.
+import server/store
+import ./geometry { Side, Turn }
+import ./names { Name, Slug }
+import ./saved { Saved }
+import ./state { Address }
+import ./story { Answer, Asked, Named, Turnings }
+
+pub data AddressV1 { area: Slug, label: Name, answers: List<AnswerV1> = [], saved: Saved? = none }
+pub AddressV1 is store.Row
+
+// These have a landmark's name, and nothing to say which landmark that was.
+pub type AnswerV1 =
+  | passes(Name)
+  | side(Side?)
+  | turnings(Turnings?)
+  | turn(Turn?)
+  | misses(Name)
+  | unsure_of(Name)
+  | on_footpath(Bool?)
+  | nothing_else
+  | door(Side?)
+
+pub fn AddressV1.upgraded(self) -> Address {
+  Address { area: @area, label: @label, answers: @answers.map(it => it.upgraded()), saved: @saved }
+}
+
+fn AnswerV1.upgraded(self) -> Answer {
+  match self {
+    :passes(name) => :passes(Named { name, landmarks: [] })
+    :side(side) => :side(side)
+    :turnings(count) => :turnings(count)
+    :turn(turn) => :turn(turn)
+    :misses(name) => :misses(Asked { title: name, landmarks: none })
+    :unsure_of(name) => :unsure_of(Asked { title: name, landmarks: none })
+    :on_footpath(is_on_one) => :on_footpath(is_on_one)
+    :nothing_else => :nothing_else
+    :door(side) => :door(side)
+  }
+}

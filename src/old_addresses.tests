@@ -1,0 +1,23 @@
+import ./atlas { Atlas }
+import ./sample
+import ./story { Story }
+import ./survey { Survey }
+
+fn places_after(survey: Survey, answers: List<AnswerV1>) -> List<Text> {
+  (atlas, address) =
+    (Atlas(survey), AddressV1 { area: "kibera", label: "Home", answers }.upgraded())
+  Story.of(address.answers).findings(atlas).places.map(place => {
+    stretch = atlas.network.stretches[place.stretch]
+    "{stretch.lane} {stretch.from_metres}"
+  })
+}
+
+test "an old no still counts if just one landmark has that name" {
+  expect places_after(sample.survey(), [:passes("blue"), :turnings(0), :misses("Water Tank")])
+    == ["tank-lane 40"]
+}
+
+test "an old no rules nothing out if it could have been about either of two landmarks" {
+  expect places_after(sample.water_points(), [:passes("mosque"), :misses("Water Point")])
+    == ["lane 20", "lane 50", "lane 80"]
+}
