@@ -1,6 +1,7 @@
 import random
 import ./sample
-import ./town { Journey }
+import ./resident { Resident }
+import ./town
 
 // The id of each question that's asked, and then how many places are left.
 fn transcript(replies: [Str], travelling: Travelling = :home) -> Text {
@@ -66,78 +67,20 @@ test "a question about a landmark gives its nicknames" {
     == "Do you pass Blue Kiosk (also called Mama Njeri's) before you reach your door?"
 }
 
-// A customer who tells the truth. `topic` is the event at which she passes the latest landmark.
-type Resident { journey: Journey, topic: Size = 0 }
-
-fn Resident.reply(edit self, edit rng: random.Rng, atlas: Atlas, question: Question) -> Text {
-  events = copy @journey.events
-  turns = events[@topic..].filter(event => event.name is none)
-  match question {
-    :first_landmark | :another_landmark => {
-      if not @choose_topic(edit rng, _ => true) { return "unsure" }
-      name = events[@topic].name else panic("the topic is a landmark")
-      if rng.below(2) == 0 { name.cut(' ').1 else name } else { name }
-    }
-    :side(_) => events[@topic].side
-    :turnings(_) => "{turns.size}"
-    :turn(_, nth) => turns[nth - 1].side
-    :footpath => if @journey.street.kind is :footpath { "yes" } else { "no" }
-    :passes(id) => if @choose_topic(edit rng, name => name == atlas.landmark(id).name) {
-      "yes"
-    } else {
-      "no"
-    }
-    :door => town.side_of(@journey.door_to, @journey.facing)
-  }
-}
-
-fn Resident.choose_topic(edit self, edit rng: random.Rng, is_wanted: fn(Str) -> Bool) -> Bool {
-  var topics = List<Size>()
-  for at, event in @journey.events {
-    if event.name is some(name) and is_wanted(name) { topics.push(at) }
-  }
-
-  if topics.is_empty() { return false }
-  @topic = topics[rng.below(topics.size)]
-  true
-}
-
-fn Resident.is_among(self, atlas: Atlas, findings: Findings) -> Bool {
-  side = town.side_of(@journey.door_to, @journey.street.direction)
-  findings.places.any(place => {
-    stretch = atlas.network.stretches[place.stretch]
-    stretch.lane == @journey.street.id
-      and stretch.from_metres < @journey.metres < stretch.to_metres
-      and (place.side is none or place.side?.name == side)
-  })
-}
-
 test "a truthful customer's door is never ruled out, and no answer adds a place" (seed: u64) {
   var rng = random.new(seed)
   streets = town.random_town(edit rng)
   expect streets.survey().flaw() is none
   atlas = Atlas(streets.survey())
-  var resident = Resident { journey: streets.random_journey(edit rng) }
-  var answers = List<Answer>(), left = atlas.network.stretches.size
-  loop {
-    now = progress(atlas, answers)
-    expect resident.is_among(atlas, now.findings) and now.findings.places.size <= left
-    left = now.findings.places.size
-    question = now.question else break
-
-    // Sometimes she's unsure, and sometimes she describes the way out.
-    var said: Text = if rng.below(8) == 0 {
-      "unsure"
-    } else {
-      resident.reply(edit rng, atlas, question)
+  for _ in 0..10 {
+    var resident = Resident { journey: streets.random_journey(edit rng) }
+    var answers = List<Answer>(), left = atlas.network.stretches.size
+    loop {
+      now = progress(atlas, answers)
+      expect resident.is_among(atlas, now.findings) and now.findings.places.size <= left
+      left = now.findings.places.size
+      answers.push(resident.answer(edit rng, atlas, now.question else break))
     }
-
-    travelling: Travelling = if rng.below(2) == 0 { :home } else { :out }
-    if travelling is :out and said is "left" | "right" {
-      said = if said == "left" { "right" } else { "left" }
-    }
-
-    answers.push(question.hear(atlas, said, travelling))
   }
 }
 
@@ -147,19 +90,22 @@ test "otherwise, a customer who knows her way ends with one place" (seed: u64) {
   var rng = random.new(seed)
   var streets = town.random_town(edit rng)
   for edit street in streets.streets {
-    for at, edit sight in street.sights { sight.name = "{street.id}n{at}" }
+    for at, edit sight in street.sights {
+      sight.name = "{street.id}n{at}"
+      sight.nicknames = []
+    }
   }
 
   atlas = Atlas(streets.survey())
   for _ in 0..5 {
     journey = streets.random_journey(edit rng)
     ends = [journey.street.from, journey.street.to()]
-    if journey.events.all(event => event.name is none) { continue }
+    if journey.events.all(event => event.sight is none) { continue }
     if ends.any(corner => streets.streets_at(corner).size == 2) { continue }
 
-    var resident = Resident { journey }, answers = List<Answer>()
+    var resident = Resident { journey, is_always_sure: true }, answers = List<Answer>()
     while progress(atlas, answers).question is some(question) {
-      answers.push(question.hear(atlas, resident.reply(edit rng, atlas, question), :home))
+      answers.push(resident.answer(edit rng, atlas, question))
     }
 
     expect progress(atlas, answers).findings.places is [place] and place.side is not none

@@ -2,13 +2,16 @@
 // and calls none of the service's code, so that it can say what the truth is.
 import random
 import ./geometry { Point }
+import ./names { Name }
 import ./survey { Junction, Landmark, Lane, LaneKind, Survey }
 
 const blocks = 4  // Junctions are 100 m apart, and there are this many each way.
 
-const names: List<Text> = [
+const signs: List<Text> = [
   "Kiosk", "Blue Kiosk", "Mosque", "Old Mosque", "Well", "School", "Clinic",
 ]
+
+const nicknames: List<Text> = ["Kwa Otieno", "Kwa Njeri", "Well"]
 
 // Directions go anticlockwise from east, so adding 1 turns left.
 const steps: List<(Int, Int)> = [(1, 0), (0, 1), (-1, 0), (0, -1)]
@@ -21,7 +24,8 @@ fn Corner.next(self, direction: Int) -> Corner {
   Corner { x: @x + steps[direction].0, y: @y + steps[direction].1 }
 }
 
-pub data Sight { name: Text, metres: Int, stands_to: Int }
+pub data Sight { name: Text, nicknames: List<Text>, metres: Int, stands_to: Int }
+
 pub data Street { id: Text, from: Corner, direction: Int, kind: LaneKind, sights: List<Sight> }
 
 pub fn Street.to(self) -> Corner { @from.next(@direction) }
@@ -68,7 +72,8 @@ fn Town.build(edit self, edit rng: random.Rng, corner: Corner, way: Int, kind: L
   for metres in [30, 70, 70] {
     if rng.below(3) > 0 { continue }
     stands_to = (direction + 1 + 2 * rng.below(2)) % 4
-    sights.push(Sight { name: names[rng.below(names.size)], metres, stands_to })
+    (name, others) = (signs[rng.below(signs.size)], rng.sample(nicknames, rng.below(3)))
+    sights.push(Sight { name, nicknames: others, metres, stands_to })
   }
 
   @streets.push(Street { id: "s{@streets.size}", from, direction, kind, sights })
@@ -94,6 +99,7 @@ pub fn Town.survey(self) -> Survey {
     for at, sight in street.sights {
       survey.landmarks["{street.id}-{at}"] = Landmark {
         name: sight.name,
+        nicknames: sight.nicknames.map(nickname => Name(nickname)),
         lane: street.id,
         metres: sight.metres,
         side: if side_of(sight.stands_to, street.direction) == "left" { :left } else { :right },
@@ -114,8 +120,8 @@ pub fn side_of(direction: Int, facing: Int) -> Str {
   }
 }
 
-// What she'd notice on the way. A turning has no name.
-pub data Event { name: Text?, side: Text }
+// What she'd notice on the way. A turning has no sight.
+pub data Event { sight: Sight?, side: Text }
 
 // `metres` is measured as the street is, and `facing` is her direction as she arrives.
 pub data Journey { events: List<Event>, street: Street, metres: Int, facing: Int, door_to: Int }
@@ -132,7 +138,7 @@ pub fn Town.random_journey(self, edit rng: random.Rng) -> Journey {
     is_forward = street.from == corner
     facing = street.direction_from(corner)
     if came is some((_, was_facing)) and exits.size > 1 {
-      events.push(Event { name: none, side: side_of(facing, was_facing) })
+      events.push(Event { sight: none, side: side_of(facing, was_facing) })
     }
 
     corner = corner.next(facing)
@@ -140,7 +146,7 @@ pub fn Town.random_journey(self, edit rng: random.Rng) -> Journey {
     gone = if is_last { 15 + 35 * rng.below(3) } else { 100 }
     for sight in if is_forward { copy street.sights } else { street.sights.reversed() } {
       if (if is_forward { sight.metres } else { 100 - sight.metres }) > gone { continue }
-      events.push(Event { name: sight.name, side: side_of(sight.stands_to, facing) })
+      events.push(Event { sight, side: side_of(sight.stands_to, facing) })
     }
 
     if is_last {
