@@ -2,7 +2,8 @@
 
 ## Open questions
 - **Is "nearest" by distance, even if that means a walk?** Taken as yes. Directions take the shortest
-  way from any main road, though a longer one might let a motorcycle get closer.
+  way from any main road to the middle of the place, though a longer one might let a motorcycle get
+  closer.
 - **What happens to a saved address when its own lane is redrawn?** The service doesn't guess. That
   place has no directions, and the address says `is_out_of_date`, until the customer saves it again.
 - **Should a saved address change when the landmark that found it is doubted?** Taken as no. It keeps

@@ -98,12 +98,14 @@ pub fn Planner.route_to(self, atlas: Atlas, stretch: Stretch) -> Route {
   route
 }
 
-// Enters the door's lane at the end that's the shorter way to the middle of its stretch.
+// Enters the door's lane at the end that's the shorter way to the middle of its stretch. This
+// counts in half metres, since rounding could make it a tie to go to the lane's far end and turn
+// back.
 fn Planner.last_leg(self, survey: Survey, stretch: Stretch) -> Leg {
   lane = survey.lane(stretch.lane)
-  middle = (stretch.from_metres + stretch.to_metres) / 2
-  forward = @metres_to(lane.from) + middle
-  backward = @metres_to(lane.to) + survey.length(stretch.lane) - middle
+  middle = stretch.from_metres + stretch.to_metres
+  forward = 2 * @metres_to(lane.from) + middle
+  backward = 2 * (@metres_to(lane.to) + survey.length(stretch.lane)) - middle
   Leg { lane: stretch.lane, is_forward: forward <= backward }
 }
 

@@ -56,3 +56,11 @@ test "no main road is nearer than the one that a route starts on" (seed: u64) {
       or not [street.from, street.to()].any(end => streets.is_within(end, between - 1))
   }
 }
+
+test "a door in a lane's last metre is reached without going past it and turning back" {
+  changes = `{"landmarks":{"gate":{"name":"Gate","lane":"well-lane","metres":1,"side":"left"}}}`
+  atlas = Atlas(sample.survey_with(changes))
+  stretch = Stretch { lane: "well-lane", from_metres: 0, to_metres: 1 }
+  expect Planner(atlas.survey).route_to(atlas, stretch).text()
+    == "road-west+ mosque-lane+ well-lane-, riding 3"
+}
