@@ -1,4 +1,5 @@
 import random
+import ./courier
 import ./route { Planner }
 import ./sample
 import ./town
@@ -47,56 +48,23 @@ test "two lanes on the same side are told apart" {
   )
 }
 
-// This courier follows the steps through the town itself, and never looks at the survey.
 test "a courier who follows the directions finds the door, and never rides on a footpath" (
   seed: u64,
 ) {
   var rng = random.new(seed)
   streets = town.random_town(edit rng)
-  journey = streets.random_journey(edit rng)
   atlas = Atlas(streets.survey())
-  stretch = atlas.network.stretches.first_where(stretch => {
-    stretch.lane == journey.street.id and stretch.from_metres < journey.metres < stretch.to_metres
-  }) else panic("every door is on a stretch")
+  planner = Planner(atlas.survey)
+  for _ in 0..10 {
+    journey = streets.random_journey(edit rng)
+    home = journey.home
+    stretch = atlas.network.stretches.first_where(stretch => {
+      stretch.lane == home.street and stretch.from_metres <= home.metres < stretch.to_metres
+    }) else panic("every door is on a stretch")
 
-  side = Side.from_name(town.side_of(journey.door_to, journey.street.direction))
-  directions = describe(atlas, Planner(atlas.survey).route_to(atlas, stretch), stretch, side)
-
-  first = directions.steps[0]
-  var street = copy streets.streets.first_where(it => it.id == first.lane) else panic("it's there")
-  expect street.kind is :main_road
-  var corner = if street.from.id() == first.from { street.from } else { street.to() }
-  var facing = street.direction_from(corner), is_riding = true
-  for at, step in directions.steps {
-    if at > 0 {
-      corner = if street.from == corner { street.to() } else { street.from }
-      came = copy street.id
-      street = copy streets.streets_at(corner).first_where(next => {
-        next.id != came and town.side_of(next.direction_from(corner), facing) == step.turn?.name
-      }) else panic("there's no such turn")
-
-      facing = street.direction_from(corner)
-    }
-
-    if step.text.starts_with("Stop the motorcycle") {
-      expect is_riding
-        and street.kind is :footpath
-        and directions.motorcycle_stop?.junction == corner.id()
-      is_riding = false
-    }
-
-    expect (step.by is :motorcycle) == is_riding and not (is_riding and street.kind is :footpath)
-    for id in step.landmarks {
-      expect street.sights.any(sight => {
-        sight.name == atlas.landmark(id).name
-          and step.text.contains("{sight.name} on your {town.side_of(sight.stands_to, facing)}")
-      })
-    }
+    side = if rng.below(4) == 0 { none } else { Side.from_name(journey.drawn_side()) }
+    directions = describe(atlas, planner.route_to(atlas, stretch), stretch, side)
+    expect (directions.door_side is none) == (side is none)
+    courier.deliver(streets, directions, home)
   }
-
-  gone = directions.steps[directions.steps.size - 1].metres
-  door = if street.from == corner { journey.metres } else { 100 - journey.metres }
-  expect street == journey.street and gone < door < gone + directions.door_within_metres
-  expect directions.door_side?.name == town.side_of(journey.door_to, facing)
-  expect (directions.motorcycle_stop is none) == is_riding
 }

@@ -84,8 +84,9 @@ test "a truthful customer's door is never ruled out, and no answer adds a place"
   }
 }
 
-// Two kinds of place can't always be told apart: those by look-alike landmarks, and those on either
-// side of a junction that has only two lanes, where there's nothing for her to notice.
+// Three kinds of place can't always be told apart: those by look-alike landmarks, those on either
+// side of a junction that has only two lanes, where there's nothing for her to notice, and those
+// beyond a fork that has no landmark after it.
 test "otherwise, a customer who knows her way ends with one place" (seed: u64) {
   var rng = random.new(seed)
   var streets = town.random_town(edit rng)
@@ -99,15 +100,18 @@ test "otherwise, a customer who knows her way ends with one place" (seed: u64) {
   atlas = Atlas(streets.survey())
   for _ in 0..5 {
     journey = streets.random_journey(edit rng)
-    ends = [journey.street.from, journey.street.to()]
-    if journey.events.all(event => event.sight is none) { continue }
-    if ends.any(corner => streets.streets_at(corner).size == 2) { continue }
+    ends = [journey.way.start(), journey.way.end()]
+    last_sight = journey.events.find_last_where(event => event.sight is not none) else continue
+    if journey.events[last_sight..].any(event => event.is_fork) { continue }
+    if ends.any(corner => streets.exits(corner).size == 2) { continue }
 
     var resident = Resident { journey, is_always_sure: true }, answers = List<Answer>()
     while progress(atlas, answers).question is some(question) {
       answers.push(resident.answer(edit rng, atlas, question))
     }
 
-    expect progress(atlas, answers).findings.places is [place] and place.side is not none
+    // The questions stop at one place, even if an earlier fork could lead to its other end.
+    expect progress(atlas, answers).findings.places is [place]
+      and (place.side is not none or journey.events.any(event => event.is_fork))
   }
 }

@@ -5,8 +5,14 @@ import ./interview { Question, Travelling }
 import ./story { Answer, Findings }
 import ./town { Journey, Sight }
 
-// `topic` is the event at which she passes the latest landmark.
-pub data Resident { journey: Journey, is_always_sure: Bool = false, topic: Size = 0 }
+// `topic` is the event at which she passes the latest landmark, and `offered` counts those that she
+// has been asked to think of.
+pub data Resident {
+  journey: Journey,
+  is_always_sure: Bool = false,
+  topic: Size = 0,
+  offered: Size = 0,
+}
 
 // Sometimes she's unsure, and sometimes she describes the way out.
 pub fn Resident.answer(
@@ -35,6 +41,13 @@ fn Resident.reply(edit self, edit rng: random.Rng, question: Question, wording: 
   match question {
     :first_landmark | :another_landmark => {
       if not @choose_topic(edit rng, _ => true) { return "unsure" }
+
+      // She can name only 12, so she gets to the one that's nearest her door before those run out.
+      @offered += 1
+      if @offered == 5 {
+        @topic = events.find_last_where(it => it.sight is not none) else @topic
+      }
+
       sight = events[@topic].sight else panic("the topic is a landmark")
       name = rng.choice(sight.nicknames + [sight.name]) else panic("it has a name")
       if rng.below(2) == 0 { name.cut(' ').1 else name } else { name }
@@ -42,13 +55,13 @@ fn Resident.reply(edit self, edit rng: random.Rng, question: Question, wording: 
     :side(_) => events[@topic].side
     :turnings(_) => "{turns.size}"
     :turn(_, nth) => turns[nth - 1].side
-    :footpath => if @journey.street.kind is :footpath { "yes" } else { "no" }
+    :footpath => if @journey.way.street.kind is :footpath { "yes" } else { "no" }
     :passes(_) => {
       heeds_nicknames = rng.below(2) == 0
       passes = @choose_topic(edit rng, sight => is_asked_about(sight, wording, heeds_nicknames))
       if passes { "yes" } else { "no" }
     }
-    :door => town.side_of(@journey.door_to, @journey.facing)
+    :door => @journey.way.side_of(@journey.home.metres, @journey.home.stands_to)
   }
 }
 
@@ -71,11 +84,10 @@ fn Resident.choose_topic(edit self, edit rng: random.Rng, is_wanted: fn(Sight) -
 }
 
 pub fn Resident.is_among(self, atlas: Atlas, findings: Findings) -> Bool {
-  side = town.side_of(@journey.door_to, @journey.street.direction)
   findings.places.any(place => {
     stretch = atlas.network.stretches[place.stretch]
-    stretch.lane == @journey.street.id
-      and stretch.from_metres < @journey.metres < stretch.to_metres
-      and (place.side is none or place.side?.name == side)
+    stretch.lane == @journey.home.street
+      and stretch.from_metres <= @journey.home.metres < stretch.to_metres
+      and (place.side is none or place.side?.name == @journey.drawn_side())
   })
 }

@@ -1,6 +1,6 @@
 import random
 import ./sample
-import ./town { Corner, Town }
+import ./town { Way }
 
 fn planned(lane: Str, changes: Str = `{}`) -> Route {
   atlas = Atlas(sample.survey_with(changes))
@@ -36,31 +36,43 @@ test "the check refuses each kind of unsound route" {
   expect not good.is_sound(sample.survey_with(`{"lanes":{"hill-path":null}}`), "hill-path")
 }
 
-// Whether a main road is within this many streets.
-fn Town.is_within(self, corner: Corner, count: Int) -> Bool {
-  @streets_at(corner).any(street => {
-    other = if street.from == corner { street.to() } else { street.from }
-    street.kind is :main_road or (count > 0 and @is_within(other, count - 1))
-  })
-}
-
-test "no main road is nearer than the one that a route starts on" (seed: u64) {
-  var rng = random.new(seed)
-  streets = town.random_town(edit rng)
-  atlas = Atlas(streets.survey())
-  planner = Planner(atlas.survey)
-  for street in streets.streets.filter(street => street.kind is not :main_road) {
-    route = planner.route_to(atlas, Stretch { lane: street.id, from_metres: 30, to_metres: 70 })
-    between = route.legs.size - 2
-    expect between == 0
-      or not [street.from, street.to()].any(end => streets.is_within(end, between - 1))
-  }
-}
-
 test "a door in a lane's last metre is reached without going past it and turning back" {
   changes = `{"landmarks":{"gate":{"name":"Gate","lane":"well-lane","metres":1,"side":"left"}}}`
   atlas = Atlas(sample.survey_with(changes))
   stretch = Stretch { lane: "well-lane", from_metres: 0, to_metres: 1 }
   expect Planner(atlas.survey).route_to(atlas, stretch).text()
     == "road-west+ mosque-lane+ well-lane-, riding 3"
+}
+
+// Twice the distance from the start of a way to the middle of a stretch on it.
+fn half_metres_along(way: Way, stretch: Stretch) -> Int {
+  way.along(stretch.from_metres) + way.along(stretch.to_metres)
+}
+
+test "no way from a main road is shorter than the route" (seed: u64) {
+  var rng = random.new(seed)
+  streets = town.random_town(edit rng)
+  atlas = Atlas(streets.survey())
+  (planner, distances) = (Planner(atlas.survey), streets.distances(street => street.length()))
+  for stretch in atlas.network.stretches {
+    ways = planner.route_to(atlas, stretch).legs.map(leg => Way {
+      street: streets.street(leg.lane) else panic("there's no such street"),
+      is_forward: leg.is_forward,
+    })
+
+    last = ways[ways.size - 1]
+    if last.street.kind is :main_road {
+      expect ways.size == 1
+      continue
+    }
+
+    shortest = [true, false].map(is_forward => {
+      way = Way { street: last.street, is_forward }
+      2 * (distances.get(way.start()) else panic("it's connected"))
+        + half_metres_along(way, stretch)
+    })
+
+    between = ways[1..ways.size - 1].sum(way => way.street.length())
+    expect shortest.min() == 2 * between + half_metres_along(last, stretch)
+  }
 }

@@ -1,11 +1,11 @@
-// Random towns on a grid, and people who walk home through them. This works in compass directions,
-// and calls none of the service's code, so that it can say what the truth is.
+// Random towns, and people who walk home through them. This works in degrees anticlockwise from
+// east, and calls none of the service's code, so that it can say what the truth is.
 import random
 import ./geometry { Point }
 import ./names { Name }
 import ./survey { Junction, Landmark, Lane, LaneKind, Survey }
 
-const blocks = 4  // Junctions are 100 m apart, and there are this many each way.
+const blocks = 4  // There are this many junctions each way.
 
 const signs: List<Text> = [
   "Kiosk", "Blue Kiosk", "Mosque", "Old Mosque", "Well", "School", "Clinic",
@@ -13,96 +13,223 @@ const signs: List<Text> = [
 
 const nicknames: List<Text> = ["Kwa Otieno", "Kwa Njeri", "Well"]
 
-// Directions go anticlockwise from east, so adding 1 turns left.
-const steps: List<(Int, Int)> = [(1, 0), (0, 1), (-1, 0), (0, -1)]
+pub data Spot { x: Int, y: Int }
 
-pub data Corner { x: Int, y: Int }
+pub fn Spot.id(self) -> Text { "j{@x}_{@y}" }
 
-pub fn Corner.id(self) -> Text { "j{@x}-{@y}" }
-
-fn Corner.next(self, direction: Int) -> Corner {
-  Corner { x: @x + steps[direction].0, y: @y + steps[direction].1 }
+fn Spot.bearing_to(self, other: Spot) -> F64 {
+  F64(other.y - @y).atan2(F64(other.x - @x)).to_degrees()
 }
 
-pub data Sight { name: Text, nicknames: List<Text>, metres: Int, stands_to: Int }
-
-pub data Street { id: Text, from: Corner, direction: Int, kind: LaneKind, sights: List<Sight> }
-
-pub fn Street.to(self) -> Corner { @from.next(@direction) }
-
-pub fn Street.direction_from(self, corner: Corner) -> Int {
-  if corner == @from { @direction } else { (@direction + 2) % 4 }
+fn Spot.metres_to(self, other: Spot) -> Int {
+  (across, up) = (other.x - @x, other.y - @y)
+  F64(across * across + up * up).sqrt().floor().to_int() else panic("a town is small")
 }
 
-pub data Town { streets: List<Street> }
+// How far a bearing is to the left of someone who faces another, from -180 to 180.
+pub fn leftward(bearing: F64, facing: F64) -> F64 {
+  angle = bearing - facing
+  angle - 360.0 * (angle / 360.0).round()
+}
 
-pub fn Town.streets_at(self, corner: Corner) -> List<Street> {
-  @streets.filter(street => street.from == corner or street.to() == corner)
+pub fn side_of(bearing: F64, facing: F64) -> Text {
+  if leftward(bearing, facing) > 0.0 { "left" } else { "right" }
+}
+
+// What people might call a turn by this angle. They disagree about a gentle fork, from about 11 to
+// 45 degrees. `leeway` moves both limits outwards.
+pub fn words_for(angle: F64, leeway: F64 = -0.1) -> List<Text> {
+  var words = List<Text>()
+  if angle.abs() < 45.0 + leeway { words.push("straight") }
+  if angle.abs() > 11.3 - leeway {
+    words.push(if angle > 0.0 { "left" } else { "right" })
+  }
+
+  words
+}
+
+// `stands_to` is its bearing from the street.
+pub data Sight { id: Text, name: Text, nicknames: List<Text>, metres: Int, stands_to: F64 }
+
+pub data Street { id: Text, points: List<Spot>, kind: LaneKind, sights: List<Sight> = [] }
+
+pub fn Street.length(self) -> Int {
+  var metres = 0
+  for at in 1..@points.size { metres += @points[at - 1].metres_to(@points[at]) }
+
+  metres
+}
+
+// The way that it runs between this metre mark and the next.
+pub fn Street.bearing_at(self, metres: Int) -> F64 {
+  var gone = 0
+  for at in 1..@points.size {
+    gone += @points[at - 1].metres_to(@points[at])
+    if metres < gone { return @points[at - 1].bearing_to(@points[at]) }
+  }
+
+  panic("that's past the street's end")
+}
+
+fn Street.random_side(self, edit rng: random.Rng, metres: Int) -> F64 {
+  @bearing_at(metres) + if rng.below(2) == 0 { 90.0 } else { -90.0 }
+}
+
+// A street, travelled one way.
+pub data Way { street: Street, is_forward: Bool }
+
+fn Way.reversed(self) -> Way { Way { street: @street, is_forward: not @is_forward } }
+
+pub fn Way.start(self) -> Spot {
+  @street.points[if @is_forward { 0 } else { @street.points.size - 1 }]
+}
+
+pub fn Way.end(self) -> Spot {
+  @street.points[if @is_forward { @street.points.size - 1 } else { 0 }]
+}
+
+// Converts between the street's metre marks and how far its traveller has gone.
+pub fn Way.along(self, metres: Int) -> Int {
+  if @is_forward { metres } else { @street.length() - metres }
+}
+
+fn Way.facing_at(self, metres: Int) -> F64 {
+  @street.bearing_at(metres) + if @is_forward { 0.0 } else { 180.0 }
+}
+
+pub fn Way.entering(self) -> F64 {
+  @facing_at(if @is_forward { 0 } else { @street.length() - 1 })
+}
+
+pub fn Way.angle_into(self, next: Way) -> F64 {
+  leftward(next.entering(), @reversed().entering() + 180.0)
+}
+
+// The traveller's side on which something stands, at one of the street's metre marks.
+pub fn Way.side_of(self, metres: Int, stands_to: F64) -> Text {
+  side_of(stands_to, @facing_at(metres))
+}
+
+// A grid has straight streets of 100 m, so it's full of ties. Other towns have none of that order.
+pub data Town { is_grid: Bool, corners: List<Spot>, streets: List<Street> = [], built: Int = 0 }
+
+pub fn Town.street(self, id: Str) -> Street? { copy try @streets.first_where(it => it.id == id) }
+
+pub fn Town.exits(self, corner: Spot) -> List<Way> {
+  var exits = List<Way>()
+  for street in @streets {
+    if street.points.first() == corner { exits.push(Way { street, is_forward: true }) }
+    if street.points.last() == corner { exits.push(Way { street, is_forward: false }) }
+  }
+
+  exits
+}
+
+pub fn Town.ways_on(self, came: Way) -> List<Way> {
+  @exits(came.end()).filter(way => way.street.id != came.street.id)
 }
 
 // It grows from one or two main roads, so every street connects to one.
 pub fn random_town(edit rng: random.Rng) -> Town {
-  var town = Town { streets: [] }
-  for y in [0, blocks - 1] {
-    if y > 0 and rng.below(3) > 0 { continue }
-    for x in 0..blocks - 1 { town.build(edit rng, Corner { x, y }, 0, :main_road) }
+  var town = Town { is_grid: rng.below(4) == 0, corners: [] }
+  stray = if town.is_grid { 0 } else { 45 }
+  for at in 0..blocks * blocks {
+    x = 100 * (at % blocks) + rng.between(-stray, stray)
+    town.corners.push(Spot { x, y: 100 * (at / blocks) + rng.between(-stray, stray) })
   }
 
-  for _ in 0..rng.below(90) {
-    from = Corner { x: rng.below(blocks), y: rng.below(blocks) }
-    direction = rng.below(4)
-    to = from.next(direction)
-    here = town.streets_at(from)
-    if here.is_empty() or not (0 <= to.x < blocks and 0 <= to.y < blocks) { continue }
-    if here.any(street => street.from == to or street.to() == to) { continue }
-    town.build(edit rng, from, direction, if rng.below(4) == 0 { :footpath } else { :lane })
+  for row in [0, blocks - 1] {
+    if row > 0 and rng.below(3) > 0 { continue }
+    for at in row * blocks..(row + 1) * blocks - 1 { town.build(edit rng, at, at + 1, :main_road) }
   }
+
+  for _ in 0..rng.below(90) { town.grow(edit rng) }
 
   town
 }
 
-fn Town.build(edit self, edit rng: random.Rng, corner: Corner, way: Int, kind: LaneKind) {
-  (from, direction) = if rng.below(2) == 0 {
-    (corner, way)
-  } else {
-    (corner.next(way), (way + 2) % 4)
-  }
-
-  var sights = List<Sight>()
-  for metres in [30, 70, 70] {
-    if rng.below(3) > 0 { continue }
-    stands_to = (direction + 1 + 2 * rng.below(2)) % 4
-    (name, others) = (signs[rng.below(signs.size)], rng.sample(nicknames, rng.below(3)))
-    sights.push(Sight { name, nicknames: others, metres, stands_to })
-  }
-
-  @streets.push(Street { id: "s{@streets.size}", from, direction, kind, sights })
+// Tries to add a street. Off the grid, it may skip a block, or join two corners a second time.
+fn Town.grow(edit self, edit rng: random.Rng) {
+  (from, reach) = (rng.below(@corners.size), if rng.below(4) == 0 { 2 } else { 1 })
+  (across, up) = (rng.between(-reach, reach), rng.between(-reach, reach))
+  (x, y) = (from % blocks + across, from / blocks + up)
+  if not (0 <= x < blocks and 0 <= y < blocks) or (across == 0 and up == 0) { return }
+  if @exits(@corners[from]).is_empty() or (@is_grid and across.abs() + up.abs() > 1) { return }
+  @build(edit rng, from, y * blocks + x, if rng.below(4) == 0 { :footpath } else { :lane })
 }
 
-// The town as its mappers would enter it.
+// Builds nothing if a map couldn't hold the street.
+fn Town.build(edit self, edit rng: random.Rng, from: Int, to: Int, kind: LaneKind) {
+  (first, last) = (@corners[from], @corners[to])
+  bends = if @is_grid or rng.below(2) == 0 { 0 } else { rng.between(1, 3) }
+  stray = if rng.below(3) == 0 { 150 } else { 20 }
+  var points: List<Spot> = [first]
+  for nth in 1..=bends {
+    x = first.x + (last.x - first.x) * nth / (bends + 1) + rng.between(-stray, stray)
+    y = first.y + (last.y - first.y) * nth / (bends + 1) + rng.between(-stray, stray)
+    if (Spot { x, y }) != last { points.push_unique(Spot { x, y }) }
+  }
+
+  points.push(last)
+  if rng.below(2) == 0 { points.reverse() }
+  var street = Street { id: "s{@built}", points, kind }
+  for is_forward in [true, false] {
+    way = Way { street, is_forward }
+    others = @exits(way.start())
+    is_in_line = others.any(other => leftward(other.entering(), way.entering()).abs() < 0.001)
+    if is_in_line or others.size == 8 { return }
+  }
+
+  @built += 1
+  for _ in 0..rng.below(4) { street.sights.push(@new_sight(edit rng, street)) }
+
+  @streets.push(street)
+}
+
+// Landmarks often face each other, or stand at the very end of a street.
+fn Town.new_sight(edit self, edit rng: random.Rng, street: Street) -> Sight {
+  length = street.length()
+  metres = match rng.below(8) {
+    0 => 1
+    1 => length - 1
+    2 | 3 => length / 2
+    else => rng.between(1, length - 1)
+  }
+
+  @built += 1
+  Sight {
+    id: "m{@built}",
+    name: signs[rng.below(signs.size)],
+    nicknames: rng.sample(nicknames, rng.below(3)),
+    metres,
+    stands_to: street.random_side(edit rng, metres),
+  }
+}
+
+// The town as its mappers would enter it. Only main roads have names.
 pub fn Town.survey(self) -> Survey {
   var survey = Survey {}
   for street in @streets {
-    for corner in [street.from, street.to()] {
-      survey.junctions[corner.id()] = Junction {
-        at: Point { east: 100 * corner.x, north: 100 * corner.y },
-      }
+    way = Way { street, is_forward: true }
+    for corner in [way.start(), way.end()] {
+      survey.junctions[corner.id()] = Junction { at: Point { east: corner.x, north: corner.y } }
     }
 
     survey.lanes[street.id] = Lane {
-      from: street.from.id(),
-      to: street.to().id(),
+      from: way.start().id(),
+      to: way.end().id(),
       kind: street.kind,
-      name: some(street.id),
+      name: if street.kind is :main_road { some(street.id) } else { none },
+      bends: street.points[1..street.points.size - 1].map(it => Point { east: it.x, north: it.y }),
     }
 
-    for at, sight in street.sights {
-      survey.landmarks["{street.id}-{at}"] = Landmark {
+    for sight in street.sights {
+      survey.landmarks[sight.id] = Landmark {
         name: sight.name,
         nicknames: sight.nicknames.map(nickname => Name(nickname)),
         lane: street.id,
         metres: sight.metres,
-        side: if side_of(sight.stands_to, street.direction) == "left" { :left } else { :right },
+        side: if way.side_of(sight.metres, sight.stands_to) == "left" { :left } else { :right },
       }
     }
   }
@@ -110,57 +237,96 @@ pub fn Town.survey(self) -> Survey {
   survey
 }
 
-// Where one direction lies for someone who faces another.
-pub fn side_of(direction: Int, facing: Int) -> Str {
-  match (direction - facing + 4) % 4 {
-    0 => "straight"
-    1 => "left"
-    3 => "right"
-    else => panic("nothing is described that's behind her")
-  }
-}
+// What she'd notice on the way. A turning has no sight, and it's a fork if her word for it could
+// also mean another street.
+pub data Event { sight: Sight?, side: Text, is_fork: Bool = false }
 
-// What she'd notice on the way. A turning has no sight.
-pub data Event { sight: Sight?, side: Text }
+// It's between the mark `metres` on its street and the next.
+pub data Home { street: Text, metres: Int, stands_to: F64 }
 
-// `metres` is measured as the street is, and `facing` is her direction as she arrives.
-pub data Journey { events: List<Event>, street: Street, metres: Int, facing: Int, door_to: Int }
+// `way` is the one on which she arrives.
+pub data Journey { events: List<Event>, way: Way, home: Home }
 
 // Any way from a main road that doesn't come to a junction twice, however roundabout.
 pub fn Town.random_journey(self, edit rng: random.Rng) -> Journey {
-  main_roads = @streets.filter(street => street.kind is :main_road)
-  first = main_roads[rng.below(main_roads.size)]
-  var corner = if rng.below(2) == 0 { first.from } else { first.to() }
-  var visited: List<Corner> = [corner], events = List<Event>(), came: (Text, Int)? = none
+  road = rng.choice(@streets.filter(it => it.kind is :main_road)) else panic("a town has one")
+  var visited: List<Spot> = [Way { street: road, is_forward: rng.below(2) == 0 }.start()]
+  var events = List<Event>(), way = rng.choice(@exits(visited[0])) else panic("the road is one")
   loop {
-    exits = @streets_at(corner).filter(street => came?.0 != street.id)
-    street = exits[rng.below(exits.size)]
-    is_forward = street.from == corner
-    facing = street.direction_from(corner)
-    if came is some((_, was_facing)) and exits.size > 1 {
-      events.push(Event { sight: none, side: side_of(facing, was_facing) })
-    }
-
-    corner = corner.next(facing)
-    is_last = visited.has(corner) or @streets_at(corner).size == 1 or rng.below(6) == 0
-    gone = if is_last { 15 + 35 * rng.below(3) } else { 100 }
-    for sight in if is_forward { copy street.sights } else { street.sights.reversed() } {
-      if (if is_forward { sight.metres } else { 100 - sight.metres }) > gone { continue }
-      events.push(Event { sight, side: side_of(sight.stands_to, facing) })
+    onward = @ways_on(way)
+    is_last = visited.has(way.end()) or onward.is_empty() or rng.below(6) == 0
+    metres = rng.below(way.street.length())
+    for sight in way.street.sights.sorted_by(sight => way.along(sight.metres)) {
+      if is_last and (sight.metres > metres) == way.is_forward { continue }
+      events.push(Event { sight, side: way.side_of(sight.metres, sight.stands_to) })
     }
 
     if is_last {
-      door_to = (facing + 1 + 2 * rng.below(2)) % 4
-      return Journey {
-        events,
-        street,
-        metres: if is_forward { gone } else { 100 - gone },
-        facing,
-        door_to,
-      }
+      stands_to = way.street.random_side(edit rng, metres)
+      return Journey { events, way, home: Home { street: way.street.id, metres, stands_to } }
     }
 
-    visited.push(corner)
-    came = (street.id, facing)
+    next = onward[rng.below(onward.size)]
+    if onward.size > 1 {
+      side = rng.choice(words_for(way.angle_into(next))) else panic("every turn has a word")
+      is_fork = onward.count(other => words_for(way.angle_into(other), leeway: 0.1).has(side)) > 1
+      events.push(Event { sight: none, side, is_fork })
+    }
+
+    visited.push(way.end())
+    way = next
   }
+}
+
+// The door's side for someone who goes the way that its street was drawn.
+pub fn Journey.drawn_side(self) -> Text {
+  side_of(@home.stands_to, @way.street.bearing_at(@home.metres))
+}
+
+// How far a corner is from the nearest main road, if `cost` says how long each street is.
+pub fn Town.distances(self, cost: fn(Street) -> Int) -> Map<Spot, Int> {
+  var distances = Map<Spot, Int>()
+  for _ in @corners {
+    for street in @streets {
+      (first, last) = (street.points[0], street.points[street.points.size - 1])
+      for (from, to) in [(first, last), (last, first)] {
+        through = if street.kind is :main_road {
+          0
+        } else {
+          (distances.get(from) else continue) + cost(street)
+        }
+
+        distances[to] = min(through, distances.get(to) else through)
+      }
+    }
+  }
+
+  distances
+}
+
+// The tests that use these towns would still pass if they became tame.
+test "the towns have bends, gentle forks, lanes on the same side, and short cuts through more lanes" {
+  var rng = random.new(1), seen = Set<Text>()
+  for _ in 0..20 {
+    town = random_town(edit rng)
+    expect town.survey().flaw() is none
+    if town.is_grid { seen.add("grid") }
+    (metres, lanes) = (town.distances(street => street.length()), town.distances(_ => 1))
+    for corner in town.corners {
+      exits = town.exits(corner)
+      nearest = exits.min_by(way => (metres.get(way.end()) else 0) + way.street.length())
+      if nearest is some(way) and 0 < (lanes.get(corner) else 0) <= (lanes.get(way.end()) else 0) {
+        seen.add("short cut")
+      }
+
+      for way in exits {
+        if way.street.points.size > 2 { seen.add("bend") }
+        words = town.ways_on(way).map(next => words_for(way.angle_into(next)))
+        if words.size > 1 and words.any(it => it.size == 2) { seen.add("gentle fork") }
+        if words.count(it => it == ["left"]) > 1 { seen.add("same side") }
+      }
+    }
+  }
+
+  expect seen.keys().sorted() == ["bend", "gentle fork", "grid", "same side", "short cut"]
 }
