@@ -32,7 +32,8 @@
   accents and punctuation. An unknown name is refused, with suggestions.
 - A "no" to "Do you pass…?" is about the landmarks that have just that name and those nicknames. A
   "yes" may mean any landmark of that name, since she may not know their nicknames.
-- An answer that would leave no place is refused, and not kept. So is one to any question but the current one.
+- An answer that would leave no place is refused, and not kept. So is one to any question but the
+  current one, or to one whose landmark has since been given another name or nicknames.
 - She's asked about no more landmarks once she has named 12 or given 200 answers. At most 20 turnings
   may follow one.
 - She may save at any point. Later answers and new landmarks change no saved place until she saves again.

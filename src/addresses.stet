@@ -48,7 +48,7 @@ fn reply(id: Str, address: Address, atlas: Atlas, progress: Progress) -> Address
     is_saved: address.saved is not none,
     places_left: progress.findings.places.size,
     question: progress.question.map(question => QuestionReply {
-      id: question.id(address.answers.size),
+      id: question.id(atlas, address.answers.size),
       text: question.wording(atlas),
       choices: question.choices(),
     }),
@@ -145,7 +145,7 @@ data UnknownLandmark is Json { error: Text, message: Text, suggestions: List<Tex
 fn answer(caller: SignedIn<Text>, request: Request, id: Str, new: NewAnswer) -> Response {
   revise(caller, request, id, (atlas, address) => {
     question = interview.progress(atlas, address.answers).question else fail wrong_question()
-    if question.id(address.answers.size) != new.question { fail wrong_question() }
+    if question.id(atlas, address.answers.size) != new.question { fail wrong_question() }
 
     heard = question.hear(atlas, new.answer, new.travelling) catch misheard {
       match misheard {

@@ -1,4 +1,5 @@
 // Choosing the next question, wording it, and reading its answer.
+import crc
 import json { Json }
 import ./atlas { Atlas, name_key }
 import ./geometry { Side, Turn }
@@ -75,15 +76,16 @@ fn best_gate(atlas: Atlas, story: Story, findings: Findings) -> Slug? {
 }
 
 // An answer quotes this, so that it can't be taken for the answer to another question, after a
-// retry or a change to the map.
-pub fn Question.id(self, answered: Size) -> Text {
+// retry or a change to the map. A landmark's title can change under the same id, so that counts
+// too.
+pub fn Question.id(self, atlas: Atlas, answered: Size) -> Text {
   topic: Text = match self {
     :first_landmark | :another_landmark => "landmark"
     :side(_) => "side"
     :turnings(_) => "turnings"
     :turn(_, _) => "turn"
     :footpath => "footpath"
-    :passes(id) => "passes-{id}"
+    :passes(id) => "passes-{id}.{Int(crc.crc32(0, atlas.landmark(id).title())).hex(8)}"
     :door => "door"
   }
 

@@ -3,13 +3,13 @@ import ./sample
 import ./resident { Resident }
 import ./town
 
-// The id of each question that's asked, and then how many places are left.
+// The id of each question that's asked, without any checksum, and then how many places are left.
 fn transcript(replies: [Str], travelling: Travelling = :home) -> Text {
   atlas = Atlas(sample.survey())
   var answers = List<Answer>(), asked = ""
   for reply in replies {
     question = progress(atlas, answers).question else panic("the interview ended early")
-    asked.add("{question.id(answers.size)} ")
+    asked.add("{question.id(atlas, answers.size).cut('.').0} ")
     answers.push(question.hear(atlas, reply, travelling))
   }
 

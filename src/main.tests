@@ -238,6 +238,22 @@ test "a no to one water point doesn't rule out the door beyond another" {
   })
 }
 
+test "an answer is refused if its landmark has been described differently since she was asked" {
+  with_server(() => {
+    (mapper, ann) = (map_area("kibera", sample.water_points_json, lanes: 2), sign_up("ann"))
+    home = new_address(ann)
+    for answer in ["mosque", "right", "0"] { _ = say(ann, home, answer) }
+
+    no = json.object()
+      .put("question", ann.get(home).text_at("question.id"))
+      .put("answer", "no")
+      .finish()
+    renamed = `{"landmarks":{"njeri":{"name":"Water Point","nicknames":["Kwa Otieno"],"lane":"lane","metres":80,"side":"left"}}}`
+    expect mapper.patch("/areas/kibera/map", renamed).status() == 200
+    expect ann.post("{home}/answers", no).text_at("error") == "wrong_question"
+  })
+}
+
 test "an answer and a save at the same time never undo each other" {
   with_server(() => {
     _ = map_area("kibera")
