@@ -8,6 +8,9 @@
   place has no directions, and the address says `is_out_of_date`, until the customer saves it again.
 - **Should a saved address change when the landmark that found it is doubted?** Taken as no. It keeps
   its places and status, and warns the courier in `doubted_landmarks`.
+- **Do her answers outlast a change to her own way home?** They're read against today's map, which
+  can't say whether a lane is new or only newly mapped. So if a turning opens or closes on her way,
+  or a landmark that she named really moves, she has to take back the answers that it made untrue.
 - **How many places can "lists them all" mean?** Up to 50. With more, saving is refused and she has
   to answer more questions, so a list is never cut short.
 - **Who are mappers and couriers?** Members whom the admin appoints, for one area at a time.

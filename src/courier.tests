@@ -55,9 +55,11 @@ fn Courier.take_if(edit self, words: Str) -> Text? {
   rest
 }
 
-// How far along his way he'd see each landmark that words like "Kiosk on your left" describe.
+// How far along his way he'd see each landmark that words like "Kiosk on your left" describe. He
+// can't go by a doubted one.
 fn Courier.sightings(self, words: Str) -> List<Int> {
   @way.street.sights
+    .filter(it => not it.is_doubted())
     .filter(it => words == "{it.name} on your {@way.side_of(it.metres, it.stands_to)}")
     .map(it => @way.along(it.metres))
 }

@@ -53,7 +53,7 @@ test "a courier who follows the directions finds the door, and never rides on a 
 ) {
   var rng = random.new(seed)
   streets = town.random_town(edit rng)
-  atlas = Atlas(streets.survey())
+  atlas = Atlas(streets.survey(), streets.couriers_misled())
   planner = Planner(atlas.survey)
   for _ in 0..10 {
     journey = streets.random_journey(edit rng)

@@ -2,6 +2,7 @@ import random
 import ./sample
 import ./resident { Resident }
 import ./town
+import ./upheaval
 
 // The id of each question that's asked, without any checksum, and then how many places are left.
 fn transcript(replies: [Str], travelling: Travelling = :home) -> Text {
@@ -71,7 +72,7 @@ test "a truthful customer's door is never ruled out, and no answer adds a place"
   var rng = random.new(seed)
   streets = town.random_town(edit rng)
   expect streets.survey().flaw() is none
-  atlas = Atlas(streets.survey())
+  atlas = Atlas(streets.survey(), streets.couriers_misled())
   for _ in 0..10 {
     var resident = Resident { journey: streets.random_journey(edit rng) }
     var answers = List<Answer>(), left = atlas.network.stretches.size
@@ -79,7 +80,32 @@ test "a truthful customer's door is never ruled out, and no answer adds a place"
       now = progress(atlas, answers)
       expect resident.is_among(atlas, now.findings) and now.findings.places.size <= left
       left = now.findings.places.size
-      answers.push(resident.answer(edit rng, atlas, now.question else break))
+      answers.push(resident.answer(edit rng, streets, atlas, now.question else break))
+    }
+  }
+}
+
+test "nor is it ruled out if the town changes between her answers, or as she's answering" (
+  seed: u64,
+) {
+  var rng = random.new(seed), streets = town.random_town(edit rng)
+  for _ in 0..20 {
+    var resident = Resident { journey: streets.random_journey(edit rng) }
+    var answers = List<Answer>(), atlas = Atlas(streets.survey(), streets.couriers_misled())
+    while progress(atlas, answers).question is some(asked) and answers.size < 20 {
+      (id, wording) = (asked.id(atlas, answers.size), asked.wording(atlas))
+      for _ in 0..rng.below(12) {
+        upheaval.change_around(edit streets, edit rng, resident.journey)
+      }
+
+      atlas = Atlas(streets.survey(), streets.couriers_misled())
+      now = progress(atlas, answers)
+      expect resident.is_among(atlas, now.findings)
+      if now.question is some(question) and question.id(atlas, answers.size) == id {
+        reply = resident.reply(edit rng, streets, question, wording)
+        answers.push(question.hear(atlas, reply.said, reply.travelling))
+        expect resident.is_among(atlas, progress(atlas, answers).findings)
+      }
     }
   }
 }
@@ -94,24 +120,26 @@ test "otherwise, a customer who knows her way ends with one place" (seed: u64) {
     for at, edit sight in street.sights {
       sight.name = "{street.id}n{at}"
       sight.nicknames = []
+      sight.corrections = min(sight.corrections, 1)
     }
   }
 
-  atlas = Atlas(streets.survey())
+  atlas = Atlas(streets.survey(), streets.couriers_misled())
   for _ in 0..5 {
     journey = streets.random_journey(edit rng)
-    ends = [journey.way.start(), journey.way.end()]
-    last_sight = journey.events.find_last_where(event => event.sight is not none) else continue
-    if journey.events[last_sight..].any(event => event.is_fork) { continue }
+    ends = [journey.last_way().start(), journey.last_way().end()]
+    events = streets.events_of(journey)
+    last_sight = events.find_last_where(event => event.sight is not none) else continue
+    if events[last_sight..].any(event => event.is_fork) { continue }
     if ends.any(corner => streets.exits(corner).size == 2) { continue }
 
     var resident = Resident { journey, is_always_sure: true }, answers = List<Answer>()
     while progress(atlas, answers).question is some(question) {
-      answers.push(resident.answer(edit rng, atlas, question))
+      answers.push(resident.answer(edit rng, streets, atlas, question))
     }
 
     // The questions stop at one place, even if an earlier fork could lead to its other end.
     expect progress(atlas, answers).findings.places is [place]
-      and (place.side is not none or journey.events.any(event => event.is_fork))
+      and (place.side is not none or events.any(event => event.is_fork))
   }
 }

@@ -52,7 +52,7 @@ fn half_metres_along(way: Way, stretch: Stretch) -> Int {
 test "no way from a main road is shorter than the route" (seed: u64) {
   var rng = random.new(seed)
   streets = town.random_town(edit rng)
-  atlas = Atlas(streets.survey())
+  atlas = Atlas(streets.survey(), streets.couriers_misled())
   (planner, distances) = (Planner(atlas.survey), streets.distances(street => street.length()))
   for stretch in atlas.network.stretches {
     ways = planner.route_to(atlas, stretch).legs.map(leg => Way {

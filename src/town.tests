@@ -48,8 +48,17 @@ pub fn words_for(angle: F64, leeway: F64 = -0.1) -> List<Text> {
   words
 }
 
-// `stands_to` is its bearing from the street.
-pub data Sight { id: Text, name: Text, nicknames: List<Text>, metres: Int, stands_to: F64 }
+// `stands_to` is its bearing from the street, and `corrections` counts the couriers it has misled.
+pub data Sight {
+  id: Text,
+  name: Text,
+  nicknames: List<Text>,
+  metres: Int,
+  stands_to: F64,
+  corrections: Size,
+}
+
+pub fn Sight.is_doubted(self) -> Bool { @corrections >= 2 }
 
 pub data Street { id: Text, points: List<Spot>, kind: LaneKind, sights: List<Sight> = [] }
 
@@ -149,7 +158,7 @@ pub fn random_town(edit rng: random.Rng) -> Town {
 }
 
 // Tries to add a street. Off the grid, it may skip a block, or join two corners a second time.
-fn Town.grow(edit self, edit rng: random.Rng) {
+pub fn Town.grow(edit self, edit rng: random.Rng) {
   (from, reach) = (rng.below(@corners.size), if rng.below(4) == 0 { 2 } else { 1 })
   (across, up) = (rng.between(-reach, reach), rng.between(-reach, reach))
   (x, y) = (from % blocks + across, from / blocks + up)
@@ -187,7 +196,7 @@ fn Town.build(edit self, edit rng: random.Rng, from: Int, to: Int, kind: LaneKin
 }
 
 // Landmarks often face each other, or stand at the very end of a street.
-fn Town.new_sight(edit self, edit rng: random.Rng, street: Street) -> Sight {
+pub fn Town.new_sight(edit self, edit rng: random.Rng, street: Street) -> Sight {
   length = street.length()
   metres = match rng.below(8) {
     0 => 1
@@ -203,10 +212,12 @@ fn Town.new_sight(edit self, edit rng: random.Rng, street: Street) -> Sight {
     nicknames: rng.sample(nicknames, rng.below(3)),
     metres,
     stands_to: street.random_side(edit rng, metres),
+    corrections: Size(max(rng.below(16) - 12, 0)),
   }
 }
 
-// The town as its mappers would enter it. Only main roads have names.
+// The town as its mappers would enter it. Only main roads have names. The couriers are right, so a
+// doubted landmark is drawn on the wrong side, and measured from the wrong end.
 pub fn Town.survey(self) -> Survey {
   var survey = Survey {}
   for street in @streets {
@@ -224,17 +235,22 @@ pub fn Town.survey(self) -> Survey {
     }
 
     for sight in street.sights {
+      drawn = Way { street, is_forward: not sight.is_doubted() }
       survey.landmarks[sight.id] = Landmark {
         name: sight.name,
         nicknames: sight.nicknames.map(nickname => Name(nickname)),
         lane: street.id,
-        metres: sight.metres,
-        side: if way.side_of(sight.metres, sight.stands_to) == "left" { :left } else { :right },
+        metres: drawn.along(sight.metres),
+        side: if drawn.side_of(sight.metres, sight.stands_to) == "left" { :left } else { :right },
       }
     }
   }
 
   survey
+}
+
+pub fn Town.couriers_misled(self) -> Map<Text, Size> {
+  Map.of(@streets.flat_map(street => copy street.sights), it => (copy it.id, it.corrections))
 }
 
 // What she'd notice on the way. A turning has no sight, and it's a fork if her word for it could
@@ -244,43 +260,54 @@ pub data Event { sight: Sight?, side: Text, is_fork: Bool = false }
 // It's between the mark `metres` on its street and the next.
 pub data Home { street: Text, metres: Int, stands_to: F64 }
 
-// `way` is the one on which she arrives.
-pub data Journey { events: List<Event>, way: Way, home: Home }
+// `turnings` has what she does at the end of each way but the last, if that's a turning.
+pub data Journey { ways: List<Way>, turnings: List<Event?>, home: Home }
+
+pub fn Journey.last_way(self) -> read Way { @ways[@ways.size - 1] }
+
+// The landmarks are those that the town has now.
+pub fn Town.events_of(self, journey: Journey) -> List<Event> {
+  var events = List<Event>()
+  for at, way in journey.ways {
+    street = @street(way.street.id) else panic("her streets stay open")
+    is_last = at == journey.ways.size - 1
+    for sight in street.sights.sorted_by(sight => way.along(sight.metres)) {
+      if is_last and (sight.metres > journey.home.metres) == way.is_forward { continue }
+      events.push(Event { sight, side: way.side_of(sight.metres, sight.stands_to) })
+    }
+
+    if not is_last and journey.turnings[at] is some(turning) { events.push(turning) }
+  }
+
+  events
+}
 
 // Any way from a main road that doesn't come to a junction twice, however roundabout.
 pub fn Town.random_journey(self, edit rng: random.Rng) -> Journey {
   road = rng.choice(@streets.filter(it => it.kind is :main_road)) else panic("a town has one")
-  var visited: List<Spot> = [Way { street: road, is_forward: rng.below(2) == 0 }.start()]
-  var events = List<Event>(), way = rng.choice(@exits(visited[0])) else panic("the road is one")
+  start = Way { street: road, is_forward: rng.below(2) == 0 }.start()
+  var way = rng.choice(@exits(start)) else panic("the road is one")
+  var ways = List<Way>(), turnings = List<Event?>()
   loop {
+    ways.push(way)
     onward = @ways_on(way)
-    is_last = visited.has(way.end()) or onward.is_empty() or rng.below(6) == 0
-    metres = rng.below(way.street.length())
-    for sight in way.street.sights.sorted_by(sight => way.along(sight.metres)) {
-      if is_last and (sight.metres > metres) == way.is_forward { continue }
-      events.push(Event { sight, side: way.side_of(sight.metres, sight.stands_to) })
-    }
-
-    if is_last {
-      stands_to = way.street.random_side(edit rng, metres)
-      return Journey { events, way, home: Home { street: way.street.id, metres, stands_to } }
-    }
+    if ways.any(it => it.start() == way.end()) or onward.is_empty() or rng.below(6) == 0 { break }
 
     next = onward[rng.below(onward.size)]
-    if onward.size > 1 {
-      side = rng.choice(words_for(way.angle_into(next))) else panic("every turn has a word")
-      is_fork = onward.count(other => words_for(way.angle_into(other), leeway: 0.1).has(side)) > 1
-      events.push(Event { sight: none, side, is_fork })
-    }
-
-    visited.push(way.end())
+    side = rng.choice(words_for(way.angle_into(next))) else panic("every turn has a word")
+    is_fork = onward.count(other => words_for(way.angle_into(other), leeway: 0.1).has(side)) > 1
+    turnings.push(if onward.size > 1 { Event { sight: none, side, is_fork } } else { none })
     way = next
   }
+
+  metres = rng.below(way.street.length())
+  stands_to = way.street.random_side(edit rng, metres)
+  Journey { ways, turnings, home: Home { street: way.street.id, metres, stands_to } }
 }
 
 // The door's side for someone who goes the way that its street was drawn.
 pub fn Journey.drawn_side(self) -> Text {
-  side_of(@home.stands_to, @way.street.bearing_at(@home.metres))
+  side_of(@home.stands_to, @last_way().street.bearing_at(@home.metres))
 }
 
 // How far a corner is from the nearest main road, if `cost` says how long each street is.
