@@ -1,6 +1,12 @@
+import random
+import ./courier
+import ./interview
+import ./resident { Resident }
 import ./sample
 import ./story { Answer, Story }
 import ./survey { Landmark, Survey }
+import ./town { Journey, Town }
+import ./upheaval
 
 fn saved_from(answers: List<Answer>, survey: Survey = sample.survey()) -> Saved {
   atlas = Atlas(survey)
@@ -63,4 +69,56 @@ test "a place whose own lane has changed is out of date, and has no directions" 
     )
   )
   expect sheet.is_out_of_date and sheet.way() == "none"
+}
+
+// Returns none if too many places fit.
+fn saved_after_interview(edit rng: random.Rng, streets: Town, journey: Journey) -> Saved? {
+  atlas = Atlas(streets.survey(), streets.couriers_misled())
+  var resident = Resident { journey }, answers = List<Answer>()
+  while interview.progress(atlas, answers).question is some(question) {
+    answers.push(resident.answer(edit rng, streets, atlas, question))
+  }
+
+  Saved.of(atlas, Story.of(answers).findings(atlas)) catch :too_many_places { return none }
+}
+
+test "however the town changes after she saves, a courier finds her door or is told that he can't" (
+  seed: u64,
+) {
+  var rng = random.new(seed), streets = town.random_town(edit rng)
+  for _ in 0..3 {
+    journey = streets.random_journey(edit rng)
+    saved = saved_after_interview(edit rng, streets, journey) else continue
+    (home, then) = (journey.home, copy streets)
+    hers = saved.places.find_where(place => {
+      place.stretch.lane == home.street
+        and place.stretch.from_metres <= home.metres < place.stretch.to_metres
+    }) else panic("her door was ruled out")
+
+    for _ in 0..8 {
+      sheet = saved.sheet(Atlas(streets.survey(), streets.couriers_misled()))
+      is_intact = saved.places.map(place => {
+        streets.street(place.stretch.lane)?.points == then.street(place.stretch.lane)?.points
+      })
+
+      expect sheet.places.map(place => place.directions is not none) == is_intact
+      expect sheet.is_out_of_date == is_intact.has(false)
+      if sheet.places[hers].directions is some(given) { courier.deliver(streets, given, home) }
+
+      doubted = streets.streets.flat_map(street => street.sights.filter(it => it.is_doubted()))
+      misleading = doubted.filter(sight => saved.relied_on.has(sight.id))
+      expect sheet.doubted_landmarks.sorted() == misleading.map(sight => copy sight.name).sorted()
+
+      for _ in 0..3 {
+        upheaval.change_street(edit streets, edit rng)
+        upheaval.change_landmark(edit streets, edit rng)
+      }
+    }
+  }
+}
+
+test "a saved route is kept even if a nearer main road is mapped" {
+  nearer =
+    `{"lanes":{"well-lane":{"from":"well","to":"cross","kind":"main_road","name":"New Road"}}}`
+  expect school_sheet(nearer).way() == school_sheet(`{}`).way()
 }
