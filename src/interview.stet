@@ -127,10 +127,31 @@ pub Travelling is Json
 pub type Misheard = not_a_choice | unknown_landmark
 
 pub fn Question.hear(self, atlas: Atlas, said: Str, travelling: Travelling) -> Answer {
-  claim if self is :side(_) | :door and said.trim().lower_ascii() is "left" | "right" {
+  // A left or a right is kept as it is for the way home, and swapped if it's for the way out.
+  claim if said.trim().lower_ascii() is "left" | "right" {
+    is_left = (said.trim().lower_ascii() == "left") == (travelling is :home)
+    match self {
+      :side(_) => succeeds and result == :side(if is_left { :left } else { :right })
+      :turn(_, _) => succeeds and result == :turn(if is_left { :left } else { :right })
+      :door => succeeds and result == :door(if is_left { :left } else { :right })
+      else => true
+    }
+  }
+
+  claim if self is :turn(_, _) and said.trim().lower_ascii() == "straight" {
+    succeeds and result == :turn(:straight)
+  }
+
+  // Being unsure is always accepted, and never taken for an answer.
+  claim if said.trim().lower_ascii() == "unsure" {
     succeeds
-      and result is :side(some(side)) | :door(some(side))
-      and (side is :left) == ((said.trim().lower_ascii() == "left") == (travelling is :home))
+      and result is :side(none)
+        | :turnings(none)
+        | :turn(none)
+        | :door(none)
+        | :on_footpath(none)
+        | :unsure_of(_)
+        | :nothing_else
   }
 
   word = said.trim().lower_ascii()
