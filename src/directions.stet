@@ -38,20 +38,31 @@ pub Directions is Json { writes_null = true }
 pub Step is Json { writes_null = true }
 
 // What a courier relies on. The steps start on a main road and follow connected lanes to the
-// door's. None rides on a footpath, and if any is on foot, the stop is where the first of those
-// begins.
+// door's, and say rightly where a motorcycle must stop.
 pub spec fn Directions.can_be_followed(self, survey: Survey, door_lane: Str) -> Bool {
   @steps.size > 0
     and survey.lanes.get(@steps[0].lane)?.kind == :main_road
     and @steps[@steps.size - 1].lane == door_lane
     and (every step in @steps { step.is_on(survey) })
     and (every at in 1..@steps.size { @steps[at - 1].to == @steps[at].from })
+    and @stops_rightly(survey)
+}
+
+// The courier rides up to the first footpath, and walks from there to the door. There's a stop just
+// if he has to walk, and it's where he begins to.
+spec fn Directions.stops_rightly(self, survey: Survey) -> Bool {
+  @steps.size > 0
+    and @steps[0].by is :motorcycle
+    and (every at in 1..@steps.size {
+      is_footpath = survey.lanes.get(@steps[at].lane)?.kind == :footpath
+      (@steps[at].by is :foot) == (is_footpath or @steps[at - 1].by is :foot)
+    })
+    and (@motorcycle_stop is none) == (@steps[@steps.size - 1].by is :motorcycle)
     and (every at in 1..@steps.size {
       if @steps[at - 1].by is :motorcycle and @steps[at].by is :foot {
         @motorcycle_stop?.junction == @steps[at].from
       }
     })
-    and @steps[0].by is :motorcycle
 }
 
 spec fn Step.is_on(self, survey: Survey) -> Bool {
@@ -65,6 +76,9 @@ pub fn describe(atlas: Atlas, route: Route, stretch: Stretch, side: Side?) -> Di
   claim if route.leads_to(atlas.survey, stretch.lane) and route.stops_rightly(atlas.survey) {
     result.can_be_followed(atlas.survey, stretch.lane)
   }
+
+  claim (result.motorcycle == "A motorcycle can go all the way to the door.")
+    == (result.motorcycle_stop is none)
 
   last = route.legs[route.legs.size - 1]
   door_side = side.map(known => known.facing(last.is_forward))

@@ -33,7 +33,7 @@ pub spec fn Route.stops_rightly(self, survey: Survey) -> Bool {
 
 // Whether the route can be followed on this map to the given lane.
 pub fn Route.is_sound(self, survey: Survey, to_lane: Str) -> Bool {
-  claim if result { @leads_to(survey, to_lane) and @stops_rightly(survey) }
+  claim result == (@leads_to(survey, to_lane) and @stops_rightly(survey))
 
   if not @legs.all(leg => survey.lanes.has(leg.lane)) { return false }
   first = @legs.first() else return false

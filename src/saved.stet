@@ -7,12 +7,21 @@ import ./names { Slug }
 import ./network { Stretch }
 import ./route { Planner, Route }
 import ./story { Findings, Place }
+import ./survey { Survey }
 
 // No place is ever left out, so an address that has more than this isn't saved.
 pub const max_places = 50
 
 // `shape` is the lane as it was drawn then. If that changes, the stretch may be somewhere else.
 pub data SavedPlace { stretch: Stretch, side: Side?, shape: List<Point>, route: Route }
+
+// Its lane is still on the map, with the same ends and bends.
+spec fn SavedPlace.is_current(self, survey: Survey) -> Bool {
+  survey.lanes.get(@stretch.lane) is some(lane)
+    and survey.junctions.get(lane.from) is some(from)
+    and survey.junctions.get(lane.to) is some(to)
+    and @shape == [from.at] + lane.bends + [to.at]
+}
 
 pub data Saved { places: List<SavedPlace>, relied_on: List<Slug> }
 
@@ -72,6 +81,10 @@ pub fn Saved.sheet(self, atlas: Atlas) -> Sheet {
     if place.directions is some(given) { given.can_be_followed(atlas.survey, place.stretch.lane) }
   }
 
+  claim every at, place in @places {
+    (result.places[at].directions is not none) == place.is_current(atlas.survey)
+  }
+
   planner = Planner(atlas.survey)
   places = @places.map(place => list_place(atlas, planner, place))
   Sheet {
@@ -86,6 +99,7 @@ pub fn Saved.sheet(self, atlas: Atlas) -> Sheet {
 
 fn list_place(atlas: Atlas, planner: Planner, place: SavedPlace) -> ListedPlace {
   claim result.stretch == place.stretch
+  claim (result.directions is not none) == place.is_current(atlas.survey)
   claim if result.directions is some(given) {
     given.can_be_followed(atlas.survey, place.stretch.lane)
   }
@@ -101,6 +115,12 @@ fn list_place(atlas: Atlas, planner: Planner, place: SavedPlace) -> ListedPlace 
 fn SavedPlace.route_today(self, atlas: Atlas, planner: Planner) -> Route? {
   claim if result is some(route) {
     route.leads_to(atlas.survey, @stretch.lane) and route.stops_rightly(atlas.survey)
+  }
+
+  claim if result is some(route)
+      and @route.leads_to(atlas.survey, @stretch.lane)
+      and @route.stops_rightly(atlas.survey) {
+    route == @route
   }
 
   lane = @stretch.lane
