@@ -19,7 +19,8 @@
 1. If I answer truthfully and the map is right, my door is never ruled out.
 2. Left and right are taken from the way that I said I was travelling, and a courier's from the way
    that the directions send them.
-3. My directions start on the nearest main road, and follow connected lanes to my door.
+3. My directions start on the nearest main road, and follow connected lanes to my door without
+   turning back.
 4. A courier is never sent down a footpath on a motorcycle, and is told where to stop.
 5. If several places fit, my address says that it's uncertain, and lists every one.
 6. A correction never raises trust in a landmark, and one courier can't discredit it alone.

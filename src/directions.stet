@@ -38,13 +38,15 @@ pub Directions is Json { writes_null = true }
 pub Step is Json { writes_null = true }
 
 // What a courier relies on. The steps start on a main road and follow connected lanes to the
-// door's, and say rightly where a motorcycle must stop.
+// door's, never turn back, and say rightly where a motorcycle must stop.
 pub spec fn Directions.can_be_followed(self, survey: Survey, door_lane: Str) -> Bool {
   @steps.size > 0
     and survey.lanes.get(@steps[0].lane)?.kind == :main_road
     and @steps[@steps.size - 1].lane == door_lane
     and (every step in @steps { step.is_on(survey) })
-    and (every at in 1..@steps.size { @steps[at - 1].to == @steps[at].from })
+    and (every at in 1..@steps.size {
+      @steps[at - 1].to == @steps[at].from and @steps[at - 1].lane != @steps[at].lane
+    })
     and @stops_rightly(survey)
 }
 

@@ -11,7 +11,8 @@ pub data Route { legs: List<Leg>, ridden: Size }
 spec fn kind_of(survey: Survey, leg: Leg) -> LaneKind? { survey.lanes.get(leg.lane)?.kind }
 
 spec fn joins(survey: Survey, first: Leg, second: Leg) -> Bool {
-  survey.lanes.get(first.lane) is some(leaving)
+  first.lane != second.lane
+    and survey.lanes.get(first.lane) is some(leaving)
     and survey.lanes.get(second.lane) is some(entering)
     and (if first.is_forward { leaving.to } else { leaving.from })
       == (if second.is_forward { entering.from } else { entering.to })
@@ -39,6 +40,7 @@ pub fn Route.is_sound(self, survey: Survey, to_lane: Str) -> Bool {
   first = @legs.first() else return false
   if survey.lane(first.lane).kind is not :main_road { return false }
   for at in 1..@legs.size {
+    if @legs[at - 1].lane == @legs[at].lane { return false }
     if survey.end_of(@legs[at - 1]) != survey.start_of(@legs[at]) { return false }
   }
 

@@ -122,3 +122,11 @@ test "a saved route is kept even if a nearer main road is mapped" {
     `{"lanes":{"well-lane":{"from":"well","to":"cross","kind":"main_road","name":"New Road"}}}`
   expect school_sheet(nearer).way() == school_sheet(`{}`).way()
 }
+
+test "a route that the first release saved with a U-turn in it is planned again" {
+  var saved = saved_from([sample.passes("mosque"), :turnings(1), :turn(:right)])
+  edit route = saved.places[0].route
+  route.legs.push(route.legs[2].reversed())
+  route.ridden += 1
+  expect saved.sheet(Atlas(sample.survey())).way() == school_sheet(`{}`).way()
+}
