@@ -73,12 +73,34 @@ spec fn Step.is_on(self, survey: Survey) -> Bool {
     and not (@by is :motorcycle and lane.kind is :footpath)
 }
 
+// Each turn, and the door's side, is that of a courier who follows the steps. `side` is for someone
+// who goes forward along the door's lane. No saved map has a lane that ends where it starts.
+pub spec fn Directions.faces_rightly(self, survey: Survey, side: Side?) -> Bool {
+  if every step in @steps { step.from != step.to } {
+    @steps.size > 0
+      and (every at in 1..@steps.size {
+        @steps[at].turn is some(turn)
+          and survey.has_turn(@steps[at - 1].leg(survey), @steps[at].leg(survey), turn)
+      })
+      and match side {
+        some(drawn) => @door_side is some(told)
+          and (told == drawn) == @steps[@steps.size - 1].leg(survey).is_forward
+        none => @door_side is none
+      }
+  }
+}
+
+spec fn Step.leg(self, survey: Survey) -> Leg {
+  Leg { lane: @lane, is_forward: survey.lanes.get(@lane)?.from == @from }
+}
+
 // The route has to be sound on this map. `side` is for someone who goes forward along the lane.
 pub fn describe(atlas: Atlas, route: Route, stretch: Stretch, side: Side?) -> Directions {
   claim if route.leads_to(atlas.survey, stretch.lane) and route.stops_rightly(atlas.survey) {
     result.can_be_followed(atlas.survey, stretch.lane)
   }
 
+  claim result.faces_rightly(atlas.survey, side)
   claim (result.motorcycle == "A motorcycle can go all the way to the door.")
     == (result.motorcycle_stop is none)
 
@@ -109,6 +131,9 @@ fn step_at(atlas: Atlas, route: Route, at: Size, stretch: Stretch, door_side: Si
   claim atlas.survey.lanes.get(result.lane) is some(lane)
     and result.from == (if route.legs[at].is_forward { lane.from } else { lane.to })
     and result.to == (if route.legs[at].is_forward { lane.to } else { lane.from })
+  claim if at > 0 {
+    result.turn is some(turn) and atlas.survey.has_turn(route.legs[at - 1], route.legs[at], turn)
+  }
 
   (leg, is_last) = (route.legs[at], at == route.legs.size - 1)
   length = atlas.survey.length(leg.lane)
@@ -170,6 +195,8 @@ fn Words.start(edit self, atlas: Atlas, leg: Leg, is_last: Bool) {
 }
 
 fn Words.enter(edit self, atlas: Atlas, came: Leg, leg: Leg) {
+  claim @turn is some(way) and atlas.survey.has_turn(came, leg, way)
+
   junction = atlas.survey.start_of(leg)
   (before, after) = (atlas.survey.heading_out_of(came), atlas.survey.heading_into(leg))
   turn = Turn.between(before, after)

@@ -78,6 +78,20 @@ pub fn Turn.between(before: Heading, after: Heading) -> Turn {
   if leftward > 0 { :left } else { :right }
 }
 
+// Whether someone who goes through these three points makes this turn at the middle one. `area` is
+// positive if they go anticlockwise, which is to the left.
+pub spec fn Turn.is_made(self, from: Point, via: Point, to: Point) -> Bool {
+  (east_in, north_in) = (via.east - from.east, via.north - from.north)
+  (east_out, north_out) = (to.east - via.east, to.north - via.north)
+  area = east_in * north_out - north_in * east_out
+  onward = east_in * east_out + north_in * north_out
+  match self {
+    :left => area > 0 and 2 * area > onward
+    :straight => -onward <= 2 * area <= onward
+    :right => area <= 0 and -2 * area > onward
+  }
+}
+
 // Whether a customer might call a change of heading this. People disagree about a gentle fork, so
 // from about 11 to 45 degrees it's both a turn and straight on.
 pub fn Turn.describes(self, before: Heading, after: Heading) -> Bool {

@@ -85,6 +85,10 @@ pub fn Saved.sheet(self, atlas: Atlas) -> Sheet {
     (result.places[at].directions is not none) == place.is_current(atlas.survey)
   }
 
+  claim every at, place in @places {
+    if result.places[at].directions is some(given) { given.faces_rightly(atlas.survey, place.side) }
+  }
+
   planner = Planner(atlas.survey)
   places = @places.map(place => list_place(atlas, planner, place))
   Sheet {
@@ -102,6 +106,7 @@ fn list_place(atlas: Atlas, planner: Planner, place: SavedPlace) -> ListedPlace 
   claim (result.directions is not none) == place.is_current(atlas.survey)
   claim if result.directions is some(given) {
     given.can_be_followed(atlas.survey, place.stretch.lane)
+      and given.faces_rightly(atlas.survey, place.side)
   }
 
   route = place.route_today(atlas, planner)

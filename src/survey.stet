@@ -1,6 +1,6 @@
 // What mappers enter about an area: junctions, the lanes between them, and landmarks along those.
 import json { Json }
-import ./geometry { Heading, Point, Side }
+import ./geometry { Heading, Point, Side, Turn }
 import ./names { Name, Slug }
 
 pub const max_items = 2_000  // of each kind, in one area
@@ -72,6 +72,11 @@ pub fn Survey.length(self, lane_id: Str) -> Int {
 
 // The way that someone faces as they enter a leg.
 pub fn Survey.heading_into(self, leg: Leg) -> Heading {
+  claim @origin(leg) is some(from)
+    and @first_stop(leg) is some(to)
+    and result.east == to.east - from.east
+    and result.north == to.north - from.north
+
   var points = @shape(leg.lane)
   if not leg.is_forward { points.reverse() }
   points[0].towards(points[1])
@@ -79,6 +84,30 @@ pub fn Survey.heading_into(self, leg: Leg) -> Heading {
 
 // The way that they face as they come to its end.
 pub fn Survey.heading_out_of(self, leg: Leg) -> Heading { @heading_into(leg.reversed()).reversed() }
+
+// The first bend that someone comes to along a leg, or else its far end.
+pub spec fn Survey.first_stop(self, leg: Leg) -> Point? {
+  lane = try @lanes.get(leg.lane)
+  if leg.is_forward {
+    lane.bends.first() else @junctions.get(lane.to)?.at
+  } else {
+    lane.bends.last() else @junctions.get(lane.from)?.at
+  }
+}
+
+pub spec fn Survey.origin(self, leg: Leg) -> Point? {
+  lane = try @lanes.get(leg.lane)
+  @junctions.get(if leg.is_forward { lane.from } else { lane.to })?.at
+}
+
+// Whether someone who comes along one leg and leaves by another makes this turn where they meet.
+pub spec fn Survey.has_turn(self, came: Leg, leg: Leg, turn: Turn) -> Bool {
+  back = Leg { lane: came.lane, is_forward: not came.is_forward }
+  @first_stop(back) is some(from)
+    and @origin(back) is some(via)
+    and @first_stop(leg) is some(to)
+    and if @origin(leg) == via { turn.is_made(from, via, to) }
+}
 
 // The legs that leave each junction.
 pub fn Survey.exits(self) -> Map<Text, List<Leg>> {
