@@ -15,15 +15,34 @@ pub type Atlas {
   exits: Map<Text, List<Leg>>,
   couriers_misled: Map<Text, Size>,
 }
+  claim every lane, ids in @on_lane {
+    every id in ids {
+      @survey.landmarks.get(id)?.lane == lane and (@couriers_misled.get(id) else 0) < 2
+    }
+  }
 
 pub fn Atlas.new(take survey: Survey, couriers_misled: Map<Text, Size> = Map()) -> Atlas {
   var doubted = Set<Text>()
   for id, count in couriers_misled {
+    invariant every other, misled in couriers_misled {
+      if misled >= 2 and not _rest.has(other) { doubted.has(other) }
+    }
+
     if trust.is_doubted(trust_after(count)) { doubted.add(id) }
+  }
+
+  prove every id, count in couriers_misled {
+    if count >= 2 { doubted.has(id) }
   }
 
   var names = List<(Slug, Text)>(), on_lane = Map<Text, List<Slug>>()
   for id, landmark in survey.landmarks {
+    invariant every lane, ids in on_lane {
+      every other in ids {
+        survey.landmarks.get(other)?.lane == lane and not doubted.has(other)
+      }
+    }
+
     if not doubted.has(id) { on_lane.get_or_insert(landmark.lane, []).push(id) }
     names.push((id, name_key(landmark.name)))
     for nickname in landmark.nicknames { names.push((id, name_key(nickname))) }
@@ -54,8 +73,20 @@ pub fn Atlas.exits_from(self, junction: Str) -> [Leg] {
 // A landmark, as someone who travels along a leg finds it.
 pub data Sight { id: Slug, name: Text, metres: Int, side: Side }
 
+// The map has this landmark beside the leg, on this side of its traveller, and fewer than two
+// couriers have corrected it.
+pub spec fn Atlas.shows(self, leg: Leg, sight: Sight) -> Bool {
+  @survey.landmarks.get(sight.id) is some(landmark)
+    and landmark.lane == leg.lane
+    and landmark.name == sight.name
+    and (sight.side == landmark.side) == leg.is_forward
+    and (@couriers_misled.get(sight.id) else 0) < 2
+}
+
 // The landmarks along a leg, in the order that they're passed, apart from any that are doubted.
 pub fn Atlas.sights(self, leg: Leg) -> List<Sight> {
+  claim every sight in result { @shows(leg, sight) }
+
   length = @survey.length(leg.lane)
   ids = @on_lane.get(leg.lane) else return []
   sights = ids.map(id => {

@@ -135,6 +135,8 @@ fn step_at(atlas: Atlas, route: Route, at: Size, stretch: Stretch, door_side: Si
     result.turn is some(turn) and atlas.survey.has_turn(route.legs[at - 1], route.legs[at], turn)
   }
 
+  claim before Words.mention(_, sight) { atlas.shows(route.legs[at], sight) }
+
   (leg, is_last) = (route.legs[at], at == route.legs.size - 1)
   length = atlas.survey.length(leg.lane)
   to_stretch = if leg.is_forward { stretch.from_metres } else { length - stretch.to_metres }
@@ -173,6 +175,8 @@ type Words {
 fn Words.say(edit self, take sentence: Text) { @sentences.push(sentence) }
 
 fn Words.mention(edit self, sight: Sight) -> Text {
+  claim result == sight.name + if sight.side is :left { " on your left" } else { " on your right" }
+
   @landmarks.push(sight.id)
   "{sight.name} on your {sight.side}"
 }
@@ -196,6 +200,7 @@ fn Words.start(edit self, atlas: Atlas, leg: Leg, is_last: Bool) {
 
 fn Words.enter(edit self, atlas: Atlas, came: Leg, leg: Leg) {
   claim @turn is some(way) and atlas.survey.has_turn(came, leg, way)
+  claim @turn is some(way) and @sentences[(old @sentences).size].starts_with(instruction(way))
 
   junction = atlas.survey.start_of(leg)
   (before, after) = (atlas.survey.heading_out_of(came), atlas.survey.heading_into(leg))
@@ -203,8 +208,7 @@ fn Words.enter(edit self, atlas: Atlas, came: Leg, leg: Leg) {
   @turn = turn
 
   place: Text = if atlas.survey.junction(junction).name is some(name) { " at {name}" } else { "" }
-  verb: Text = if turn is :straight { "Go straight on" } else { "Turn {turn}" }
-  @say("{verb}{place} into {lane_name(atlas.survey, leg)}.")
+  @say("{instruction(turn)}{place} into {lane_name(atlas.survey, leg)}.")
 
   // If the same words could mean another lane, this says which.
   others = atlas.exits_from(junction)
@@ -218,6 +222,12 @@ fn Words.enter(edit self, atlas: Atlas, came: Leg, leg: Leg) {
   @go(atlas, leg)
 }
 
+table instruction(turn: Turn) -> Str {
+  :left     => "Turn left"
+  :straight => "Go straight on"
+  :right    => "Turn right"
+}
+
 fn Words.go(edit self, atlas: Atlas, leg: Leg) {
   if @metres == 0 { return }
   match best_sight(atlas, leg, @metres) {
@@ -228,6 +238,12 @@ fn Words.go(edit self, atlas: Atlas, leg: Leg) {
 }
 
 fn Words.arrive(edit self, atlas: Atlas, leg: Leg, within: Int, door_side: Side?) {
+  claim @sentences.last() is some(said) and match door_side {
+    some(:left) => said.starts_with("The door is on your left")
+    some(:right) => said.starts_with("The door is on your right")
+    none => said.starts_with("The door is on one side or the other")
+  }
+
   side: Text = if door_side is some(known) { "on your {known}" } else { "on one side or the other" }
   var limit = ""
   if atlas.sights(leg).first_where(sight => sight.metres >= @metres + within) is some(sight) {
