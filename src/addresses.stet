@@ -8,7 +8,7 @@ import ./access
 import ./atlas { Atlas }
 import ./interview { Progress, Travelling }
 import ./names { Name, Slug }
-import ./state { Address, database }
+import ./state { Address, State, database }
 
 pub fn add_routes(edit router: http.Router<Text>) {
   router.read("GET /addresses", list)
@@ -25,7 +25,7 @@ pub fn add_routes(edit router: http.Router<Text>) {
 
 data QuestionReply { id: Text, text: Text, choices: List<Text> }
 
-data AddressReply {
+pub data AddressReply {
   id: Text,
   area: Text,
   label: Text,
@@ -75,10 +75,12 @@ fn list(caller: SignedIn<Text>, request: Request) -> AddressesReply {
 }
 
 fn show(caller: SignedIn<Text>, request: Request, id: Str) -> AddressReply {
-  database.read(request, state => {
-    address = access.address_to_read(state, caller, id)
-    current_reply(id, address, state.atlas(address.area))
-  })
+  database.read(request, state => reply_for(state, caller, id))
+}
+
+pub fn reply_for(state: State, caller: SignedIn<Text>, id: Str) -> AddressReply {
+  address = access.address_to_read(state, caller, id)
+  current_reply(id, address, state.atlas(address.area))
 }
 
 data NewAddress is Json { area: Slug, label: Name }

@@ -5,7 +5,7 @@ import server/verbs { Verbs }
 import ./access
 import ./addresses
 import ./saved { Saved, Sheet, max_places }
-import ./state { database }
+import ./state { State, database }
 import ./story { Story }
 
 pub fn add_routes(edit router: http.Router<Text>) {
@@ -37,10 +37,12 @@ fn save(caller: SignedIn<Text>, request: Request, id: Str) -> Response {
 }
 
 fn show(caller: SignedIn<Text>, request: Request, id: Str) -> Sheet {
-  database.read(request, state => {
-    delivery = access.delivery(state, caller, id)
-    saved = delivery.saved
-      else fail error.conflict("The address hasn't been saved yet.", code: "not_saved")
-    saved.sheet(state.atlas(delivery.area))
-  })
+  database.read(request, state => sheet_for(state, caller, id))
+}
+
+pub fn sheet_for(state: State, caller: SignedIn<Text>, id: Str) -> Sheet {
+  delivery = access.delivery(state, caller, id)
+  saved =
+    delivery.saved else fail error.conflict("The address hasn't been saved yet.", code: "not_saved")
+  saved.sheet(state.atlas(delivery.area))
 }

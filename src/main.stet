@@ -17,6 +17,7 @@ import ./areas
 import ./corrections
 import ./deliveries
 import ./mapping
+import ./privacy
 import ./state { admin_role, database }
 
 // An address can only be opened by these, whose own claims say for whom.

@@ -434,3 +434,41 @@ test "nobody else can tell that Ann has an address" {
     _ = say(bo, new_address(bo), "mosque")
   })
 }
+
+test "nobody else can tell what Ann answered, not even the area's courier" {
+  set_time_limit(5m)
+  two_worlds.run(with_server, worlds => {
+    mapper = map_area("kibera")
+    (ann, cy) = (sign_up("ann"), new_courier("cy"))
+    home = new_address(ann)
+    _ = ann.put("{home}/directions", "")
+    _ = worlds.secretly_either(
+      owner: ann,
+      outsiders: [cy, mapper, log_in("root")],
+      () => say(ann, home, "mosque"),
+      () => say(ann, home, "kiosk"),
+    )
+
+    // If Ann sent this, it would be accepted in just one of the worlds.
+    _ = cy.post("{home}/answers", `{"question":"2-side","answer":"right"}`)
+    expect cy.get("{home}/directions").status() == 200
+  })
+}
+
+// Each world saves one address, since replies are dated, and a write takes simulated time.
+test "only the area's couriers can tell which address Ann has saved directions for" {
+  set_time_limit(5m)
+  two_worlds.run(with_server, worlds => {
+    (mapper, _) = (map_area("kibera"), map_area("mathare"))
+    (ann, far) = (sign_up("ann"), new_courier("far", "mathare"))
+    (home, shop) = (new_address(ann), new_address(ann))
+    _ = worlds.secretly_either(
+      owner: ann,
+      outsiders: [far, mapper, log_in("root")],
+      () => ann.put("{home}/directions", ""),
+      () => ann.put("{shop}/directions", ""),
+    )
+    _ = far.post("{home}/answers", `{"question":"1-landmark","answer":"kiosk"}`)
+    expect far.get("{home}/directions").status() == 404
+  })
+}

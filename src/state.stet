@@ -64,8 +64,16 @@ pub fn State.survey(self, area: Str) -> Survey {
 
 // How many couriers have corrected each landmark, if any have.
 pub fn State.couriers_misled(self, area: Str) -> Map<Text, Size> {
+  count_couriers(@corrections, area)
+}
+
+// This is given just the one table, so that src/privacy.stet can tell that it reads no address.
+fn count_couriers(
+  corrections: store.Table<(Text, Text, Text), Correction>,
+  area: Str,
+) -> Map<Text, Size> {
   var counts = Map<Text, Size>()
-  for (_, landmark, _) in @corrections.all().under(area).keys() {
+  for (_, landmark, _) in corrections.all().under(area).keys() {
     counts.get_or_insert(landmark, 0) += 1
   }
 
