@@ -461,14 +461,18 @@ test "only the area's couriers can tell which address Ann has saved directions f
   two_worlds.run(with_server, worlds => {
     (mapper, _) = (map_area("kibera"), map_area("mathare"))
     (ann, far) = (sign_up("ann"), new_courier("far", "mathare"))
+    outsiders = [far, mapper, log_in("root")]
     (home, shop) = (new_address(ann), new_address(ann))
     _ = worlds.secretly_either(
       owner: ann,
-      outsiders: [far, mapper, log_in("root")],
+      outsiders,
       () => ann.put("{home}/directions", ""),
       () => ann.put("{shop}/directions", ""),
     )
-    _ = far.post("{home}/answers", `{"question":"1-landmark","answer":"kiosk"}`)
+    for outsider in outsiders {
+      _ = outsider.post("{home}/answers", `{"question":"1-landmark","answer":"kiosk"}`)
+    }
+
     expect far.get("{home}/directions").status() == 404
   })
 }
