@@ -70,3 +70,39 @@ test "a removed member's rows are deleted, and nobody else's are" {
   state.remove_member(edit tx, "mo")
   expect state.crew.all().keys() == [("cy", "kibera")] and state.addresses.all().keys() == ["home"]
 }
+
+// The ids are chosen so that one begins with the other.
+table Where | area: Text | landmark: Text {
+  tank      | "kibera"   | "tank"
+  next_tank | "kibera"   | "tank-2"
+  far_tank  | "kibera-2" | "tank"
+}
+
+type Courier = cy | di | ed
+type Report = correct(Where, Courier, Fault) | clear(Where)
+
+test "trust follows the number of different couriers, for each landmark of each area" (
+  reports: List<Report>,
+) {
+  var state = kibera(), misled = Set<(Where, Courier)>()
+  state.surveys.put("kibera-2", sample.survey())
+  state.clear_corrections("kibera", "tank")
+  for report in reports {
+    match report {
+      :correct(at, courier, fault) => {
+        state.corrections.put((at.area, at.landmark, courier.name), Correction { fault })
+        misled.add((at, courier))
+      }
+      :clear(at) => {
+        state.clear_corrections(at.area, at.landmark)
+        misled.retain(((other, _)) => other != at)
+      }
+    }
+
+    for at in Where.all {
+      (atlas, couriers) = (state.atlas(at.area), misled.count(((other, _)) => other == at))
+      expect atlas.trust_in(at.landmark) == 100 >> couriers
+      expect atlas.doubts(at.landmark) == (couriers >= 2)
+    }
+  }
+}
