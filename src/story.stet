@@ -201,6 +201,15 @@ fn places_left(stretch_count: Size, allowed: [Set<Door>]) -> List<Place> {
       == (is_allowed(allowed, stretch, :left) or is_allowed(allowed, stretch, :right))
   }
 
+  // A side is given only if the other is ruled out.
+  claim every place in result {
+    (place.side != :right) == is_allowed(allowed, place.stretch, :left)
+      and (place.side != :left) == is_allowed(allowed, place.stretch, :right)
+  }
+
+  // No stretch is listed twice, which would make one place look like several.
+  claim every at in 1..result.size { result[at - 1].stretch < result[at].stretch }
+
   var places = List<Place>()
   for stretch in 0..stretch_count {
     fits_left = allowed.all(doors => doors.has(Door { stretch, side: :left }))
