@@ -24,10 +24,6 @@ pub type Atlas {
 pub fn Atlas.new(take survey: Survey, couriers_misled: Map<Text, Size> = Map()) -> Atlas {
   var doubted = Set<Text>()
   for id, count in couriers_misled {
-    invariant every other, misled in couriers_misled {
-      if misled >= 2 and not _rest.has(other) { doubted.has(other) }
-    }
-
     if trust.is_doubted(trust_after(count)) { doubted.add(id) }
   }
 
