@@ -49,6 +49,8 @@
   mean it is listed in `set_aside` and rules nothing out.
 - An answer is also set aside once a landmark that its name could have meant is removed or renamed. A
   "no" stops counting if its landmark's name or nicknames change.
+- The first release didn't keep which landmarks an answer was about. So its "no" counts only if just
+  one landmark has that name, and otherwise she's asked again. Its names mean whatever they match today.
 - Corrections outlast their courier's account and edits to the landmark. They go when a mapper clears
   them or removes the landmark.
 - Every lane connects to a main road, and main roads have names. No two lanes leave a junction in
