@@ -48,6 +48,25 @@ test "two lanes on the same side are told apart" {
   )
 }
 
+test "directions don't start at a landmark that has a namesake on the same road" {
+  twin = `{"landmarks":{"twin":{"name":"Petrol Station","lane":"road-east","metres":260,"side":"right"}}}`
+  (first, second) = (
+    directions_to(Stretch { lane: "mosque-lane", from_metres: 0, to_metres: 50 }, none, twin),
+    directions_to(Stretch { lane: "far-lane", from_metres: 0, to_metres: 50 }, none, twin),
+  )
+  expect first.steps[0].text != second.steps[0].text
+  expect second.steps[0].text
+    == "Start on Ngong Road at Toi Market, heading east. Go 300 m, passing Petrol Station on your right after 260 m."
+}
+
+test "a junction that has a namesake on the same road is also given its id" {
+  twin = `{"junctions":{"west":{"at":{"east":0,"north":0},"name":"Toi Market"}}}`
+  directions =
+    directions_to(Stretch { lane: "far-lane", from_metres: 0, to_metres: 50 }, none, twin)
+  expect directions.steps[0].text
+    == "Start on Ngong Road at Toi Market (the market junction), heading east. Go 300 m."
+}
+
 test "a courier who follows the directions finds the door, and never rides on a footpath" (
   seed: u64,
 ) {
