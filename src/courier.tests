@@ -1,7 +1,7 @@
 // A courier who finds his way through a random town by the words of his directions. He never sees
 // the survey, and fails the test if a sentence is untrue or could mean two things.
 import ./directions { Directions }
-import ./town { Home, Town, Way, leftward, words_for }
+import ./town { Home, Spot, Town, Way, leftward, words_for }
 
 const compass: List<Text> = [
   "east", "north-east", "north", "north-west", "west", "south-west", "south", "south-east",
@@ -13,7 +13,7 @@ type Courier { way: Way, gone: Int = 0, is_riding: Bool = true, unread: List<Tex
 pub fn deliver(town: Town, directions: Directions, home: Home) {
   first = directions.steps[0]
   road = town.street(first.lane) else panic("there's no such road")
-  expect road.kind is :main_road and directions.main_road == road.id
+  expect road.kind is :main_road and directions.main_road == road.name()
 
   var courier = Courier { way: Way { street: road, is_forward: road.points[0].id() == first.from } }
   var walked = directions.door_within_metres, stop: (Text, Int)? = none
@@ -25,7 +25,7 @@ pub fn deliver(town: Town, directions: Directions, home: Home) {
       stop = (courier.way.end().id(), at)
     }
 
-    if at == 0 { courier.start() } else { expect step.turn?.name == courier.turn(town) }
+    if at == 0 { courier.start(town) } else { expect step.turn?.name == courier.turn(town) }
     courier.go()
 
     // He rides until the first footpath, and no further.
@@ -71,10 +71,21 @@ fn Courier.is_heading(self, point: Str) -> Bool {
 
 fn number(text: Str) -> Int { text.cut(' ').0.to_int() else panic("that isn't a number") }
 
-fn Courier.start(edit self) {
-  road = "Start on {@way.street.id}"
-  if @take_if("{road} at the {@way.start().id()} junction, heading ") is some(point) {
-    expect @is_heading(point)
+fn is_called(corner: Spot, words: Str) -> Bool {
+  by_id = "the {corner.id()} junction"
+  name = corner.name() else return words == by_id
+  words == name or words == "{name} ({by_id})"
+}
+
+// He may come along any part of the road, so the words have to fit just one spot on all of it.
+fn Courier.start(edit self, town: Town) {
+  name = @way.street.name() else panic("a main road has a name")
+  (road, parts) = ("Start on {name}", town.streets.filter(street => street.name() == name))
+  if @take_if("{road} at ") is some(rest) {
+    (place, some(point)) = rest.cut_text(", heading ") else panic("he isn't told which way")
+    on_road = town.corners.filter(corner => town.exits(corner).any(way => parts.has(way.street)))
+    fitting = on_road.filter(corner => is_called(corner, place))
+    expect fitting == [@way.start()] and @is_heading(point)
     return
   }
 
@@ -82,6 +93,10 @@ fn Courier.start(edit self) {
   (landmark, some(distance)) = sentence.cut_text(", and go ") else panic("or how far to go")
   @gone = @way.street.length()
   expect @sightings(landmark).has(@gone - number(distance))
+  sign = landmark.cut_text(" on your ").0
+  alike = parts.flat_map(street => copy street.sights)
+    .filter(sight => sight.name.contains(sign) or sight.nicknames.has(sign))
+  expect alike.size == 1
 
   // No one point of the compass is true all along a road that bends.
   point = distance.cut_text(" m ").1
@@ -91,7 +106,8 @@ fn Courier.start(edit self) {
 // Takes the turn that he's told to, and returns its word.
 fn Courier.turn(edit self, town: Town) -> Text {
   word: Text = if @take_if("Turn ") is some(rest) { rest.cut(' ').0 } else { "straight" }
-  if word == "straight" { expect @take_if("Go straight on into ") is not none }
+  place: Text = if @way.end().name() is some(name) { " at {name}" } else { "" }
+  if word == "straight" { expect @take_if("Go straight on{place} into ") is not none }
 
   from_left = town.ways_on(@way).sorted_by(next => -@way.angle_into(next))
   fitting = from_left.filter(next => words_for(@way.angle_into(next)).has(word))

@@ -17,6 +17,9 @@ pub data Spot { x: Int, y: Int }
 
 pub fn Spot.id(self) -> Text { "j{@x}_{@y}" }
 
+// A third of the corners have a name, and it's the same one.
+pub fn Spot.name(self) -> Name? { if @x % 3 == 0 { "Stage" } else { none } }
+
 fn Spot.bearing_to(self, other: Spot) -> F64 {
   F64(other.y - @y).atan2(F64(other.x - @x)).to_degrees()
 }
@@ -61,6 +64,12 @@ pub data Sight {
 pub fn Sight.is_doubted(self) -> Bool { @corrections >= 2 }
 
 pub data Street { id: Text, points: List<Spot>, kind: LaneKind, sights: List<Sight> = [] }
+
+// A main road is made of many streets, and the others have no name.
+pub fn Street.name(self) -> Name? {
+  if @kind is not :main_road { return none }
+  if @points[0].y < 150 { "Low Road" } else { "High Road" }
+}
 
 pub fn Street.length(self) -> Int {
   var metres = 0
@@ -223,14 +232,14 @@ pub fn Town.survey(self) -> Survey {
   for street in @streets {
     way = Way { street, is_forward: true }
     for corner in [way.start(), way.end()] {
-      survey.junctions[corner.id()] = Junction { at: Point { east: corner.x, north: corner.y } }
+      survey.junctions[corner.id()] = Junction { at: Point { east: corner.x, north: corner.y }, name: corner.name() }
     }
 
     survey.lanes[street.id] = Lane {
       from: way.start().id(),
       to: way.end().id(),
       kind: street.kind,
-      name: if street.kind is :main_road { some(street.id) } else { none },
+      name: street.name(),
       bends: street.points[1..street.points.size - 1].map(it => Point { east: it.x, north: it.y }),
     }
 
