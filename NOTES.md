@@ -41,6 +41,8 @@
 - She's asked about no more landmarks once she has named 12 or given 200 answers. At most 20 turnings
   may follow one.
 - She may save at any point. Later answers and new landmarks change no saved place until she saves again.
+- Directions start at a landmark only if its name means no other on the same main road. Otherwise they
+  start at a junction, and give its id if it has no name or shares one with another on that road.
 - A saved route is kept while it can be followed, even if a nearer main road is mapped later. If a lane
   on the way closes, narrows or widens so that it can't be, couriers get a newly planned one.
 - Trust starts at 100, and halves for each courier who corrects the landmark. Questions and directions

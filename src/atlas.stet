@@ -4,7 +4,7 @@ import unicode
 import ./geometry { Side }
 import ./names { Slug }
 import ./network { Network }
-import ./survey { Landmark, Leg, Survey }
+import ./survey { Landmark, Lane, Leg, Survey }
 import ./trust { Trust, trust_after }
 
 pub type Atlas {
@@ -13,6 +13,7 @@ pub type Atlas {
   names: List<(Slug, Text)>,       // the key of each landmark's name, and of each nickname
   on_lane: Map<Text, List<Slug>>,  // each lane's landmarks, unless they're doubted
   exits: Map<Text, List<Leg>>,
+  roads: Map<Text, Set<Text>>,  // the lanes that have each name, by its key
   couriers_misled: Map<Text, Size>,
 }
   claim every lane, ids in @on_lane {
@@ -44,12 +45,18 @@ pub fn Atlas.new(take survey: Survey, couriers_misled: Map<Text, Size> = Map()) 
     for nickname in landmark.nicknames { names.push((id, name_key(nickname))) }
   }
 
+  var roads = Map<Text, Set<Text>>()
+  for id, lane in survey.lanes {
+    if lane.name is some(name) { roads.get_or_insert(name_key(name), Set()).add(id) }
+  }
+
   Atlas {
     network: Network.of(survey, doubted),
     exits: survey.exits(),
     survey,
     names,
     on_lane,
+    roads,
     couriers_misled,
   }
 }
@@ -103,6 +110,29 @@ pub fn Atlas.sights(self, leg: Leg) -> List<Sight> {
 pub fn Atlas.landmarks_called(self, name: Str) -> List<Slug> {
   said = name_key(name).words().map(word => " {word} ")
   @landmarks_where(key => not said.is_empty() and said.all(word => key.contains(word)))
+}
+
+// Whether a courier could take another landmark on the same main road for this one. A doubted one
+// counts, since it may still be standing there.
+pub fn Atlas.has_namesake_landmark(self, road: Leg, sight: Sight) -> Bool {
+  lanes = @whole_road(road)
+  @landmarks_called(sight.name).any(id => id != sight.id and lanes.has(@landmark(id).lane))
+}
+
+// The same, for the junction where this leg of a main road starts.
+pub fn Atlas.has_namesake_junction(self, road: Leg) -> Bool {
+  start = @survey.start_of(road)
+  key = name_key(@survey.junction(start).name else return false)
+  @whole_road(road).any(lane => {
+    Lane { from, to, .. } = @survey.lane(lane)
+    [from, to].any(id => id != start and @survey.junction(id).name.map(it => name_key(it)) == key)
+  })
+}
+
+// A main road is mapped as many lanes, which share its name.
+fn Atlas.whole_road(self, leg: Leg) -> read Set<Text> {
+  name = @survey.lane(leg.lane).name else panic("a main road has a name")
+  @roads.get(name_key(name)) else panic("each lane that has a name is listed")
 }
 
 // Up to five names to offer for one that isn't known. Each has a word that begins as one of its

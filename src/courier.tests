@@ -94,7 +94,8 @@ fn Courier.start(edit self, town: Town) {
   @gone = @way.street.length()
   expect @sightings(landmark).has(@gone - number(distance))
   sign = landmark.cut_text(" on your ").0
-  alike = parts.flat_map(street => copy street.sights)
+  alike = parts
+    .flat_map(street => copy street.sights)
     .filter(sight => sight.name.contains(sign) or sight.nicknames.has(sign))
   expect alike.size == 1
 

@@ -181,21 +181,26 @@ fn Words.mention(edit self, sight: Sight) -> Text {
   "{sight.name} on your {sight.side}"
 }
 
-// A landmark is easier to find than a junction, so this starts at one if it can.
+// A landmark is easier to find than a junction, so this starts at one if it can't be mistaken.
 fn Words.start(edit self, atlas: Atlas, leg: Leg, is_last: Bool) {
   road = lane_name(atlas.survey, leg)
   sight = best_sight(atlas, leg, @metres)
-  if sight is some(landmark) and not is_last {
+  if sight is some(landmark) and not is_last and not atlas.has_namesake_landmark(leg, landmark) {
     @metres -= landmark.metres
     is_straight = atlas.survey.lane(leg.lane).bends.is_empty()
     heading: Text = if is_straight { " {atlas.survey.heading_into(leg).compass()}" } else { "" }
     @say("Start on {road} with {@mention(landmark)}, and go {@metres} m{heading}.")
   } else {
-    junction = atlas.survey.start_of(leg)
-    name = atlas.survey.junction(junction).name else "the {junction} junction"
+    name = starting_junction(atlas, leg)
     @say("Start on {road} at {name}, heading {atlas.survey.heading_into(leg).compass()}.")
     @go(atlas, leg)
   }
+}
+
+fn starting_junction(atlas: Atlas, leg: Leg) -> Text {
+  id = atlas.survey.start_of(leg)
+  name = atlas.survey.junction(id).name else return "the {id} junction"
+  if atlas.has_namesake_junction(leg) { "{name} (the {id} junction)" } else { name }
 }
 
 fn Words.enter(edit self, atlas: Atlas, came: Leg, leg: Leg) {

@@ -18,7 +18,9 @@ pub data Spot { x: Int, y: Int }
 pub fn Spot.id(self) -> Text { "j{@x}_{@y}" }
 
 // A third of the corners have a name, and it's the same one.
-pub fn Spot.name(self) -> Name? { if @x % 3 == 0 { "Stage" } else { none } }
+pub fn Spot.name(self) -> Name? {
+  if @x % 3 == 0 { "Stage" } else { none }
+}
 
 fn Spot.bearing_to(self, other: Spot) -> F64 {
   F64(other.y - @y).atan2(F64(other.x - @x)).to_degrees()
@@ -232,7 +234,10 @@ pub fn Town.survey(self) -> Survey {
   for street in @streets {
     way = Way { street, is_forward: true }
     for corner in [way.start(), way.end()] {
-      survey.junctions[corner.id()] = Junction { at: Point { east: corner.x, north: corner.y }, name: corner.name() }
+      survey.junctions[corner.id()] = Junction {
+        at: Point { east: corner.x, north: corner.y },
+        name: corner.name(),
+      }
     }
 
     survey.lanes[street.id] = Lane {
