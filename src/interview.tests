@@ -68,6 +68,15 @@ test "a question about a landmark gives its nicknames" {
     == "Do you pass Blue Kiosk (also called Mama Njeri's) before you reach your door?"
 }
 
+// The tank's lane meets her footpath at a junction that has no third lane.
+test "counting turnings as the question says to doesn't rule out a door on the hill path" {
+  atlas = Atlas(sample.survey())
+  question = Question.turnings("tank")
+  count: Text = if question.wording(atlas).contains("three or more") { "0" } else { "1" }
+  answers = [sample.passes("tank"), question.hear(atlas, count, :home)]
+  expect progress(atlas, answers).findings.places.any(place => is_footpath(atlas, place.stretch))
+}
+
 test "a truthful customer's door is never ruled out, and no answer adds a place" (seed: u64) {
   var rng = random.new(seed)
   streets = town.random_town(edit rng)
