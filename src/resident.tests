@@ -6,12 +6,13 @@ import ./story { Answer, Findings }
 import ./town { Event, Journey, Sight, Town }
 
 // `topic` is the id of the latest landmark, and `offered` counts those that she has been asked to
-// think of.
+// think of. `turnings` has those that she counted after that landmark.
 pub data Resident {
   journey: Journey,
   is_always_sure: Bool = false,
   topic: Text = "",
   offered: Size = 0,
+  turnings: List<Event> = [],
 }
 
 pub data Reply { said: Text, travelling: Travelling }
@@ -71,8 +72,12 @@ fn Resident.going_home(
       if rng.below(2) == 0 { name.cut(' ').1 else name } else { name }
     }
     :side(_) => @from_topic(events)[0].side
-    :turnings(_) => "{@from_topic(events).count(event => event.sight is none)}"
-    :turn(_, nth) => @from_topic(events).filter(event => event.sight is none)[nth - 1].side
+    :turnings(_) => {
+      fewest_lanes = if wording.contains("three or more") { 3 } else { 2 }
+      @turnings = @from_topic(events).filter(event => event.lanes >= fewest_lanes)
+      "{@turnings.size}"
+    }
+    :turn(_, nth) => @turnings[nth - 1].side
     :footpath => if @journey.last_way().street.kind is :footpath { "yes" } else { "no" }
     :passes(_) => {
       heeds_nicknames = rng.below(2) == 0

@@ -267,15 +267,15 @@ pub fn Town.couriers_misled(self) -> Map<Text, Size> {
   Map.of(@streets.flat_map(street => copy street.sights), it => (copy it.id, it.corrections))
 }
 
-// What she'd notice on the way. A turning has no sight, and it's a fork if her word for it could
-// also mean another street.
-pub data Event { sight: Sight?, side: Text, is_fork: Bool = false }
+// What she'd notice on the way. A junction has `lanes` and no sight, and it's a fork if her word for
+// it could also mean another street.
+pub data Event { sight: Sight?, side: Text, lanes: Size = 0, is_fork: Bool = false }
 
 // It's between the mark `metres` on its street and the next.
 pub data Home { street: Text, metres: Int, stands_to: F64 }
 
-// `turnings` has what she does at the end of each way but the last, if that's a turning.
-pub data Journey { ways: List<Way>, turnings: List<Event?>, home: Home }
+// `junctions` has what she does at the end of each way but the last.
+pub data Journey { ways: List<Way>, junctions: List<Event>, home: Home }
 
 pub fn Journey.last_way(self) -> read Way { @ways[@ways.size - 1] }
 
@@ -290,7 +290,7 @@ pub fn Town.events_of(self, journey: Journey) -> List<Event> {
       events.push(Event { sight, side: way.side_of(sight.metres, sight.stands_to) })
     }
 
-    if not is_last and journey.turnings[at] is some(turning) { events.push(turning) }
+    if not is_last { events.push(journey.junctions[at]) }
   }
 
   events
@@ -301,7 +301,7 @@ pub fn Town.random_journey(self, edit rng: random.Rng) -> Journey {
   road = rng.choice(@streets.filter(it => it.kind is :main_road)) else panic("a town has one")
   start = Way { street: road, is_forward: rng.below(2) == 0 }.start()
   var way = rng.choice(@exits(start)) else panic("the road is one")
-  var ways = List<Way>(), turnings = List<Event?>()
+  var ways = List<Way>(), junctions = List<Event>()
   loop {
     ways.push(way)
     onward = @ways_on(way)
@@ -310,13 +310,13 @@ pub fn Town.random_journey(self, edit rng: random.Rng) -> Journey {
     next = onward[rng.below(onward.size)]
     side = rng.choice(words_for(way.angle_into(next))) else panic("every turn has a word")
     is_fork = onward.count(other => words_for(way.angle_into(other), leeway: 0.1).has(side)) > 1
-    turnings.push(if onward.size > 1 { Event { sight: none, side, is_fork } } else { none })
+    junctions.push(Event { sight: none, side, lanes: onward.size + 1, is_fork })
     way = next
   }
 
   metres = rng.below(way.street.length())
   stands_to = way.street.random_side(edit rng, metres)
-  Journey { ways, turnings, home: Home { street: way.street.id, metres, stands_to } }
+  Journey { ways, junctions, home: Home { street: way.street.id, metres, stands_to } }
 }
 
 // The door's side for someone who goes the way that its street was drawn.
