@@ -96,7 +96,7 @@ pub fn Question.wording(self, atlas: Atlas) -> Text {
   match self {
     :first_landmark => "On your way home from the main road, what do you pass near your door?"
     :side(name) => "On your way home, is {name} on your left or your right?"
-    :turnings(name) => "After {name}, how many turnings do you come to before your door? Count each place where lanes meet once, whether or not you turn there."
+    :turnings(name) => "After {name}, how many turnings do you come to before your door? Count each place where three or more lanes or paths meet once, whether or not you turn there."
     :turn(name, nth) =>
       "On your way home, at turning {nth} after {name}, do you go left, right or straight on?"
     :footpath => "Is your door on a footpath that a motorcycle can't use?"

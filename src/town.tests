@@ -267,8 +267,8 @@ pub fn Town.couriers_misled(self) -> Map<Text, Size> {
   Map.of(@streets.flat_map(street => copy street.sights), it => (copy it.id, it.corrections))
 }
 
-// What she'd notice on the way. A junction has `lanes` and no sight, and it's a fork if her word for
-// it could also mean another street.
+// What she'd notice on the way. A junction has `lanes` and no sight, and it's a fork if her word
+// for it could also mean another street.
 pub data Event { sight: Sight?, side: Text, lanes: Size = 0, is_fork: Bool = false }
 
 // It's between the mark `metres` on its street and the next.
