@@ -1,3 +1,4 @@
+import ./names { Name }
 import ./sample
 
 expect name_key("The  Café-Bar (Njeri’s)") == " cafe bar njeris "
@@ -20,6 +21,29 @@ test "an exact name doesn't hide a longer one" {
     )
   )
   expect atlas.landmarks_called("kiosk") == ["blue", "green", "k"]
+}
+
+fn atlas_naming(blue: Name, green: Name) -> Atlas {
+  var survey = sample.survey()
+  for (id, name) in [("blue", blue), ("green", green)] {
+    edit landmark = survey.landmarks.get(id) else panic("the sample has it")
+    landmark.name = name
+    landmark.nicknames = []
+  }
+
+  Atlas(survey)
+}
+
+test "punctuation doesn't hide her landmark, and leave her with a look-alike" {
+  (said, hers, other) = each(
+    ("mpesa", "M-Pesa Shop", "Mpesa Agent"),
+    ("M-Pesa", "Mpesa Shop", "M-Pesa Agent"),
+    ("m pesa", "Mpesa Shop", "M-Pesa Agent"),
+    ("ACK", "A.C.K. Church", "ACK Hall"),
+    ("mama njeri", "Mama Njeri's", "Mama Njeri Salon"),
+    ("nganga", "Ng´ang´a Shop", "Ng'ang'a Bar"),
+  )
+  expect atlas_naming(Name(hers), Name(other)).landmarks_called(said) == ["blue", "green"]
 }
 
 test "an unknown name gets suggestions" {
