@@ -1,3 +1,4 @@
+import random
 import ./names { Name }
 import ./sample
 
@@ -44,6 +45,23 @@ test "punctuation doesn't hide her landmark, and leave her with a look-alike" {
     ("nganga", "Ng´ang´a Shop", "Ng'ang'a Bar"),
   )
   expect atlas_naming(Name(hers), Name(other)).landmarks_called(said) == ["blue", "green"]
+}
+
+fn punctuated(edit rng: random.Rng, words: [Text]) -> Text {
+  marks = ["", " ", "-", ".", ". ", "'", "’", "´", "`", "/", ", ", " & "]
+  words.map(word => word + marks[rng.below(marks.size)]).join("")
+}
+
+test "any run of a name's words finds it, however she and its mapper punctuate them" (seed: u64) {
+  var rng = random.new(seed)
+  vocabulary: List<Text> = ["M", "Pesa", "Njeri", "s", "St", "Café", "24", "मंदिर", "Shop"]
+  words = rng.sample(vocabulary, rng.between(1, 6))
+  atlas = atlas_naming("Old-{punctuated(edit rng, words)}'s Stall", "Green Kiosk")
+  said = punctuated(edit rng, words)
+  expect atlas.landmarks_called(said) == ["blue"]
+  expect atlas.landmarks_called("{said} kiosk").is_empty()
+  expect atlas.landmarks_called("{said} esa").is_empty()
+  expect atlas.landmarks_called("{said} pes").is_empty()
 }
 
 test "an unknown name gets suggestions" {
