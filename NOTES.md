@@ -33,7 +33,8 @@
 - She may come home by any way from a main road, and not only the shortest, but not out of a dead end.
 - A fork of about 11 to 45 degrees fits both "straight" and a turn.
 - A name means every landmark that has all of its words in one name or nickname, whatever the case,
-  accents and punctuation. An unknown name is refused, with suggestions.
+  accents and punctuation. So "mpesa" means M-Pesa too, and "Njeri" means Njeri's. An unknown name is
+  refused, with suggestions.
 - A "no" to "Do you pass…?" is about the landmarks that have just that name and those nicknames. A
   "yes" may mean any landmark of that name, since she may not know their nicknames.
 - An answer that would leave no place is refused, and not kept. So is one to any question but the

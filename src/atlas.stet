@@ -1,16 +1,16 @@
 // An area's map and the trust in its landmarks, prepared for one request's questions.
-import text_search
 import unicode
 import ./geometry { Side }
 import ./names { Slug }
 import ./network { Network }
+import ./spelling { has_word, name_key, readings, split_at_marks }
 import ./survey { Landmark, Lane, Leg, Survey }
 import ./trust { Trust, trust_after }
 
 pub type Atlas {
   pub readonly survey: Survey,
   pub readonly network: Network,
-  names: List<(Slug, Text)>,       // the key of each landmark's name, and of each nickname
+  names: List<(Slug, Text)>,       // each landmark's name and nicknames, split at every mark
   on_lane: Map<Text, List<Slug>>,  // each lane's landmarks, unless they're doubted
   exits: Map<Text, List<Leg>>,
   roads: Map<Text, Set<Text>>,  // the lanes that have each name, by its key
@@ -41,8 +41,8 @@ pub fn Atlas.new(take survey: Survey, couriers_misled: Map<Text, Size> = Map()) 
     }
 
     if not doubted.has(id) { on_lane.get_or_insert(landmark.lane, []).push(id) }
-    names.push((id, name_key(landmark.name)))
-    for nickname in landmark.nicknames { names.push((id, name_key(nickname))) }
+    names.push((id, split_at_marks(landmark.name)))
+    for nickname in landmark.nicknames { names.push((id, split_at_marks(nickname))) }
   }
 
   var roads = Map<Text, Set<Text>>()
@@ -108,8 +108,8 @@ pub fn Atlas.sights(self, leg: Leg) -> List<Sight> {
 // Every landmark that has all of these words in one of its names. An exact match doesn't win, since
 // someone who says "mosque" may mean the Old Mosque even if another is called just Mosque.
 pub fn Atlas.landmarks_called(self, name: Str) -> List<Slug> {
-  said = name_key(name).words().map(word => " {word} ")
-  @landmarks_where(key => not said.is_empty() and said.all(word => key.contains(word)))
+  said = readings(name)
+  @landmarks_where(key => said.any(words => words.all(word => has_word(key, word))))
 }
 
 // Whether a courier could take another landmark on the same main road for this one. A doubted one
@@ -138,8 +138,8 @@ fn Atlas.whole_road(self, leg: Leg) -> read Set<Text> {
 // Up to five names to offer for one that isn't known. Each has a word that begins as one of its
 // words does.
 pub fn Atlas.suggestions(self, name: Str) -> List<Text> {
-  starts = name_key(name).words().map(word => " {unicode.first_graphemes(word, 3)}")
-  alike = @landmarks_where(key => starts.any(start => key.contains(start)))
+  starts = name_key(name).words().map(word => "{unicode.first_graphemes(word, 3)}")
+  alike = @landmarks_where(key => starts.any(start => has_word(key, start, may_go_on: true)))
   alike.first_items(5).map(id => copy @landmark(id).name)
 }
 
@@ -150,22 +150,4 @@ fn Atlas.landmarks_where(self, matches: fn(Str) -> Bool) -> List<Slug> {
   }
 
   found
-}
-
-// A name's words, without case, accents, punctuation or "the". Each has a space on both sides, so
-// that a search for " word " finds only whole words.
-pub fn name_key(name: Str) -> Text {
-  var key = " "
-  for char in "{text_search.fold(name)} ".chars {
-    if char is '\'' | '’' { continue }
-    if char is 'a'..='z' or not (char.is_space() or unicode.is_punctuation_or_symbol(char)) {
-      key.push_char(char)
-    } else if key.ends_with(" the") {
-      key.truncate(key.size - "the".size)
-    } else if not key.ends_with(" ") {
-      key.push(' ')
-    }
-  }
-
-  key
 }

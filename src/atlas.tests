@@ -2,9 +2,6 @@ import random
 import ./names { Name }
 import ./sample
 
-expect name_key("The  Café-Bar (Njeri’s)") == " cafe bar njeris "
-expect name_key("Bathe the theatre") == " bathe theatre "
-
 test "a landmark is found by any words of its name or of a nickname" {
   atlas = Atlas(sample.survey())
   expect atlas.landmarks_called("the MOSQUE") == ["mosque"]
@@ -68,6 +65,7 @@ test "an unknown name gets suggestions" {
   atlas = Atlas(sample.survey())
   expect atlas.suggestions("big mosk") == ["Makina Mosque"]
   expect atlas.suggestions("church").is_empty()
+  expect atlas_naming("Ng'ang'a Shop", "Bar").suggestions("ngana") == ["Ng'ang'a Shop"]
 }
 
 test "a leg's landmarks are given as its traveller finds them" {

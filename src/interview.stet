@@ -1,9 +1,10 @@
 // Choosing the next question, wording it, and reading its answer.
 import crc
 import json { Json }
-import ./atlas { Atlas, name_key }
+import ./atlas { Atlas }
 import ./geometry { Side, Turn }
 import ./names { Name, Slug }
+import ./spelling { name_key }
 import ./story { Answer, Asked, Findings, Named, Story, Turnings, is_footpath, max_turnings }
 
 // Past either of these, she's asked about no more landmarks.
