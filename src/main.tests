@@ -254,6 +254,21 @@ test "an answer is refused if its landmark has been described differently since 
   })
 }
 
+test "a late answer about a landmark that she took back isn't taken for one about the next" {
+  with_server(() => {
+    _ = map_area("kibera")
+    ann = sign_up("ann")
+    home = new_address(ann)
+    about_mosque = say(ann, home, "mosque").text_at("question.id")
+    _ = ann.delete("{home}/answers/1")
+    _ = say(ann, home, "kiosk")
+
+    late = json.object().put("question", about_mosque).put("answer", "left").finish()
+    refused = ann.post("{home}/answers", late)
+    expect refused.status() == 409 and refused.text_at("error") == "wrong_question"
+  })
+}
+
 test "an answer and a save at the same time never undo each other" {
   with_server(() => {
     _ = map_area("kibera")
