@@ -119,6 +119,26 @@ test "nor is it ruled out if the town changes between her answers, or as she's a
   }
 }
 
+test "two questions never share an id, however she takes back her answers" (seed: u64) {
+  var rng = random.new(seed)
+  streets = town.random_town(edit rng)
+  atlas = Atlas(streets.survey(), streets.couriers_misled())
+  names = atlas.survey.landmarks.map((_, landmark) => "{landmark.name}")
+  var answers = List<Answer>(), wordings = Map<Text, Text>()
+  for _ in 0..60 {
+    if progress(atlas, answers).question is some(question) and rng.below(5) > 0 {
+      wording = question.wording(atlas)
+      expect wordings.get_or_insert(question.id(atlas, answers.size), wording) == wording
+
+      var replies = question.choices()
+      if question is :first_landmark | :another_landmark { replies.extend(names) }
+      answers.push(question.hear(atlas, replies[rng.below(replies.size)], :home))
+    } else {
+      answers.truncate(rng.below(answers.size + 1))
+    }
+  }
+}
+
 // Three kinds of place can't always be told apart: those by look-alike landmarks, those on either
 // side of a junction that has only two lanes, where there's nothing for her to notice, and those
 // beyond a fork that has no landmark after it.
