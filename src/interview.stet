@@ -77,16 +77,17 @@ fn best_gate(atlas: Atlas, story: Story, findings: Findings) -> Slug? {
 }
 
 // An answer quotes this, so that it can't be taken for the answer to another question, after a
-// retry or a change to the map. A landmark's title can change under the same id, so that counts
-// too.
+// retry, a change to the map or an answer that's taken back. So a question that names a landmark
+// has a checksum of its words.
 pub fn Question.id(self, atlas: Atlas, answered: Size) -> Text {
+  checksum = Int(crc.crc32(0, @wording(atlas))).hex(8)
   topic: Text = match self {
     :first_landmark | :another_landmark => "landmark"
-    :side(_) => "side"
-    :turnings(_) => "turnings"
-    :turn(_, _) => "turn"
+    :side(_) => "side.{checksum}"
+    :turnings(_) => "turnings.{checksum}"
+    :turn(_, _) => "turn.{checksum}"
     :footpath => "footpath"
-    :passes(id) => "passes-{id}.{Int(crc.crc32(0, atlas.landmark(id).title())).hex(8)}"
+    :passes(id) => "passes-{id}.{checksum}"
     :door => "door"
   }
 

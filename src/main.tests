@@ -5,6 +5,8 @@ import server/access_test { Customer }
 import server/request_search
 import server/scenarios { Reply, TestClient, anonymous, as_user, day, kill, start, wait }
 import server/two_worlds
+import ./atlas { Atlas }
+import ./interview { Question }
 import ./sample
 
 with scenarios
@@ -109,7 +111,7 @@ test "each answer narrows the places, and can be taken back" {
 
     undone = ann.delete("{home}/answers/3")
     expect undone.json_at("answers") == `["passes the mosque","its side, going home: left"]`
-    expect undone.text_at("question.id") == "3-turnings"
+    expect undone.text_at("question.id") == "3-turnings.ff372243"
     expect ann.delete("{home}/answers/{each(0, 3)}").status() == 404
   })
 }
@@ -465,7 +467,9 @@ test "nobody else can tell what Ann answered, not even the area's courier" {
     )
 
     // If Ann sent this, it would be accepted in just one of the worlds.
-    _ = cy.post("{home}/answers", `{"question":"2-side","answer":"right"}`)
+    about_kiosk = Question.side("kiosk").id(Atlas(sample.survey()), 1)
+    body = json.object().put("question", about_kiosk).put("answer", "right").finish()
+    _ = cy.post("{home}/answers", body)
     expect cy.get("{home}/directions").status() == 200
   })
 }

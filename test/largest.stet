@@ -106,7 +106,7 @@ fn longest_interview(api: web.Client) {
   id = draft.publish(api, "grid")
   var reply = send(api, "GET", "/addresses/{id}")
   while reply.at("question").at("id").as_text() is some(question) {
-    said = match question.cut('-').1 {
+    said = match question.cut('.').0.cut('-').1 {
       some("landmark") => "kiosk"
       some("turnings") => "20"
       some(topic) if topic.starts_with("passes") => "yes"
