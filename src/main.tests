@@ -366,6 +366,24 @@ test "directions prefer trusted landmarks, and leave out doubted ones" {
   })
 }
 
+test "couriers are still warned once a mapper has moved the landmark that an address was found by" {
+  with_server(() => {
+    mapper = map_area("kibera")
+    (ann, cy, di) = (sign_up("ann"), new_courier("cy"), new_courier("di"))
+    home = new_address(ann)
+    _ = say(ann, home, "green kiosk")
+    path = "{home}/directions"
+    expect ann.put(path, "").text_at("places.0.stretch.lane") == "far-lane"
+    for courier in [cy, di] { _ = correct(courier, "green") }
+
+    mended = `{"landmarks":{"green":{"name":"Green Kiosk","lane":"school-lane","metres":50,"side":"right"}}}`
+    _ = mapper.patch("/areas/kibera/map", each(mended, `{"landmarks":{"green":null}}`))
+    _ = mapper.delete("/areas/kibera/landmarks/green/corrections")
+    expect cy.get(path).json_at("has_moved_landmarks") == "true"
+    expect ann.put(path, "").json_at("has_moved_landmarks") == "false"
+  })
+}
+
 test "an old session needs the password to delete the account" {
   with_server(() => {
     ann = sign_up("ann")
