@@ -1,3 +1,4 @@
+import json
 import random
 import ./courier
 import ./interview
@@ -72,8 +73,12 @@ test "a place whose own lane has changed is out of date, and has no directions" 
 }
 
 // Returns none if too many places fit.
-fn saved_after_interview(edit rng: random.Rng, streets: Town, journey: Journey) -> Saved? {
-  atlas = Atlas(streets.survey(), streets.couriers_misled())
+fn saved_after_interview(
+  edit rng: random.Rng,
+  streets: Town,
+  atlas: Atlas,
+  journey: Journey,
+) -> Saved? {
   var resident = Resident { journey }, answers = List<Answer>()
   while interview.progress(atlas, answers).question is some(question) {
     answers.push(resident.answer(edit rng, streets, atlas, question))
@@ -88,7 +93,8 @@ test "however the town changes after she saves, a courier finds her door or is t
   var rng = random.new(seed), streets = town.random_town(edit rng)
   for _ in 0..3 {
     journey = streets.random_journey(edit rng)
-    saved = saved_after_interview(edit rng, streets, journey) else continue
+    atlas = Atlas(streets.survey(), streets.couriers_misled())
+    saved = saved_after_interview(edit rng, streets, atlas, journey) else continue
     (home, then) = (journey.home, copy streets)
     hers = saved.places.find_where(place => {
       place.stretch.lane == home.street
@@ -114,6 +120,36 @@ test "however the town changes after she saves, a courier finds her door or is t
         upheaval.change_landmark(edit streets, edit rng)
       }
     }
+  }
+}
+
+test "if a wrong map lost her door, couriers are warned once it's mended, and not before" (
+  seed: u64,
+) {
+  var rng = random.new(seed), streets = town.random_town(edit rng)
+
+  // No courier has reported the misplaced landmarks yet.
+  wrong = Atlas(streets.survey())
+  for edit street in streets.streets {
+    for edit sight in street.sights { sight.corrections = 0 }
+  }
+
+  mended = Atlas(streets.survey())
+  for _ in 0..10 {
+    journey = streets.random_journey(edit rng)
+    found = saved_after_interview(edit rng, streets, wrong, journey) catch :nothing_fits {
+      continue
+    }
+
+    saved = found else continue
+    has_her_door = saved.places.any(place => {
+      place.stretch.lane == journey.home.street
+        and place.stretch.from_metres <= journey.home.metres < place.stretch.to_metres
+        and (place.side is none or place.side?.name == journey.drawn_side())
+    })
+
+    expect has_her_door or json.encode(saved.sheet(mended)).contains(`"has_moved_landmarks":true`)
+    expect not json.encode(saved.sheet(wrong)).contains(`"has_moved_landmarks":true`)
   }
 }
 
