@@ -6,8 +6,10 @@
   closer.
 - **What happens to a saved address when its own lane is redrawn?** The service doesn't guess. That
   place has no directions, and the address says `is_out_of_date`, until the customer saves it again.
-- **Should a saved address change when the landmark that found it is doubted?** Taken as no. It keeps
-  its places and status, and warns the courier in `doubted_landmarks`.
+- **Should a saved address change when the landmark that found it is doubted or moved?** Taken as no. It keeps
+  its places and status, and warns the courier in `doubted_landmarks`. Once a mapper moves or removes
+  a landmark that one of her answers could have meant, it says `has_moved_landmarks` until she saves
+  again. An address that was saved before that field was added never does.
 - **Do her answers outlast a change to her own way home?** They're read against today's map, which
   can't say whether a lane is new or only newly mapped. So if a turning opens or closes on her way,
   or a landmark that she named really moves, she has to take back the answers that it made untrue.

@@ -7,7 +7,7 @@ import ./names { Slug }
 import ./network { Stretch }
 import ./route { Planner, Route }
 import ./story { Findings, Place }
-import ./survey { Survey }
+import ./survey { Siting, Survey }
 
 // No place is ever left out, so an address that has more than this isn't saved.
 pub const max_places = 50
@@ -23,7 +23,12 @@ spec fn SavedPlace.is_current(self, survey: Survey) -> Bool {
     and @shape == [from.at] + lane.bends + [to.at]
 }
 
-pub data Saved { places: List<SavedPlace>, relied_on: List<Slug> }
+// `sitings` has where each landmark in `relied_on` was drawn then. Early releases didn't keep that.
+pub data Saved {
+  places: List<SavedPlace>,
+  relied_on: List<Slug>,
+  sitings: Map<Slug, Siting> = Map(),
+}
 
 pub type Unsavable = nothing_fits | too_many_places
 
@@ -43,6 +48,9 @@ pub fn Saved.of(atlas: Atlas, findings: Findings) -> Saved {
   Saved {
     places: findings.places.map(place => save_place(atlas, planner, place)),
     relied_on: findings.relied_on,
+    sitings: Map.of(findings.relied_on, id => {
+      (copy id, atlas.survey.siting(id) else panic("the findings come from the same map"))
+    }),
   }
 }
 
@@ -63,10 +71,12 @@ pub data ListedPlace { stretch: Stretch, directions: Directions? }
 pub ListedPlace is Json { writes_null = true }
 
 // `doubted_landmarks` names those that the places were found by, and that have been doubted since.
+// `has_moved_landmarks` says that a mapper has moved or removed one, so the places may be wrong.
 pub data Sheet is Json {
   status: Status,
   is_out_of_date: Bool,
   doubted_landmarks: List<Text>,
+  has_moved_landmarks: Bool,
   places: List<ListedPlace>,
 }
 
@@ -97,6 +107,7 @@ pub fn Saved.sheet(self, atlas: Atlas) -> Sheet {
     doubted_landmarks: @relied_on
       .filter(id => atlas.doubts(id))
       .map(id => "{atlas.landmark(id).name}"),
+    has_moved_landmarks: @sitings.any((id, then) => atlas.survey.siting(id) != then),
     places,
   }
 }

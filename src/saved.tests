@@ -1,4 +1,3 @@
-import json
 import random
 import ./courier
 import ./interview
@@ -148,8 +147,8 @@ test "if a wrong map lost her door, couriers are warned once it's mended, and no
         and (place.side is none or place.side?.name == journey.drawn_side())
     })
 
-    expect has_her_door or json.encode(saved.sheet(mended)).contains(`"has_moved_landmarks":true`)
-    expect not json.encode(saved.sheet(wrong)).contains(`"has_moved_landmarks":true`)
+    expect has_her_door or saved.sheet(mended).has_moved_landmarks
+    expect not saved.sheet(wrong).has_moved_landmarks
   }
 }
 

@@ -33,6 +33,14 @@ pub data Survey is Json {
   landmarks: Map<Slug, Landmark> = Map(),
 }
 
+// Where a landmark is drawn. `metres` and `side` are for someone who starts at `from`.
+pub data Siting { lane: Slug, from: Slug, metres: Int, side: Side }
+
+pub fn Survey.siting(self, id: Str) -> Siting? {
+  Landmark { lane, metres, side, .. } = try @landmarks.get(id)
+  Siting { lane, from: @lane(lane).from, metres, side }
+}
+
 // A lane, travelled one way. It's forward if it goes from `from` to `to`.
 pub data Leg { lane: Slug, is_forward: Bool }
 
