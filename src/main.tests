@@ -74,6 +74,15 @@ test "a mapper edits only their own area, and a flawed edit changes nothing" {
   })
 }
 
+test "someone who isn't the area's mapper is refused before their edit is parsed" {
+  with_server(() => {
+    _ = map_area("kibera")
+    ann = sign_up("ann")
+    expect ann.patch("/areas/kibera/map", `{"lanes":7}`).text_at("error") == "not_mapper"
+    expect ann.patch("/areas/nowhere/map", `{"lanes":7}`).status() == 404
+  })
+}
+
 test "edits that are made at the same time are all kept" {
   with_server(() => {
     mo = map_area("kibera")
