@@ -3,8 +3,10 @@ import error
 import server/http { SignedIn }
 import server/private_rows
 import server/saved_state { Tx }
+import server/verbs
+import ./names { Slug }
 import ./saved { Saved }
-import ./state { Address, Duty, State }
+import ./state { Address, Duty, State, database }
 
 // Fails unless the area exists and the member has this duty in it.
 pub fn permit(state: State, member: Str, area: Str, duty: Duty) {
@@ -13,6 +15,19 @@ pub fn permit(state: State, member: Str, area: Str, duty: Duty) {
   if not state.areas.has(area) { fail error.not_found() }
   if not state.has_duty(member, area, duty) {
     fail error.forbidden("You aren't a {duty} in this area.", code: "not_{duty}")
+  }
+}
+
+// A mapper of the area in the path. Anyone else is refused before their body is read.
+pub check Mapper { pub readonly member: SignedIn<Text> }
+
+data InArea { area: Slug }
+
+pub Mapper is verbs.Caller<Text> {
+  checks = ["mapper"]
+  fn admit(take by: SignedIn<Text>, given: InArea, edit _tx: verbs.NoDatabase) -> Mapper {
+    permit(database.state(), by.id, given.area, :mapper)
+    Mapper { member: by }
   }
 }
 

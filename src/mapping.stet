@@ -3,7 +3,7 @@ import error
 import json { Json }
 import server/http { Request, Response, SignedIn }
 import server/verbs { Verbs }
-import ./access
+import ./access { Mapper }
 import ./names { Slug }
 import ./state { database }
 import ./survey { Changes }
@@ -23,8 +23,9 @@ fn show_map(_: SignedIn<Text>, request: Request, area: Slug) -> Response {
 
 data Totals is Json { junctions: Int, lanes: Int, landmarks: Int }
 
-fn edit_map(caller: SignedIn<Text>, request: Request, area: Slug, changes: Changes) -> Response {
-  database.write(request, caller, (state, tx) => {
+fn edit_map(mapper: Mapper, request: Request, area: Slug, changes: Changes) -> Response {
+  database.write(request, mapper.member, (state, tx) => {
+    // They may have been dismissed while their body was arriving.
     access.permit(state, tx.user_id, area, :mapper)
     var survey = state.survey(area)
     survey.apply(changes)
