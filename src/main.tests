@@ -228,6 +228,22 @@ test "an uncertain address stays as it was saved until she saves again" {
   })
 }
 
+test "with too many places and no question left, she's told how to go on" {
+  with_server(() => {
+    (mapper, ann) = (map_area("kibera"), sign_up("ann"))
+    poles = List.filled_by(38, at => {
+      "\"p{at}\":\{\"name\":\"Pole\",\"lane\":\"well-lane\",\"metres\":{at + 1},\"side\":\"left\"}"
+    })
+
+    _ = mapper.patch("/areas/kibera/map", `{"landmarks":{` + poles.join(",") + "}}")
+    home = new_address(ann)
+    expect say(ann, home, "unsure").json_at("question") == "null"
+    expect ann.put("{home}/directions", "").text_at("message")
+      == "Over 50 places fit. Answer more questions, or take back an answer that you were unsure of."
+    expect ann.delete("{home}/answers/1").text_at("question.id") == "1-landmark"
+  })
+}
+
 test "a no to one water point doesn't rule out the door beyond another" {
   with_server(() => {
     _ = map_area("kibera", sample.water_points_json, lanes: 2)
