@@ -24,7 +24,7 @@ fn save(caller: SignedIn<Text>, request: Request, id: Str) -> Response {
         :nothing_fits =>
           error.conflict("No place on the map fits now. Take back an answer.", code: "nothing_fits")
         :too_many_places => error.conflict(
-          "Over {max_places} places fit. Answer more questions.",
+          "Over {max_places} places fit. Answer more questions, or take back an answer that you were unsure of.",
           code: "too_many_places",
         )
       }
