@@ -10,7 +10,9 @@ import ./state { Address, Duty, State, database }
 
 // Fails unless the area exists and the member has this duty in it.
 pub fn permit(state: State, member: Str, area: Str, duty: Duty) {
-  claim succeeds == (state.areas.has(area) and state.has_duty(member, area, duty))
+  // This doesn't call `has_duty`, or a mistake there would change the rule along with the code.
+  claim succeeds
+    == (state.areas.has(area) and state.crew.get((member, area))?.duties.has(duty) == true)
 
   if not state.areas.has(area) { fail error.not_found() }
   if not state.has_duty(member, area, duty) {

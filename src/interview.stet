@@ -144,6 +144,22 @@ pub fn Question.hear(self, atlas: Atlas, said: Str, travelling: Travelling) -> A
     succeeds and result == :turn(:straight)
   }
 
+  // A yes, a no or a count is kept as she gave it, whichever way she was travelling.
+  claim if said.trim().lower_ascii() is "yes" | "no" {
+    is_yes = said.trim().lower_ascii() == "yes"
+    match self {
+      :footpath => succeeds and result == :on_footpath(is_yes)
+      :passes(_) => succeeds and if is_yes { result is :passes(_) } else { result is :misses(_) }
+      else => true
+    }
+  }
+
+  claim if self is :turnings(_)
+      and said.trim().lower_ascii().to_int() is some(count)
+      and 0 <= count <= 20 {
+    succeeds and result is :turnings(some(kept)) and kept == count
+  }
+
   // Being unsure is always accepted, and never taken for an answer.
   claim if said.trim().lower_ascii() == "unsure" {
     succeeds

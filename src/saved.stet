@@ -86,6 +86,8 @@ pub fn Saved.sheet(self, atlas: Atlas) -> Sheet {
   claim result.places.size == @places.size
     and every at, place in @places { result.places[at].stretch == place.stretch }
 
+  claim result.is_out_of_date == not every place in @places { place.is_current(atlas.survey) }
+
   // This holds whatever has happened to the map since they were saved.
   claim every place in result.places {
     if place.directions is some(given) { given.can_be_followed(atlas.survey, place.stretch.lane) }
