@@ -3,7 +3,8 @@
 ## Open questions
 - **Is "nearest" by distance, even if that means a walk?** Taken as yes. Directions take the shortest
   way from any main road to the middle of the place, though a longer one might let a motorcycle get
-  closer.
+  closer. So a footpath that saves 2 m at the start can turn a 2 km ride into a walk. The alternative
+  is to take the way with the least walking.
 - **What happens to a saved address when its own lane is redrawn?** The service doesn't guess. That
   place has no directions, and the address says `is_out_of_date`, until the customer saves it again.
 - **Should a saved address change when the landmark that found it is doubted or moved?** Taken as no. It keeps
@@ -13,9 +14,18 @@
 - **Do her answers outlast a change to her own way home?** They're read against today's map, which
   can't say whether a lane is new or only newly mapped. So if a turning opens or closes on her way,
   or a landmark that she named really moves, she has to take back the answers that it made untrue.
-- **How many places can "lists them all" mean?** Up to 50. With more, saving is refused and she has
-  to answer more questions, so a list is never cut short.
+  Nothing tells her to: if a new side lane splits hers, the address goes out of date, and saving again
+  makes it `certain` of the part before the new turning, wherever she lives. The alternative is to
+  ask her again whenever her way has been redrawn.
+- **How many places can "lists them all" mean?** Up to 50. With more, saving is refused, so a list
+  is never cut short. Someone who knows one landmark and is unsure of the turnings may then be unable
+  to save at all: in a grid of 7 by 7 junctions she ends with 85 places. The alternative is to list
+  them all without directions.
+- **May a courier learn which landmarks she was asked about?** `doubted_landmarks` names each doubted
+  one that she named or said "no" to, even off his route. The alternative is a warning with no names.
 - **Who are mappers and couriers?** Members whom the admin appoints, for one area at a time.
+- **May the only admin delete their account?** They can, and anyone may then join under that name, as
+  a plain member. A new admin needs a restart with another `ADMIN_NAME`. The alternative is to refuse.
 
 ## What must always hold
 1. If I answer truthfully and the map is right, my door is never ruled out.
@@ -26,7 +36,8 @@
 4. A courier is never sent down a footpath on a motorcycle, and is told where to stop.
 5. If several places fit, my address says that it's uncertain, and lists every one.
 6. A correction never raises trust in a landmark, and one courier can't discredit it alone.
-7. Only I see my answers or change my address. Only the area's couriers see my directions.
+7. Only I see my answers or change my address. Only the area's couriers see my directions, and their
+   warnings about the landmarks that found my door.
 
 ## Other rules
 - A place is a stretch of one lane, between one landmark or junction and the next. Not knowing which
