@@ -330,6 +330,45 @@ test "saving again mends an address whose lane was redrawn" {
   })
 }
 
+// Returns the address's path.
+fn save_salon_address(customer: TestClient) -> Text {
+  home = new_address(customer)
+  for answer in ["salon", "left", "0", "right"] { _ = say(customer, home, answer) }
+
+  expect customer.put("{home}/directions", "").json_at("places.0.stretch")
+    == `{"lane":"home","from_metres":20,"to_metres":60}`
+  home
+}
+
+// Where the route leaves the main road, and where the motorcycle stops.
+fn route_of(sheet: Reply) -> Text {
+  leaves_at = sheet.text_at("places.0.directions.steps.1.from")
+  "{leaves_at} {sheet.json_at("places.0.directions.motorcycle_stop")}"
+}
+
+const walk_from_p = `p {"junction":"p","metres_on_foot":160}`
+
+test "a courier rides round, unless walking is less effort" {
+  with_server(() => {
+    further = each(20, 560, 561)
+    (mapper, ann) = (map_area("kibera", sample.salon_json(further), lanes: 5), sign_up("ann"))
+    expect mapper.patch("/areas/kibera/map", sample.ride_round_json).status() == 200
+    expect route_of(ann.get("{save_salon_address(ann)}/directions"))
+      == if further <= 560 { "q null" } else { walk_from_p }
+  })
+}
+
+test "a saved walk is kept when a way to ride is mapped, until she saves again" {
+  with_server(() => {
+    (mapper, ann) = (map_area("kibera", sample.salon_json(20), lanes: 5), sign_up("ann"))
+    path = "{save_salon_address(ann)}/directions"
+    expect route_of(ann.get(path)) == walk_from_p
+    expect mapper.patch("/areas/kibera/map", sample.ride_round_json).status() == 200
+    expect route_of(ann.get(path)) == walk_from_p
+    expect route_of(ann.put(path, "")) == "q null"
+  })
+}
+
 fn correct(courier: TestClient, landmark: Str, area: Str = "kibera") -> Reply {
   courier.post("/areas/{area}/landmarks/{landmark}/corrections", `{"fault":"gone"}`)
 }

@@ -1,4 +1,4 @@
-// The way from the nearest main road to a stretch of lane.
+// The way of least effort from a main road to a stretch of lane.
 import graph
 import ./atlas { Atlas }
 import ./network { Stretch }
@@ -51,15 +51,39 @@ fn legs_before_footpath(survey: Survey, legs: [Leg]) -> Size {
   legs.find_where(leg => survey.lane(leg.lane).kind is :footpath) else legs.size
 }
 
-// The shortest way to each junction from any main road. Nodes and edges are numbered as the
-// survey's junctions and lanes are.
-pub type Planner { junctions: Map<Text, Size>, lanes: List<Text>, paths: graph.ShortestPaths }
+// A metre on foot is as much effort as this many on a motorcycle.
+const walking_effort = 5
+
+// Costs are ordered by their effort, and then by how much of them is walked.
+data Cost { effort: Int, walked: Int }
+Cost is Ordered
+
+fn Cost.after(self, metres: Int, is_on_foot: Bool) -> Cost {
+  walked = if is_on_foot { metres } else { 0 }
+  Cost { effort: @effort + (metres - walked) + walking_effort * walked, walked: @walked + walked }
+}
+
+// How a courier comes to a junction. He rides all the way there if `last_walked` is none.
+data Arrival { cost: Cost, last_walked: Leg? }
+
+// Two ways to each junction from any main road, since it can pay to ride a long way round if
+// there's more riding to do beyond. Nodes are numbered as the survey's junctions are.
+pub type Planner {
+  junctions: Map<Text, Size>,
+  ridden_lanes: List<Text>,    // the lane of each edge in `rides`
+  rides: graph.ShortestPaths,  // the shortest that takes no footpath, if there is one
+  // the one that costs least, even if it leaves the motorcycle behind
+  arrivals: Map<Text, Arrival>,
+}
 
 pub fn Planner.new(survey: Survey) -> Planner {
   var junctions = Map<Text, Size>(), edges = List<(Int, Int)>(), lengths = List<u32>()
   for at, id in survey.junctions.keys() { junctions[id] = at }
 
+  var ridden_lanes = List<Text>()
   for id, lane in survey.lanes {
+    if lane.kind is :footpath { continue }
+    ridden_lanes.push(id)
     edges.push((node_of(junctions, lane.from), node_of(junctions, lane.to)))
     lengths.push(u32(survey.length(id)))
   }
@@ -67,10 +91,38 @@ pub fn Planner.new(survey: Survey) -> Planner {
   links =
     graph.Network.undirected(junctions.size, edges) else panic("each lane joins two junctions")
   starts = survey.main_road_junctions().map(id => Int(node_of(junctions, id)))
-  lanes = survey.lanes.map((id, _) => "{id}")
 
   // allow(slow-guard): it checks each start once, which costs less than the search.
-  Planner { paths: links.shortest_paths(starts, lengths), junctions, lanes }
+  rides = links.shortest_paths(starts, lengths)
+  Planner { arrivals: walk_on(survey, junctions, rides), junctions, ridden_lanes, rides }
+}
+
+// Dijkstra's search, on foot from everywhere that a motorcycle can reach. Each walk that it keeps
+// begins with a footpath, since riding any other lane would have cost less.
+fn walk_on(
+  survey: Survey,
+  junctions: Map<Text, Size>,
+  rides: graph.ShortestPaths,
+) -> Map<Text, Arrival> {
+  exits = survey.exits()
+  var arrivals = Map<Text, Arrival>(), waiting = Heap<(Cost, Text)>()
+  for junction, node in junctions {
+    cost = Cost { effort: rides.cost(node) else continue, walked: 0 }
+    arrivals[junction] = Arrival { cost, last_walked: none }
+    waiting.push((cost, junction), (a, b) => a < b)
+  }
+
+  while waiting.pop((a, b) => a < b) is some((cost, junction)) {
+    if arrivals.get(junction)?.cost != cost { continue }
+    for leg in exits.get(junction) else panic("a lane's end has an exit") {
+      (next, further) = (survey.end_of(leg), cost.after(survey.length(leg.lane), is_on_foot: true))
+      if arrivals.get(next) is some(known) and known.cost <= further { continue }
+      arrivals[next] = Arrival { cost: further, last_walked: leg }
+      waiting.push((further, next), (a, b) => a < b)
+    }
+  }
+
+  arrivals
 }
 
 fn node_of(junctions: Map<Text, Size>, id: Str) -> Size {
@@ -81,11 +133,17 @@ fn node_of(junctions: Map<Text, Size>, id: Str) -> Size {
 pub fn Planner.route_to(self, atlas: Atlas, stretch: Stretch) -> Route {
   claim result.leads_to(atlas.survey, stretch.lane) and result.stops_rightly(atlas.survey)
 
-  var legs: List<Leg> = [@last_leg(atlas.survey, stretch)]
+  ending = @best_ending(atlas.survey, stretch)
+  var legs: List<Leg> = [ending.leg]
   if atlas.survey.lane(stretch.lane).kind is not :main_road {
     var junction = atlas.survey.start_of(legs[0])
-    while @paths.last_step(node_of(@junctions, junction)) is some((_, edge)) {
-      lane = @lanes[edge]
+    while ending.is_on_foot and @arrival(junction).last_walked is some(leg) {
+      junction = atlas.survey.start_of(leg)
+      legs.push(leg)
+    }
+
+    while @rides.last_step(node_of(@junctions, junction)) is some((_, edge)) {
+      lane = @ridden_lanes[edge]
       leg = Leg { lane, is_forward: atlas.survey.lane(lane).to == junction }
       junction = atlas.survey.start_of(leg)
       legs.push(leg)
@@ -100,19 +158,34 @@ pub fn Planner.route_to(self, atlas: Atlas, stretch: Stretch) -> Route {
   route
 }
 
-// Enters the door's lane at the end that's the shorter way to the middle of its stretch. This
-// counts in half metres, since rounding could make it a tie to go to the lane's far end and turn
-// back.
-fn Planner.last_leg(self, survey: Survey, stretch: Stretch) -> Leg {
-  lane = survey.lane(stretch.lane)
+// A way to enter the door's lane. Its cost is to the middle of the stretch and in half metres,
+// since rounding could make it a tie to go to the lane's far end and turn back.
+data Ending { leg: Leg, is_on_foot: Bool, cost: Cost }
+
+fn Planner.best_ending(self, survey: Survey, stretch: Stretch) -> Ending {
   middle = stretch.from_metres + stretch.to_metres
-  forward = 2 * @metres_to(lane.from) + middle
-  backward = 2 * (@metres_to(lane.to) + survey.length(stretch.lane)) - middle
-  Leg { lane: stretch.lane, is_forward: forward <= backward }
+  var endings = List<Ending>()
+  for is_forward in [true, false] {
+    leg = Leg { lane: stretch.lane, is_forward }
+    half_metres = if is_forward { middle } else { 2 * survey.length(leg.lane) - middle }
+    for is_on_foot in [false, true] {
+      if not is_on_foot and survey.lane(leg.lane).kind is :footpath { continue }
+      start = @cost_to(survey.start_of(leg), is_on_foot) else continue
+      doubled = Cost { effort: 2 * start.effort, walked: 2 * start.walked }
+      endings.push(Ending { leg, is_on_foot, cost: doubled.after(half_metres, is_on_foot) })
+    }
+  }
+
+  endings.min_by(ending => ending.cost) else panic("any lane can be walked")
 }
 
-fn Planner.metres_to(self, junction: Str) -> Int {
-  @paths.cost(node_of(@junctions, junction)) else panic("every lane connects to a main road")
+fn Planner.cost_to(self, junction: Str, may_walk: Bool) -> Cost? {
+  if may_walk { return @arrival(junction).cost }
+  Cost { effort: try @rides.cost(node_of(@junctions, junction)), walked: 0 }
+}
+
+fn Planner.arrival(self, junction: Str) -> read Arrival {
+  @arrivals.get(junction) else panic("every lane connects to a main road")
 }
 
 // Comes along the main road from the side that has a landmark closest to the turning, if any does.

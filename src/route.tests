@@ -1,6 +1,8 @@
 import random
+import ./geometry { Point }
 import ./sample
-import ./town { Way }
+import ./survey { Junction }
+import ./town { Town, Way }
 
 fn planned(lane: Str, changes: Str = `{}`) -> Route {
   atlas = Atlas(sample.survey_with(changes))
@@ -44,35 +46,102 @@ test "a door in a lane's last metre is reached without going past it and turning
     == "road-west+ mosque-lane+ well-lane-, riding 3"
 }
 
-// Twice the distance from the start of a way to the middle of a stretch on it.
-fn half_metres_along(way: Way, stretch: Stretch) -> Int {
-  way.along(stretch.from_metres) + way.along(stretch.to_metres)
+test "of two walks to a junction that are equal in effort, the shorter is taken" {
+  // From the school it's 200 m ridden and 100 m walked. From the well it's 100 m and 120 m.
+  changes = """
+    \{"junctions": \{
+      "well": \{"at": \{"east": 80, "north": 200}},
+      "gap": \{"at": \{"east": 200, "north": 200}},
+      "yard": \{"at": \{"east": 200, "north": 300}}
+    }, "lanes": \{
+      "well-lane": \{"from": "well", "to": "stage", "kind": "lane"},
+      "high-road": \{"from": "stage", "to": "bridge", "kind": "main_road", "name": "High Road"},
+      "long": \{"from": "well", "to": "gap", "kind": "footpath"},
+      "short": \{"from": "school", "to": "gap", "kind": "footpath"},
+      "yard-lane": \{"from": "gap", "to": "yard", "kind": "lane"}
+    }}
+    """
+  (north, walk) = each((299, "long+"), (300, "short+"))
+  var survey = sample.survey_with(changes)
+  survey.junctions["stage"] = Junction { at: Point { east: 80, north } }
+  survey.junctions["bridge"] = Junction { at: Point { east: 0, north } }
+  stretch = Stretch { lane: "yard-lane", from_metres: 0, to_metres: 100 }
+  expect Planner(survey).route_to(Atlas(survey), stretch).text().contains(" {walk} yard-lane+")
 }
 
-test "no way from a main road is shorter than the route" (seed: u64) {
+// The effort of following these ways to the middle of a stretch on the last, and how much of that
+// is on foot, both in half metres.
+fn effort_of(ways: [Way], stretch: Stretch) -> (Int, Int) {
+  var ridden = 0, walked = 0
+  for at, way in ways {
+    half_metres = if at < ways.size - 1 {
+      2 * way.street.length()
+    } else {
+      way.along(stretch.from_metres) + way.along(stretch.to_metres)
+    }
+
+    if walked > 0 or way.street.kind is :footpath {
+      walked += half_metres
+    } else {
+      ridden += half_metres
+    }
+  }
+
+  (ridden + 5 * walked, walked)
+}
+
+// Tries every way on from these, and keeps the least effort to each stretch. It gives up on a way
+// only if an earlier one came along the same street, by the same means, with no more effort.
+fn explore(
+  streets: Town,
+  ways: List<Way>,
+  stretches: [Stretch],
+  edit tried: Map<(Text, Bool, Bool), (Int, Int)>,
+  edit least: Map<Stretch, (Int, Int)>,
+) {
+  last = ways[ways.size - 1]
+  whole = Stretch { lane: last.street.id, from_metres: 0, to_metres: last.street.length() }
+  so_far = effort_of(ways, whole)
+  key = (copy last.street.id, last.is_forward, so_far.1 > 0)
+  if tried.get(key) is some(known) and known <= so_far { return }
+  tried[key] = so_far
+
+  for stretch in stretches.filter(it => it.lane == last.street.id) {
+    effort = effort_of(ways, stretch)
+    if least.get(stretch) is not some(known) or effort < known { least[stretch] = effort }
+  }
+
+  for next in streets.ways_on(last) {
+    explore(streets, ways + [next], stretches, edit tried, edit least)
+  }
+}
+
+test "no way from a main road is less effort than the route, or as little with less walking" (
+  seed: u64,
+) {
   var rng = random.new(seed)
   streets = town.random_town(edit rng)
   atlas = Atlas(streets.survey(), streets.couriers_misled())
-  (planner, distances) = (Planner(atlas.survey), streets.distances(street => street.length()))
+  var tried = Map<(Text, Bool, Bool), (Int, Int)>(), least = Map<Stretch, (Int, Int)>()
+  for corner in streets.corners {
+    exits = streets.exits(corner)
+    if not exits.any(way => way.street.kind is :main_road) { continue }
+    for way in exits {
+      explore(streets, [way], atlas.network.stretches, edit tried, edit least)
+    }
+  }
+
+  planner = Planner(atlas.survey)
   for stretch in atlas.network.stretches {
     ways = planner.route_to(atlas, stretch).legs.map(leg => Way {
       street: streets.street(leg.lane) else panic("there's no such street"),
       is_forward: leg.is_forward,
     })
 
-    last = ways[ways.size - 1]
-    if last.street.kind is :main_road {
+    if ways[ways.size - 1].street.kind is :main_road {
       expect ways.size == 1
-      continue
+    } else {
+      expect least.get(stretch) == effort_of(ways[1..], stretch)
     }
-
-    shortest = [true, false].map(is_forward => {
-      way = Way { street: last.street, is_forward }
-      2 * (distances.get(way.start()) else panic("it's connected"))
-        + half_metres_along(way, stretch)
-    })
-
-    between = ways[1..ways.size - 1].sum(way => way.street.length())
-    expect shortest.min() == 2 * between + half_metres_along(last, stretch)
   }
 }

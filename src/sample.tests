@@ -90,3 +90,34 @@ pub const water_points_json = """
   """
 
 pub fn water_points(changes: Str = `{}`) -> Survey { drawn([water_points_json, changes]) }
+
+// A salon's lane, which a footpath leads to from the main road. With `ride_round_json`, so do two
+// lanes that leave the road `further` metres on.
+pub fn salon_json(further: Int) -> Text {
+  """
+    \{"junctions": \{
+      "w": \{"at": \{"east": 0, "north": 0}},
+      "p": \{"at": \{"east": 100, "north": 0}},
+      "q": \{"at": \{"east": {100 + further}, "north": 0}},
+      "e": \{"at": \{"east": {200 + further}, "north": 0}},
+      "x": \{"at": \{"east": 100, "north": 100}},
+      "y": \{"at": \{"east": {100 + further}, "north": 100}},
+      "end": \{"at": \{"east": 100, "north": 160}}
+    }, "lanes": \{
+      "w-p": \{"from": "w", "to": "p", "kind": "main_road", "name": "Ngong Road"},
+      "p-q": \{"from": "p", "to": "q", "kind": "main_road", "name": "Ngong Road"},
+      "q-e": \{"from": "q", "to": "e", "kind": "main_road", "name": "Ngong Road"},
+      "path": \{"from": "p", "to": "x", "kind": "footpath"},
+      "home": \{"from": "x", "to": "end", "kind": "lane"}
+    }, "landmarks": \{
+      "salon": \{"name": "Salon", "lane": "home", "metres": 20, "side": "left"}
+    }}
+    """
+}
+
+pub const ride_round_json = """
+  \{"lanes": \{
+    "q-y": \{"from": "q", "to": "y", "kind": "lane"},
+    "y-x": \{"from": "y", "to": "x", "kind": "lane"}
+  }}
+  """
