@@ -74,6 +74,13 @@ test "a mapper edits only their own area, and a flawed edit changes nothing" {
   })
 }
 
+test "a map that has been read can be sent back as an edit" {
+  with_server(() => {
+    mo = map_area("kibera")
+    expect mo.patch("/areas/kibera/map", mo.get("/areas/kibera/map").body).int_at("lanes") == 8
+  })
+}
+
 test "someone who isn't the area's mapper is refused before their edit is parsed" {
   with_server(() => {
     _ = map_area("kibera")

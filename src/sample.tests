@@ -54,7 +54,7 @@ pub const map_json = """
 // The sample, after changes that are written as a mapper would send them.
 pub fn survey_with(changes: Str) -> Survey { drawn([map_json, changes]) }
 
-fn drawn(edits: [Str]) -> Survey {
+pub fn drawn(edits: [Str]) -> Survey {
   var survey = Survey {}
   for text in edits {
     survey.apply(json.try_decode<Changes>(text) else panic("the test's JSON is wrong"))

@@ -1,5 +1,6 @@
 // What mappers enter about an area: junctions, the lanes between them, and landmarks along those.
 import json { Json }
+import server/store
 import ./geometry { Heading, Point, Side, Turn }
 import ./names { Name, Slug }
 
@@ -27,10 +28,37 @@ pub fn Landmark.title(self) -> Text {
   if @nicknames.is_empty() { @name } else { "{@name} (also called {@nicknames.join(", ")})" }
 }
 
-pub data Survey is Json {
+// Something that a way can go along or through.
+pub type Part = lane(Slug) | junction(Slug)
+
+// A part is relinked when a lane is added, removed or given other ends, or a junction gains or
+// loses a lane. Each edit that does so makes a new edition of the map.
+pub data Survey {
   junctions: Map<Slug, Junction> = Map(),
   lanes: Map<Slug, Lane> = Map(),
   landmarks: Map<Slug, Landmark> = Map(),
+  edition: Int = 0,
+  relinked_in: Map<Part, Int> = Map(),  // the latest edition for each, unless that's 0
+}
+
+pub Survey is Json {
+  skip edition
+  skip relinked_in
+}
+
+pub Survey is store.Row
+
+// Whether a part that was on the map in this edition has been relinked since, even if a later edit
+// has put it back as it was.
+pub fn Survey.has_relinked(self, part: Part, since: Int) -> Bool {
+  not @has(part) or (@relinked_in.get(part) else 0) > since
+}
+
+fn Survey.has(self, part: Part) -> Bool {
+  match part {
+    :lane(id) => @lanes.has(id)
+    :junction(id) => @junctions.has(id)
+  }
 }
 
 // Where a landmark is drawn. `metres` and `side` are for someone who starts at `from`.
@@ -149,9 +177,32 @@ pub data Changes is Json {
 
 // The result may have a flaw.
 pub fn Survey.apply(edit self, changes: Changes) {
+  next_edition = @edition + 1
+  for id, change in changes.lanes {
+    for junction in changed_ends(@lanes.get(id), change) {
+      @edition = next_edition
+      @relinked_in[:lane(id)] = next_edition
+      @relinked_in[:junction(junction)] = next_edition
+    }
+  }
+
   merge(edit @junctions, changes.junctions)
   merge(edit @lanes, changes.lanes)
   merge(edit @landmarks, changes.landmarks)
+  for part in @relinked_in.keys() {
+    if not @has(part) { _ = @relinked_in.swap_remove(part) }
+  }
+}
+
+// The junctions that gain or lose a lane. One that's only measured the other way has the same ends.
+fn changed_ends(before: read Lane?, after: read Lane?) -> List<Slug> {
+  var ends = List<Slug>()
+  for (lane, other) in [(before, after), (after, before)] {
+    Lane { from, to, .. } = lane else continue
+    ends.append([from, to].filter(end => other?.from != end and other?.to != end))
+  }
+
+  ends
 }
 
 fn merge<T: Copy + Owned>(edit items: Map<Slug, T>, changes: Map<Slug, T?>) {
