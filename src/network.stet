@@ -2,7 +2,7 @@
 import graph
 import ./geometry { Heading, Side, Turn }
 import ./names { Slug }
-import ./survey { Leg, Survey }
+import ./survey { Leg, Part, Survey }
 
 // The part of a lane between one landmark or junction and the next.
 pub data Stretch { lane: Slug, from_metres: Int, to_metres: Int }
@@ -11,7 +11,7 @@ pub data Stretch { lane: Slug, from_metres: Int, to_metres: Int }
 pub data Door { stretch: Size, side: Side }
 
 // A junction, or a spot on a lane that has landmarks. It's a turning if it has three or more exits.
-data Spot { exits: List<Size> = [], landmarks: List<Slug> = [] }
+data Spot { exits: List<Size> = [], junction: Slug? = none, landmarks: List<Slug> = [] }
 
 // A stretch, travelled one way. The headings are those at the ends of its whole lane, which is
 // where any turning is.
@@ -35,7 +35,7 @@ pub type Network {
 // The survey must have no flaw. An ignored landmark doesn't cut its lane, and no clue may name it.
 pub fn Network.of(survey: Survey, ignored: Set<Text> = Set()) -> Network {
   var network = Network {}, junctions = Map<Text, Size>(), stops = Map<Text, List<(Int, Size)>>()
-  for id, _ in survey.junctions { junctions[id] = network.add_spot() }
+  for id, _ in survey.junctions { junctions[id] = network.add_spot(junction: id) }
 
   for id, landmark in survey.landmarks {
     if ignored.has(id) { continue }
@@ -66,8 +66,8 @@ fn spot_of(junctions: Map<Text, Size>, id: Str) -> Size {
   junctions.get(id) else panic("a survey has each junction that its lanes name")
 }
 
-fn Network.add_spot(edit self) -> Size {
-  @spots.push(Spot {})
+fn Network.add_spot(edit self, take junction: Slug? = none) -> Size {
+  @spots.push(Spot { junction })
   @spots.size - 1
 }
 
@@ -119,6 +119,10 @@ pub data Clue {
   door: Side? = none,
 }
 
+fn Clue.turn_at(self, turning: Size) -> Turn? {
+  if turning < @turns.size { @turns[turning] } else { none }
+}
+
 // What's left after one clue. `gates` has the landmarks just before the doors, which are the ones
 // that could tell them apart, each with the stretch that it leads to.
 pub data Fit { doors: Set<Door>, gates: List<(Slug, Size)> }
@@ -131,7 +135,7 @@ pub fn Network.fit(self, clue: Clue, missed: Set<Slug>) -> Fit {
   })
 
   var fit = Fit { doors: Set(), gates: [] }
-  for at in @arrivals(clue, is_open) {
+  for at in @stages(clue, is_open).last() else panic("there's a stage after the landmark") {
     pass = @passes[at]
     for id in @spots[pass.start].landmarks { fit.gates.push((id, pass.stretch)) }
 
@@ -145,10 +149,44 @@ pub fn Network.fit(self, clue: Clue, missed: Set<Slug>) -> Fit {
   fit
 }
 
+// The lanes of every way that fits the clue, from its landmark to a door, and the junctions that
+// those ways go through. A branch that runs out of turnings isn't one of them.
+pub fn Network.parts_on_ways(self, clue: Clue) -> Set<Part> {
+  stages = @stages(clue, @passes.map(pass => pass.leads_home))
+  var parts = Set<Part>(), on_ways = Set<Size>()
+  for turning, stage in reverse stages {
+    ends = stage.filter(at => {
+      turning == stages.size - 1
+        or @cross_turning([at], clue.turn_at(turning)).any(next => on_ways.has(next))
+    })
+
+    on_ways = @leading_to(ends, stage)
+    for at in on_ways {
+      pass = @passes[at]
+      parts.add(:lane(@stretches[pass.stretch].lane))
+      if @spots[pass.start].junction is some(id) { parts.add(:junction(id)) }
+    }
+  }
+
+  parts
+}
+
+// Returns `ends`, and each pass of the stage that leads to one of them with no turning between.
+fn Network.leading_to(self, ends: [Size], stage: [Size]) -> Set<Size> {
+  var previous = Map<Size, List<Size>>()
+  for at in stage {
+    if @ends_at_turning(@passes[at]) { continue }
+    for next in @onward(@passes[at]) { previous.get_or_insert(next, []).push(at) }
+  }
+
+  graph.reachable(ends, at => previous.get(at) else [])
+}
+
 fn agrees(said: Side?, seen: Side) -> Bool { said is none or said == seen }
 
-// The passes on which she could be as she reaches her door.
-fn Network.arrivals(self, clue: Clue, is_open: [Bool]) -> List<Size> {
+// The passes on which she could be before each turning that she counted, and last, as she reaches
+// her door.
+fn Network.stages(self, clue: Clue, is_open: [Bool]) -> List<List<Size>> {
   var reached = List<Size>()
   for id in clue.landmarks {
     (spot, side) = @landmarks.get(id) else panic("a clue's landmarks are in the network")
@@ -157,13 +195,13 @@ fn Network.arrivals(self, clue: Clue, is_open: [Bool]) -> List<Size> {
     }))
   }
 
-  turnings = clue.turnings else return @carry_on(reached, is_open, crosses_turnings: true)
+  turnings = clue.turnings else return [@carry_on(reached, is_open, crosses_turnings: true)]
+  var stages: List<List<Size>> = [@carry_on(reached, is_open)]
   for turning in 0..turnings {
-    turn = if turning < clue.turns.size { clue.turns[turning] } else { none }
-    reached = @cross_turning(@carry_on(reached, is_open), turn)
+    stages.push(@carry_on(@cross_turning(stages[turning], clue.turn_at(turning)), is_open))
   }
 
-  @carry_on(reached, is_open)
+  stages
 }
 
 // Returns the open ones among `starts`, and all that follow them up to the next turning, once each.
