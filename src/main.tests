@@ -337,6 +337,72 @@ test "saving again mends an address whose lane was redrawn" {
   })
 }
 
+fn redraw(mapper: TestClient, changes: Str) {
+  expect mapper.patch("/areas/kibera/map", changes).status() == 200
+}
+
+// A sheet's status, and each place's stretch.
+fn places_of(sheet: Reply) -> Text {
+  places = List.filled_by(sheet.int_at("places.size"), at => {
+    stretch = "places.{at}.stretch"
+    (from, to) = (sheet.int_at("{stretch}.from_metres"), sheet.int_at("{stretch}.to_metres"))
+    "{sheet.text_at("{stretch}.lane")} {from}-{to}"
+  })
+
+  "{sheet.text_at("status")}: {places.join(", ")}"
+}
+
+// Gives these answers, and saves.
+fn save_after(customer: TestClient, address: Str, answers: [Str]) -> Reply {
+  for answer in answers { expect say(customer, address, answer).status() == 200 }
+
+  customer.put("{address}/directions", "")
+}
+
+fn is_asked_to_count(address: Reply, landmark: Str) -> Bool {
+  address.text_at("question.text").starts_with("After {landmark}, how many turnings")
+}
+
+test "when a side lane splits her own, she's asked to count again" {
+  with_server(() => {
+    (mapper, ann) = (map_area("kibera", sample.mosque_lane_json, lanes: 3), sign_up("ann"))
+    home = new_address(ann)
+    expect places_of(save_after(ann, home, ["mosque", "left", "0", "right"])) == "certain: a 50-200"
+
+    redraw(mapper, sample.split_json)
+    expect ann.get("{home}/directions").json_at("is_out_of_date") == "true"
+    expect places_of(save_after(ann, home, [])) == "uncertain: a 50-100, a2 0-100, s 0-60"
+    expect ann.get(home).int_at("places_left") == 3 and is_asked_to_count(ann.get(home), "mosque")
+
+    sheet = save_after(ann, home, ["1", "straight"])
+    expect places_of(sheet) == "certain: a2 0-100" and sheet.json_at("is_out_of_date") == "false"
+    expect sheet.text_at("places.0.directions.door_side") == "right"
+  })
+}
+
+test "when a side lane opens before her turning, she says which of them is hers" {
+  with_server(() => {
+    (mapper, ann) = (map_area("kibera", sample.mosque_lane_json, lanes: 3), sign_up("ann"))
+    redraw(mapper, sample.fork_json)
+    home = new_address(ann)
+    expect places_of(save_after(ann, home, ["mosque", "left", "1", "right", "left"]))
+      == "certain: c 0-60"
+
+    cy = new_courier("cy")
+    redraw(mapper, sample.split_json)
+    kill()
+    start([])
+    expect cy.get("{home}/directions").text_at("places.0.directions.steps.3.lane") == "c"
+    expect ann.get(home).int_at("places_left") == 5 and is_asked_to_count(ann.get(home), "mosque")
+
+    (answers, lane) = each(("2 straight right", "c"), ("1 right", "s"))
+    sheet = save_after(ann, home, answers.words().list())
+    expect places_of(sheet) == "certain: {lane} 0-60"
+    expect sheet.text_at("places.0.directions.door_side") == "left"
+    expect ann.get(home).json_at("question") == "null"
+  })
+}
+
 // Returns the address's path.
 fn save_salon_address(customer: TestClient) -> Text {
   home = new_address(customer)

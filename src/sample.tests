@@ -121,3 +121,42 @@ pub const ride_round_json = """
     "y-x": \{"from": "y", "to": "x", "kind": "lane"}
   }}
   """
+
+// One lane, which goes north past the mosque from the market to `top`.
+pub const mosque_lane_json = """
+  \{"junctions": \{
+    "w": \{"at": \{"east": 0, "north": 0}},
+    "market": \{"at": \{"east": 100, "north": 0}},
+    "e": \{"at": \{"east": 200, "north": 0}},
+    "top": \{"at": \{"east": 100, "north": 200}}
+  }, "lanes": \{
+    "road-west": \{"from": "w", "to": "market", "kind": "main_road", "name": "Ngong Road"},
+    "road-east": \{"from": "market", "to": "e", "kind": "main_road", "name": "Ngong Road"},
+    "a": \{"from": "market", "to": "top", "kind": "lane"}
+  }, "landmarks": \{
+    "mosque": \{"name": "Makina Mosque", "lane": "a", "metres": 50, "side": "left"}
+  }}
+  """
+
+// Adds a lane to the left and one to the right at its top.
+pub const fork_json = """
+  \{"junctions": \{
+    "b-end": \{"at": \{"east": 40, "north": 200}},
+    "c-end": \{"at": \{"east": 160, "north": 200}}
+  }, "lanes": \{
+    "b": \{"from": "top", "to": "b-end", "kind": "lane"},
+    "c": \{"from": "top", "to": "c-end", "kind": "lane"}
+  }}
+  """
+
+// Splits it halfway, for a side lane to the right.
+pub const split_json = """
+  \{"junctions": \{
+    "mid": \{"at": \{"east": 100, "north": 100}},
+    "s-end": \{"at": \{"east": 160, "north": 100}}
+  }, "lanes": \{
+    "a": \{"from": "market", "to": "mid", "kind": "lane"},
+    "a2": \{"from": "mid", "to": "top", "kind": "lane"},
+    "s": \{"from": "mid", "to": "s-end", "kind": "lane"}
+  }}
+  """
