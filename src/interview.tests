@@ -1,7 +1,7 @@
 import random
 import ./sample
 import ./resident { Resident }
-import ./town
+import ./town { Journey, Town }
 import ./upheaval
 
 // The id of each question that's asked, without any checksum, and then how many places are left.
@@ -115,6 +115,44 @@ test "nor is it ruled out if the town changes between her answers, or as she's a
         answers.push(question.hear(atlas, reply.said, reply.travelling))
         expect resident.is_among(atlas, progress(atlas, answers).findings)
       }
+    }
+  }
+}
+
+test "nor by any side lane that opens or closes, during her interview or after it" (seed: u64) {
+  var rng = random.new(seed)
+  for _ in 0..4 {
+    var streets = town.random_town(edit rng), survey = streets.survey()
+    var resident = Resident { journey: streets.random_journey(edit rng) }
+    var answers = List<Answer>(), history = List<(Town, Journey)>()
+    for _ in 0..60 {
+      atlas = Atlas(survey, streets.couriers_misled())
+      now = progress(atlas, answers)
+      expect resident.is_among(atlas, now.findings)
+      if now.question is some(question) and rng.below(5) > 0 {
+        answers.push(resident.answer(edit rng, streets, atlas, question))
+        continue
+      }
+
+      match rng.below(8) {
+        0 => {
+          answers.truncate(max(answers.size - rng.between(1, 4), 0))
+          resident.take_back(answers.size)
+        }
+        1 => upheaval.change_landmark(edit streets, edit rng)
+
+        // This also joins the two halves of a street again.
+        2 => if history.pop() is some((earlier, journey)) {
+          streets = Town { ..earlier, built: streets.built }
+          resident.journey = journey
+        }
+        else => {
+          history.push((streets, resident.journey))
+          upheaval.change_side_lane(edit streets, edit rng, edit resident.journey)
+        }
+      }
+
+      upheaval.keep_up(edit survey, streets)
     }
   }
 }

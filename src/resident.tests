@@ -5,14 +5,22 @@ import ./interview { Question, Travelling }
 import ./story { Answer, Findings }
 import ./town { Event, Journey, Sight, Town }
 
-// `topic` is the id of the latest landmark, and `offered` counts those that she has been asked to
-// think of. `turnings` has those that she counted after that landmark.
+// A landmark that she said she passes, in the answer with this `number`. `turnings` has those that
+// she last counted after it.
+pub data Topic { number: Size, id: Text, name: Text, turnings: List<Event> = [] }
+
+// `offered` counts the landmarks that she has been asked to think of.
 pub data Resident {
   journey: Journey,
   is_always_sure: Bool = false,
-  topic: Text = "",
+  answered: Size = 0,
   offered: Size = 0,
-  turnings: List<Event> = [],
+  topics: List<Topic> = [],
+}
+
+pub fn Resident.take_back(edit self, kept: Size) {
+  @answered = kept
+  @topics.retain(topic => topic.number <= kept)
 }
 
 pub data Reply { said: Text, travelling: Travelling }
@@ -25,6 +33,7 @@ pub fn Resident.reply(
   question: Question,
   wording: Str,
 ) -> Reply {
+  @answered += 1
   said: Text = if not @is_always_sure and rng.below(8) == 0 {
     "unsure"
   } else {
@@ -67,30 +76,46 @@ fn Resident.going_home(
       // She can name only 12, so she gets to the one that's nearest her door before those run out.
       @offered += 1
       sight = sights[if @offered == 5 { sights.size - 1 } else { rng.below(sights.size) }]
-      @topic = sight.id
-      name = rng.choice(sight.nicknames + [sight.name]) else panic("it has a name")
-      if rng.below(2) == 0 { name.cut(' ').1 else name } else { name }
+      whole = rng.choice(sight.nicknames + [sight.name]) else panic("it has a name")
+      name: Text = if rng.below(2) == 0 { whole.cut(' ').1 else whole } else { whole }
+      @topics.push(Topic { number: @answered, id: sight.id, name })
+      name
     }
-    :side(_) => @from_topic(events)[0].side
+    :side(_) => from_topic(events, @topics[@topics.size - 1])[0].side
     :turnings(_) => {
       fewest_lanes = if wording.contains("three or more") { 3 } else { 2 }
-      @turnings = @from_topic(events).filter(event => event.lanes >= fewest_lanes)
-      "{@turnings.size}"
+      edit topic = @topics[@topic_of(wording, sights)]
+      topic.turnings = from_topic(events, topic).filter(event => event.lanes >= fewest_lanes)
+      "{topic.turnings.size}"
     }
-    :turn(_, nth) => @turnings[nth - 1].side
+    :turn(_, nth) => @topics[@topic_of(wording, sights)].turnings[nth - 1].side
     :footpath => if @journey.last_way().street.kind is :footpath { "yes" } else { "no" }
     :passes(_) => {
       heeds_nicknames = rng.below(2) == 0
       passed = sights.filter(sight => is_asked_about(sight, wording, heeds_nicknames))
-      @topic = rng.choice(passed)?.id else return "no"
+      sight = rng.choice(passed) else return "no"
+      @topics.push(Topic { number: @answered, id: sight.id, name: sight.name })
       "yes"
     }
     :door => @journey.last_way().side_of(@journey.home.metres, @journey.home.stands_to)
   }
 }
 
-fn Resident.from_topic(self, events: [Event]) -> List<Event> {
-  at = events.find_where(event => event.sight?.id == @topic)
+// She goes by the question's words. If they fit several of her landmarks, she thinks of the latest.
+fn Resident.topic_of(self, wording: Str, sights: [Sight]) -> Size {
+  found = @topics.find_last_where(topic => {
+    wording.contains("fter {topic.name},")
+      and sights.any(
+        it => it.id == topic.id
+          and (it.nicknames + [it.name]).any(name => name.contains(topic.name))
+      )
+  })
+
+  found else panic("she's asked about a landmark that she didn't name")
+}
+
+fn from_topic(events: [Event], topic: Topic) -> List<Event> {
+  at = events.find_where(event => event.sight?.id == topic.id)
   copy events[(at else panic("she's asked about a landmark that has gone"))..]
 }
 

@@ -26,7 +26,7 @@ fn Spot.bearing_to(self, other: Spot) -> F64 {
   F64(other.y - @y).atan2(F64(other.x - @x)).to_degrees()
 }
 
-fn Spot.metres_to(self, other: Spot) -> Int {
+pub fn Spot.metres_to(self, other: Spot) -> Int {
   (across, up) = (other.x - @x, other.y - @y)
   F64(across * across + up * up).sqrt().floor().to_int() else panic("a town is small")
 }
@@ -170,7 +170,7 @@ pub fn random_town(edit rng: random.Rng) -> Town {
 
 // Tries to add a street. Off the grid, it may skip a block, or join two corners a second time.
 pub fn Town.grow(edit self, edit rng: random.Rng) {
-  (from, reach) = (rng.below(@corners.size), if rng.below(4) == 0 { 2 } else { 1 })
+  (from, reach) = (rng.below(blocks * blocks), if rng.below(4) == 0 { 2 } else { 1 })
   (across, up) = (rng.between(-reach, reach), rng.between(-reach, reach))
   (x, y) = (from % blocks + across, from / blocks + up)
   if not (0 <= x < blocks and 0 <= y < blocks) or (across == 0 and up == 0) { return }
@@ -179,7 +179,7 @@ pub fn Town.grow(edit self, edit rng: random.Rng) {
 }
 
 // Builds nothing if a map couldn't hold the street.
-fn Town.build(edit self, edit rng: random.Rng, from: Int, to: Int, kind: LaneKind) {
+pub fn Town.build(edit self, edit rng: random.Rng, from: Int, to: Int, kind: LaneKind) {
   (first, last) = (@corners[from], @corners[to])
   bends = if @is_grid or rng.below(2) == 0 { 0 } else { rng.between(1, 3) }
   stray = if rng.below(3) == 0 { 150 } else { 20 }
@@ -296,6 +296,13 @@ pub fn Town.events_of(self, journey: Journey) -> List<Event> {
   events
 }
 
+pub fn Town.junction_between(self, edit rng: random.Rng, way: Way, next: Way) -> Event {
+  onward = @ways_on(way)
+  side = rng.choice(words_for(way.angle_into(next))) else panic("every turn has a word")
+  is_fork = onward.count(other => words_for(way.angle_into(other), leeway: 0.1).has(side)) > 1
+  Event { sight: none, side, lanes: onward.size + 1, is_fork }
+}
+
 // Any way from a main road that doesn't come to a junction twice, however roundabout.
 pub fn Town.random_journey(self, edit rng: random.Rng) -> Journey {
   road = rng.choice(@streets.filter(it => it.kind is :main_road)) else panic("a town has one")
@@ -308,9 +315,7 @@ pub fn Town.random_journey(self, edit rng: random.Rng) -> Journey {
     if ways.any(it => it.start() == way.end()) or onward.is_empty() or rng.below(6) == 0 { break }
 
     next = onward[rng.below(onward.size)]
-    side = rng.choice(words_for(way.angle_into(next))) else panic("every turn has a word")
-    is_fork = onward.count(other => words_for(way.angle_into(other), leeway: 0.1).has(side)) > 1
-    junctions.push(Event { sight: none, side, lanes: onward.size + 1, is_fork })
+    junctions.push(@junction_between(edit rng, way, next))
     way = next
   }
 

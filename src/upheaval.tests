@@ -1,7 +1,24 @@
 // Random changes to a town, which its mappers keep up with.
 import random
-import ./survey { LaneKind }
-import ./town { Journey, Sight, Street, Town, Way }
+import ./names { Slug }
+import ./survey { Changes, LaneKind, Survey }
+import ./town { Home, Journey, Sight, Spot, Street, Town, Way }
+
+// Makes the one edit that brings a map up to date with the town.
+pub fn keep_up(edit survey: Survey, streets: Town) {
+  today = streets.survey()
+  survey.apply(Changes {
+    junctions: replacing(survey.junctions, today.junctions),
+    lanes: replacing(survey.lanes, today.lanes),
+    landmarks: replacing(survey.landmarks, today.landmarks),
+  })
+
+  expect survey.flaw() is none
+}
+
+fn replacing<T: Copy + Owned>(before: Map<Slug, T>, after: Map<Slug, T>) -> Map<Slug, T?> {
+  Map.of(before.keys() + after.keys(), id => (copy id, copy after.get(id)))
+}
 
 // Corrects, clears, adds, renames or removes a landmark, wherever it is.
 pub fn change_landmark(edit streets: Town, edit rng: random.Rng) {
@@ -58,4 +75,86 @@ pub fn change_around(edit streets: Town, edit rng: random.Rng, journey: Journey)
   change_street(edit changed, edit rng)
   spares_her = journey.ways.all(way => changed.exits(way.start()) == streets.exits(way.start()))
   if spares_her { streets = changed }
+}
+
+// Opens or closes a side lane, often on her way. She still comes home as she did, but what she'd
+// say of its turnings may change.
+pub fn change_side_lane(edit streets: Town, edit rng: random.Rng, edit journey: Journey) {
+  hers = journey.ways.map(way => copy way.street.id)
+  match rng.below(4) {
+    0 => streets.grow(edit rng)
+    1 => {
+      way = journey.ways[rng.below(journey.ways.size)]
+      sides = streets.ways_on(way).filter(it => not hers.has(it.street.id))
+      if rng.choice(sides) is some(side) { close(edit streets, side.street) }
+    }
+    2 => split(edit streets, edit rng, hers[rng.below(hers.size)], edit journey)
+    else => {
+      id = copy streets.streets[rng.below(streets.streets.size)].id
+      split(edit streets, edit rng, id, edit journey)
+    }
+  }
+
+  journey.junctions = List.filled_by(journey.ways.size - 1, at => {
+    streets.junction_between(edit rng, journey.ways[at], journey.ways[at + 1])
+  })
+}
+
+// Closes nothing if it's a main road, or if that would cut a street off.
+fn close(edit streets: Town, closed: Street) {
+  rest = Town { ..streets, streets: streets.streets.filter(street => street.id != closed.id) }
+  distances = rest.distances(_ => 1)
+  is_connected = rest.streets.all(street => distances.has(street.points[0]))
+  if is_connected and closed.kind is not :main_road { streets = rest }
+}
+
+// Cuts a street in two, and builds a side lane from there. The cut is at a bend, or halfway along a
+// grid's street, so that nothing moves by rounding.
+fn split(edit streets: Town, edit rng: random.Rng, id: Str, edit journey: Journey) {
+  whole = streets.street(id) else panic("there's no such street")
+  var points = copy whole.points
+  if points is [first, last] and (first.x == last.x or first.y == last.y) {
+    points.insert(1, Spot { x: (first.x + last.x) / 2, y: (first.y + last.y) / 2 })
+  }
+
+  if points.size == 2 { return }
+  at = rng.between(1, points.size - 2)
+  (mouth, end) = (points[at], Spot { x: points[at].x + 30, y: points[at].y + rng.between(-60, 60) })
+  streets.built += 1
+  var near = Street { ..whole, points: points[..=at] }
+  var far = Street { ..whole, id: "s{streets.built}", points: points[at..] }
+  streets.built += 1
+  if rng.below(2) == 0 { (near.id, far.id) = (copy far.id, copy near.id) }
+
+  cut = near.length()
+  is_taken = streets.corners.has(mouth) or streets.corners.has(end)
+  if is_taken or min(cut, far.length()) < 2 or whole.sights.any(it => it.metres == cut) { return }
+  near.sights = whole.sights.filter(it => it.metres < cut)
+  far.sights =
+    whole.sights.filter(it => it.metres > cut).map(it => Sight { ..it, metres: it.metres - cut })
+
+  var changed = copy streets
+  changed.streets.retain(street => street.id != id)
+  changed.streets.extend([near, far])
+  changed.corners.extend([mouth, end])
+  changed.build(edit rng, changed.corners.size - 2, changed.corners.size - 1, :lane)
+  if changed.survey().flaw() is not none { return }
+  streets = changed
+  follow_split(edit journey, id, near, far)
+}
+
+fn follow_split(edit journey: Journey, id: Str, near: Street, far: Street) {
+  journey.ways = journey.ways.flat_map(way => {
+    halves: List<Street> = if way.is_forward { [near, far] } else { [far, near] }
+    if way.street.id == id { halves.map(street => Way { ..way, street }) } else { [way] }
+  })
+
+  if journey.home.street != id { return }
+  journey.home = if journey.home.metres < near.length() {
+    Home { ..journey.home, street: near.id }
+  } else {
+    Home { ..journey.home, street: far.id, metres: journey.home.metres - near.length() }
+  }
+
+  if journey.last_way().street.id != journey.home.street { _ = journey.ways.pop() }
 }
