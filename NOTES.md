@@ -1,15 +1,13 @@
 # Notes
 
 ## Open questions
-- **Do her answers outlast a change to her own way home?** They're read against today's map, which
-  can't say whether a lane is new or only newly mapped. So if a turning opens or closes on her way,
-  or a landmark that she named really moves, she has to take back the answers that it made untrue.
-  Nothing tells her to: if a new side lane splits hers, the address goes out of date, and saving again
-  makes it `certain` of the part before the new turning, wherever she lives. The alternative is to
-  ask her again whenever her way has been redrawn.
+- **Does undoing an edit make her stale answers good again?** Taken as no, since `has_changed_turnings`
+  lasts "until she saves again". So a mapper who removes a lane by mistake and puts it back has her
+  asked again. The alternative is to compare only today's map with the one that she answered on.
 
 ## What must always hold
-1. If I answer truthfully and the map is right, my door is never ruled out.
+1. If I answer truthfully and the map is right, my door is never ruled out. While I still come home the
+   same way, no side lane that opens or closes afterwards rules it out.
 2. Left and right are taken from the way that I said I was travelling, and a courier's from the way
    that the directions send them.
 3. My directions start on a main road, and follow connected lanes to my door without turning back.
@@ -25,6 +23,16 @@
   side of it the door is on doesn't make an address uncertain.
 - A turning is a junction of three or more lanes that she comes to, whether or not she turns there.
 - She may come home by any way from a main road, and not only the shortest, but not out of a dead end.
+- Take the ways that fitted what she said of a landmark, from it to a door, on the map that she answered
+  on. Her count and turns after it go stale if a lane of one of those ways is removed or given other
+  ends, or a junction that one goes through gains or loses a lane. Nothing else makes them stale, such
+  as an edit elsewhere, moving a junction or a bend, or swapping a lane's `from` and `to`.
+- Her turns narrow those ways, but her answers about other landmarks don't. An `unsure` count has none.
+- Stale answers rule nothing out, and her other answers stand. Her next question is that count again,
+  and then its turns, whichever landmark it was. `unsure` settles it too. With several, she takes them
+  in the order that she named them. One that's set aside waits until it counts again.
+- A count that she gives again is added to her answers, and replaces the earlier count and turns. Once
+  she has had to go back, a question about a name that several landmarks have says which answer named it.
 - A fork of about 11 to 45 degrees fits both "straight" and a turn.
 - A name means every landmark that has all of its words in one name or nickname, whatever the case,
   accents and punctuation. So "mpesa" means M-Pesa too, and "Njeri" means Njeri's. An unknown name is

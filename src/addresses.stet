@@ -43,7 +43,10 @@ fn reply(id: Str, address: Address, atlas: Atlas, progress: Progress) -> Address
     id,
     area: address.area,
     label: address.label,
-    answers: address.answers.map(answer => answer.summary()),
+    answers: List.filled_by(
+      address.answers.size,
+      at => address.answers[at].summary(address.answers[..at]),
+    ),
     set_aside: progress.findings.set_aside.map(name => "{name}"),
     is_saved: address.saved is not none,
     places_left: progress.findings.places.size,

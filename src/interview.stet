@@ -5,17 +5,23 @@ import ./atlas { Atlas }
 import ./geometry { Side, Turn }
 import ./names { Name, Slug }
 import ./spelling { name_key }
-import ./story { Answer, Asked, Findings, Named, Story, Turnings, is_footpath, max_turnings }
+import ./story {
+  Answer, Asked, Findings, Named, Sighting, Story, Turnings, is_footpath, max_turnings,
+}
 
 // Past either of these, she's asked about no more landmarks.
 const max_sightings = 12
 const max_answers = 200
 
+// The landmark that a count or a turn is asked for. It `needs_reminder` if she could think of
+// another that has its name.
+pub data Subject { sighting: Sighting, needs_reminder: Bool = false }
+
 pub type Question =
   | first_landmark
   | side(Name)
-  | turnings(Name)
-  | turn(Name, Int)  // at the nth turning after the landmark, counting from 1
+  | turnings(Subject)
+  | turn(Subject, Int)  // at the nth turning after the landmark, counting from 1
   | footpath
   | passes(Slug)
   | another_landmark
@@ -38,14 +44,23 @@ pub fn progress(atlas: Atlas, answers: [Answer]) -> Progress {
   Progress { findings, question }
 }
 
-// The side and the turnings are asked even if one place is left, since they can expose a mix-up.
+// A stale count comes before anything but the turns of one that she has just given again. The side
+// and the turnings are asked even if one place is left, since they can expose a mix-up.
 fn follow_up(atlas: Atlas, story: Story, findings: Findings) -> Question? {
-  sighting = try story.sightings.last()
-  if sighting.landmarks(atlas) is none { return none }
-  if sighting.side is none { return :side(sighting.name) }
-  turnings = try (sighting.turnings else return :turnings(sighting.name))
-  if findings.places.size > 1 and sighting.turns.size < turnings {
-    return :turn(sighting.name, sighting.turns.size + 1)
+  stale = story.sightings.filter(it => it.is_stale(atlas))
+  recounted = story.sightings.filter(it => it.is_recounted)
+  just_recounted = recounted.filter(it => it.ways.edition == atlas.survey.edition)
+  has_gone_back = not (stale.is_empty() and recounted.is_empty())
+  for sighting in just_recounted + stale + recounted + story.sightings.last_items(1) {
+    landmarks = sighting.landmarks(atlas) else continue
+    subject = Subject { sighting, needs_reminder: has_gone_back and landmarks.size > 1 }
+    if sighting.side is none { return :side(sighting.name) }
+    if sighting.turnings is none or sighting.is_stale(atlas) { return :turnings(subject) }
+    if sighting.turnings is some(some(count))
+        and sighting.turns.size < count
+        and findings.places.size > 1 {
+      return :turn(subject, sighting.turns.size + 1)
+    }
   }
 
   none
@@ -98,14 +113,19 @@ pub fn Question.wording(self, atlas: Atlas) -> Text {
   match self {
     :first_landmark => "On your way home from the main road, what do you pass near your door?"
     :side(name) => "On your way home, is {name} on your left or your right?"
-    :turnings(name) => "After {name}, how many turnings do you come to before your door? Count each place where three or more lanes or paths meet once, whether or not you turn there."
-    :turn(name, nth) =>
-      "On your way home, at turning {nth} after {name}, do you go left, right or straight on?"
+    :turnings(subject) => "After {subject.sighting.name}, how many turnings do you come to before your door? Count each place where three or more lanes or paths meet once, whether or not you turn there.{subject.reminder()}"
+    :turn(subject, nth) => "On your way home, at turning {nth} after {subject.sighting.name}, do you go left, right or straight on?{subject.reminder()}"
     :footpath => "Is your door on a footpath that a motorcycle can't use?"
     :passes(id) => "Do you pass {atlas.landmark(id).title()} before you reach your door?"
     :another_landmark => "What else do you pass on your way home?"
     :door => "As you arrive home, is your door on your left or your right?"
   }
+}
+
+fn Subject.reminder(self) -> Text {
+  if not @needs_reminder { return "" }
+  side: Text = if @sighting.side is some(some(known)) { ", on your {known} going home" } else { "" }
+  " This is about the one in your answer {@sighting.named_at + 1}{side}."
 }
 
 // A question that asks for a landmark also takes any name.
@@ -134,14 +154,16 @@ pub fn Question.hear(self, atlas: Atlas, said: Str, travelling: Travelling) -> A
     is_left = (said.trim().lower_ascii() == "left") == (travelling is :home)
     match self {
       :side(_) => succeeds and result == :side(if is_left { :left } else { :right })
-      :turn(_, _) => succeeds and result == :turn(if is_left { :left } else { :right })
+      :turn(_, _) => succeeds
+        and result is :turned(some(kept), _)
+        and kept == if is_left { Turn.left } else { Turn.right }
       :door => succeeds and result == :door(if is_left { :left } else { :right })
       else => true
     }
   }
 
   claim if self is :turn(_, _) and said.trim().lower_ascii() == "straight" {
-    succeeds and result == :turn(:straight)
+    succeeds and result is :turned(some(:straight), _)
   }
 
   // A yes, a no or a count is kept as she gave it, whichever way she was travelling.
@@ -157,15 +179,15 @@ pub fn Question.hear(self, atlas: Atlas, said: Str, travelling: Travelling) -> A
   claim if self is :turnings(_)
       and said.trim().lower_ascii().to_int() is some(count)
       and 0 <= count <= 20 {
-    succeeds and result is :turnings(some(kept)) and kept == count
+    succeeds and result is :counted(some(kept), _) and kept == count
   }
 
   // Being unsure is always accepted, and never taken for an answer.
   claim if said.trim().lower_ascii() == "unsure" {
     succeeds
       and result is :side(none)
-        | :turnings(none)
-        | :turn(none)
+        | :counted(none, _)
+        | :turned(none, _)
         | :door(none)
         | :on_footpath(none)
         | :unsure_of(_)
@@ -180,8 +202,14 @@ pub fn Question.hear(self, atlas: Atlas, said: Str, travelling: Travelling) -> A
       :passes(hear_name(atlas, said.trim()))
     }
     :side(_) => :side(hear_side(word, travelling))
-    :turnings(_) => :turnings(hear_turnings(word))
-    :turn(_, _) => :turn(hear_turn(word, travelling))
+    :turnings(Subject { sighting, .. }) => {
+      count = hear_turnings(word)
+      :counted(count, sighting.trace(atlas, count, []))
+    }
+    :turn(Subject { sighting, .. }, _) => {
+      turn = hear_turn(word, travelling)
+      :turned(turn, sighting.trace(atlas, sighting.turnings else none, sighting.turns + [turn]))
+    }
     :footpath => :on_footpath(hear_yes(word))
     :passes(id) => match hear_yes(word) {
       some(true) => :passes(Named.of(atlas, atlas.landmark(id).name))

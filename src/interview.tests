@@ -45,18 +45,30 @@ test "the more trusted landmark is asked about first" {
   expect progress(atlas, answers).question == :passes(other)
 }
 
+// A landmark of the sample's, which she has named and said nothing else of.
+fn subject(name: Name) -> Subject {
+  Subject { sighting: Story.of([sample.passes(name)]).sightings[0] }
+}
+
 test "a left on the way out is a right on the way home" {
   atlas = Atlas(sample.survey())
   expect Question.side("x").hear(atlas, "left", :out) == :side(:right)
   expect Question.door.hear(atlas, "right", :out) == :door(:left)
-  expect Question.turn("x", 1).hear(atlas, "left", :out) == :turn(:right)
-  expect Question.turn("x", 1).hear(atlas, "straight", :out) == :turn(:straight)
+  expect Question.turn(subject("tank"), 1).hear(atlas, "left", :out) is :turned(some(:right), _)
+  expect Question.turn(subject("tank"), 1).hear(atlas, "straight", :out)
+    is :turned(some(:straight), _)
 }
 
 test "every choice is understood, and nothing else is" {
   atlas = Atlas(sample.survey())
-  question: Question =
-    each(:side("x"), :turnings("x"), :turn("x", 1), :footpath, :passes("blue"), :door)
+  question: Question = each(
+    :side("x"),
+    :turnings(subject("tank")),
+    :turn(subject("tank"), 1),
+    :footpath,
+    :passes("blue"),
+    :door,
+  )
   for choice in question.choices() { _ = question.hear(atlas, choice, :home) }
 
   expect question.hear(atlas, each("", "21", "-1", "maybe"), :home) fails :not_a_choice
@@ -71,10 +83,96 @@ test "a question about a landmark gives its nicknames" {
 // The tank's lane meets her footpath at a junction that has no third lane.
 test "counting turnings as the question says to doesn't rule out a door on the hill path" {
   atlas = Atlas(sample.survey())
-  question = Question.turnings("tank")
+  question = Question.turnings(subject("tank"))
   count: Text = if question.wording(atlas).contains("three or more") { "0" } else { "1" }
   answers = [sample.passes("tank"), question.hear(atlas, count, :home)]
   expect progress(atlas, answers).findings.places.any(place => is_footpath(atlas, place.stretch))
+}
+
+// Gives these replies on the sample's map after these edits, and returns each question's words.
+fn reply_on(edits: [Str], edit answers: List<Answer>, replies: [Str]) -> List<Text> {
+  atlas = Atlas(sample.drawn([sample.map_json] + edits))
+  var asked = List<Text>()
+  for reply in replies {
+    question = progress(atlas, answers).question else panic("the interview ended early")
+    asked.push(question.wording(atlas))
+    answers.push(question.hear(atlas, reply, :home))
+  }
+
+  asked
+}
+
+fn answers_from(replies: [Str]) -> List<Answer> {
+  var answers = List<Answer>()
+  _ = reply_on([], edit answers, replies)
+  answers
+}
+
+// The landmark that she's asked for a count after, if that's the question.
+fn count_asked(edits: [Str], answers: [Answer]) -> Text? {
+  question = progress(Atlas(sample.drawn([sample.map_json] + edits)), answers).question
+  if question is some(:turnings(subject)) { subject.sighting.name } else { none }
+}
+
+// A side lane at the top of the tank's lane.
+const lane_at_top = `{"lanes":{"x":{"from":"top","to":"well","kind":"lane"}}}`
+
+test "she gives each stale count again and then its turns, whichever landmark it's after" {
+  var answers = answers_from(["mosque", "left", "1", "straight", "unsure", "yes", "right", "0"])
+  asked = reply_on([lane_at_top], edit answers, ["2", "straight", "straight", "1", "unsure"])
+  expect asked.map(words => "{words.cut_text(", how").0.cut_text(", do").0}") == [
+    "After mosque",
+    "On your way home, at turning 1 after mosque",
+    "On your way home, at turning 2 after mosque",
+    "After Water Tank",
+    "As you arrive home, is your door on your left or your right?",
+  ]
+  expect [8, 9, 10, 11].map(at => answers[at].summary(answers[..at])) == [
+    "turnings after mosque: 2",
+    "at the next turning after mosque, going home: straight",
+    "at the next turning after mosque, going home: straight",
+    "turnings after it: 1",
+  ]
+}
+
+test "being unsure settles a stale count, and a count that she was unsure of never goes stale" {
+  var answers = answers_from(["tank", "right", "0"])
+  expect count_asked([lane_at_top], answers) == "tank"
+  _ = reply_on([lane_at_top], edit answers, ["unsure"])
+  expect count_asked([lane_at_top], answers) is none
+  expect count_asked([lane_at_top, `{"lanes":{"x":null}}`], answers) is none
+
+  // Taking that back leaves the first count, which is still stale.
+  expect count_asked([lane_at_top], answers[..3]) == "tank"
+}
+
+test "a branch that her turn ruled out makes nothing stale, unless she takes the turn back" {
+  answers = answers_from(["mosque", "left", "1", "right"])
+  expect count_asked([lane_at_top], answers) is none
+  expect count_asked([lane_at_top], answers[..3]) == "mosque"
+}
+
+test "a stale count is asked however many answers she has given, but not while it's set aside" {
+  answers = answers_from(["tank", "right", "0"])
+  expect count_asked([lane_at_top], answers + List.filled(max_answers, Answer.nothing_else))
+    == "tank"
+
+  doubting = Atlas(sample.survey_with(lane_at_top), Map.of_pairs([("tank", Size(2))]))
+  expect progress(doubting, answers).question == :another_landmark
+}
+
+test "going back to a name that several landmarks have, she's told which one she meant" {
+  var answers = answers_from(["kiosk", "left", "0"])
+  expect reply_on([lane_at_top], edit answers, ["1", "left"]).all(
+    words => words.ends_with(" This is about the one in your answer 1, on your left going home.")
+  )
+}
+
+test "a count that an earlier release stored goes stale only with a turn that she has given since" {
+  var answers: List<Answer> = [sample.passes("mosque"), :side(:left), :turnings(1)]
+  expect count_asked([lane_at_top], answers + [:turn(:straight)]) is none
+  _ = reply_on([], edit answers, ["straight"])
+  expect count_asked([lane_at_top], answers) == "mosque"
 }
 
 test "a truthful customer's door is never ruled out, and no answer adds a place" (seed: u64) {
@@ -97,17 +195,18 @@ test "a truthful customer's door is never ruled out, and no answer adds a place"
 test "nor is it ruled out if the town changes between her answers, or as she's answering" (
   seed: u64,
 ) {
-  var rng = random.new(seed), streets = town.random_town(edit rng)
+  var rng = random.new(seed), streets = town.random_town(edit rng), survey = streets.survey()
   for _ in 0..20 {
     var resident = Resident { journey: streets.random_journey(edit rng) }
-    var answers = List<Answer>(), atlas = Atlas(streets.survey(), streets.couriers_misled())
+    var answers = List<Answer>(), atlas = Atlas(survey, streets.couriers_misled())
     while progress(atlas, answers).question is some(asked) and answers.size < 20 {
       (id, wording) = (asked.id(atlas, answers.size), asked.wording(atlas))
       for _ in 0..rng.below(12) {
         upheaval.change_around(edit streets, edit rng, resident.journey)
       }
 
-      atlas = Atlas(streets.survey(), streets.couriers_misled())
+      upheaval.keep_up(edit survey, streets)
+      atlas = Atlas(survey, streets.couriers_misled())
       now = progress(atlas, answers)
       expect resident.is_among(atlas, now.findings)
       if now.question is some(question) and question.id(atlas, answers.size) == id {

@@ -105,6 +105,8 @@ fn Resident.going_home(
 fn Resident.topic_of(self, wording: Str, sights: [Sight]) -> Size {
   found = @topics.find_last_where(topic => {
     wording.contains("fter {topic.name},")
+      and (not wording.contains("your answer")
+        or [",", "."].any(end => wording.contains("your answer {topic.number}{end}")))
       and sights.any(
         it => it.id == topic.id
           and (it.nicknames + [it.name]).any(name => name.contains(topic.name))

@@ -3,6 +3,7 @@ import ./atlas { Atlas }
 import ./geometry { Side, Turn }
 import ./names { Name, Slug }
 import ./network { Clue, Door }
+import ./ways { Shift, Ways }
 
 pub const max_turnings = 20
 pub type Turnings = Int where 0 <= it <= max_turnings
@@ -46,28 +47,36 @@ fn Asked.subjects(self, atlas: Atlas) -> List<Slug> {
   if named.size == 1 { named } else { [] }
 }
 
+// The landmark that a count or a turn is about, by the position of the answer that named it, and
+// what that did to the ways from there.
+pub data Trace { named_at: Size, shift: Shift }
+
 // Sides and turns are stored for the way home, and none means that she's unsure.
 pub type Answer =
-  | passes(Named)  // The sides, turnings and turns that follow are about this landmark.
+  | passes(Named)  // The side that follows is about this landmark.
   | side(Side?)
-  | turnings(Turnings?)
+  | turnings(Turnings?)  // Earlier releases stored these two, which are about the latest landmark.
   | turn(Turn?)
   | misses(Asked)
   | unsure_of(Asked)
   | on_footpath(Bool?)
   | nothing_else
   | door(Side?)
+  | counted(Turnings?, Trace)  // This replaces any earlier count and turns after its landmark.
+  | turned(Turn?, Trace)
 
-pub fn Answer.summary(self) -> Text {
+pub fn Answer.summary(self, earlier: [Answer]) -> Text {
   match self {
     :passes(named) => "passes {named.name}"
     :side(side) => "its side, going home: {side?.name else "unsure"}"
-    :turnings(count) => if count is some(known) {
-      "turnings after it: {known}"
-    } else {
-      "turnings after it: unsure"
+    :turnings(count) | :counted(count, _) => {
+      said: Text = if count is some(known) { "{known}" } else { "unsure" }
+      "turnings after {@earlier_landmark(earlier) else "it"}: {said}"
     }
-    :turn(turn) => "at the next turning, going home: {turn?.name else "unsure"}"
+    :turn(turn) | :turned(turn, _) => {
+      after: Text = if @earlier_landmark(earlier) is some(name) { " after {name}" } else { "" }
+      "at the next turning{after}, going home: {turn?.name else "unsure"}"
+    }
     :misses(asked) => "doesn't pass {asked.title}"
     :unsure_of(asked) => "unsure about {asked.title}"
     :on_footpath(some(true)) => "on a footpath"
@@ -78,13 +87,27 @@ pub fn Answer.summary(self) -> Text {
   }
 }
 
+// The name of the landmark that it's about, if she has named another since.
+fn Answer.earlier_landmark(self, earlier: [Answer]) -> Text? {
+  if self is :counted(_, trace) | :turned(_, trace)
+      and earlier[trace.named_at..] is [:passes(named), ..]
+      and earlier[trace.named_at + 1..].any(answer => answer is :passes(_)) {
+    named.name
+  } else {
+    none
+  }
+}
+
 // In this and in Story, the outer none means that she hasn't been asked.
 pub data Sighting {
+  named_at: Size,  // the position of the answer that named it
   name: Name,
   meant: List<Slug>,  // what the name could have meant when she gave it
   side: Side?? = none,
   turnings: Turnings?? = none,
   turns: List<Turn?> = [],
+  ways: Ways = Ways {},  // those that fitted when she gave the count, or the latest turn
+  is_recounted: Bool = false,
 }
 
 pub data Story {
@@ -98,9 +121,10 @@ pub data Story {
 
 pub fn Story.of(answers: [Answer]) -> Story {
   var story = Story {}
-  for answer in answers {
+  for at, answer in answers {
     match answer {
-      :passes(named) => story.sightings.push(Sighting { name: named.name, meant: named.landmarks })
+      :passes(named) =>
+        story.sightings.push(Sighting { named_at: at, name: named.name, meant: named.landmarks })
       :side(side) => story.latest().side = some(side)
       :turnings(count) => story.latest().turnings = some(count)
       :turn(turn) => story.latest().turns.push(turn)
@@ -109,6 +133,18 @@ pub fn Story.of(answers: [Answer]) -> Story {
       :on_footpath(is_on_one) => story.on_footpath = some(is_on_one)
       :nothing_else => story.has_nothing_else = true
       :door(side) => story.door = some(side)
+      :counted(count, trace) => {
+        edit sighting = story.sighting(trace.named_at)
+        sighting.is_recounted = sighting.turnings is not none
+        sighting.turnings = some(count)
+        sighting.turns.clear()
+        sighting.ways.apply(trace.shift)
+      }
+      :turned(turn, trace) => {
+        edit sighting = story.sighting(trace.named_at)
+        sighting.turns.push(turn)
+        sighting.ways.apply(trace.shift)
+      }
     }
   }
 
@@ -117,6 +153,11 @@ pub fn Story.of(answers: [Answer]) -> Story {
 
 fn Story.latest(self) -> edit Sighting {
   @sightings.last() else panic("she's only asked about a landmark once she has named it")
+}
+
+fn Story.sighting(self, named_at: Size) -> edit Sighting {
+  @sightings.first_where(it => it.named_at == named_at)
+    else panic("taking back a name takes back the later answers")
 }
 
 // The landmarks that she has already denied passing, or been unsure of.
@@ -132,6 +173,43 @@ pub fn Sighting.landmarks(self, atlas: Atlas) -> List<Slug>? {
   if @meant == landmarks or Set.of(landmarks).has_all(Set.of(@meant)) { landmarks } else { none }
 }
 
+// Whether her count and turns may no longer be true.
+pub fn Sighting.is_stale(self, atlas: Atlas) -> Bool { @ways.have_changed(atlas.survey) }
+
+// Returns none if it's set aside.
+fn Sighting.clue(self, atlas: Atlas, door: Side?) -> Clue? {
+  // A stale count and its turns rule nothing out, and the rest of what she said stands.
+  claim if result is some(clue) {
+    clue.side == (@side else none)
+      and clue.door == door
+      and if @is_stale(atlas) {
+        clue.turnings is none and clue.turns.is_empty()
+      } else {
+        clue.turnings == (@turnings else none) and clue.turns == @turns
+      }
+  }
+
+  clue = Clue { landmarks: try @landmarks(atlas), side: @side else none, door }
+  if @is_stale(atlas) {
+    clue
+  } else {
+    Clue { ..clue, turnings: @turnings else none, turns: @turns }
+  }
+}
+
+// Records the ways that fit today, once this is her count and these are her turns. What she has
+// said of other landmarks doesn't narrow them, since that may stop counting.
+pub fn Sighting.trace(self, atlas: Atlas, count: Turnings?, take turns: List<Turn?>) -> Trace {
+  var ways = Ways { edition: atlas.survey.edition }
+  if count is some(turnings) {
+    landmarks = @landmarks(atlas) else panic("she isn't asked about a landmark that's set aside")
+    ways.parts =
+      atlas.network.parts_on_ways(Clue { landmarks, side: @side else none, turnings, turns })
+  }
+
+  Trace { named_at: @named_at, shift: @ways.shift_to(ways) }
+}
+
 // A stretch that fits. `side` is for someone who goes forward along its lane, or none if both fit.
 pub data Place { stretch: Size, side: Side? }
 
@@ -144,14 +222,7 @@ pub data Findings {
 }
 
 pub fn Story.findings(self, atlas: Atlas) -> Findings {
-  clues = @sightings.filter_map(sighting => Clue {
-    landmarks: try sighting.landmarks(atlas),
-    side: sighting.side else none,
-    turnings: sighting.turnings else none,
-    turns: sighting.turns,
-    door: @door else none,
-  })
-
+  clues = @sightings.filter_map(sighting => sighting.clue(atlas, @door else none))
   missed =
     Set.of(@missed.flat_map(asked => asked.subjects(atlas)).filter(id => not atlas.doubts(id)))
   var allowed = List<Set<Door>>(), gates = List<(Slug, Size)>()
