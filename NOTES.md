@@ -16,7 +16,7 @@
 5. If several places fit, my address says that it's uncertain, and lists every one.
 6. A correction never raises trust in a landmark, and one courier can't discredit it alone.
 7. Only I see my answers or change my address. Only the area's couriers see my directions, and their
-   warnings about the landmarks that found my door.
+   warnings about the landmarks and turnings that found my door.
 
 ## Other rules
 - A place is a stretch of one lane, between one landmark or junction and the next. Not knowing which
@@ -31,6 +31,9 @@
 - Stale answers rule nothing out, and her other answers stand. Her next question is that count again,
   and then its turns, whichever landmark it was. `unsure` settles it too. With several, she takes them
   in the order that she named them. One that's set aside waits until it counts again.
+- Directions say `has_changed_turnings` once the answers that they were saved on have gone stale, until
+  she saves again. That changes no saved place or status. A count that was already stale or set aside
+  when she saved isn't one of those answers.
 - A count that she gives again is added to her answers, and replaces the earlier count and turns. Once
   she has had to go back, a question about a name that several landmarks have says which answer named it.
 - A fork of about 11 to 45 degrees fits both "straight" and a turn.

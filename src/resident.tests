@@ -7,7 +7,7 @@ import ./town { Event, Journey, Sight, Town }
 
 // A landmark that she said she passes, in the answer with this `number`. `turnings` has those that
 // she last counted after it.
-pub data Topic { number: Size, id: Text, name: Text, turnings: List<Event> = [] }
+pub data Topic { number: Size, id: Text, name: Text, turnings: List<Event>? = none }
 
 // `offered` counts the landmarks that she has been asked to think of.
 pub data Resident {
@@ -85,10 +85,14 @@ fn Resident.going_home(
     :turnings(_) => {
       fewest_lanes = if wording.contains("three or more") { 3 } else { 2 }
       edit topic = @topics[@topic_of(wording, sights)]
-      topic.turnings = from_topic(events, topic).filter(event => event.lanes >= fewest_lanes)
-      "{topic.turnings.size}"
+      turnings = from_topic(events, topic).filter(event => event.lanes >= fewest_lanes)
+      topic.turnings = turnings
+      "{turnings.size}"
     }
-    :turn(_, nth) => @topics[@topic_of(wording, sights)].turnings[nth - 1].side
+    :turn(_, nth) => {
+      turnings = @topics[@topic_of(wording, sights)].turnings else panic("she gave no count")
+      turnings[nth - 1].side
+    }
     :footpath => if @journey.last_way().street.kind is :footpath { "yes" } else { "no" }
     :passes(_) => {
       heeds_nicknames = rng.below(2) == 0
@@ -135,5 +139,14 @@ pub fn Resident.is_among(self, atlas: Atlas, findings: Findings) -> Bool {
     stretch.lane == @journey.home.street
       and stretch.from_metres <= @journey.home.metres < stretch.to_metres
       and (place.side is none or place.side?.name == @journey.drawn_side())
+  })
+}
+
+// Whether she'd give each of her counts as she did.
+pub fn Resident.still_counts(self, streets: Town) -> Bool {
+  events = streets.events_of(@journey)
+  @topics.all(topic => {
+    counted = topic.turnings else return true
+    from_topic(events, topic).count(event => event.lanes >= 3) == counted.size
   })
 }

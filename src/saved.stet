@@ -8,6 +8,7 @@ import ./network { Stretch }
 import ./route { Planner, Route }
 import ./story { Findings, Place }
 import ./survey { Siting, Survey }
+import ./ways { Ways }
 
 // No place is ever left out, so an address that has more than this isn't saved.
 pub const max_places = 50
@@ -23,11 +24,13 @@ spec fn SavedPlace.is_current(self, survey: Survey) -> Bool {
     and @shape == [from.at] + lane.bends + [to.at]
 }
 
-// `sitings` has where each landmark in `relied_on` was drawn then. Early releases didn't keep that.
+// `sitings` has where each landmark in `relied_on` was drawn then, and `counted_on` the ways that
+// her counts were for. Early releases didn't keep those.
 pub data Saved {
   places: List<SavedPlace>,
   relied_on: List<Slug>,
   sitings: Map<Slug, Siting> = Map(),
+  counted_on: Ways = Ways {},
 }
 
 pub type Unsavable = nothing_fits | too_many_places
@@ -51,6 +54,7 @@ pub fn Saved.of(atlas: Atlas, findings: Findings) -> Saved {
     sitings: Map.of(findings.relied_on, id => {
       (copy id, atlas.survey.siting(id) else panic("the findings come from the same map"))
     }),
+    counted_on: findings.counted_on,
   }
 }
 
@@ -72,11 +76,13 @@ pub ListedPlace is Json { writes_null = true }
 
 // `doubted_landmarks` names those that the places were found by, and that have been doubted since.
 // `has_moved_landmarks` says that a mapper has moved or removed one, so the places may be wrong.
+// `has_changed_turnings` says that a count that they were found by has gone stale.
 pub data Sheet is Json {
   status: Status,
   is_out_of_date: Bool,
   doubted_landmarks: List<Text>,
   has_moved_landmarks: Bool,
+  has_changed_turnings: Bool,
   places: List<ListedPlace>,
 }
 
@@ -110,6 +116,7 @@ pub fn Saved.sheet(self, atlas: Atlas) -> Sheet {
       .filter(id => atlas.doubts(id))
       .map(id => "{atlas.landmark(id).name}"),
     has_moved_landmarks: @sitings.any((id, then) => atlas.survey.siting(id) != then),
+    has_changed_turnings: @counted_on.have_changed(atlas.survey),
     places,
   }
 }

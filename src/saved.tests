@@ -152,6 +152,46 @@ test "if a wrong map lost her door, couriers are warned once it's mended, and no
   }
 }
 
+test "couriers are warned once a count that she saved on is untrue, and until she saves again" (
+  seed: u64,
+) {
+  var rng = random.new(seed), streets = town.random_town(edit rng), survey = streets.survey()
+  for _ in 0..5 {
+    var resident = Resident { journey: streets.random_journey(edit rng) }, answers = List<Answer>()
+    var atlas = Atlas(survey, streets.couriers_misled())
+    while interview.progress(atlas, answers).question is some(question) {
+      answers.push(resident.answer(edit rng, streets, atlas, question))
+    }
+
+    story = Story.of(answers)
+    saved = Saved.of(atlas, story.findings(atlas)) catch :too_many_places { continue }
+    var was_warned = false
+    for _ in 0..6 {
+      upheaval.change_side_lane(edit streets, edit rng, edit resident.journey)
+      upheaval.keep_up(edit survey, streets)
+      atlas = Atlas(survey, streets.couriers_misled())
+      is_warned = saved.sheet(atlas).has_changed_turnings
+      expect is_warned == story.sightings.any(it => it.is_stale(atlas))
+      expect is_warned or (not was_warned and resident.still_counts(streets))
+      was_warned = is_warned
+
+      again = Saved.of(atlas, story.findings(atlas)) catch :too_many_places { continue }
+      expect not again.sheet(atlas).has_changed_turnings
+    }
+  }
+}
+
+test "a count that was set aside when she saved gives no warning" {
+  before = Atlas(sample.survey())
+  sighting = Story.of([sample.passes("tank")]).sightings[0]
+  story = Story.of([sample.passes("tank"), :counted(0, sighting.trace(before, 0, []))])
+  couriers: Size = each(0, 2)
+  atlas = Atlas(sample.survey(), Map.of_pairs([("tank", couriers)]))
+  closed = Atlas(sample.survey_with(`{"lanes":{"hill-path":null}}`))
+  expect Saved.of(atlas, story.findings(atlas)).sheet(closed).has_changed_turnings
+    == (couriers == 0)
+}
+
 test "a saved route is kept even if a nearer main road is mapped" {
   nearer =
     `{"lanes":{"well-lane":{"from":"well","to":"cross","kind":"main_road","name":"New Road"}}}`

@@ -219,10 +219,17 @@ pub data Findings {
   relied_on: List<Slug>,  // the landmarks that those name, and the ones that she doesn't pass
   set_aside: List<Name>,  // the names in the other sightings
   gates: List<Slug>,      // the landmarks that she'd pass just before one of the places
+  counted_on: Ways,       // those of each count that's in a clue
 }
 
 pub fn Story.findings(self, atlas: Atlas) -> Findings {
-  clues = @sightings.filter_map(sighting => sighting.clue(atlas, @door else none))
+  var clues = List<Clue>(), counted_on = Ways { edition: atlas.survey.edition }
+  for sighting in @sightings {
+    clue = sighting.clue(atlas, @door else none) else continue
+    if clue.turnings is not none { counted_on.parts.add_all(sighting.ways.parts) }
+    clues.push(clue)
+  }
+
   missed =
     Set.of(@missed.flat_map(asked => asked.subjects(atlas)).filter(id => not atlas.doubts(id)))
   var allowed = List<Set<Door>>(), gates = List<(Slug, Size)>()
@@ -243,6 +250,7 @@ pub fn Story.findings(self, atlas: Atlas) -> Findings {
     relied_on: relied_on.union(missed).keys(),
     set_aside: @sightings.filter(it => it.landmarks(atlas) is none).map(it => copy it.name),
     clues,
+    counted_on,
     gates: gates.filter_map(((id, stretch)) => if left.has(stretch) { copy id } else { none }),
   }
 }
