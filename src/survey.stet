@@ -177,18 +177,25 @@ pub data Changes is Json {
 
 // The result may have a flaw.
 pub fn Survey.apply(edit self, changes: Changes) {
+  lanes_before = copy @lanes
+  merge(edit @junctions, changes.junctions)
+  merge(edit @lanes, changes.lanes)
+  merge(edit @landmarks, changes.landmarks)
+
+  // A map that's too large is never saved, and its record could use up the request's memory.
+  if @size_flaw() is none { @record_relinking(lanes_before) }
+}
+
+fn Survey.record_relinking(edit self, lanes_before: Map<Slug, Lane>) {
   next_edition = @edition + 1
-  for id, change in changes.lanes {
-    for junction in changed_ends(@lanes.get(id), change) {
+  for id in lanes_before.keys() + @lanes.keys() {
+    for junction in changed_ends(lanes_before.get(id), @lanes.get(id)) {
       @edition = next_edition
       @relinked_in[:lane(id)] = next_edition
       @relinked_in[:junction(junction)] = next_edition
     }
   }
 
-  merge(edit @junctions, changes.junctions)
-  merge(edit @lanes, changes.lanes)
-  merge(edit @landmarks, changes.landmarks)
   for part in @relinked_in.keys() {
     if not @has(part) { _ = @relinked_in.swap_remove(part) }
   }

@@ -138,11 +138,27 @@ fn longest_directions(api: web.Client) -> Text {
   id
 }
 
+// An edit that fills a request with lanes is refused for having too many, and not for its memory.
+fn oversized_edit(api: web.Client) {
+  lanes = List.filled_by(290_000, at => {
+    id = at.hex(1)
+    "\"{id}\":\{\"from\":\"a{id}\",\"to\":\"b{id}\",\"kind\":\"lane\"}"
+  })
+
+  body = "\{\"lanes\":\{{lanes.join(",")}}}"
+  request = web.Request { method: "PATCH", body: :bytes("application/json", body) }
+  :response(refusal) = api.send("/areas/grid/map", request) else panic("the edit got no reply")
+  if refusal.status != 422 or not refusal.text().contains("too_many_items") {
+    panic("the edit wasn't refused for its size")
+  }
+}
+
 fn main() {
   url = settings.url("URL") else panic("URL isn't set")
   var api = web.Client { site: web.site(url) }, server = start()
   api.auth = web.bearer_from_secret(send(api, "POST", "/login", admin).at("token").text(), url)
   longest_interview(api)
+  oversized_edit(api)
   id = longest_directions(api)
 
   // The directions are really on the disk.
