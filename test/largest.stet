@@ -118,6 +118,13 @@ fn longest_interview(api: web.Client) {
 
   if reply.at("answers").items().count() < 200 { panic("the interview ended early") }
   _ = send(api, "DELETE", "/addresses/{id}/answers/200")
+
+  // A new path in the middle of the grid makes every count stale.
+  shortcut = `{"lanes":{"shortcut":{"from":"j500","to":"j533","kind":"footpath"}}}`
+  _ = send(api, "PATCH", "/areas/grid/map", shortcut)
+  question = send(api, "GET", "/addresses/{id}").at("question").at("id").text()
+  if not question.starts_with("200-turnings") { panic("she wasn't asked to count again") }
+  _ = answer(api, id, question, "20")
 }
 
 // Fifty places at the end of a chain of 1,999 lanes, with the other landmarks crowded on the way.
