@@ -192,5 +192,5 @@ fn Planner.arrival(self, junction: Str) -> read Arrival {
 fn approach(atlas: Atlas, junction: Str) -> Leg {
   ways = atlas.exits_from(junction).filter(leg => atlas.survey.lane(leg.lane).kind is :main_road)
   best = ways.min_by(leg => atlas.sights(leg).first()?.metres else Int.max_value())
-  (best else panic("a shortest path starts on a main road")).reversed()
+  (best else panic("every route starts on a main road")).reversed()
 }
