@@ -1,9 +1,7 @@
 # Notes
 
 ## Open questions
-- **Does undoing an edit make her stale answers good again?** Taken as no, since `has_changed_turnings`
-  lasts "until she saves again". So a mapper who removes a lane by mistake and puts it back has her
-  asked again. The alternative is to compare only today's map with the one that she answered on.
+None.
 
 ## What must always hold
 1. If I answer truthfully and the map is right, my door is never ruled out. While I still come home the
@@ -13,20 +11,27 @@
 3. My directions start on a main road, and follow connected lanes to my door without turning back.
    No way from a main road to my place is less effort than my newly planned route.
 4. A courier is never sent down a footpath on a motorcycle, and is told where to stop.
-5. If several places fit, my address says that it's uncertain, and lists every one.
+5. If several places fit, my address says that it's uncertain, and lists every one, unless I've accepted
+   a find. That's my own word on where I live, and outranks my answers.
 6. A correction never raises trust in a landmark, and one courier can't discredit it alone.
-7. Only I see my answers or change my address. Only the area's couriers see my directions, and their
-   warnings about the landmarks and turnings that found my door.
+7. Only I see my answers and my waiting finds, or change my address. Only the area's couriers see my
+   directions, and their warnings about the landmarks and turnings that found my door.
+8. No courier changes my address. A find counts only once I accept it, and then it's the very place
+   that I was shown.
+9. Confirmed directions lead to the spot and the side where my door was found, whichever way either
+   courier travels.
+10. Nothing that a courier is told on reporting a find depends on my answers.
 
 ## Other rules
-- A place is a stretch of one lane, between one landmark or junction and the next. Not knowing which
-  side of it the door is on doesn't make an address uncertain.
+- A place that her answers leave is a stretch of one lane, between one landmark or junction and the
+  next. Not knowing which side of it the door is on doesn't make an address uncertain.
 - A turning is a junction of three or more lanes that she comes to, whether or not she turns there.
 - She may come home by any way from a main road, and not only the shortest, but not out of a dead end.
 - Take the ways that fitted what she said of a landmark, from it to a door, on the map that she answered
   on. Her count and turns after it go stale if a lane of one of those ways is removed or given other
   ends, or a junction that one goes through gains or loses a lane. Nothing else makes them stale, such
   as an edit elsewhere, moving a junction or a bend, or swapping a lane's `from` and `to`.
+- Undoing an edit doesn't make stale answers good again.
 - Her turns narrow those ways, but her answers about other landmarks don't. An `unsure` count has none.
 - Stale answers rule nothing out, and her other answers stand. Her next question is that count again,
   and then its turns, whichever landmark it was. `unsure` settles it too. With several, she takes them
@@ -48,7 +53,23 @@
   may follow one.
 - She may save at any point. Later answers and new landmarks change no saved place until she saves again.
 - More than 50 places can't be saved, so a list is never cut short.
-- A place on a redrawn lane has no directions, and the address says `is_out_of_date`, until she saves again.
+- A place that she saved from her answers has no directions while its lane is redrawn, and the address
+  says `is_out_of_date`, until she saves again.
+- A courier may report a find anywhere on the area's map, whatever she has answered, saved or confirmed.
+  Its place is its lane from 5 m before the spot to 5 m after, cut off at the lane's ends.
+- A courier's later find replaces their waiting one, under a new id. The newest 10 wait, even if their
+  couriers leave, and go when the address does. One that has been pushed out never comes back.
+- A find `fits_answers` if a place that her answers leave today includes the spot, ends included, and
+  allows that side. What she has saved or confirmed makes no difference to that.
+- Every reply that shows her address has its `finds`, such as the reply to an answer.
+- Accepting a find clears all that wait, and replaces any earlier confirmation. Withdrawing it brings back
+  her interview and what she had saved from it, but no find or earlier confirmation.
+- A confirmed address is `certain` and saved, with one place, no question and no warning about landmarks
+  or turnings. Her `answers` and `set_aside` are still shown, but any answer or taking back is refused.
+  Saving only plans a new route.
+- A find or a confirmed place is out of date while its lane is removed, or has other points than when it
+  was reported, or has them in the other order. It's good again if the lane is put back. A new name or
+  kind doesn't count. Meanwhile it has no directions, fits no answers, and can't be accepted or saved.
 - The "nearest" main road is the one with the route of least effort to the middle of the place. A metre
   ridden counts 1, a metre on foot 5, and the main road that it starts on nothing. Everything from the
   first footpath on is on foot. Of two routes with equal effort, the one with less walking is taken.
