@@ -68,3 +68,12 @@ pub fn delivery(state: State, caller: SignedIn<Text>, id: Str) -> Delivery {
 
   Delivery { area, saved }
 }
+
+// Only a courier of the address's area may report a find. Its owner is told why she can't.
+pub fn area_to_report_in(state: State, caller: SignedIn<Text>, id: Str) -> Text {
+  claim if succeeds { state.has_duty(caller.id, result, :courier) }
+
+  area = delivery(state, caller, id).area
+  permit(state, caller.id, area, :courier)
+  area
+}

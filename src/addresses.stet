@@ -138,7 +138,7 @@ pub fn revise(
 fn delete(caller: SignedIn<Text>, request: Request, id: Str) -> Response {
   database.write(request, caller, (state, tx) => {
     _ = access.address_to_change(state, tx, id)
-    state.addresses.remove(id)
+    state.remove_address(id)
     http.empty(204)
   })
 }

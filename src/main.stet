@@ -14,6 +14,7 @@ import ./access
 import ./accounts
 import ./addresses
 import ./areas
+import ./confirming
 import ./corrections
 import ./deliveries
 import ./mapping
@@ -33,6 +34,7 @@ fn add_routes(edit router: http.Router<Text>) {
   mapping.add_routes(edit router)
   addresses.add_routes(edit router)
   deliveries.add_routes(edit router)
+  confirming.add_routes(edit router)
   corrections.add_routes(edit router)
   router.health("/healthz", () => true)
 }

@@ -577,6 +577,61 @@ test "couriers are still warned once a mapper has moved the landmark that an add
   })
 }
 
+// The map has the mosque's lane, and the well's and the school's at its top. Bob and Cy are its
+// couriers, and Ann has answered nothing about her address, whose path is `home`.
+data Cast { mapper: TestClient, ann: TestClient, bob: TestClient, cy: TestClient, home: Text }
+
+fn school_path_cast() -> Cast {
+  (mapper, ann) = (map_area("kibera", sample.mosque_lane_json, lanes: 3), sign_up("ann"))
+  redraw(mapper, sample.school_path_json)
+  Cast { mapper, bob: new_courier("bob"), cy: new_courier("cy"), home: new_address(ann), ann }
+}
+
+// `spot` is a lane, an end, a distance and a side, as in "c top 30 left".
+fn report(courier: TestClient, address: Str, spot: Str) -> Reply {
+  [lane, from, metres, side] = spot.words().list() else panic("a spot has four words")
+  body = json.object()
+    .put("lane", lane)
+    .put("from", from)
+    .put("metres", metres.to_int() else panic("that isn't a distance"))
+    .put("side", side)
+  courier.post("{address}/finds", body.finish())
+}
+
+// Returns the new find's id.
+fn found(courier: TestClient, address: Str, spot: Str) -> Text {
+  reply = report(courier, address, spot)
+  id = reply.text_at("id")
+  expect reply.status() == 201 and reply.body == json.object().put("id", id).finish()
+  id
+}
+
+fn refusal_of(reply: Reply) -> Text { "{reply.status()} {reply.text_at("error")}" }
+
+test "only the area's couriers report a find, and only of a spot on its map" {
+  with_server(() => {
+    Cast { mapper, ann, bob, home, .. } = school_path_cast()
+    for spot in ["c top 0 left", "c top 60 left", "c market 30 left", "zz top 30 left"] {
+      expect refusal_of(report(bob, home, spot)) == "422 bad_spot"
+    }
+
+    _ = map_area("mathare")
+    far = new_courier("far", "mathare")
+    for spot in ["c top 30 left", "c top 0 left"] {
+      expect refusal_of(report(ann, home, spot)) == "403 not_courier"
+      expect report(far, home, spot).status() == 404 and report(mapper, home, spot).status() == 404
+      expect report(bob, "/addresses/nowhere", spot).status() == 404
+    }
+
+    expect found(bob, home, "c top 30 left") != found(bob, home, "c top 30 left")
+    expect refusal_of(bob.get("{home}/directions")) == "409 not_saved"
+
+    _ = log_in("root").put("/areas/kibera/crew/ann", `{"duties":["courier"]}`)
+    _ = found(ann, home, "c top 30 left")
+    expect ann.delete(home).status() == 204 and report(bob, home, "c top 30 left").status() == 404
+  })
+}
+
 test "an old session needs the password to delete the account" {
   with_server(() => {
     ann = sign_up("ann")
@@ -620,6 +675,7 @@ fn set_up_customer(name: Str) -> Customer {
   expect mapper.patch("/areas/{name}/map", edit_json).status() == 200
   home = save_school_address(resident, name)
   _ = courier.get("{home}/directions")
+  _ = found(courier, home, "school-lane cross 30 left")
   _ = say(resident, new_address(resident, name), "kiosk")
   for landmark in ["tank", "green"] { _ = correct(courier, landmark, name) }
 

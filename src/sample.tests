@@ -149,6 +149,17 @@ pub const fork_json = """
   }}
   """
 
+// Or adds a lane to the well on the left, and a footpath to the school on the right.
+pub const school_path_json = """
+  \{"junctions": \{
+    "well": \{"at": \{"east": 40, "north": 200}},
+    "school": \{"at": \{"east": 160, "north": 200}}
+  }, "lanes": \{
+    "b": \{"from": "top", "to": "well", "kind": "lane"},
+    "c": \{"from": "top", "to": "school", "kind": "footpath"}
+  }}
+  """
+
 // Splits it halfway, for a side lane to the right.
 pub const split_json = """
   \{"junctions": \{

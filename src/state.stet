@@ -5,6 +5,7 @@ import server/private_rows { Private }
 import server/saved_state { Tx }
 import server/store
 import ./atlas { Atlas }
+import ./find { Find }
 import ./names { Name, Slug }
 import ./old_addresses { AddressV1 }
 import ./saved { Saved }
@@ -13,6 +14,7 @@ import ./survey { Survey }
 
 pub const admin_role = 1
 const max_addresses = 100  // for each member
+const max_finds = 10       // for each address
 
 // A neighbourhood that's mapped as a whole.
 pub data Area { name: Name }
@@ -50,6 +52,10 @@ pub type State {
 
   // By area, landmark and courier, so each courier counts once.
   pub corrections: store.Table<(Text, Text, Text), Correction> = store.Table(),
+
+  // By address, id and courier, so the oldest comes first. Each belongs to its address's owner, and
+  // is kept apart from her address so that no courier's request writes that.
+  pub finds: store.Table<(Text, Text, Text), Private<Find>> = store.Table(),
 }
 
 pub State is store.Tables
@@ -90,15 +96,36 @@ pub fn State.address_ids(self, owner: Str) -> List<Text> {
   @addresses.all_with_key(it => it.owner, owner).keys()
 }
 
+// Replaces the courier's own waiting find, or else pushes out the oldest if there's no room. The id
+// has to sort after those of the earlier finds.
+pub fn State.add_find(edit self, address: Str, id: Str, courier: Str, take find: Find) {
+  owner = @addresses.get(address)?.owner else panic("a find is only taken for an address")
+  waiting = @finds.keys_in(:under(address))
+  if waiting.first_where(((_, _, by)) => by == courier) is some(own) {
+    @finds.remove(own)
+  } else if waiting.size >= max_finds {
+    @finds.remove(waiting[0])
+  }
+
+  @finds.insert((address, id, courier), Private(owner, find))
+}
+
+pub fn State.clear_finds(edit self, address: Str) { _ = @finds.remove_range(:under(address)) }
+
+pub fn State.remove_address(edit self, id: Str) {
+  @addresses.remove(id)
+  @clear_finds(id)
+}
+
 pub const database = saved_state.Database<State>.new()
 
-// Deletes a removed member's rows, apart from their corrections, which are about the map. The
-// library calls it as that member.
+// Deletes a removed member's rows, apart from their corrections, which are about the map, and the
+// finds that they reported, which are the customers'. The library calls it as that member.
 pub fn State.remove_member(edit self, edit tx: Tx, _member_id: Str) {
   // A new table won't compile until it's listed here.
-  State { areas: _, crew: _, surveys: _, addresses: _, corrections: _ } = self
+  State { areas: _, crew: _, surveys: _, addresses: _, corrections: _, finds: _ } = self
   _ = @crew.remove_range(:under(tx.user_id))
-  for id in @address_ids(tx.user_id) { @addresses.remove(id) }
+  for id in @address_ids(tx.user_id) { @remove_address(id) }
 }
 
 pub State is saved_state.Stored {
@@ -107,7 +134,7 @@ pub State is saved_state.Stored {
   // This runs after every change, whichever route made it. If a rule is broken, nothing is saved.
   fn rules(before: State, after: State, edit tx: Tx) {
     // A new table won't compile until it's listed here.
-    State { areas, crew, surveys, addresses, corrections } = after
+    State { areas, crew, surveys, addresses, corrections, finds } = after
 
     is_admin = tx.role >= admin_role
     named_by_admin = areas.all_changes(before.areas, (_, _, _) => is_admin)
@@ -157,6 +184,36 @@ pub State is saved_state.Stored {
     kept_rightly_corrected =
       tx.keeps_rule("couriers correct in their own name, and only mappers clear", rightly_corrected)
     proved require kept_rightly_corrected
+
+    rightly_reported = finds.all_changes(before.finds, ((address, _, courier), was, now) => {
+      find = now else return true
+      was is none and courier == tx.user_id and addresses.get(address)?.owner == find.owner
+    })
+
+    kept_rightly_reported = tx.keeps_rule(
+      "a find is reported to its address's owner in its courier's own name, and never edited",
+      rightly_reported,
+    )
+    proved require kept_rightly_reported
+
+    rightly_removed = finds.all_changes(before.finds, ((address, _, courier), was, now) => {
+      is_full = finds.count_under(address) == max_finds
+      now is not none or was?.owner == tx.user_id or courier == tx.user_id or is_full
+    })
+
+    tx.guard_rule("only its owner or a newer find removes a find", rightly_removed)
+
+    few_wait = finds.all_changes(before.finds, ((address, _, _), _, _) => {
+      finds.count_under(address) <= max_finds
+    })
+
+    tx.guard_rule("at most 10 finds wait", few_wait)
+
+    none_left = addresses.all_changes(before.addresses, (id, _, now) => {
+      now is not none or finds.count_under(id) == 0
+    })
+
+    tx.guard_rule("a deleted address leaves no finds", none_left)
 
     tx.guard_rule(
       "a member has at most 100 addresses",

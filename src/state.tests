@@ -1,5 +1,7 @@
 // These tests break each rule in `State.rules` on purpose. The routes never do, so nothing else
 // would notice if a rule were weakened or removed.
+import random
+import ./find
 import ./sample
 
 // Mo maps Kibera, and Cy delivers there. Ann has an address.
@@ -14,6 +16,11 @@ fn kibera() -> State {
   state
 }
 
+fn find_at(metres: Int) -> Find {
+  report = find.Report { lane: "school-lane", from: "cross", metres, side: :left }
+  Find.of(sample.survey(), report) else panic("that's on the lane")
+}
+
 fn correct(edit state: State, landmark: Str, courier: Str) {
   state.corrections.put(("kibera", landmark, courier), Correction { fault: :gone })
 }
@@ -23,8 +30,11 @@ fn add_address(edit state: State, owner: Str, id: Str) {
 }
 
 fn is_allowed(member: Str, make_edit: fn(edit State)) -> Bool {
+  is_allowed_after(kibera(), member, make_edit)
+}
+
+fn is_allowed_after(before: State, member: Str, make_edit: fn(edit State)) -> Bool {
   role = if member == "root" { admin_role } else { 0 }
-  before = kibera()
   var after = copy before, tx = saved_state.fake_tx(member, Moment.epoch(), role)
   make_edit(edit after)
   saved_state.run_rules(before, after, edit tx)
@@ -69,6 +79,62 @@ test "a removed member's rows are deleted, and nobody else's are" {
   add_address(edit state, "mo", "shop")
   state.remove_member(edit tx, "mo")
   expect state.crew.all().keys() == [("cy", "kibera")] and state.addresses.all().keys() == ["home"]
+}
+
+// The couriers c0, c1 and so on have each reported a find for Ann, with the ids f0, f1 and so on.
+fn with_finds(count: Int) -> State {
+  var state = kibera()
+  for n in 0..count { state.add_find("home", "f{n}", "c{n}", find_at(30)) }
+
+  state
+}
+
+fn put_find(edit state: State, id: Str, courier: Str, owner: Str = "ann", address: Str = "home") {
+  state.finds.put((address, id, courier), Private(owner, find_at(60)))
+}
+
+test "a find is reported to its address's owner in its courier's own name, and never edited" {
+  expect is_allowed("cy", state => put_find(edit state, "f0", "cy"))
+  expect not is_allowed("cy", state => put_find(edit state, "f0", "someone"))
+  expect not is_allowed("cy", state => put_find(edit state, "f0", "cy", owner: "cy"))
+  expect not is_allowed("cy", state => put_find(edit state, "f0", "cy", address: "nowhere"))
+  expect not is_allowed_after(with_finds(1), "c0", state => put_find(edit state, "f0", "c0"))
+}
+
+test "at most 10 finds wait, and no courier removes another's to leave fewer" {
+  (full, member) = (with_finds(10), each("ann", "c0", "c1", "root"))
+  expect is_allowed_after(full, member, state => state.finds.remove(("home", "f0", "c0")))
+    == (member == "ann" or member == "c0")
+  expect is_allowed_after(full, "cy", state => state.add_find("home", "g", "cy", find_at(30)))
+  expect not is_allowed_after(full, "cy", state => put_find(edit state, "g", "cy"))
+}
+
+test "finds go with their address or its owner, and outlast their courier" {
+  expect is_allowed_after(with_finds(2), "ann", state => state.remove_address("home"))
+  expect not is_allowed_after(with_finds(2), "ann", state => state.addresses.remove("home"))
+
+  (member, left) = each(("ann", 0), ("c0", 2))
+  var state = with_finds(2), tx = saved_state.fake_tx(member, Moment.epoch())
+  state.remove_member(edit tx, member)
+  expect state.finds.size() == left
+}
+
+test "each address keeps the latest find of each of the last 10 couriers to report" (seed: u64) {
+  var rng = random.new(seed), state = kibera(), reports = List<(Text, Text, Text)>()
+  add_address(edit state, "ann", "home-2")
+  for n in 0..80 {
+    address: Text = if rng.below(2) == 0 { "home" } else { "home-2" }
+    (id, courier) = (n.zero_pad(2), "c{rng.below(14)}")
+    state.add_find(address, id, courier, find_at(30))
+    reports.push((address, id, courier))
+
+    var latest = List<(Text, Text, Text)>()
+    for report in reverse reports {
+      if report.0 == address and not latest.any(it => it.2 == report.2) { latest.push(report) }
+    }
+
+    expect state.finds.keys_in(:under(address)) == latest.first_items(10).reversed()
+  }
 }
 
 // The ids are chosen so that one begins with the other.

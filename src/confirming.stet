@@ -1,0 +1,35 @@
+// The routes by which couriers report where they found a door, and its owner decides on that.
+import error
+import json { Json }
+import server/http { Created, Reply, Request, Response, SignedIn }
+import server/verbs { Verbs }
+import ./access
+import ./find { Find, Report }
+import ./state { State, database }
+
+pub fn add_routes(edit router: http.Router<Text>) {
+  router.with(http.Options { cpu: 5s }, group => {
+    group.write("POST /addresses/:id/finds", report_find)
+  })
+}
+
+data FindId is Json { id: Text }
+
+fn report_find(caller: SignedIn<Text>, request: Request, id: Str, report: Report) -> Response {
+  database.write(request, caller, (state, tx) => {
+    find = find_for(state, caller, id, report)
+    find_id = tx.new_id()
+    state.add_find(id, find_id, tx.user_id, find)
+    Created(FindId { id: find_id }).respond()
+  })
+}
+
+// Decides whether a report is taken.
+pub fn find_for(state: State, caller: SignedIn<Text>, id: Str, report: Report) -> Find {
+  area = access.area_to_report_in(state, caller, id)
+  Find.of(state.survey(area), report) else fail error.new(
+    422,
+    "Give a lane on the map, one of its ends, and a distance that's strictly between them.",
+    code: "bad_spot",
+  )
+}
