@@ -4,6 +4,7 @@ import server/http { SignedIn }
 import server/private_rows
 import server/saved_state { Tx }
 import server/verbs
+import ./find { Waiting }
 import ./names { Slug }
 import ./saved { Saved }
 import ./state { Address, Duty, State, database }
@@ -49,6 +50,24 @@ pub fn address_to_change(state: State, tx: Tx, id: Str) -> Address {
 fn own_address(state: State, member: Str, id: Str) -> Address {
   stored = error.found(state.addresses.get(id))
   copy error.found(stored.read(private_rows.read_as(member)))
+}
+
+// The newest comes first.
+pub fn finds_to_read(state: State, caller: SignedIn<Text>, id: Str) -> List<Waiting> {
+  claim if succeeds { state.addresses.row(id)?.owner == caller.id }
+
+  if state.addresses.read(id, stored => stored.owner == caller.id) != true {
+    fail error.not_found()
+  }
+
+  var finds = List<Waiting>()
+  for ((_, find_id, courier), stored) in state.finds.all().under(id).reversed().to_list() {
+    find = stored.read(private_rows.read_as(caller.id))
+      else panic("a find belongs to its address's owner")
+    finds.push(Waiting { id: find_id, courier, find })
+  }
+
+  finds
 }
 
 // The part of an address that a courier may see.

@@ -6,6 +6,7 @@ import server/private_rows { Private }
 import server/verbs { Verbs }
 import ./access
 import ./atlas { Atlas }
+import ./find { ListedFind, Waiting }
 import ./interview { Progress, Travelling }
 import ./names { Name, Slug }
 import ./state { Address, State, database }
@@ -34,11 +35,18 @@ pub data AddressReply {
   is_saved: Bool,
   places_left: Int,
   question: QuestionReply?,
+  finds: List<ListedFind>,
 }
 
 AddressReply is Json { writes_null = true }
 
-fn reply(id: Str, address: Address, atlas: Atlas, progress: Progress) -> AddressReply {
+fn reply(
+  id: Str,
+  address: Address,
+  finds: [Waiting],
+  atlas: Atlas,
+  progress: Progress,
+) -> AddressReply {
   AddressReply {
     id,
     area: address.area,
@@ -55,11 +63,12 @@ fn reply(id: Str, address: Address, atlas: Atlas, progress: Progress) -> Address
       text: question.wording(atlas),
       choices: question.choices(),
     }),
+    finds: find.list(atlas, finds, progress.findings.places),
   }
 }
 
-fn current_reply(id: Str, address: Address, atlas: Atlas) -> AddressReply {
-  reply(id, address, atlas, interview.progress(atlas, address.answers))
+fn current_reply(id: Str, address: Address, finds: [Waiting], atlas: Atlas) -> AddressReply {
+  reply(id, address, finds, atlas, interview.progress(atlas, address.answers))
 }
 
 data ListedAddress { id: Text, area: Text, label: Text }
@@ -83,7 +92,7 @@ fn show(caller: SignedIn<Text>, request: Request, id: Str) -> AddressReply {
 
 pub fn reply_for(state: State, caller: SignedIn<Text>, id: Str) -> AddressReply {
   address = access.address_to_read(state, caller, id)
-  current_reply(id, address, state.atlas(address.area))
+  current_reply(id, address, access.finds_to_read(state, caller, id), state.atlas(address.area))
 }
 
 data NewAddress is Json { area: Slug, label: Name }
@@ -95,7 +104,7 @@ fn create(caller: SignedIn<Text>, request: Request, new: NewAddress) -> Response
       fail error.new(422, "There's no such area.", code: "unknown_area")
     }
 
-    current_reply("", address, state.atlas(new.area))
+    current_reply("", address, [], state.atlas(new.area))
   })
 
   database.write(request, caller, (state, tx) => {
@@ -113,12 +122,13 @@ pub fn revise(
   caller: SignedIn<Text>,
   request: Request,
   id: Str,
-  make_edit: pure fn(Atlas, edit Address) -> Response fails error.Error,
+  make_edit: pure fn(Atlas, [Waiting], edit Address) -> Response fails error.Error,
 ) -> Response {
   (before, after, response) = database.read(request, state => {
     original = access.address_to_read(state, caller, id)
     var edited = copy original
-    made = make_edit(state.atlas(original.area), edit edited)
+    made =
+      make_edit(state.atlas(original.area), access.finds_to_read(state, caller, id), edit edited)
     (original, edited, made)
   }) catch refusal {
     // A retry is refused once its first try has worked. The write gives it that first reply.
@@ -148,7 +158,7 @@ data NewAnswer is Json { question: Text, answer: Text, travelling: Travelling = 
 data UnknownLandmark is Json { error: Text, message: Text, suggestions: List<Text> }
 
 fn answer(caller: SignedIn<Text>, request: Request, id: Str, new: NewAnswer) -> Response {
-  revise(caller, request, id, (atlas, address) => {
+  revise(caller, request, id, (atlas, finds, address) => {
     question = interview.progress(atlas, address.answers).question else fail wrong_question()
     if question.id(atlas, address.answers.size) != new.question { fail wrong_question() }
 
@@ -169,7 +179,7 @@ fn answer(caller: SignedIn<Text>, request: Request, id: Str, new: NewAnswer) -> 
       )
     }
 
-    http.json_of(200, reply(id, address, atlas, progress))
+    http.json_of(200, reply(id, address, finds, atlas, progress))
   })
 }
 
@@ -189,9 +199,9 @@ fn unknown_landmark(atlas: Atlas, said: Str) -> Response {
 
 // Later answers go too, since their questions depended on this one.
 fn take_back(caller: SignedIn<Text>, request: Request, id: Str, number: Int) -> Response {
-  revise(caller, request, id, (atlas, address) => {
+  revise(caller, request, id, (atlas, finds, address) => {
     if not 1 <= number <= address.answers.size { fail error.not_found() }
     address.answers.truncate(number - 1)
-    http.json_of(200, current_reply(id, address, atlas))
+    http.json_of(200, current_reply(id, address, finds, atlas))
   })
 }

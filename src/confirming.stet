@@ -10,6 +10,7 @@ import ./state { State, database }
 pub fn add_routes(edit router: http.Router<Text>) {
   router.with(http.Options { cpu: 5s }, group => {
     group.write("POST /addresses/:id/finds", report_find)
+    group.write("DELETE /addresses/:id/finds/:find", reject)
   })
 }
 
@@ -32,4 +33,13 @@ pub fn find_for(state: State, caller: SignedIn<Text>, id: Str, report: Report) -
     "Give a lane on the map, one of its ends, and a distance that's strictly between them.",
     code: "bad_spot",
   )
+}
+
+fn reject(caller: SignedIn<Text>, request: Request, id: Str, find: Str) -> Response {
+  database.write(request, caller, (state, _) => {
+    finds = access.finds_to_read(state, caller, id)
+    rejected = error.found(finds.first_where(waiting => waiting.id == find))
+    state.finds.remove((id, rejected.id, rejected.courier))
+    http.empty(204)
+  })
 }

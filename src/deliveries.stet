@@ -18,7 +18,7 @@ pub fn add_routes(edit router: http.Router<Text>) {
 // She may save at any point in the interview, and later answers change nothing until she saves
 // again.
 fn save(caller: SignedIn<Text>, request: Request, id: Str) -> Response {
-  addresses.revise(caller, request, id, (atlas, address) => {
+  addresses.revise(caller, request, id, (atlas, _, address) => {
     saved = Saved.of(atlas, Story.of(address.answers).findings(atlas)) catch reason {
       fail match reason {
         :nothing_fits =>

@@ -1,8 +1,12 @@
 // A door that a courier found, and the place that it stands for.
 import json { Json }
+import ./atlas { Atlas }
+import ./directions { Directions }
 import ./geometry { Point, Side }
 import ./names { Slug }
 import ./network { Stretch }
+import ./route { Planner, Route }
+import ./story { Place }
 import ./survey { Survey }
 
 const margin = 5  // metres each way from the spot
@@ -33,5 +37,45 @@ pub fn Find.of(survey: Survey, report: Report) -> Find? {
     metres,
     side: report.side.facing(is_forward),
     shape: survey.shape(id),
+  }
+}
+
+// Returns none if it's out of date.
+fn Find.route(self, atlas: Atlas, planner: Planner) -> Route? {
+  if not atlas.survey.has_shape(@stretch.lane, @shape) { return none }
+  planner.route_to(atlas, @stretch)
+}
+
+// Whether one of the places that her answers leave includes the spot, and allows its side.
+fn Find.fits(self, atlas: Atlas, places: [Place]) -> Bool {
+  atlas.survey.has_shape(@stretch.lane, @shape) and places.any(place => {
+    stretch = atlas.network.stretches[place.stretch]
+    stretch.lane == @stretch.lane
+      and stretch.from_metres <= @metres <= stretch.to_metres
+      and (place.side is none or place.side == @side)
+  })
+}
+
+// A find that she has neither accepted nor rejected.
+pub data Waiting { id: Text, courier: Text, find: Find }
+
+// It has no directions while it's out of date.
+pub data ListedFind { id: Text, stretch: Stretch, directions: Directions?, fits_answers: Bool }
+pub ListedFind is Json { writes_null = true }
+
+// What she's shown. `places` has those that her answers leave today.
+pub fn list(atlas: Atlas, finds: [Waiting], places: [Place]) -> List<ListedFind> {
+  // Most addresses have none, and making a planner searches the whole map.
+  if finds.is_empty() { return [] }
+  planner = Planner(atlas.survey)
+  finds.map(waiting => waiting.find.listed(waiting.id, atlas, planner, places))
+}
+
+fn Find.listed(self, id: Str, atlas: Atlas, planner: Planner, places: [Place]) -> ListedFind {
+  ListedFind {
+    id,
+    stretch: @stretch,
+    directions: @route(atlas, planner).map(way => directions.describe(atlas, way, @stretch, @side)),
+    fits_answers: @fits(atlas, places),
   }
 }

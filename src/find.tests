@@ -1,4 +1,5 @@
 import ./sample
+import ./story { Answer, Story }
 
 // School-lane is 100 m long, and is drawn from cross to school.
 fn found(from: Str, metres: Int, side: Side = :left, lane: Str = "school-lane") -> Find? {
@@ -23,4 +24,47 @@ test "a spot is strictly between the ends of a lane, and measured from one of th
   expect found(each("cross", "school"), each(Int.min_value(), -1, 0, 100, Int.max_value())) is none
   expect found("market", 30) is none and found("", 30) is none
   expect found("cross", 30, lane: "zz") is none and found("cross", 30, lane: "School Lane") is none
+}
+
+// How she's shown a find, after these answers and these changes to the map.
+fn shown(reported: Find?, answers: List<Answer> = [], changes: Str = `{}`) -> ListedFind {
+  atlas = Atlas(sample.survey_with(changes))
+  waiting = Waiting { id: "f", courier: "cy", find: reported else panic("that isn't a spot") }
+  list(atlas, [waiting], Story.of(answers).findings(atlas).places)[0]
+}
+
+test "a find fits her answers if its spot is in a place, ends included, on a side that's allowed" {
+  // This leaves tank-lane from 40 to 70 m. She comes against the way that it's drawn.
+  between: List<Answer> = [
+    sample.passes("blue"),
+    :side(:left),
+    :turnings(0),
+    :misses(sample.asked("tank")),
+  ]
+  (metres, side) = (each(39, 40, 55, 70, 71), each(Side.all))
+  reported = found("top", metres, side, "tank-lane")
+  expect shown(reported, between).fits_answers == (40 <= metres <= 70)
+  expect shown(reported, between + [:door(:left)]).fits_answers
+    == (40 <= metres <= 70 and side is :right)
+  expect not shown(found("cross", metres, side), between).fits_answers
+  expect shown(reported).fits_answers
+}
+
+test "a find whose lane has gone or been redrawn has no directions, and fits no answers" {
+  changes = each(
+    `{"lanes":{"school-lane":null}}`,
+    `{"lanes":{"school-lane":{"from":"school","to":"cross","kind":"lane"}}}`,
+    `{"lanes":{"school-lane":{"from":"cross","to":"school","kind":"lane","bends":[{"east":150,"north":101}]}}}`,
+    `{"junctions":{"school":{"at":{"east":110,"north":100}}}}`,
+  )
+  listed = shown(found("cross", 30), [], changes)
+  expect listed.directions is none and not listed.fits_answers
+  expect listed.stretch == Stretch { lane: "school-lane", from_metres: 25, to_metres: 35 }
+}
+
+test "a find stays good if its lane only gets another name or kind" {
+  narrowed =
+    `{"lanes":{"school-lane":{"from":"cross","to":"school","kind":"footpath","name":"Shule"}}}`
+  listed = shown(found("cross", 30), [], narrowed)
+  expect listed.fits_answers and listed.directions?.motorcycle_stop?.metres_on_foot == 35
 }

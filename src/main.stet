@@ -21,10 +21,11 @@ import ./mapping
 import ./privacy
 import ./state { admin_role, database }
 
-// An address can only be opened by these, whose own claims say for whom.
+// An address and its finds can only be opened by these, whose own claims say for whom.
 claim never uses private_rows.read_as except [
   access.address_to_read,
   access.address_to_change,
+  access.finds_to_read,
   access.delivery,
 ]
 

@@ -341,15 +341,18 @@ fn redraw(mapper: TestClient, changes: Str) {
   expect mapper.patch("/areas/kibera/map", changes).status() == 200
 }
 
+// The stretch of each item in one of a reply's lists.
+fn stretches_of(reply: Reply, list: Str) -> List<Text> {
+  List.filled_by(reply.int_at("{list}.size"), at => {
+    stretch = "{list}.{at}.stretch"
+    (from, to) = (reply.int_at("{stretch}.from_metres"), reply.int_at("{stretch}.to_metres"))
+    "{reply.text_at("{stretch}.lane")} {from}-{to}"
+  })
+}
+
 // A sheet's status, and each place's stretch.
 fn places_of(sheet: Reply) -> Text {
-  places = List.filled_by(sheet.int_at("places.size"), at => {
-    stretch = "places.{at}.stretch"
-    (from, to) = (sheet.int_at("{stretch}.from_metres"), sheet.int_at("{stretch}.to_metres"))
-    "{sheet.text_at("{stretch}.lane")} {from}-{to}"
-  })
-
-  "{sheet.text_at("status")}: {places.join(", ")}"
+  "{sheet.text_at("status")}: {stretches_of(sheet, "places").join(", ")}"
 }
 
 // Gives these answers, and saves.
@@ -629,6 +632,63 @@ test "only the area's couriers report a find, and only of a spot on its map" {
     _ = log_in("root").put("/areas/kibera/crew/ann", `{"duties":["courier"]}`)
     _ = found(ann, home, "c top 30 left")
     expect ann.delete(home).status() == 204 and report(bob, home, "c top 30 left").status() == 404
+  })
+}
+
+fn finds_of(address: Reply) -> List<Text> { stretches_of(address, "finds") }
+
+// Returns her directions.
+fn save_both_lanes(ann: TestClient, home: Str) -> Reply {
+  sheet = save_after(ann, home, ["mosque", "left", "1", "unsure"])
+  expect places_of(sheet) == "uncertain: b 0-60, c 0-60"
+  sheet
+}
+
+test "a courier's later find replaces their earlier one, and she can reject it" {
+  with_server(() => {
+    Cast { ann, bob, home, .. } = school_path_cast()
+    (sheet, before) = (save_both_lanes(ann, home), ann.get(home))
+    (first, second) = (found(bob, home, "c top 30 left"), found(bob, home, "c school 20 right"))
+    shown = ann.get(home)
+    expect finds_of(shown) == ["c 35-45"] and shown.text_at("finds.0.id") == second
+    expect shown.text_at("finds.0.directions.door_side") == "left"
+    expect shown.body.replace(shown.json_at("finds"), "[]") == before.body
+
+    expect ann.delete("{home}/finds/{first}").status() == 404
+    expect bob.delete("{home}/finds/{second}").status() == 404
+    expect ann.delete("{new_address(ann)}/finds/{second}").status() == 404
+    expect ann.delete("{home}/finds/{second}").status() == 204
+    expect ann.get(home).body == before.body and ann.get("{home}/directions").body == sheet.body
+  })
+}
+
+test "the reply to an answer says whether each find fits her answers now" {
+  with_server(() => {
+    Cast { ann, bob, home, .. } = school_path_cast()
+    _ = save_both_lanes(ann, home)
+    _ = found(bob, home, "c top 30 left")
+    answered = say(ann, home, "no")
+    expect answered.json_at("finds.0.fits_answers") == "false"
+      and answered.body == ann.get(home).body
+    expect ann.delete("{home}/answers/5").json_at("finds.0.fits_answers") == "true"
+  })
+}
+
+test "the newest 10 finds wait, even if their couriers leave" {
+  with_server(() => {
+    Cast { ann, home, .. } = school_path_cast()
+    (root, couriers) = (log_in("root"), List.filled_by(11, n => new_courier("courier{n}")))
+    for n, courier in couriers { _ = found(courier, home, "c top {n + 10} left") }
+
+    newest = List.filled_by(10, n => "c {15 - n}-{25 - n}")
+    expect finds_of(ann.get(home)) == newest
+    expect couriers[10].delete("/me").status() == 204
+    expect root.put("/areas/kibera/crew/courier9", `{"duties":[]}`).status() == 204
+    expect finds_of(ann.get(home)) == newest
+
+    // Someone who joins under the same name is another courier.
+    _ = found(new_courier("courier10"), home, "b top 30 left")
+    expect finds_of(ann.get(home)) == ["b 25-35"] + newest[..9]
   })
 }
 

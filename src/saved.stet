@@ -149,6 +149,6 @@ fn SavedPlace.route_today(self, atlas: Atlas, planner: Planner) -> Route? {
   }
 
   lane = @stretch.lane
-  if not atlas.survey.lanes.has(lane) or atlas.survey.shape(lane) != @shape { return none }
+  if not atlas.survey.has_shape(lane, @shape) { return none }
   if @route.is_sound(atlas.survey, lane) { @route } else { planner.route_to(atlas, @stretch) }
 }

@@ -98,6 +98,11 @@ pub fn Survey.shape(self, lane_id: Str) -> List<Point> {
   points
 }
 
+// Whether the lane is on the map, and has just these points.
+pub fn Survey.has_shape(self, lane_id: Str, shape: List<Point>) -> Bool {
+  @lanes.has(lane_id) and @shape(lane_id) == shape
+}
+
 pub fn Survey.length(self, lane_id: Str) -> Int {
   points = @shape(lane_id)
   var metres = 0
