@@ -4,7 +4,7 @@ import server/http { SignedIn }
 import server/private_rows
 import server/saved_state { Tx }
 import server/verbs
-import ./find { Waiting }
+import ./find { Confirmation, Waiting }
 import ./names { Slug }
 import ./saved { Saved }
 import ./state { Address, Duty, State, database }
@@ -71,7 +71,7 @@ pub fn finds_to_read(state: State, caller: SignedIn<Text>, id: Str) -> List<Wait
 }
 
 // The part of an address that a courier may see.
-pub data Delivery { area: Text, saved: Saved? }
+pub data Delivery { area: Text, saved: Saved?, confirmed: Confirmation? }
 
 // A courier has to be given the id, since nothing lists other people's addresses.
 pub fn delivery(state: State, caller: SignedIn<Text>, id: Str) -> Delivery {
@@ -80,12 +80,12 @@ pub fn delivery(state: State, caller: SignedIn<Text>, id: Str) -> Delivery {
   }
 
   stored = error.found(state.addresses.get(id))
-  Address { area, saved, .. } = own_address(state, stored.owner, id)
+  Address { area, saved, confirmed, .. } = own_address(state, stored.owner, id)
   if stored.owner != caller.id and not state.has_duty(caller.id, area, :courier) {
     fail error.not_found()
   }
 
-  Delivery { area, saved }
+  Delivery { area, saved, confirmed }
 }
 
 // Only a courier of the address's area may report a find. Its owner is told why she can't.

@@ -47,6 +47,8 @@ fn reply(
   atlas: Atlas,
   progress: Progress,
 ) -> AddressReply {
+  is_confirmed = address.confirmed is not none
+  asking = if is_confirmed { none } else { progress.question }
   AddressReply {
     id,
     area: address.area,
@@ -56,9 +58,9 @@ fn reply(
       at => address.answers[at].summary(address.answers[..at]),
     ),
     set_aside: progress.findings.set_aside.map(name => "{name}"),
-    is_saved: address.saved is not none,
-    places_left: progress.findings.places.size,
-    question: progress.question.map(question => QuestionReply {
+    is_saved: is_confirmed or address.saved is not none,
+    places_left: if is_confirmed { 1 } else { progress.findings.places.size },
+    question: asking.map(question => QuestionReply {
       id: question.id(atlas, address.answers.size),
       text: question.wording(atlas),
       choices: question.choices(),
@@ -117,11 +119,13 @@ fn create(caller: SignedIn<Text>, request: Request, new: NewAddress) -> Response
 // Searching a large map can take a good part of a second, and every other writer would wait for
 // that inside a change. So `make_edit` runs first, and its edit is saved only if the address is
 // still as it was. The map may have changed by then, which is harmless: it can change at any later
-// time too.
+// time too. An edit that's `accepting` a find also needs that to be waiting still, and clears them
+// all.
 pub fn revise(
   caller: SignedIn<Text>,
   request: Request,
   id: Str,
+  accepting: Str? = none,
   make_edit: pure fn(Atlas, [Waiting], edit Address) -> Response fails error.Error,
 ) -> Response {
   (before, after, response) = database.read(request, state => {
@@ -136,6 +140,12 @@ pub fn revise(
   }
 
   database.write(request, caller, (state, tx) => {
+    if accepting is some(find_id) {
+      finds = access.finds_to_read(state, caller, id)
+      if not finds.any(waiting => waiting.id == find_id) { fail error.not_found() }
+      state.clear_finds(id)
+    }
+
     if access.address_to_change(state, tx, id) != before {
       fail error.conflict("Another request has just changed this address.", code: "changed")
     }
@@ -159,6 +169,7 @@ data UnknownLandmark is Json { error: Text, message: Text, suggestions: List<Tex
 
 fn answer(caller: SignedIn<Text>, request: Request, id: Str, new: NewAnswer) -> Response {
   revise(caller, request, id, (atlas, finds, address) => {
+    check_unconfirmed(address)
     question = interview.progress(atlas, address.answers).question else fail wrong_question()
     if question.id(atlas, address.answers.size) != new.question { fail wrong_question() }
 
@@ -183,6 +194,12 @@ fn answer(caller: SignedIn<Text>, request: Request, id: Str, new: NewAnswer) -> 
   })
 }
 
+fn check_unconfirmed(address: Address) {
+  if address.confirmed is not none {
+    fail error.conflict("Withdraw your confirmation to change your answers.", code: "confirmed")
+  }
+}
+
 fn wrong_question() -> error.Error {
   error.conflict("That isn't the question that's being asked now.", code: "wrong_question")
 }
@@ -200,6 +217,7 @@ fn unknown_landmark(atlas: Atlas, said: Str) -> Response {
 // Later answers go too, since their questions depended on this one.
 fn take_back(caller: SignedIn<Text>, request: Request, id: Str, number: Int) -> Response {
   revise(caller, request, id, (atlas, finds, address) => {
+    check_unconfirmed(address)
     if not 1 <= number <= address.answers.size { fail error.not_found() }
     address.answers.truncate(number - 1)
     http.json_of(200, current_reply(id, address, finds, atlas))

@@ -2,15 +2,20 @@
 import error
 import json { Json }
 import server/http { Created, Reply, Request, Response, SignedIn }
+import server/private_rows { Private }
 import server/verbs { Verbs }
 import ./access
-import ./find { Find, Report }
-import ./state { State, database }
+import ./addresses
+import ./atlas { Atlas }
+import ./find { Confirmation, Find, Report }
+import ./state { Address, State, database }
 
 pub fn add_routes(edit router: http.Router<Text>) {
   router.with(http.Options { cpu: 5s }, group => {
     group.write("POST /addresses/:id/finds", report_find)
     group.write("DELETE /addresses/:id/finds/:find", reject)
+    group.write("PUT /addresses/:id/confirmation", accept)
+    group.write("DELETE /addresses/:id/confirmation", withdraw)
   })
 }
 
@@ -40,6 +45,37 @@ fn reject(caller: SignedIn<Text>, request: Request, id: Str, find: Str) -> Respo
     finds = access.finds_to_read(state, caller, id)
     rejected = error.found(finds.first_where(waiting => waiting.id == find))
     state.finds.remove((id, rejected.id, rejected.courier))
+    http.empty(204)
+  })
+}
+
+data Choice is Json { find: Text }
+
+fn accept(caller: SignedIn<Text>, request: Request, id: Str, choice: Choice) -> Response {
+  addresses.revise(caller, request, id, accepting: choice.find, (atlas, finds, address) => {
+    accepted = error.found(finds.first_where(waiting => waiting.id == choice.find))
+    confirm(atlas, edit address, accepted.find)
+  })
+}
+
+// Makes the find her place, with a newly planned route, and replies with her directions.
+pub fn confirm(atlas: Atlas, edit address: Address, find: Find) -> Response {
+  confirmed = Confirmation.of(atlas, find) else fail error.conflict(
+    "The lane has been redrawn or removed since the door was found.",
+    code: "out_of_date",
+  )
+
+  response = http.json_of(200, confirmed.sheet(atlas))
+  address.confirmed = confirmed
+  response
+}
+
+fn withdraw(caller: SignedIn<Text>, request: Request, id: Str) -> Response {
+  database.write(request, caller, (state, tx) => {
+    var address = access.address_to_change(state, tx, id)
+    if address.confirmed is none { fail error.not_found() }
+    address.confirmed = none
+    state.addresses.put(id, Private(tx.user_id, address))
     http.empty(204)
   })
 }

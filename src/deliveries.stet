@@ -4,6 +4,7 @@ import server/http { Request, Response, SignedIn }
 import server/verbs { Verbs }
 import ./access
 import ./addresses
+import ./confirming
 import ./saved { Saved, Sheet, max_places }
 import ./state { State, database }
 import ./story { Story }
@@ -16,9 +17,13 @@ pub fn add_routes(edit router: http.Router<Text>) {
 }
 
 // She may save at any point in the interview, and later answers change nothing until she saves
-// again.
+// again. While it's confirmed, saving only plans a new route.
 fn save(caller: SignedIn<Text>, request: Request, id: Str) -> Response {
   addresses.revise(caller, request, id, (atlas, _, address) => {
+    if address.confirmed is some(confirmed) {
+      return confirming.confirm(atlas, edit address, confirmed.find)
+    }
+
     saved = Saved.of(atlas, Story.of(address.answers).findings(atlas)) catch reason {
       fail match reason {
         :nothing_fits =>
@@ -42,6 +47,7 @@ fn show(caller: SignedIn<Text>, request: Request, id: Str) -> Sheet {
 
 pub fn sheet_for(state: State, caller: SignedIn<Text>, id: Str) -> Sheet {
   delivery = access.delivery(state, caller, id)
+  if delivery.confirmed is some(confirmed) { return confirmed.sheet(state.atlas(delivery.area)) }
   saved =
     delivery.saved else fail error.conflict("The address hasn't been saved yet.", code: "not_saved")
   saved.sheet(state.atlas(delivery.area))

@@ -6,6 +6,7 @@ import ./geometry { Point, Side }
 import ./names { Slug }
 import ./network { Stretch }
 import ./route { Planner, Route }
+import ./saved { Saved, SavedPlace, Sheet }
 import ./story { Place }
 import ./survey { Survey }
 
@@ -78,4 +79,19 @@ fn Find.listed(self, id: Str, atlas: Atlas, planner: Planner, places: [Place]) -
     directions: @route(atlas, planner).map(way => directions.describe(atlas, way, @stretch, @side)),
     fits_answers: @fits(atlas, places),
   }
+}
+
+// A find that she has accepted, and the route that was last planned to it.
+pub data Confirmation { find: Find, route: Route }
+
+// Returns none if the find is out of date.
+pub fn Confirmation.of(atlas: Atlas, find: Find) -> Confirmation? {
+  Confirmation { find, route: try find.route(atlas, Planner(atlas.survey)) }
+}
+
+// It reads as one saved place that relies on no landmark or count.
+pub fn Confirmation.sheet(self, atlas: Atlas) -> Sheet {
+  Find { stretch, side, shape, .. } = @find
+  saved = Saved { places: [SavedPlace { stretch, side, shape, route: @route }], relied_on: [] }
+  Sheet { ..saved.sheet(atlas), is_confirmed: true }
 }

@@ -692,6 +692,114 @@ test "the newest 10 finds wait, even if their couriers leave" {
   })
 }
 
+fn accept(customer: TestClient, address: Str, find: Str) -> Reply {
+  customer.put("{address}/confirmation", json.object().put("find", find).finish())
+}
+
+fn is_confirmed(sheet: Reply) -> Bool { sheet.json_at("is_confirmed") == "true" }
+
+fn door_side(sheet: Reply) -> Text { sheet.text_at("places.0.directions.door_side") }
+
+fn stop_of(sheet: Reply) -> Text { sheet.json_at("places.0.directions.motorcycle_stop") }
+
+// Ann saves both lanes, and accepts Bob's find on the footpath. Returns her directions.
+fn Cast.confirm_footpath(self) -> Reply {
+  _ = save_both_lanes(@ann, @home)
+  sheet = accept(@ann, @home, found(@bob, @home, "c top 30 left"))
+  expect places_of(sheet) == "certain: c 25-35"
+  sheet
+}
+
+test "a find changes nothing until she accepts it, and is then her one place" {
+  with_server(() => {
+    Cast { mapper, ann, bob, cy, home } = school_path_cast()
+    saved = save_both_lanes(ann, home)
+    find = found(bob, home, "c top 30 left")
+    shown = ann.get(home)
+    expect finds_of(shown) == ["c 25-35"] and shown.json_at("finds.0.fits_answers") == "true"
+    for other in [bob, mapper] { expect accept(other, home, find).status() == 404 }
+
+    expect cy.get("{home}/directions").body == saved.body and not is_confirmed(saved)
+
+    accepted = accept(ann, home, find)
+    sheet = cy.get("{home}/directions")
+    expect places_of(sheet) == "certain: c 25-35" and is_confirmed(sheet)
+    expect door_side(sheet) == "left" and stop_of(sheet) == `{"junction":"top","metres_on_foot":35}`
+    expect sheet.body == accepted.body
+    expect sheet.json_at("places.0.directions") == shown.json_at("finds.0.directions")
+
+    address = ann.get(home)
+    expect address.int_at("places_left") == 1 and address.json_at("question") == "null"
+    expect address.json_at("finds") == "[]" and accept(ann, home, find).status() == 404
+    answer = json.object().put("question", shown.text_at("question.id")).put("answer", "no")
+    expect refusal_of(ann.post("{home}/answers", answer.finish())) == "409 confirmed"
+    expect bob.delete("{home}/confirmation").status() == 404
+  })
+}
+
+test "a find outranks a miscount, and withdrawing it brings back what she had saved" {
+  with_server(() => {
+    Cast { ann, bob, home, .. } = school_path_cast()
+    saved = save_after(ann, home, ["mosque", "left", "0", "right"])
+    expect places_of(saved) == "certain: a 50-200"
+    before = ann.get(home)
+    find = found(bob, home, "b top 58 right")
+    expect ann.get(home).json_at("finds.0.fits_answers") == "false"
+
+    sheet = accept(ann, home, find)
+    expect places_of(sheet) == "certain: b 53-60"
+    expect door_side(sheet) == "right" and stop_of(sheet) == "null"
+    expect refusal_of(ann.delete("{home}/answers/1")) == "409 confirmed"
+    expect ann.put("{home}/directions", "").body == sheet.body
+
+    expect ann.delete("{home}/confirmation").status() == 204
+    expect ann.get("{home}/directions").body == saved.body and not is_confirmed(saved)
+    expect ann.get(home).body == before.body and before.int_at("answers.size") == 4
+  })
+}
+
+test "she can accept a find without answering or saving, and both outlast a crash" {
+  with_server(() => {
+    Cast { ann, bob, cy, home, .. } = school_path_cast()
+    (find, path) = (found(bob, home, "a market 3 right"), "{home}/directions")
+    expect refusal_of(bob.get(path)) == "409 not_saved"
+    kill()
+    start([])
+    expect accept(ann, home, find).status() == 200
+    kill()
+    start([])
+    expect places_of(cy.get(path)) == "certain: a 0-8" and door_side(cy.get(path)) == "right"
+    expect ann.get(home).json_at("is_saved") == "true" and ann.put(path, "").status() == 200
+
+    expect ann.delete("{home}/confirmation").status() == 204
+    expect refusal_of(cy.get(path)) == "409 not_saved"
+    expect ann.get(home).json_at("is_saved") == "false"
+    expect ann.delete("{home}/confirmation").status() == 404
+  })
+}
+
+test "accepting a find clears the others, and replaces an earlier confirmation" {
+  with_server(() => {
+    cast = school_path_cast()
+    Cast { ann, bob, cy, home, .. } = cast
+    _ = cast.confirm_footpath()
+    (replaced, by_cy) = (found(bob, home, "a top 9 left"), found(cy, home, "b top 9 left"))
+    by_bob = found(bob, home, "a top 20 left")
+    expect accept(ann, home, replaced).status() == 404
+
+    // It's her answers that they're compared with, and not her confirmed place.
+    shown = ann.get(home)
+    expect finds_of(shown) == ["a 175-185", "b 4-14"]
+    expect shown.json_at("finds.0.fits_answers") == "false"
+    expect shown.json_at("finds.1.fits_answers") == "true"
+
+    expect places_of(accept(ann, home, by_cy)) == "certain: b 4-14"
+    expect accept(ann, home, by_bob).status() == 404
+    expect ann.delete("{home}/confirmation").status() == 204
+    expect places_of(cy.get("{home}/directions")) == "uncertain: b 0-60, c 0-60"
+  })
+}
+
 test "an old session needs the password to delete the account" {
   with_server(() => {
     ann = sign_up("ann")
@@ -737,6 +845,8 @@ fn set_up_customer(name: Str) -> Customer {
   _ = courier.get("{home}/directions")
   _ = found(courier, home, "school-lane cross 30 left")
   _ = say(resident, new_address(resident, name), "kiosk")
+  shop = new_address(resident, name)
+  expect accept(resident, shop, found(courier, shop, "far-lane end 9 left")).status() == 200
   for landmark in ["tank", "green"] { _ = correct(courier, landmark, name) }
 
   _ = mapper.delete("/areas/{name}/landmarks/green/corrections")

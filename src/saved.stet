@@ -79,6 +79,7 @@ pub ListedPlace is Json { writes_null = true }
 // `has_changed_turnings` says that a count that they were found by has gone stale.
 pub data Sheet is Json {
   status: Status,
+  is_confirmed: Bool,
   is_out_of_date: Bool,
   doubted_landmarks: List<Text>,
   has_moved_landmarks: Bool,
@@ -111,6 +112,7 @@ pub fn Saved.sheet(self, atlas: Atlas) -> Sheet {
   places = @places.map(place => list_place(atlas, planner, place))
   Sheet {
     status: if places.size == 1 { :certain } else { :uncertain },
+    is_confirmed: false,
     is_out_of_date: places.any(place => place.directions is none),
     doubted_landmarks: @relied_on
       .filter(id => atlas.doubts(id))

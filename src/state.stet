@@ -5,7 +5,7 @@ import server/private_rows { Private }
 import server/saved_state { Tx }
 import server/store
 import ./atlas { Atlas }
-import ./find { Find }
+import ./find { Confirmation, Find }
 import ./names { Name, Slug }
 import ./old_addresses { AddressV1 }
 import ./saved { Saved }
@@ -24,7 +24,15 @@ pub Duty is Json
 
 pub data Crew { duties: List<Duty> }
 
-pub data Address { area: Slug, label: Name, answers: List<Answer> = [], saved: Saved? = none }
+// A confirmation outranks her answers and what she saved from them, which wait as they were in case
+// she withdraws it.
+pub data Address {
+  area: Slug,
+  label: Name,
+  answers: List<Answer> = [],
+  saved: Saved? = none,
+  confirmed: Confirmation? = none,
+}
 
 pub Address is store.Row {
   version = 2
