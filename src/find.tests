@@ -1,5 +1,9 @@
+import random
+import ./courier
 import ./sample
 import ./story { Answer, Story }
+import ./town
+import ./upheaval
 
 // School-lane is 100 m long, and is drawn from cross to school.
 fn found(from: Str, metres: Int, side: Side = :left, lane: Str = "school-lane") -> Find? {
@@ -67,4 +71,45 @@ test "a find stays good if its lane only gets another name or kind" {
     `{"lanes":{"school-lane":{"from":"cross","to":"school","kind":"footpath","name":"Shule"}}}`
   listed = shown(found("cross", 30), [], narrowed)
   expect listed.fits_answers and listed.directions?.motorcycle_stop?.metres_on_foot == 35
+}
+
+test "whichever way either courier comes, the next finds the door or is told that he can't" (
+  seed: u64,
+) {
+  var rng = random.new(seed), streets = town.random_town(edit rng)
+  for _ in 0..3 {
+    journey = streets.random_journey(edit rng)
+    (way, home) = (journey.last_way(), journey.home)
+
+    // The door is between two metre marks, and he gives one that isn't an end of the street.
+    mark = if home.metres == 0 { 1 } else { home.metres }
+    if mark == way.street.length() { continue }
+    side = Side.from_name(way.side_of(home.metres, home.stands_to)) else panic("that's a side")
+    report = Report { lane: home.street, from: way.start().id(), metres: way.along(mark), side }
+    atlas = Atlas(streets.survey(), streets.couriers_misled())
+    find = Find.of(atlas.survey, report) else panic("a true report was refused")
+    confirmed = Confirmation.of(atlas, find) else panic("a new find is out of date")
+    offered = list(atlas, [Waiting { id: "f", courier: "cy", find }], [])[0]
+    expect confirmed.sheet(atlas).places.map(it => (it.stretch, it.directions))
+      == [(offered.stretch, offered.directions)]
+
+    for _ in 0..8 {
+      today = Atlas(streets.survey(), streets.couriers_misled())
+      is_intact = streets.street(home.street)?.points == way.street.points
+      again = Confirmation.of(today, find)
+      expect (again is not none) == is_intact
+      for sheet in [confirmed.sheet(today), (again else confirmed).sheet(today)] {
+        expect sheet.is_out_of_date == not is_intact
+        expect (sheet.places[0].directions is not none) == is_intact
+        given = sheet.places[0].directions else continue
+        expect given.door_side is not none and given.door_within_metres <= 10
+        courier.deliver(streets, given, home)
+      }
+
+      for _ in 0..3 {
+        upheaval.change_street(edit streets, edit rng)
+        upheaval.change_landmark(edit streets, edit rng)
+      }
+    }
+  }
 }

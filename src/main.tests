@@ -800,6 +800,96 @@ test "accepting a find clears the others, and replaces an earlier confirmation" 
   })
 }
 
+// Whether the landmarks or the counts that a sheet relies on have been doubted or have changed.
+fn warnings_of(sheet: Reply) -> Text {
+  fields = ["doubted_landmarks", "has_moved_landmarks", "has_changed_turnings"]
+  fields.map(field => sheet.json_at(field)).join(" ")
+}
+
+fn is_out_of_date(sheet: Reply) -> Bool { sheet.json_at("is_out_of_date") == "true" }
+
+test "a confirmed place relies on no landmark or count, but what she had saved still does" {
+  with_server(() => {
+    cast = school_path_cast()
+    Cast { mapper, ann, bob, cy, home } = cast
+    expect cast.confirm_footpath().contains("Mosque")
+    for courier in [bob, cy] { _ = correct(courier, "mosque") }
+
+    redraw(
+      mapper,
+      `{"landmarks":{"mosque":{"name":"Makina Mosque","lane":"a","metres":60,"side":"left"}}}`,
+    )
+    redraw(
+      mapper,
+      `{"junctions":{"up":{"at":{"east":100,"north":260}}},"lanes":{"n":{"from":"top","to":"up","kind":"lane"}}}`,
+    )
+    sheet = ann.get("{home}/directions")
+    expect places_of(sheet) == "certain: c 25-35" and warnings_of(sheet) == "[] false false"
+    expect not is_out_of_date(sheet) and not sheet.contains("osque")
+    expect ann.get(home).int_at("places_left") == 1 and ann.get(home).json_at("question") == "null"
+
+    expect ann.delete("{home}/confirmation").status() == 204
+    earlier = ann.get("{home}/directions")
+    expect places_of(earlier) == "uncertain: b 0-60, c 0-60"
+    expect warnings_of(earlier) == `["Makina Mosque"] true true`
+  })
+}
+
+const moved_school = `{"junctions":{"school":{"at":{"east":161,"north":200}}}}`
+
+test "while its lane is redrawn, a find has no directions, and can't be accepted or saved" {
+  with_server(() => {
+    cast = school_path_cast()
+    Cast { mapper, ann, bob, cy, home } = cast
+    (confirmed, path) = (cast.confirm_footpath(), "{home}/directions")
+    early = found(cy, home, "c top 31 left")
+    redraw(mapper, each(moved_school, `{"lanes":{"c":null}}`))
+    stale = cy.get(path)
+    expect is_confirmed(stale) and is_out_of_date(stale) and places_of(stale) == "certain: c 25-35"
+    expect stale.json_at("places.0.directions") == "null"
+    expect refusal_of(ann.put(path, "")) == "409 out_of_date"
+    expect refusal_of(accept(ann, home, early)) == "409 out_of_date"
+    expect ann.get(home).json_at("finds.0.directions") == "null"
+    expect ann.get(home).json_at("finds.0.fits_answers") == "false"
+
+    redraw(mapper, sample.school_path_json)
+    expect cy.get(path).body == confirmed.body
+
+    redraw(mapper, moved_school)
+    sheet = accept(ann, home, found(bob, home, "c top 32 left"))
+    expect places_of(sheet) == "certain: c 27-37" and not is_out_of_date(sheet)
+  })
+}
+
+const lane_to_school = `{"lanes":{"d":{"from":"e","to":"school","kind":"lane"}}}`
+const stop_at_school = `{"junction":"school","metres_on_foot":10}`
+
+test "the route to a find may enter its lane by the other end, with the door on the other side" {
+  with_server(() => {
+    Cast { mapper, ann, bob, home, .. } = school_path_cast()
+    redraw(mapper, lane_to_school)
+    sheet = accept(ann, home, found(bob, home, "c top 55 left"))
+    expect places_of(sheet) == "certain: c 50-60"
+    expect stop_of(sheet) == stop_at_school and door_side(sheet) == "right"
+  })
+}
+
+test "a confirmed route is kept until she saves again, which leaves her waiting finds alone" {
+  with_server(() => {
+    Cast { mapper, ann, bob, home, .. } = school_path_cast()
+    path = "{home}/directions"
+    by_top = stop_of(accept(ann, home, found(bob, home, "c top 55 left")))
+    _ = found(bob, home, "b top 30 left")
+    redraw(mapper, lane_to_school)
+    expect stop_of(bob.get(path)) == by_top and by_top == `{"junction":"top","metres_on_foot":60}`
+    expect stop_of(ann.put(path, "")) == stop_at_school and stop_of(bob.get(path)) == stop_at_school
+    expect finds_of(ann.get(home)) == ["b 25-35"]
+
+    redraw(mapper, `{"lanes":{"d":null}}`)
+    expect stop_of(bob.get(path)) == by_top and door_side(bob.get(path)) == "left"
+  })
+}
+
 test "an old session needs the password to delete the account" {
   with_server(() => {
     ann = sign_up("ann")
