@@ -890,6 +890,81 @@ test "a confirmed route is kept until she saves again, which leaves her waiting 
   })
 }
 
+test "a find that's accepted, rejected and replaced at once is her place only if she's told so" {
+  with_server(() => {
+    Cast { ann, bob, home, .. } = school_path_cast()
+    find = found(bob, home, "c top 30 left")
+    statuses = simulate(only: [], () => tasks.map_index(3, at => match at {
+      0 => accept(ann, home, find).status()
+      1 => ann.delete("{home}/finds/{find}").status()
+      else => report(bob, home, "b top 30 left").status()
+    }))
+
+    // Whichever came first took the find, so Bob's new one was never cleared.
+    expect statuses is [200, 404, 201] | [404, 204, 201] | [404, 404, 201]
+    expect finds_of(ann.get(home)) == ["b 25-35"]
+    sheet = ann.get("{home}/directions")
+    expect if statuses[0] == 200 {
+      places_of(sheet) == "certain: c 25-35"
+    } else {
+      sheet.status() == 409
+    }
+  })
+}
+
+test "reports that cross with her answer are all kept, and so is the answer" {
+  with_server(() => {
+    Cast { ann, bob, cy, home, .. } = school_path_cast()
+    statuses = simulate(only: [], () => tasks.map_index(3, at => match at {
+      0 => ann.post("{home}/answers", `{"question":"1-landmark","answer":"mosque"}`).status()
+      1 => report(bob, home, "b top 30 left").status()
+      else => report(cy, home, "c top 30 left").status()
+    }))
+
+    expect statuses == [200, 201, 201] and ann.get(home).int_at("answers.size") == 1
+    expect finds_of(ann.get(home)).sorted() == ["b 25-35", "c 25-35"]
+  })
+}
+
+test "a save that crosses with a withdrawal never brings the confirmation back" {
+  with_server(() => {
+    cast = school_path_cast()
+    Cast { ann, home, .. } = cast
+    _ = cast.confirm_footpath()
+    statuses = simulate(only: [], () => tasks.map_index(2, at => match at {
+      0 => ann.put("{home}/directions", "").status()
+      else => ann.delete("{home}/confirmation").status()
+    }))
+
+    expect statuses[1] == 204
+    expect places_of(ann.get("{home}/directions")) == "uncertain: b 0-60, c 0-60"
+  })
+}
+
+test "a retried acceptance gets its first reply, and clears no later find" {
+  with_server(() => {
+    Cast { ann, bob, home, .. } = school_path_cast()
+    (retrier, find) = (ann.with_header("idempotency-key", "k"), found(bob, home, "c top 30 left"))
+    first = accept(retrier, home, find)
+    _ = found(bob, home, "b top 30 left")
+    expect first.status() == 200 and accept(retrier, home, find).body == first.body
+    expect finds_of(ann.get(home)) == ["b 25-35"]
+  })
+}
+
+test "whatever fails, an acknowledged find is waiting or confirmed, and never both" {
+  with_server(() => {
+    Cast { ann, bob, cy, home, .. } = school_path_cast()
+    find = found(bob, home, "c top 30 left")
+    (accepted, reported) =
+      simulate(() => (accept(ann, home, find), report(cy, home, "b top 30 left")))
+    (sheet, waiting) = (ann.get("{home}/directions"), finds_of(ann.get(home)))
+    expect (sheet.status() == 200) != waiting.has("c 25-35")
+    if accepted.end is :status(200) { expect places_of(sheet) == "certain: c 25-35" }
+    if reported.end is :status(201) { expect waiting.has("b 25-35") }
+  })
+}
+
 test "an old session needs the password to delete the account" {
   with_server(() => {
     ann = sign_up("ann")
@@ -997,6 +1072,9 @@ test "nobody else can tell what Ann answered, not even the area's courier" {
     about_kiosk = Question.side("kiosk").id(Atlas(sample.survey()), 1)
     body = json.object().put("question", about_kiosk).put("answer", "right").finish()
     _ = cy.post("{home}/answers", body)
+
+    // This door fits her answer in just one of the worlds.
+    _ = found(cy, home, "far-lane end 9 left")
     expect cy.get("{home}/directions").status() == 200
   })
 }
@@ -1020,5 +1098,26 @@ test "only the area's couriers can tell which address Ann has saved directions f
     }
 
     expect far.get("{home}/directions").status() == 404
+  })
+}
+
+test "nobody else can tell which finds are waiting, not even their couriers" {
+  set_time_limit(5m)
+  two_worlds.run(with_server, worlds => {
+    Cast { ann, bob, cy, home, .. } = school_path_cast()
+    (by_bob, by_cy) = (found(bob, home, "c top 30 left"), found(cy, home, "b top 30 left"))
+    _ = worlds.secretly_either(
+      owner: ann,
+      outsiders: [bob, cy],
+      () => ann.delete("{home}/finds/{by_bob}"),
+      () => ann.delete("{home}/finds/{by_cy}"),
+    )
+    for courier in [bob, cy] {
+      _ = accept(courier, home, by_bob)
+      _ = courier.post("{home}/answers", `{"question":"1-landmark","answer":"mosque"}`)
+      _ = courier.delete("{home}/answers/1")
+    }
+
+    _ = found(bob, home, "c top 40 left")
   })
 }
