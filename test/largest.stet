@@ -5,8 +5,6 @@ import json
 import settings
 import web
 
-const admin = `{"name":"root","password":"a long password"}`
-
 // Starts the server, and waits until it says that it's ready.
 fn start() -> exec.Child {
   program = settings.program("PROGRAM") else panic("PROGRAM isn't set")
@@ -87,7 +85,7 @@ fn answer(api: web.Client, id: Str, question: Str, said: Str) -> json.Doc {
 
 // In a 32 by 32 grid of winding lanes with 2,000 kiosks, vague answers keep every search at its
 // widest.
-fn longest_interview(api: web.Client) {
+fn longest_interview(api: web.Client, couriers: [web.Client]) {
   var draft = Draft {}
   for at in 0..1_024 {
     (east, north) = (at % 32 * 100, at / 32 * 100)
@@ -117,6 +115,7 @@ fn longest_interview(api: web.Client) {
   }
 
   if reply.at("answers").items().count() < 200 { panic("the interview ended early") }
+  report_finds(api, couriers, "grid", id, "l1983", "j1023")
   _ = send(api, "DELETE", "/addresses/{id}/answers/200")
 
   // A new path in the middle of the grid makes every count stale.
@@ -125,6 +124,28 @@ fn longest_interview(api: web.Client) {
   question = send(api, "GET", "/addresses/{id}").at("question").at("id").text()
   if not question.starts_with("200-turnings") { panic("she wasn't asked to count again") }
   _ = answer(api, id, question, "20")
+  decide_finds(api, id)
+}
+
+// Ten couriers each report a find, so that the most that can wait do.
+fn report_finds(api: web.Client, couriers: [web.Client], area: Str, id: Str, lane: Str, from: Str) {
+  for at, courier in couriers {
+    _ = send(api, "PUT", "/areas/{area}/crew/courier{at}", `{"duties":["courier"]}`)
+    spot =
+      json.object().put("lane", lane).put("from", from).put("metres", at + 1).put("side", "left")
+    _ = send(courier, "POST", "/addresses/{id}/finds", spot.finish())
+  }
+}
+
+// Rejects one find and accepts another, saves again, and withdraws.
+fn decide_finds(api: web.Client, id: Str) {
+  finds = send(api, "GET", "/addresses/{id}").at("finds").items().map(it => it.at("id").text())
+  if finds.size != 10 { panic("the finds aren't all waiting") }
+  _ = send(api, "DELETE", "/addresses/{id}/finds/{finds[0]}")
+  _ = send(api, "PUT", "/addresses/{id}/confirmation", json.object().put("find", finds[1]).finish())
+  sheet = send(api, "PUT", "/addresses/{id}/directions")
+  if not sheet.at("is_confirmed").bool() { panic("the find wasn't accepted") }
+  _ = send(api, "DELETE", "/addresses/{id}/confirmation")
 }
 
 // Fifty places at the end of a chain of 1,999 lanes, with the other landmarks crowded on the way.
@@ -160,17 +181,28 @@ fn oversized_edit(api: web.Client) {
   }
 }
 
+// Signs in by POST /login or POST /join.
+fn enter(url: Url, path: Url, name: Str) -> web.Client {
+  var api = web.Client { site: web.site(url) }
+  body = json.object().put("name", name).put("password", "a long password").finish()
+  api.auth = web.bearer_from_secret(send(api, "POST", path, body).at("token").text(), url)
+  api
+}
+
 fn main() {
   url = settings.url("URL") else panic("URL isn't set")
-  var api = web.Client { site: web.site(url) }, server = start()
-  api.auth = web.bearer_from_secret(send(api, "POST", "/login", admin).at("token").text(), url)
-  longest_interview(api)
+  var server = start()
+  api = enter(url, "/login", "root")
+  couriers = List.filled_by(10, at => enter(url, "/join", "courier{at}"))
+  longest_interview(api, couriers)
   oversized_edit(api)
   id = longest_directions(api)
+  report_finds(api, couriers, "chain", id, "l1998", "j1999")
 
-  // The directions are really on the disk.
+  // The finds and the directions are really on the disk.
   _ = exec.stop(server, :kill, 0s)
   server = start()
+  decide_finds(api, id)
   sheet = send(api, "GET", "/addresses/{id}/directions")
   steps = sheet.at("places").item(49).at("directions").at("steps").items().count()
   if sheet.at("status").text() != "uncertain" or steps != 1_999 {
