@@ -1,10 +1,11 @@
 // Who may do what. Handlers don't test the caller themselves.
 import error
 import server/http { SignedIn }
-import server/private_rows
+import server/private_rows { Private }
 import server/saved_state { Tx }
+import server/store
 import server/verbs
-import ./find { Confirmation, Waiting }
+import ./find { Confirmation, Find, Waiting }
 import ./names { Slug }
 import ./saved { Saved }
 import ./state { Address, Duty, State, database }
@@ -60,14 +61,23 @@ pub fn finds_to_read(state: State, caller: SignedIn<Text>, id: Str) -> List<Wait
     fail error.not_found()
   }
 
-  var finds = List<Waiting>()
-  for ((_, find_id, courier), stored) in state.finds.all().under(id).reversed().to_list() {
-    find = stored.read(private_rows.read_as(caller.id))
-      else panic("a find belongs to its address's owner")
-    finds.push(Waiting { id: find_id, courier, find })
+  own_finds(state.finds, caller.id, id)
+}
+
+// This is given just the one table, so that src/privacy.stet can tell that it reads no address.
+fn own_finds(
+  finds: store.Table<(Text, Text, Text), Private<Find>>,
+  member: Str,
+  address: Str,
+) -> List<Waiting> {
+  var waiting = List<Waiting>()
+  for ((_, id, courier), stored) in finds.all().under(address).reversed().to_list() {
+    find =
+      stored.read(private_rows.read_as(member)) else panic("a find belongs to its address's owner")
+    waiting.push(Waiting { id, courier, find })
   }
 
-  finds
+  waiting
 }
 
 // The part of an address that a courier may see.

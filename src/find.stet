@@ -19,8 +19,39 @@ pub data Report is Json { lane: Text, from: Text, metres: Int, side: Side }
 // was drawn then. If that changes, the spot may be somewhere else.
 pub data Find { stretch: Stretch, metres: Int, side: Side, shape: List<Point> }
 
+spec fn Find.is_current(self, survey: Survey) -> Bool { survey.draws(@stretch.lane, @shape) }
+
+// The directions can be followed to its lane, and have the door on its side for whoever follows
+// them.
+spec fn Find.is_reached_by(self, survey: Survey, given: Directions) -> Bool {
+  given.can_be_followed(survey, @stretch.lane) and given.faces_rightly(survey, @side)
+}
+
 // Returns none if the report isn't of a spot on this map.
 pub fn Find.of(survey: Survey, report: Report) -> Find? {
+  claim (result is not none)
+    == (survey.lanes.get(report.lane) is some(lane)
+      and (report.from == lane.from or report.from == lane.to)
+      and 0 < report.metres < survey.length(report.lane))
+
+  // The spot and the side are the courier's, whichever end he came from.
+  claim if result is some(find) {
+    is_forward = survey.lanes.get(report.lane)?.from == report.from
+    find.stretch.lane == report.lane
+      and find.is_current(survey)
+      and (find.side == report.side) == is_forward
+      and report.metres
+        == if is_forward { find.metres } else { survey.length(report.lane) - find.metres }
+  }
+
+  // The place has all of the lane that's within 5 m of the spot, and nothing else.
+  claim if result is some(find) {
+    every mark: Int {
+      (find.stretch.from_metres <= mark <= find.stretch.to_metres)
+        == (0 <= mark <= survey.length(report.lane) and -5 <= mark - find.metres <= 5)
+    }
+  }
+
   id = try Slug.of(report.lane)
   lane = try survey.lanes.get(id)
   length = survey.length(id)
@@ -66,6 +97,15 @@ pub ListedFind is Json { writes_null = true }
 
 // What she's shown. `places` has those that her answers leave today.
 pub fn list(atlas: Atlas, finds: [Waiting], places: [Place]) -> List<ListedFind> {
+  claim result.size == finds.size and every at, waiting in finds {
+    result[at].id == waiting.id
+      and result[at].stretch == waiting.find.stretch
+      and (result[at].directions is not none) == waiting.find.is_current(atlas.survey)
+      and if result[at].directions is some(given) {
+        waiting.find.is_reached_by(atlas.survey, given)
+      }
+  }
+
   // Most addresses have none, and making a planner searches the whole map.
   if finds.is_empty() { return [] }
   planner = Planner(atlas.survey)
@@ -86,11 +126,27 @@ pub data Confirmation { find: Find, route: Route }
 
 // Returns none if the find is out of date.
 pub fn Confirmation.of(atlas: Atlas, find: Find) -> Confirmation? {
+  claim (result is not none) == find.is_current(atlas.survey)
+  claim if result is some(confirmed) { confirmed.find == find }
+
   Confirmation { find, route: try find.route(atlas, Planner(atlas.survey)) }
 }
 
 // It reads as one saved place that relies on no landmark or count.
 pub fn Confirmation.sheet(self, atlas: Atlas) -> Sheet {
+  claim result.status is :certain and result.is_confirmed
+  claim result.places.size == 1 and result.places[0].stretch == @find.stretch
+  claim result.doubted_landmarks.is_empty()
+    and not result.has_moved_landmarks
+    and not result.has_changed_turnings
+
+  // This holds whatever has happened to the map since the door was found.
+  claim result.is_out_of_date == not @find.is_current(atlas.survey)
+  claim match result.places[0].directions {
+    some(given) => not result.is_out_of_date and @find.is_reached_by(atlas.survey, given)
+    none => result.is_out_of_date
+  }
+
   Find { stretch, side, shape, .. } = @find
   saved = Saved { places: [SavedPlace { stretch, side, shape, route: @route }], relied_on: [] }
   Sheet { ..saved.sheet(atlas), is_confirmed: true }

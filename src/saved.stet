@@ -16,13 +16,7 @@ pub const max_places = 50
 // `shape` is the lane as it was drawn then. If that changes, the stretch may be somewhere else.
 pub data SavedPlace { stretch: Stretch, side: Side?, shape: List<Point>, route: Route }
 
-// Its lane is still on the map, with the same ends and bends.
-spec fn SavedPlace.is_current(self, survey: Survey) -> Bool {
-  survey.lanes.get(@stretch.lane) is some(lane)
-    and survey.junctions.get(lane.from) is some(from)
-    and survey.junctions.get(lane.to) is some(to)
-    and @shape == [from.at] + lane.bends + [to.at]
-}
+spec fn SavedPlace.is_current(self, survey: Survey) -> Bool { survey.draws(@stretch.lane, @shape) }
 
 // `sitings` has where each landmark in `relied_on` was drawn then, and `counted_on` the ways that
 // her counts were for. Early releases didn't keep those.
@@ -89,7 +83,7 @@ pub data Sheet is Json {
 
 // What a courier is given.
 pub fn Saved.sheet(self, atlas: Atlas) -> Sheet {
-  claim (result.status is :certain) == (@places.size == 1)
+  claim (result.status is :certain) == (@places.size == 1) and not result.is_confirmed
   claim result.places.size == @places.size
     and every at, place in @places { result.places[at].stretch == place.stretch }
 

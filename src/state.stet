@@ -109,13 +109,12 @@ pub fn State.address_ids(self, owner: Str) -> List<Text> {
 pub fn State.add_find(edit self, address: Str, id: Str, courier: Str, take find: Find) {
   owner = @addresses.get(address)?.owner else panic("a find is only taken for an address")
   waiting = @finds.keys_in(:under(address))
+  @finds.insert((address, id, courier), Private(owner, find))
   if waiting.first_where(((_, _, by)) => by == courier) is some(own) {
     @finds.remove(own)
   } else if waiting.size >= max_finds {
     @finds.remove(waiting[0])
   }
-
-  @finds.insert((address, id, courier), Private(owner, find))
 }
 
 pub fn State.clear_finds(edit self, address: Str) { _ = @finds.remove_range(:under(address)) }

@@ -98,8 +98,17 @@ pub fn Survey.shape(self, lane_id: Str) -> List<Point> {
   points
 }
 
-// Whether the lane is on the map, and has just these points.
+// The lane is on the map, with these ends and bends.
+pub spec fn Survey.draws(self, lane_id: Str, shape: [Point]) -> Bool {
+  @lanes.get(lane_id) is some(lane)
+    and @junctions.get(lane.from) is some(from)
+    and @junctions.get(lane.to) is some(to)
+    and shape == [from.at] + lane.bends + [to.at]
+}
+
 pub fn Survey.has_shape(self, lane_id: Str, shape: List<Point>) -> Bool {
+  claim result == @draws(lane_id, shape)
+
   @lanes.has(lane_id) and @shape(lane_id) == shape
 }
 
