@@ -57,10 +57,7 @@ fn own_address(state: State, member: Str, id: Str) -> Address {
 pub fn finds_to_read(state: State, caller: SignedIn<Text>, id: Str) -> List<Waiting> {
   claim if succeeds { state.addresses.row(id)?.owner == caller.id }
 
-  if state.addresses.read(id, stored => stored.owner == caller.id) != true {
-    fail error.not_found()
-  }
-
+  if state.addresses.get(id)?.owner != caller.id { fail error.not_found() }
   own_finds(state.finds, caller.id, id)
 }
 
