@@ -1,7 +1,9 @@
 # Notes
 
 ## Open questions
-None.
+- Does rule 12 cover her interview too? It's taken to mean the places that she saved or confirmed. Her
+  answers are still read on today's map, so a nudge that makes a fork sharper can change `places_left`,
+  `fits_answers` and what she'd save next.
 
 ## What must always hold
 1. If I answer truthfully and the map is right, my door is never ruled out. While I still come home the
@@ -21,6 +23,9 @@ None.
 9. Confirmed directions lead to the spot and the side where my door was found, whichever way either
    courier travels.
 10. Nothing that a courier is told on reporting a find depends on my answers.
+11. If a point of my lane has moved more than 10 m, however gradually, my place is out of date.
+12. A nudge adds no place to my address and drops none, and doesn't change whether it's certain or
+    confirmed.
 
 ## Other rules
 - A place that her answers leave is a stretch of one lane, between one landmark or junction and the
@@ -53,8 +58,21 @@ None.
   may follow one.
 - She may save at any point. Later answers and new landmarks change no saved place until she saves again.
 - More than 50 places can't be saved, so a list is never cut short.
-- A place that she saved from her answers has no directions while its lane is redrawn, and the address
-  says `is_out_of_date`, until she saves again.
+- A lane is nudged if it has the same `from` and `to` and as many bends, and each end and bend is at most
+  10 m from where it was, in a straight line. That's measured from when she last saved the place from her
+  answers, or when the find was reported. Accepting a find or saving a confirmed address doesn't restart it.
+- A saved place, a find or a confirmed place is out of date while its lane is removed, or has other points
+  than it had then and isn't just nudged. A new name or kind doesn't count. It's good again once the lane
+  is back within those limits. Meanwhile it's listed with the stretch that it had at first, and no directions.
+- On a nudged lane, a saved place keeps its distances from the lane's `from`, as landmarks do. One that
+  reached the lane's `to` still does. A find keeps its distance from the end that its courier measured from.
+- A nudge that shortens a lane cuts a place off at its end, and the place is out of date if nothing is left.
+  A find's spot that's then past the end is compared with her answers as if it were at the end.
+- Earlier releases didn't keep a place's `from` and `to`. Such a place is kept through a nudge if each end
+  is nearer to where it was than any other junction is, and the lane hasn't been removed or given other
+  ends since the upgrade.
+- Nor did they keep the end that a find was measured from. Its place stays as far from the lane's `from`,
+  and is made just long enough to include the spot as measured from either end.
 - A courier may report a find anywhere on the area's map, whatever she has answered, saved or confirmed.
   Its place is its lane from 5 m before the spot to 5 m after, cut off at the lane's ends.
 - A courier's later find replaces their waiting one, under a new id. The newest 10 wait, even if their
@@ -67,9 +85,7 @@ None.
 - A confirmed address is `certain` and saved, with one place, no question and no warning about landmarks
   or turnings. Her `answers` and `set_aside` are still shown, but any answer or taking back is refused.
   Saving only plans a new route.
-- A find or a confirmed place is out of date while its lane is removed, or has other points than when it
-  was reported, or has them in the other order. It's good again if the lane is put back. A new name or
-  kind doesn't count. Meanwhile it has no directions, fits no answers, and can't be accepted or saved.
+- A find or a confirmed place that's out of date fits no answers, and can't be accepted or saved.
 - The "nearest" main road is the one with the route of least effort to the middle of the place. A metre
   ridden counts 1, a metre on foot 5, and the main road that it starts on nothing. Everything from the
   first footpath on is on foot. Of two routes with equal effort, the one with less walking is taken.
