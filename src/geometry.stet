@@ -14,11 +14,14 @@ pub fn Point.towards(self, other: Point) -> Heading {
   Heading { east: other.east - @east, north: other.north - @north }
 }
 
-// Rounded down to a whole metre.
-pub fn Point.metres_to(self, other: Point) -> Int {
+// The square of the distance, which needs no rounding.
+pub fn Point.squared_metres_to(self, other: Point) -> Int {
   heading = @towards(other)
-  heading.ahead(heading).isqrt()
+  heading.ahead(heading)
 }
+
+// Rounded down to a whole metre.
+pub fn Point.metres_to(self, other: Point) -> Int { @squared_metres_to(other).isqrt() }
 
 pub fn Heading.reversed(self) -> Heading { Heading { east: -@east, north: -@north } }
 

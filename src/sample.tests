@@ -65,6 +65,13 @@ pub fn drawn(edits: [Str]) -> Survey {
 
 pub fn survey() -> Survey { survey_with(`{}`) }
 
+pub fn point(east: Int, north: Int) -> Text { "\{\"east\":{east},\"north\":{north}}" }
+
+// The edit that puts a junction here.
+pub fn move(junction: Str, east: Int, north: Int) -> Text {
+  "\{\"junctions\":\{\"{junction}\":\{\"at\":{point(east, north)}}}}"
+}
+
 // The answer of a customer who gives this name on the sample's map.
 pub fn passes(name: Name) -> Answer { :passes(Named.of(Atlas(survey()), name)) }
 
