@@ -23,6 +23,14 @@ pub fn Point.squared_metres_to(self, other: Point) -> Int {
 // Rounded down to a whole metre.
 pub fn Point.metres_to(self, other: Point) -> Int { @squared_metres_to(other).isqrt() }
 
+// The length of a line through these points. Each straight part is rounded down.
+pub fn length_of(points: [Point]) -> Int {
+  var metres = 0
+  for at in 1..points.size { metres += points[at - 1].metres_to(points[at]) }
+
+  metres
+}
+
 pub fn Heading.reversed(self) -> Heading { Heading { east: -@east, north: -@north } }
 
 // How far `other` goes ahead of this heading, and how far to its left, both on the same scale.

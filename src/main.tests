@@ -890,6 +890,41 @@ test "a confirmed route is kept until she saves again, which leaves her waiting 
   })
 }
 
+fn move(mapper: TestClient, junction: Str, east: Int, north: Int) {
+  redraw(mapper, sample.move(junction, east, north))
+}
+
+// Whether each of a sheet's places has directions.
+fn has_directions(sheet: Reply) -> List<Bool> {
+  List.filled_by(
+    sheet.int_at("places.size"),
+    at => sheet.json_at("places.{at}.directions") != "null",
+  )
+}
+
+test "saved places keep their directions through a nudge, measured from when she last saved" {
+  with_server(() => {
+    Cast { mapper, ann, bob, home, .. } = school_path_cast()
+    _ = save_both_lanes(ann, home)
+    path = "{home}/directions"
+    move(mapper, "school", 160, 201)
+    nudged = bob.get(path)
+    expect places_of(nudged) == "uncertain: b 0-60, c 0-60"
+      and has_directions(nudged) == [true, true]
+    expect not is_out_of_date(nudged) and warnings_of(nudged) == "[] false false"
+
+    move(mapper, "school", 160, 211)
+    moved = bob.get(path)
+    expect places_of(moved) == "uncertain: b 0-60, c 0-60"
+      and has_directions(moved) == [true, false]
+    expect is_out_of_date(moved)
+
+    _ = ann.put(path, "")
+    move(mapper, "school", 159, 216)
+    expect has_directions(bob.get(path)) == [true, true] and not is_out_of_date(bob.get(path))
+  })
+}
+
 test "a find that's accepted, rejected and replaced at once is her place only if she's told so" {
   with_server(() => {
     Cast { ann, bob, home, .. } = school_path_cast()

@@ -12,8 +12,43 @@ pub fn Ends.of(survey: Survey, lane_id: Str) -> Ends {
   Ends { from: lane.from, to: lane.to }
 }
 
+spec fn is_within_10_metres(then: Point, now: Point) -> Bool {
+  (across, up) = (now.east - then.east, now.north - then.north)
+  across * across + up * up <= 100
+}
+
+// The lane is on the map with as many bends, and no end or bend is over 10 m from where it was.
+pub spec fn stays_near(survey: Survey, lane_id: Str, shape: [Point]) -> Bool {
+  survey.lanes.get(lane_id) is some(lane)
+    and survey.junctions.get(lane.from) is some(from)
+    and survey.junctions.get(lane.to) is some(to)
+    and shape.size == lane.bends.size + 2
+    and is_within_10_metres(shape[0], from.at)
+    and is_within_10_metres(shape[shape.size - 1], to.at)
+    and every at, bend in lane.bends { is_within_10_metres(shape[at + 1], bend) }
+}
+
+spec fn has_ends(survey: Survey, lane_id: Str, ends: Ends?) -> Bool {
+  survey.lanes.get(lane_id) is some(lane)
+    and ends is some(kept)
+    and lane.from == kept.from
+    and lane.to == kept.to
+}
+
+pub spec fn is_unmoved_or_nudged(
+  survey: Survey,
+  lane_id: Str,
+  shape: [Point],
+  ends: Ends?,
+) -> Bool {
+  survey.draws(lane_id, shape)
+    or (stays_near(survey, lane_id, shape) and has_ends(survey, lane_id, ends))
+}
+
 // Whether a lane that had this shape and these ends is still drawn so, or has only been nudged.
 pub fn is_same_lane(survey: Survey, lane_id: Str, shape: List<Point>, ends: Ends?) -> Bool {
+  claim result == is_unmoved_or_nudged(survey, lane_id, shape, ends)
+
   if not survey.lanes.has(lane_id) { return false }
   today = survey.shape(lane_id)
   if today == shape { return true }

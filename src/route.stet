@@ -158,6 +158,16 @@ pub fn Planner.route_to(self, atlas: Atlas, stretch: Stretch) -> Route {
   route
 }
 
+// A saved route is kept for as long as it can be followed.
+pub fn Planner.keep_or_replan(self, atlas: Atlas, saved: Route, stretch: Stretch) -> Route {
+  claim result.leads_to(atlas.survey, stretch.lane) and result.stops_rightly(atlas.survey)
+  claim if saved.leads_to(atlas.survey, stretch.lane) and saved.stops_rightly(atlas.survey) {
+    result == saved
+  }
+
+  if saved.is_sound(atlas.survey, stretch.lane) { saved } else { @route_to(atlas, stretch) }
+}
+
 // A way to enter the door's lane. Its cost is to the middle of the stretch and in half metres,
 // since rounding could make it a tie to go to the lane's far end and turn back.
 data Ending { leg: Leg, is_on_foot: Bool, cost: Cost }

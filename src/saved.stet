@@ -2,9 +2,10 @@
 import json { Json }
 import ./atlas { Atlas }
 import ./directions { Directions }
-import ./geometry { Point, Side }
+import ./geometry { Point, Side, length_of }
 import ./names { Slug }
 import ./network { Stretch }
+import ./nudge { Ends }
 import ./route { Planner, Route }
 import ./story { Findings, Place }
 import ./survey { Siting, Survey }
@@ -13,10 +14,36 @@ import ./ways { Ways }
 // No place is ever left out, so an address that has more than this isn't saved.
 pub const max_places = 50
 
-// `shape` is the lane as it was drawn then. If that changes, the stretch may be somewhere else.
-pub data SavedPlace { stretch: Stretch, side: Side?, shape: List<Point>, route: Route }
+// `stretch`, `shape` and `ends` are for the lane as it was drawn then. Earlier releases didn't keep
+// its ends.
+pub data SavedPlace {
+  stretch: Stretch,
+  side: Side?,
+  shape: List<Point>,
+  route: Route,
+  ends: Ends? = none,
+}
 
-spec fn SavedPlace.is_current(self, survey: Survey) -> Bool { survey.draws(@stretch.lane, @shape) }
+// Its lane has at most been nudged, and still reaches it.
+spec fn SavedPlace.is_current(self, survey: Survey) -> Bool {
+  nudge.is_unmoved_or_nudged(survey, @stretch.lane, @shape, @ends)
+    and @stretch.from_metres < survey.length(@stretch.lane)
+}
+
+// A stretch ends at a landmark or a junction. A nudge leaves a landmark as far from the lane's
+// `from` as it was, but the lane's `to` may come nearer or go further. Returns none if it's out of
+// date.
+fn SavedPlace.stretch_today(self, survey: Survey) -> Stretch? {
+  if not nudge.is_same_lane(survey, @stretch.lane, @shape, @ends) { return none }
+  length = survey.length(@stretch.lane)
+  if @stretch.from_metres >= length { return none }
+
+  reached_end = @stretch.to_metres == length_of(@shape)
+  Stretch {
+    ..@stretch,
+    to_metres: if reached_end { length } else { min(@stretch.to_metres, length) },
+  }
+}
 
 // `sitings` has where each landmark in `relied_on` was drawn then, and `counted_on` the ways that
 // her counts were for. Early releases didn't keep those.
@@ -59,12 +86,13 @@ fn save_place(atlas: Atlas, planner: Planner, place: Place) -> SavedPlace {
     side: place.side,
     shape: atlas.survey.shape(stretch.lane),
     route: planner.route_to(atlas, stretch),
+    ends: Ends.of(atlas.survey, stretch.lane),
   }
 }
 
 pub type Status = certain | uncertain
 
-// A place has no directions if its lane has been redrawn or removed.
+// A place that's out of date has no directions, and keeps the stretch that it was saved with.
 pub data ListedPlace { stretch: Stretch, directions: Directions? }
 pub ListedPlace is Json { writes_null = true }
 
@@ -84,8 +112,9 @@ pub data Sheet is Json {
 // What a courier is given.
 pub fn Saved.sheet(self, atlas: Atlas) -> Sheet {
   claim (result.status is :certain) == (@places.size == 1) and not result.is_confirmed
-  claim result.places.size == @places.size
-    and every at, place in @places { result.places[at].stretch == place.stretch }
+  claim result.places.size == @places.size and every at, place in @places {
+    result.places[at].stretch == (place.stretch_today(atlas.survey) else place.stretch)
+  }
 
   claim result.is_out_of_date == not every place in @places { place.is_current(atlas.survey) }
 
@@ -118,33 +147,16 @@ pub fn Saved.sheet(self, atlas: Atlas) -> Sheet {
 }
 
 fn list_place(atlas: Atlas, planner: Planner, place: SavedPlace) -> ListedPlace {
-  claim result.stretch == place.stretch
+  claim result.stretch == (place.stretch_today(atlas.survey) else place.stretch)
   claim (result.directions is not none) == place.is_current(atlas.survey)
   claim if result.directions is some(given) {
     given.can_be_followed(atlas.survey, place.stretch.lane)
       and given.faces_rightly(atlas.survey, place.side)
   }
 
-  route = place.route_today(atlas, planner)
-  ListedPlace {
-    stretch: place.stretch,
-    directions: route.map(way => directions.describe(atlas, way, place.stretch, place.side)),
-  }
-}
+  stretch = place.stretch_today(atlas.survey)
+    else return ListedPlace { stretch: place.stretch, directions: none }
 
-// The saved route is kept for as long as it can be followed.
-fn SavedPlace.route_today(self, atlas: Atlas, planner: Planner) -> Route? {
-  claim if result is some(route) {
-    route.leads_to(atlas.survey, @stretch.lane) and route.stops_rightly(atlas.survey)
-  }
-
-  claim if result is some(route)
-      and @route.leads_to(atlas.survey, @stretch.lane)
-      and @route.stops_rightly(atlas.survey) {
-    route == @route
-  }
-
-  lane = @stretch.lane
-  if not atlas.survey.has_shape(lane, @shape) { return none }
-  if @route.is_sound(atlas.survey, lane) { @route } else { planner.route_to(atlas, @stretch) }
+  route = planner.keep_or_replan(atlas, place.route, stretch)
+  ListedPlace { stretch, directions: directions.describe(atlas, route, stretch, place.side) }
 }

@@ -71,6 +71,36 @@ test "a place whose own lane has changed is out of date, and has no directions" 
   expect sheet.is_out_of_date and sheet.way() == "none"
 }
 
+// Each place's stretch, or "none" if it has no directions.
+fn stretches_after(saved: Saved, edits: [Str]) -> List<Text> {
+  survey = sample.drawn([sample.map_json] + edits)
+  expect survey.flaw() is none
+  saved.sheet(Atlas(survey)).places.map(place => {
+    Stretch { from_metres, to_metres, .. } = place.stretch
+    if place.directions is none { "none" } else { "{from_metres}-{to_metres}" }
+  })
+}
+
+test "on a nudged lane, a place still goes from its landmark to the lane's end" {
+  saved = saved_from([sample.passes("green"), :turnings(0)])
+  more = each(-10, -1, 0, 1, 10)
+  edit_json = each(sample.move("end", 400, 100 + more), sample.move("east", 400, -more))
+  expect stretches_after(saved, [edit_json]) == ["50-{100 + more}"]
+}
+
+fn green_kiosk_at(metres: Int) -> Text {
+  `{"landmarks":{"green":{"name":"Green Kiosk","lane":"far-lane","side":"right","metres":`
+    + "{metres}}}}"
+}
+
+test "a shortened lane cuts its places off, and one with nothing left is out of date" {
+  saved = saved_from([], sample.survey_with(green_kiosk_at(95)))
+  far = Saved { ..saved, places: saved.places.filter(place => place.stretch.lane == "far-lane") }
+  (north, places) = each((96, "0-95 95-96"), (95, "0-95 none"), (90, "0-90 none"))
+  expect stretches_after(far, [green_kiosk_at(85), sample.move("end", 400, north)]).join(" ")
+    == places
+}
+
 // Returns none if too many places fit.
 fn saved_after_interview(
   edit rng: random.Rng,

@@ -1,7 +1,7 @@
 // What mappers enter about an area: junctions, the lanes between them, and landmarks along those.
 import json { Json }
 import server/store
-import ./geometry { Heading, Point, Side, Turn }
+import ./geometry { Heading, Point, Side, Turn, length_of }
 import ./names { Name, Slug }
 
 pub const max_items = 2_000  // of each kind, in one area
@@ -112,13 +112,7 @@ pub fn Survey.has_shape(self, lane_id: Str, shape: List<Point>) -> Bool {
   @lanes.has(lane_id) and @shape(lane_id) == shape
 }
 
-pub fn Survey.length(self, lane_id: Str) -> Int {
-  points = @shape(lane_id)
-  var metres = 0
-  for at in 1..points.size { metres += points[at - 1].metres_to(points[at]) }
-
-  metres
-}
+pub fn Survey.length(self, lane_id: Str) -> Int { length_of(@shape(lane_id)) }
 
 // The way that someone faces as they enter a leg.
 pub fn Survey.heading_into(self, leg: Leg) -> Heading {
