@@ -2,11 +2,12 @@
 import json { Json }
 import ./atlas { Atlas }
 import ./directions { Directions }
-import ./geometry { Point, Side }
+import ./geometry { Point, Side, length_of }
 import ./names { Slug }
 import ./network { Stretch }
+import ./nudge { Ends }
 import ./route { Planner, Route }
-import ./saved { Saved, SavedPlace, Sheet }
+import ./saved { ListedPlace, Sheet }
 import ./story { Place }
 import ./survey { Survey }
 
@@ -15,11 +16,23 @@ const margin = 5  // metres each way from the spot
 // `metres` and `side` are for the courier, who entered the lane by the junction `from`.
 pub data Report is Json { lane: Text, from: Text, metres: Int, side: Side }
 
-// `metres` and `side` are for someone who goes forward along the lane. `shape` is the lane as it
-// was drawn then. If that changes, the spot may be somewhere else.
-pub data Find { stretch: Stretch, metres: Int, side: Side, shape: List<Point> }
+// `metres` and `side` are for someone who goes forward along the lane as it was drawn then, with
+// this `shape` and these `ends`. `came_forward` says whether its courier did. Earlier releases kept
+// neither that nor the ends.
+pub data Find {
+  stretch: Stretch,
+  metres: Int,
+  side: Side,
+  shape: List<Point>,
+  ends: Ends? = none,
+  came_forward: Bool? = none,
+}
 
-spec fn Find.is_current(self, survey: Survey) -> Bool { survey.draws(@stretch.lane, @shape) }
+// Its lane has at most been nudged, and still reaches its place.
+spec fn Find.is_current(self, survey: Survey) -> Bool {
+  nudge.is_unmoved_or_nudged(survey, @stretch.lane, @shape, @ends)
+    and -5 < @spot(survey.length(@stretch.lane)) < survey.length(@stretch.lane) + 5
+}
 
 // The directions can be followed to its lane, and have the door on its side for whoever follows
 // them.
@@ -61,29 +74,43 @@ pub fn Find.of(survey: Survey, report: Report) -> Find? {
   is_forward = report.from == lane.from
   metres = if is_forward { report.metres } else { length - report.metres }
   Find {
-    stretch: Stretch {
-      lane: id,
-      from_metres: max(metres - margin, 0),
-      to_metres: min(metres + margin, length),
-    },
+    stretch: around(id, length, metres),
     metres,
     side: report.side.facing(is_forward),
     shape: survey.shape(id),
+    ends: Ends.of(survey, id),
+    came_forward: is_forward,
   }
 }
 
-// Returns none if it's out of date.
-fn Find.route(self, atlas: Atlas, planner: Planner) -> Route? {
-  if not atlas.survey.has_shape(@stretch.lane, @shape) { return none }
-  planner.route_to(atlas, @stretch)
+fn around(lane: Slug, length: Int, spot: Int) -> Stretch {
+  Stretch { lane, from_metres: max(spot - margin, 0), to_metres: min(spot + margin, length) }
 }
 
-// Whether one of the places that her answers leave includes the spot, and allows its side.
+// How far the spot is from the lane's `from`, now that the lane has this length. A nudge changes
+// nothing on the ground, so it's still as far from the courier's end as he said.
+fn Find.spot(self, length: Int) -> Int {
+  if @came_forward == false { length - (length_of(@shape) - @metres) } else { @metres }
+}
+
+// Returns none if it's out of date.
+fn Find.stretch_today(self, survey: Survey) -> Stretch? {
+  if not nudge.is_same_lane(survey, @stretch.lane, @shape, @ends) { return none }
+  length = survey.length(@stretch.lane)
+  stretch = around(@stretch.lane, length, @spot(length))
+  if stretch.from_metres < stretch.to_metres { stretch } else { none }
+}
+
+// Whether one of the places that her answers leave includes the spot, and allows its side. It
+// mustn't be out of date.
 fn Find.fits(self, atlas: Atlas, places: [Place]) -> Bool {
-  atlas.survey.has_shape(@stretch.lane, @shape) and places.any(place => {
+  // A nudge may have left the spot just past an end of its lane.
+  length = atlas.survey.length(@stretch.lane)
+  spot = @spot(length).clamp(0, length)
+  places.any(place => {
     stretch = atlas.network.stretches[place.stretch]
     stretch.lane == @stretch.lane
-      and stretch.from_metres <= @metres <= stretch.to_metres
+      and stretch.from_metres <= spot <= stretch.to_metres
       and (place.side is none or place.side == @side)
   })
 }
@@ -99,7 +126,7 @@ pub ListedFind is Json { writes_null = true }
 pub fn list(atlas: Atlas, finds: [Waiting], places: [Place]) -> List<ListedFind> {
   claim result.size == finds.size and every at, waiting in finds {
     result[at].id == waiting.id
-      and result[at].stretch == waiting.find.stretch
+      and result[at].stretch == (waiting.find.stretch_today(atlas.survey) else waiting.find.stretch)
       and (result[at].directions is not none) == waiting.find.is_current(atlas.survey)
       and if result[at].directions is some(given) {
         waiting.find.is_reached_by(atlas.survey, given)
@@ -113,10 +140,13 @@ pub fn list(atlas: Atlas, finds: [Waiting], places: [Place]) -> List<ListedFind>
 }
 
 fn Find.listed(self, id: Str, atlas: Atlas, planner: Planner, places: [Place]) -> ListedFind {
+  stretch = @stretch_today(atlas.survey)
+    else return ListedFind { id, stretch: @stretch, directions: none, fits_answers: false }
+
   ListedFind {
     id,
-    stretch: @stretch,
-    directions: @route(atlas, planner).map(way => directions.describe(atlas, way, @stretch, @side)),
+    stretch,
+    directions: directions.describe(atlas, planner.route_to(atlas, stretch), stretch, @side),
     fits_answers: @fits(atlas, places),
   }
 }
@@ -129,13 +159,15 @@ pub fn Confirmation.of(atlas: Atlas, find: Find) -> Confirmation? {
   claim (result is not none) == find.is_current(atlas.survey)
   claim if result is some(confirmed) { confirmed.find == find }
 
-  Confirmation { find, route: try find.route(atlas, Planner(atlas.survey)) }
+  stretch = try find.stretch_today(atlas.survey)
+  Confirmation { find, route: Planner(atlas.survey).route_to(atlas, stretch) }
 }
 
 // It reads as one saved place that relies on no landmark or count.
 pub fn Confirmation.sheet(self, atlas: Atlas) -> Sheet {
   claim result.status is :certain and result.is_confirmed
-  claim result.places.size == 1 and result.places[0].stretch == @find.stretch
+  claim result.places.size == 1
+    and result.places[0].stretch == (@find.stretch_today(atlas.survey) else @find.stretch)
   claim result.doubted_landmarks.is_empty()
     and not result.has_moved_landmarks
     and not result.has_changed_turnings
@@ -147,7 +179,22 @@ pub fn Confirmation.sheet(self, atlas: Atlas) -> Sheet {
     none => result.is_out_of_date
   }
 
-  Find { stretch, side, shape, .. } = @find
-  saved = Saved { places: [SavedPlace { stretch, side, shape, route: @route }], relied_on: [] }
-  Sheet { ..saved.sheet(atlas), is_confirmed: true }
+  place = @place(atlas)
+  Sheet {
+    status: :certain,
+    is_confirmed: true,
+    is_out_of_date: place.directions is none,
+    doubted_landmarks: [],
+    has_moved_landmarks: false,
+    has_changed_turnings: false,
+    places: [place],
+  }
+}
+
+fn Confirmation.place(self, atlas: Atlas) -> ListedPlace {
+  stretch = @find.stretch_today(atlas.survey)
+    else return ListedPlace { stretch: @find.stretch, directions: none }
+
+  route = Planner(atlas.survey).keep_or_replan(atlas, @route, stretch)
+  ListedPlace { stretch, directions: directions.describe(atlas, route, stretch, @find.side) }
 }

@@ -18,10 +18,11 @@ test "a find's place is 5 m each way from the spot, cut off at the lane's ends" 
   expect found("cross", 99, :right)?.text() == "94-100 right"
 }
 
-test "couriers who come to a door from opposite ends report the same find" {
-  metres = each(1, 5, 30, 50, 99)
-  expect found("school", 100 - metres, :right) == found("cross", metres, :left)
-  expect found("school", 100 - metres, :left) == found("cross", metres, :right)
+test "couriers who come to a door from opposite ends report the same spot and side" {
+  (metres, (his, hers)) =
+    (each(1, 5, 30, 50, 99), each((Side.right, Side.left), (Side.left, Side.right)))
+  forward = found("cross", metres, hers) else panic("that's a spot")
+  expect found("school", 100 - metres, his) == Find { ..forward, came_forward: false }
 }
 
 test "a spot is strictly between the ends of a lane, and measured from one of them" {
@@ -37,14 +38,13 @@ fn shown(reported: Find?, answers: List<Answer> = [], changes: Str = `{}`) -> Li
   list(atlas, [waiting], Story.of(answers).findings(atlas).places)[0]
 }
 
+// This leaves tank-lane from 40 to 70 m. She comes against the way that it's drawn.
+fn between_kiosk_and_tank() -> List<Answer> {
+  [sample.passes("blue"), :side(:left), :turnings(0), :misses(sample.asked("tank"))]
+}
+
 test "a find fits her answers if its spot is in a place, ends included, on a side that's allowed" {
-  // This leaves tank-lane from 40 to 70 m. She comes against the way that it's drawn.
-  between: List<Answer> = [
-    sample.passes("blue"),
-    :side(:left),
-    :turnings(0),
-    :misses(sample.asked("tank")),
-  ]
+  between = between_kiosk_and_tank()
   (metres, side) = (each(39, 40, 55, 70, 71), each(Side.all))
   reported = found("top", metres, side, "tank-lane")
   expect shown(reported, between).fits_answers == (40 <= metres <= 70)
@@ -71,6 +71,46 @@ test "a find stays good if its lane only gets another name or kind" {
     `{"lanes":{"school-lane":{"from":"cross","to":"school","kind":"footpath","name":"Shule"}}}`
   listed = shown(found("cross", 30), [], narrowed)
   expect listed.fits_answers and listed.directions?.motorcycle_stop?.metres_on_foot == 35
+}
+
+// The stretch that she's shown once school-lane has this length, whichever end was moved.
+fn stretch_at_length(reported: Find?, length: Int) -> Text {
+  changes = each(sample.move("school", 100 + length, 100), sample.move("cross", 200 - length, 100))
+  listed = shown(reported, [], changes)
+  expect listed.fits_answers == (listed.directions is not none)
+  if listed.directions is none { return "none" }
+  "{listed.stretch.from_metres}-{listed.stretch.to_metres}"
+}
+
+test "through a nudge, a find stays as far from the end that its courier measured from" {
+  (from, metres, length, place) = each(
+    ("cross", 30, 108, "25-35"),
+    ("cross", 30, 92, "25-35"),
+    ("school", 30, 108, "73-83"),
+    ("school", 30, 92, "57-67"),
+    ("cross", 98, 110, "93-103"),
+    ("school", 98, 110, "7-17"),
+  )
+  expect stretch_at_length(found(from, metres), length) == place
+}
+
+test "a shortened lane cuts a find's place off, and it's out of date once nothing is left" {
+  (from, length, place) = each(
+    ("cross", 99, "93-99"),
+    ("cross", 94, "93-94"),
+    ("cross", 93, "none"),
+    ("school", 99, "0-6"),
+    ("school", 94, "0-1"),
+    ("school", 93, "none"),
+  )
+  expect stretch_at_length(found(from, 98), length) == place
+}
+
+test "whether a find fits her answers goes by its spot on today's map" {
+  between = between_kiosk_and_tank()
+  metres = each(37, 38, 68, 69)
+  reported = found("cross", metres, :left, "tank-lane")
+  expect shown(reported, between, sample.move("top", 100, 208)).fits_answers == (38 <= metres <= 68)
 }
 
 test "whichever way either courier comes, the next finds the door or is told that he can't" (

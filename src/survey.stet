@@ -106,12 +106,6 @@ pub spec fn Survey.draws(self, lane_id: Str, shape: [Point]) -> Bool {
     and shape == [from.at] + lane.bends + [to.at]
 }
 
-pub fn Survey.has_shape(self, lane_id: Str, shape: List<Point>) -> Bool {
-  claim result == @draws(lane_id, shape)
-
-  @lanes.has(lane_id) and @shape(lane_id) == shape
-}
-
 pub fn Survey.length(self, lane_id: Str) -> Int { length_of(@shape(lane_id)) }
 
 // The way that someone faces as they enter a leg.
