@@ -90,15 +90,26 @@ fn around(lane: Slug, length: Int, spot: Int) -> Stretch {
 // How far the spot is from the lane's `from`, now that the lane has this length. A nudge changes
 // nothing on the ground, so it's still as far from the courier's end as he said.
 fn Find.spot(self, length: Int) -> Int {
-  if @came_forward == false { length - (length_of(@shape) - @metres) } else { @metres }
+  if @came_forward == false { @spot_from_far_end(length) } else { @metres }
 }
+
+fn Find.spot_from_far_end(self, length: Int) -> Int { length - (length_of(@shape) - @metres) }
 
 // Returns none if it's out of date.
 fn Find.stretch_today(self, survey: Survey) -> Stretch? {
   if not nudge.is_same_lane(survey, @stretch.lane, @shape, @ends) { return none }
   length = survey.length(@stretch.lane)
-  stretch = around(@stretch.lane, length, @spot(length))
-  if stretch.from_metres < stretch.to_metres { stretch } else { none }
+  var stretch = around(@stretch.lane, length, @spot(length))
+  if stretch.from_metres >= stretch.to_metres { return none }
+
+  // Its courier may have measured from either end, so the place has to reach both spots.
+  if @came_forward is none {
+    other = @spot_from_far_end(length)
+    stretch.from_metres = min(stretch.from_metres, max(other, 0))
+    stretch.to_metres = max(stretch.to_metres, other)
+  }
+
+  stretch
 }
 
 // Whether one of the places that her answers leave includes the spot, and allows its side. It

@@ -33,7 +33,7 @@ test "a spot is strictly between the ends of a lane, and measured from one of th
 
 // How she's shown a find, after these answers and these changes to the map.
 fn shown(reported: Find?, answers: List<Answer> = [], changes: Str = `{}`) -> ListedFind {
-  atlas = Atlas(sample.survey_with(changes))
+  atlas = Atlas(sample.upgraded_with(changes))
   waiting = Waiting { id: "f", courier: "cy", find: reported else panic("that isn't a spot") }
   list(atlas, [waiting], Story.of(answers).findings(atlas).places)[0]
 }
@@ -104,6 +104,20 @@ test "a shortened lane cuts a find's place off, and it's out of date once nothin
     ("school", 93, "none"),
   )
   expect stretch_at_length(found(from, 98), length) == place
+}
+
+test "a find from an earlier release reaches its spot as measured from either end" {
+  (metres, length, place) = each(
+    (30, 100, "25-35"),
+    (30, 105, "25-35"),
+    (30, 95, "25-35"),
+    (30, 108, "25-38"),
+    (30, 92, "22-35"),
+    (7, 90, "0-12"),
+    (98, 93, "none"),
+  )
+  stored = found("cross", metres).map(find => Find { ..find, ends: none, came_forward: none })
+  expect stretch_at_length(stored, length) == place
 }
 
 test "whether a find fits her answers goes by its spot on today's map" {

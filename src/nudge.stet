@@ -28,11 +28,11 @@ pub spec fn stays_near(survey: Survey, lane_id: Str, shape: [Point]) -> Bool {
     and every at, bend in lane.bends { is_within_10_metres(shape[at + 1], bend) }
 }
 
-spec fn has_ends(survey: Survey, lane_id: Str, ends: Ends?) -> Bool {
-  survey.lanes.get(lane_id) is some(lane)
-    and ends is some(kept)
-    and lane.from == kept.from
-    and lane.to == kept.to
+spec fn has_ends(survey: Survey, lane_id: Str, shape: [Point], ends: Ends?) -> Bool {
+  survey.lanes.get(lane_id) is some(lane) and match ends {
+    some(kept) => lane.from == kept.from and lane.to == kept.to
+    none => seems_to_have_its_ends(survey, lane_id, shape)
+  }
 }
 
 pub spec fn is_unmoved_or_nudged(
@@ -42,7 +42,7 @@ pub spec fn is_unmoved_or_nudged(
   ends: Ends?,
 ) -> Bool {
   survey.draws(lane_id, shape)
-    or (stays_near(survey, lane_id, shape) and has_ends(survey, lane_id, ends))
+    or (stays_near(survey, lane_id, shape) and has_ends(survey, lane_id, shape, ends))
 }
 
 // Whether a lane that had this shape and these ends is still drawn so, or has only been nudged.
@@ -57,5 +57,25 @@ pub fn is_same_lane(survey: Survey, lane_id: Str, shape: List<Point>, ends: Ends
     if point.squared_metres_to(today[at]) > max_move * max_move { return false }
   }
 
-  ends == Ends.of(survey, lane_id)
+  match ends {
+    some(kept) => kept == Ends.of(survey, lane_id)
+    none => seems_to_have_its_ends(survey, lane_id, shape)
+  }
+}
+
+// Earlier releases kept only the points. The map says whether the lane has had other ends since the
+// upgrade, but a swap or an earlier change only shows as another junction that could have been one.
+fn seems_to_have_its_ends(survey: Survey, lane_id: Str, shape: [Point]) -> Bool {
+  id = Slug.of(lane_id) else return false
+  if survey.has_relinked(:lane(id), since: survey.ends_kept_since else survey.edition) {
+    return false
+  }
+
+  lane = survey.lane(id)
+  is_nearest(survey, lane.from, shape[0]) and is_nearest(survey, lane.to, shape[shape.size - 1])
+}
+
+fn is_nearest(survey: Survey, junction: Str, point: Point) -> Bool {
+  moved = point.squared_metres_to(survey.junction(junction).at)
+  survey.junctions.all((id, other) => id == junction or point.squared_metres_to(other.at) > moved)
 }

@@ -1,4 +1,6 @@
+import json
 import ./sample
+import ./survey { Changes }
 
 // Whether school-lane is the same lane after these changes as it was after the earlier ones. It's
 // drawn from cross (100, 100) to school (200, 100).
@@ -51,4 +53,44 @@ fn ending_at_gate(north: Int) -> Text {
 
 test "a lane that's given another end is the same only if no point has moved" {
   expect is_same_after(ending_at_gate(100)) and not is_same_after(ending_at_gate(101))
+}
+
+// The same, for a place that an earlier release put on the lane after the first edit. The second
+// was made before the upgrade, and the third after it.
+fn old_is_same_after(earlier: Str, before: Str, after: Str?) -> Bool {
+  var survey = sample.drawn([sample.map_json, earlier, before])
+  survey.ends_kept_since = none
+  if after is some(changes) { survey.apply(json.decode<Changes>(changes)) }
+  expect survey.flaw() is none
+  is_same_lane(survey, "school-lane", sample.survey_with(earlier).shape("school-lane"), none)
+}
+
+// The answer has to be the same whether the edit came before the upgrade or after it.
+fn old_is_same_either_way(changes: Str, earlier: Str = `{}`) -> Bool {
+  is_same = old_is_same_after(earlier, `{}`, changes)
+  expect old_is_same_after(earlier, changes, none) == is_same
+  expect old_is_same_after(earlier, changes, `{}`) == is_same
+  is_same
+}
+
+test "a place whose ends weren't kept outlasts a nudge too" {
+  expect old_is_same_either_way(sample.move("school", 208, 106))
+  expect not old_is_same_either_way(sample.move("school", 208, 107))
+  expect old_is_same_either_way(sample.move("school", 106, 100), sample.move("school", 104, 100))
+}
+
+test "a place whose ends weren't kept doesn't outlast a swap, or another end" {
+  expect not old_is_same_either_way(swapped, sample.move("school", each(101, 110, 200), 100))
+
+  split = `{"junctions":{"gate":{"at":{"east":195,"north":100}}},"lanes":{`
+    + `"school-lane":{"from":"cross","to":"gate","kind":"lane"},`
+    + `"rest":{"from":"gate","to":"school","kind":"lane"}}}`
+  expect not old_is_same_either_way(split)
+  expect not old_is_same_after(`{}`, `{}`, ending_at_gate(101))
+}
+
+test "a place whose ends weren't kept is out of date if another junction could have been one" {
+  gate = `{"junctions":{"gate":{"at":{"east":200,"north":104}}}}`
+  expect old_is_same_either_way(sample.move("school", 203, 100), gate)
+  expect not old_is_same_either_way(sample.move("school", 204, 100), gate)
 }

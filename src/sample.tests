@@ -63,6 +63,13 @@ pub fn drawn(edits: [Str]) -> Survey {
   survey
 }
 
+// The same, if an earlier release stored the sample, and these are the first changes since.
+pub fn upgraded_with(changes: Str) -> Survey {
+  var stored = Survey { ..survey(), ends_kept_since: none }
+  stored.apply(json.try_decode<Changes>(changes) else panic("the test's JSON is wrong"))
+  stored
+}
+
 pub fn survey() -> Survey { survey_with(`{}`) }
 
 pub fn point(east: Int, north: Int) -> Text { "\{\"east\":{east},\"north\":{north}}" }

@@ -88,6 +88,13 @@ test "on a nudged lane, a place still goes from its landmark to the lane's end" 
   expect stretches_after(saved, [edit_json]) == ["50-{100 + more}"]
 }
 
+test "a place that an earlier release saved follows a nudge too" {
+  var saved = saved_from([sample.passes("green"), :turnings(0)])
+  saved.places[0].ends = none
+  sheet = saved.sheet(Atlas(sample.upgraded_with(sample.move("end", 400, 108))))
+  expect not sheet.is_out_of_date and sheet.places[0].stretch.to_metres == 108
+}
+
 fn green_kiosk_at(metres: Int) -> Text {
   `{"landmarks":{"green":{"name":"Green Kiosk","lane":"far-lane","side":"right","metres":`
     + "{metres}}}}"

@@ -39,11 +39,14 @@ pub data Survey {
   landmarks: Map<Slug, Landmark> = Map(),
   edition: Int = 0,
   relinked_in: Map<Part, Int> = Map(),  // the latest edition for each, unless that's 0
+  // Its edition when places began to keep their lanes' ends, or none if it's had no edit since.
+  ends_kept_since: Int? = none,
 }
 
 pub Survey is Json {
   skip edition
   skip relinked_in
+  skip ends_kept_since
 }
 
 pub Survey is store.Row
@@ -179,6 +182,7 @@ pub data Changes is Json {
 
 // The result may have a flaw.
 pub fn Survey.apply(edit self, changes: Changes) {
+  @ends_kept_since = @ends_kept_since else @edition
   lanes_before = copy @lanes
   merge(edit @junctions, changes.junctions)
   merge(edit @lanes, changes.lanes)
