@@ -1018,6 +1018,21 @@ test "swapping its lane's ends makes a confirmed door out of date" {
   })
 }
 
+test "an acceptance that crosses with a nudge works, and keeps the spot that the courier gave" {
+  with_server(() => {
+    Cast { mapper, ann, bob, home, .. } = school_path_cast()
+    find = found(bob, home, "c school 20 right")
+    statuses = simulate(only: [], () => tasks.map_index(2, at => match at {
+      0 => accept(ann, home, find).status()
+      else => mapper.patch("/areas/kibera/map", sample.move("school", 168, 200)).status()
+    }))
+
+    sheet = bob.get("{home}/directions")
+    expect statuses == [200, 200] and places_of(sheet) == "certain: c 43-53"
+    expect door_side(sheet) == "left"
+  })
+}
+
 test "a find that's accepted, rejected and replaced at once is her place only if she's told so" {
   with_server(() => {
     Cast { ann, bob, home, .. } = school_path_cast()

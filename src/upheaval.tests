@@ -1,5 +1,6 @@
 // Random changes to a town, which its mappers keep up with.
 import random
+import ./geometry { Point }
 import ./names { Slug }
 import ./survey { Changes, LaneKind, Survey }
 import ./town { Home, Journey, Sight, Spot, Street, Town, Way }
@@ -18,6 +19,27 @@ pub fn keep_up(edit survey: Survey, streets: Town) {
 
 fn replacing<T: Copy + Owned>(before: Map<Slug, T>, after: Map<Slug, T>) -> Map<Slug, T?> {
   Map.of(before.keys() + after.keys(), id => (copy id, copy after.get(id)))
+}
+
+// Moves each end and bend of a lane by up to `reach` metres east or west, and as far north or
+// south, unless that would give the map a flaw.
+pub fn shake(edit survey: Survey, edit rng: random.Rng, id: Str, reach: Int) {
+  var shaken = copy survey
+  edit lane = shaken.lanes.get(id) else panic("there's no such lane")
+  lane.bends = lane.bends.map(bend => strayed(edit rng, bend, reach))
+  for end in [survey.lane(id).from, survey.lane(id).to] {
+    edit junction = shaken.junctions.get(end) else panic("there's no such junction")
+    junction.at = strayed(edit rng, junction.at, reach)
+  }
+
+  if shaken.flaw() is none { survey = shaken }
+}
+
+fn strayed(edit rng: random.Rng, point: Point, reach: Int) -> Point {
+  Point {
+    east: point.east + rng.between(-reach, reach),
+    north: point.north + rng.between(-reach, reach),
+  }
 }
 
 // Corrects, clears, adds, renames or removes a landmark, wherever it is.
