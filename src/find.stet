@@ -31,6 +31,7 @@ pub data Find {
 // Its lane has at most been nudged, and still reaches its place.
 spec fn Find.is_current(self, survey: Survey) -> Bool {
   nudge.is_unmoved_or_nudged(survey, @stretch.lane, @shape, @ends)
+    and survey.length(@stretch.lane) > 0
     and -5 < @spot(survey.length(@stretch.lane)) < survey.length(@stretch.lane) + 5
 }
 
@@ -52,6 +53,8 @@ pub fn Find.of(survey: Survey, report: Report) -> Find? {
     is_forward = survey.lanes.get(report.lane)?.from == report.from
     find.stretch.lane == report.lane
       and find.is_current(survey)
+      and survey.draws(report.lane, find.shape)
+      and find.ends == Ends.of(survey, report.lane)
       and (find.side == report.side) == is_forward
       and report.metres
         == if is_forward { find.metres } else { survey.length(report.lane) - find.metres }
@@ -97,6 +100,11 @@ fn Find.spot_from_far_end(self, length: Int) -> Int { length - (length_of(@shape
 
 // Returns none if it's out of date.
 fn Find.stretch_today(self, survey: Survey) -> Stretch? {
+  claim (result is not none) == @is_current(survey)
+  claim if result is some(today) {
+    today.lane == @stretch.lane and nudge.stays_near(survey, today.lane, @shape)
+  }
+
   if not nudge.is_same_lane(survey, @stretch.lane, @shape, @ends) { return none }
   length = survey.length(@stretch.lane)
   var stretch = around(@stretch.lane, length, @spot(length))
@@ -110,6 +118,17 @@ fn Find.stretch_today(self, survey: Survey) -> Stretch? {
   }
 
   stretch
+}
+
+// However the lane has been nudged, a find's place is all of it that's within 5 m of where the
+// courier's distance ends, measured from the end that he came by.
+pub proof fn nudges_keep_the_spot(then: Survey, report: Report, today: Survey, mark: Int) {
+  claim if Find.of(then, report) is some(find) and find.stretch_today(today) is some(place) {
+    length = today.length(report.lane)
+    gone = if then.lanes.get(report.lane)?.from == report.from { mark } else { length - mark }
+    (place.from_metres <= mark <= place.to_metres)
+      == (0 <= mark <= length and -5 <= gone - report.metres <= 5)
+  }
 }
 
 // Whether one of the places that her answers leave includes the spot, and allows its side. It

@@ -34,6 +34,17 @@ spec fn SavedPlace.is_current(self, survey: Survey) -> Bool {
 // `from` as it was, but the lane's `to` may come nearer or go further. Returns none if it's out of
 // date.
 fn SavedPlace.stretch_today(self, survey: Survey) -> Stretch? {
+  claim (result is not none) == @is_current(survey)
+
+  // It has every mark of today's lane that it had, and any that the lane has gained beyond its end.
+  claim if result is some(today) {
+    today.lane == @stretch.lane and every mark: Int {
+      (today.from_metres <= mark <= today.to_metres)
+        == (@stretch.from_metres <= mark <= survey.length(today.lane)
+          and (mark <= @stretch.to_metres or @stretch.to_metres == length_of(@shape)))
+    }
+  }
+
   if not nudge.is_same_lane(survey, @stretch.lane, @shape, @ends) { return none }
   length = survey.length(@stretch.lane)
   if @stretch.from_metres >= length { return none }
@@ -62,6 +73,14 @@ pub fn Saved.of(atlas: Atlas, findings: Findings) -> Saved {
     result.places.size == findings.places.size and every at, place in findings.places {
       result.places[at].stretch == atlas.network.stretches[place.stretch]
         and result.places[at].side == place.side
+    }
+  }
+
+  // A nudge is measured from today's map.
+  claim if succeeds {
+    every place in result.places {
+      atlas.survey.draws(place.stretch.lane, place.shape)
+        and place.ends == Ends.of(atlas.survey, place.stretch.lane)
     }
   }
 
@@ -125,6 +144,13 @@ pub fn Saved.sheet(self, atlas: Atlas) -> Sheet {
 
   claim every at, place in @places {
     (result.places[at].directions is not none) == place.is_current(atlas.survey)
+  }
+
+  // Nobody is sent to a lane that has a point over 10 m from where it was.
+  claim every at, place in @places {
+    if result.places[at].directions is not none {
+      nudge.stays_near(atlas.survey, place.stretch.lane, place.shape)
+    }
   }
 
   claim every at, place in @places {
