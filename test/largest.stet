@@ -199,6 +199,10 @@ fn main() {
   id = longest_directions(api)
   report_finds(api, couriers, "chain", id, "l1998", "j1999")
 
+  // The lane of all those places and finds is nudged by the full 10 m.
+  nudge = `{"junctions":{"j1999":{"at":{"east":2008,"north":19996}}}}`
+  _ = send(api, "PATCH", "/areas/chain/map", nudge)
+
   // The finds and the directions are really on the disk.
   _ = exec.stop(server, :kill, 0s)
   server = start()
