@@ -180,6 +180,14 @@ fn list_place(atlas: Atlas, planner: Planner, place: SavedPlace) -> ListedPlace 
       and given.faces_rightly(atlas.survey, place.side)
   }
 
+  // The route that's described is the place's own, for as long as that can be followed.
+  claim before directions.describe(_, described, _, _) {
+    if place.route.leads_to(atlas.survey, place.stretch.lane)
+        and place.route.stops_rightly(atlas.survey) {
+      described == place.route
+    }
+  }
+
   stretch = place.stretch_today(atlas.survey)
     else return ListedPlace { stretch: place.stretch, directions: none }
 
