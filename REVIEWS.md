@@ -83,3 +83,77 @@ The documents allow each of these, but each was seen and could hurt a user.
 One failure isn't counted as a bug, since no real map is like it. On a chain of 1,999 lanes, where every
 junction, lane and landmark has a name of 80 characters, nearly all of four bytes, saving 49 places at the
 far end gets 500 for lack of memory, and saves nothing. With three-byte characters it takes 1.8 s.
+
+## 2027-01-08, a second review, at 4b29f5e
+
+### What was tried
+This looked where the review above didn't, again through the built server, and uses its notation and its
+map. The code hasn't changed since, so its bugs stand too. Apart from what's listed below, all of this held.
+- Landmarks that are renamed, removed and given reused ids, a map that's emptied and put back, edits with
+  repeated or misspelt keys, the landmarks in a step's words, and names in several scripts.
+- 180 truthful interviews in random towns of 100 to 600 landmarks, half with an `unsure` count. None lost
+  her door.
+- 95 addresses each from the first release (bb0caca) and from 826e49e, saved at random points in the
+  interview and then upgraded. Then came 7,564 random steps, such as answers, taking back, corrections and
+  edits, with a save after each. Two lost her door, both by the first gap below.
+- Idempotency keys, across members and a restart. Simultaneous map edits, corrections that race a landmark's
+  removal, and a race past 100 addresses. Odd members' names, replacing the admin, and listing and deleting
+  an account with 100 very large addresses.
+
+### Bugs, worst first
+1. **A new landmark that reuses an id moves her address to someone else's door, with no warning.**
+   - Input: add `mpesa`, named M-Pesa, on `b` at 20 m, on the left. Ann answers mpesa, left, 0, left, and
+     saves `b` 20–60. The shop closes and a mapper removes it, so her answer is set aside. Later another
+     opens, and is added as `mpesa`, named Otieno's M-Pesa, on `c` at 30 m, on the left. She saves again.
+   - Right: her answer stays set aside, as it does if the new id is `mpesa2`. The landmark that she meant
+     was removed (NOTES.md), she was truthful, and every map was right (rule 1).
+   - Got: `certain`, `c` 30–60, with no question, nothing set aside and no warning.
+2. **Mending two landmarks' mixed-up names leaves a wrong address `certain`, with no warning.**
+   - Input: `l1` is on `c` and `l2` on `b`, each at 20 m, on the left. A mapper has wrongly named `l1` Salon
+     and `l2` Butchery. Ann lives on `b`, past the real salon. She answers salon, left, 0, left, and saves
+     `c` 20–60. Two couriers correct `l1`. The mapper swaps the two names, and clears the corrections.
+   - Right: couriers are still warned. README.md says that if a misplaced landmark lost her door, the
+     address says `has_moved_landmarks` once that's mended.
+   - Got: Bob gets `certain`, `c` 20–60, and no warning at all, though the only landmark that it was found
+     by is now in her `set_aside`. Before the clearing, `doubted_landmarks` has Butchery, which she never named.
+3. **The last step can say that the door is before a landmark, when it's past one of that name.**
+   - Input: add two landmarks named Kiosk on `b`, at 27 m and 55 m, both on the left. Bob reports
+     (b, top, 30, left), and Ann accepts.
+   - Right: words that don't stop him at the first kiosk, 3 m short of her door. README.md says that a
+     courier who goes by the words finds the door.
+   - Got: "Go 25 m. The door is on your left within the next 10 m, before Kiosk on your left."
+   - A saved place can lose far more. With M-Pesa on `a` at 180 m, she answers mosque, left, 0, no, left,
+     and saves `a` 50–180. Another M-Pesa is added at 70 m, and both are on the left. Bob still reads "within
+     the next 130 m, before M-Pesa on your left", and comes to one after 20 m. A doubted namesake does the same.
+4. **One `unsure` count can bring over 150 questions about landmarks all over the area.**
+   - Input: a new map, with a grid of 20 by 20 junctions 100 m apart, whose bottom row is the main road. Its
+     760 lanes run east and north, and are entered row by row. Each has a shop with a name of its own at
+     50 m, on the left. Ann comes from (900, 0), turns north at (1000, 0), and lives at (1000, 175). She
+     names the shop at (1000, 50), answers left and `unsure`, and goes on truthfully.
+   - Right: a few more questions, since naming the shop at (1000, 150) finds her place in four answers. No
+     document sets a number below 200, but every question takes `unsure`, and no customer would finish this.
+   - Got: 158 questions of "Do you pass…?", of which 131 ruled nothing out. She was never asked what else
+     she passes.
+5. **Directions can start at a landmark that's reported gone, though a trusted one is as good.** This is minor.
+   - Input: on Ngong Road, Shell is 10 m west of market, and Total 11 m east. Bob reports Shell `gone`. Then
+     Ann answers mosque, left, 0, left, and saves.
+   - Right: they start at Total, as they do if both are west of market. Directions prefer the more trusted
+     (NOTES.md).
+   - Got: "Start on Ngong Road with Shell on your left, and go 10 m east", and no other clue to the turning.
+6. **A few true names are refused as `unknown_landmark`.** This is minor, since she can name another.
+   - Input: "Thế" for a landmark named just Thế, or "mosque" after a right-to-left mark (U+200F) for Mosque.
+     Also a Persian name typed without the map's U+200C, and "Church ⛪" followed by U+FE0F for Church.
+   - Right: each means that landmark, which has all of its words (NOTES.md). "Mosque 🕌" is understood.
+   - Got: 422, and for the first two, no suggestion.
+
+### For the owner to decide
+- **A first-release answer passes to a look-alike once her landmark is removed.** NOTES.md allows this: "Its
+  names mean whatever they match today." Put a Kiosk on each of `b` and `c`, at 20 m, on the left. With
+  bb0caca, Ann lives on `b`, answers kiosk, left, 0, unsure, unsure, left, and saves both. Upgrade, and
+  remove her kiosk. Nothing warns or is set aside, and saving again gives `certain`, `c` 20–60.
+- **She's asked what else she passes even when it doesn't help.** A customer who named a landmark whenever
+  she was asked gave over 50 answers in 13 of 30 interviews, in a town of 100 landmarks with many two-lane
+  junctions. In the three long ones that were read, two places were left within nine answers, and still two
+  at the end. `unsure` would have ended it, but nothing tells her so.
+- **`has_moved_landmarks` can be a false alarm.** Swap the `from` and `to` of `a`, and restate the mosque as
+  150 m, on the right. It stands where it did, but an address that was found by it now warns couriers.
