@@ -1108,6 +1108,55 @@ test "whatever fails, an acknowledged find is waiting or confirmed, and never bo
   })
 }
 
+fn lane_from_top(mapper: TestClient, id: Str, to: Str, kind: Str) {
+  lane = json.object().put("from", "top").put("to", to).put("kind", kind)
+  redraw(mapper, json.object().object("lanes", json.object().object(id, lane)).finish())
+}
+
+// Whether a find at this spot fits her answers.
+fn Cast.fits_answers(self, spot: Str) -> Bool {
+  _ = found(@bob, @home, spot)
+  @ann.get(@home).json_at("finds.0.fits_answers") == "true"
+}
+
+test "widening her footpath doesn't rule out her door, even if it's mapped as a new lane" {
+  with_server(() => {
+    cast = school_path_cast()
+    Cast { mapper, ann, home, .. } = cast
+    move(mapper, "up", 100, 260)
+    lane_from_top(mapper, "d", "up", "footpath")
+    answers = ["mosque", "left", "1", "unsure", "yes", "unsure", "left"]
+    expect places_of(save_after(ann, home, answers)) == "uncertain: c 0-60, d 0-60"
+
+    (id, is_new) = each(("c", false), ("c2", true), ("c", true))
+    if is_new { redraw(mapper, `{"lanes":{"c":null}}`) }
+    lane_from_top(mapper, id, "school", "lane")
+    kill()
+    start([])
+
+    sheet = save_after(ann, home, [])
+    expect places_of(sheet)
+      == if is_new { "uncertain: d 0-60, {id} 0-60" } else { "uncertain: c 0-60, d 0-60" }
+    expect sheet.json_at("places.{if is_new { 1 } else { 0 }}.directions.motorcycle_stop") == "null"
+    expect cast.fits_answers("{id} top 30 left")
+  })
+}
+
+test "nor does narrowing her lane, and a footpath that becomes a lane is listed too" {
+  with_server(() => {
+    Cast { mapper, ann, home, .. } = school_path_cast()
+    move(mapper, "up", 100, 260)
+    lane_from_top(mapper, "d", "up", "lane")
+    answers = ["mosque", "left", "1", "unsure", "no", "unsure", "left"]
+    expect places_of(save_after(ann, home, answers)) == "uncertain: b 0-60, d 0-60"
+
+    lane_from_top(mapper, "b", "well", "footpath")
+    expect places_of(save_after(ann, home, [])) == "uncertain: b 0-60, d 0-60"
+    lane_from_top(mapper, "c", "school", "lane")
+    expect places_of(save_after(ann, home, [])) == "uncertain: b 0-60, c 0-60, d 0-60"
+  })
+}
+
 test "an old session needs the password to delete the account" {
   with_server(() => {
     ann = sign_up("ann")
