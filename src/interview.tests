@@ -256,6 +256,30 @@ test "nor by any side lane that opens or closes, during her interview or after i
   }
 }
 
+test "nor by any lane that's widened or narrowed, even if it's split too" (seed: u64) {
+  var rng = random.new(seed)
+  for _ in 0..4 {
+    var streets = town.random_town(edit rng), survey = streets.survey()
+    var resident = Resident { journey: streets.random_journey(edit rng) }, answers = List<Answer>()
+    for _ in 0..30 {
+      atlas = Atlas(survey, streets.couriers_misled())
+      now = progress(atlas, answers)
+      expect resident.is_among(atlas, now.findings)
+      if now.question is some(question) and rng.below(4) > 0 {
+        answers.push(resident.answer(edit rng, streets, atlas, question))
+        continue
+      }
+
+      match rng.below(4) {
+        0 => upheaval.change_side_lane(edit streets, edit rng, edit resident.journey)
+        else => upheaval.change_width(edit streets, edit rng, edit resident.journey)
+      }
+
+      upheaval.keep_up(edit survey, streets)
+    }
+  }
+}
+
 test "two questions never share an id, however she takes back her answers" (seed: u64) {
   var rng = random.new(seed)
   streets = town.random_town(edit rng)
@@ -307,5 +331,36 @@ test "otherwise, a customer who knows her way ends with one place" (seed: u64) {
     // The questions stop at one place, even if an earlier fork could lead to its other end.
     expect progress(atlas, answers).findings.places is [place]
       and (place.side is not none or events.any(event => event.is_fork))
+  }
+}
+
+fn lanes_left(atlas: Atlas, answers: [Answer]) -> Set<Text> {
+  places = progress(atlas, answers).findings.places
+  Set.of(places.map(place => "{atlas.network.stretches[place.stretch].lane}"))
+}
+
+test "an answer about a footpath rules out just the lanes that it did then, and still does" (
+  seed: u64,
+  is_on_one: Bool,
+) {
+  var rng = random.new(seed), streets = town.random_town(edit rng), survey = streets.survey()
+  for _ in 0..3 {
+    answer = Question.footpath.hear(Atlas(survey), if is_on_one { "yes" } else { "no" }, :home)
+    then = copy streets
+    var unfit = then.streets.filter(it => (it.kind is :footpath) != is_on_one).map(it => copy it.id)
+    for _ in 0..10 {
+      // Going back puts new lanes under the ids of those that were closed.
+      if rng.below(5) == 0 {
+        streets = copy then
+      } else {
+        upheaval.change_street(edit streets, edit rng)
+      }
+
+      upheaval.keep_up(edit survey, streets)
+      unfit.retain(id => streets.street(id) is not none)
+      left =
+        streets.streets.filter(it => (it.kind is :footpath) == is_on_one or not unfit.has(it.id))
+      expect lanes_left(Atlas(survey), [answer]) == Set.of(left.map(it => copy it.id))
+    }
   }
 }

@@ -99,6 +99,18 @@ pub fn change_around(edit streets: Town, edit rng: random.Rng, journey: Journey)
   if spares_her { streets = changed }
 }
 
+// Widens a footpath or narrows a lane, often her own. She still comes home as she did.
+pub fn change_width(edit streets: Town, edit rng: random.Rng, edit journey: Journey) {
+  other = streets.streets[rng.below(streets.streets.size)].id
+  id: Text = if rng.below(2) == 0 { journey.home.street } else { other }
+  edit street = streets.streets.first_where(it => it.id == id) else panic("her street stays open")
+  if street.kind is :main_road { return }
+  street.kind = if street.kind is :footpath { :lane } else { :footpath }
+  for edit way in journey.ways {
+    if way.street.id == id { way.street.kind = street.kind }
+  }
+}
+
 // Opens or closes a side lane, often on her way. She still comes home as she did, but what she'd
 // say of its turnings may change.
 pub fn change_side_lane(edit streets: Town, edit rng: random.Rng, edit journey: Journey) {
