@@ -26,6 +26,8 @@
 11. If a point of my lane has moved more than 10 m, however gradually, my place is out of date.
 12. A nudge adds no place to my address and drops none, and doesn't change whether it's certain or
     confirmed.
+13. If I answered truthfully on a right map, my door isn't ruled out when a footpath is widened, or a
+    lane narrows to a footpath.
 
 ## Other rules
 - A place that her answers leave is a stretch of one lane, between one landmark or junction and the
@@ -46,6 +48,9 @@
   when she saved isn't one of those answers.
 - A count that she gives again is added to her answers, and replaces the earlier count and turns. Once
   she has had to go back, a question about a name that several landmarks have says which answer named it.
+- Her answer about a footpath rules out only a lane that it ruled out when she gave it, and still does.
+  So it rules out none that's been added since, even under a removed one's id. A lane counts as added when
+  it's given another end and made longer, since it may have taken in hers.
 - A fork of about 11 to 45 degrees fits both "straight" and a turn.
 - A name means every landmark that has all of its words in one name or nickname, whatever the case,
   accents and punctuation. So "mpesa" means M-Pesa too, and "Njeri" means Njeri's. An unknown name is

@@ -1,6 +1,7 @@
 // An area's map and the trust in its landmarks, prepared for one request's questions.
 import unicode
 import ./geometry { Side }
+import ./history { Revision }
 import ./names { Slug }
 import ./network { Network }
 import ./spelling { has_word, name_key, readings, split_at_marks }
@@ -60,6 +61,8 @@ pub fn Atlas.new(take survey: Survey, couriers_misled: Map<Text, Size> = Map()) 
     couriers_misled,
   }
 }
+
+pub fn Atlas.revision(self) -> Revision { @survey.history.revision }
 
 pub fn Atlas.trust_in(self, id: Str) -> Trust { trust_after(@couriers_misled.get(id) else 0) }
 

@@ -6,7 +6,7 @@ import ./geometry { Side, Turn }
 import ./names { Name, Slug }
 import ./spelling { name_key }
 import ./story {
-  Answer, Asked, Findings, Named, Sighting, Story, Turnings, is_footpath, max_turnings,
+  Answer, Asked, Findings, Footpath, Named, Sighting, Story, Turnings, is_footpath, max_turnings,
 }
 
 // Past either of these, she's asked about no more landmarks.
@@ -71,7 +71,7 @@ fn narrowing_question(atlas: Atlas, story: Story, findings: Findings) -> Questio
 
   on_footpaths = findings.places.count(place => is_footpath(atlas, place.stretch))
   is_mixed = 0 < on_footpaths < findings.places.size
-  if is_mixed and story.on_footpath is none and not findings.clues.is_empty() { return :footpath }
+  if is_mixed and story.footpath is none and not findings.clues.is_empty() { return :footpath }
   if best_gate(atlas, story, findings) is some(id) { return :passes(id) }
   if story.has_nothing_else { none } else { :another_landmark }
 }
@@ -170,7 +170,7 @@ pub fn Question.hear(self, atlas: Atlas, said: Str, travelling: Travelling) -> A
   claim if said.trim().lower_ascii() is "yes" | "no" {
     is_yes = said.trim().lower_ascii() == "yes"
     match self {
-      :footpath => succeeds and result == :on_footpath(is_yes)
+      :footpath => succeeds and result is :footpath(kept) and kept.is_on_one == is_yes
       :passes(_) => succeeds and if is_yes { result is :passes(_) } else { result is :misses(_) }
       else => true
     }
@@ -189,7 +189,7 @@ pub fn Question.hear(self, atlas: Atlas, said: Str, travelling: Travelling) -> A
         | :counted(none, _)
         | :turned(none, _)
         | :door(none)
-        | :on_footpath(none)
+        | :footpath(Footpath { is_on_one: none, .. })
         | :unsure_of(_)
         | :nothing_else
   }
@@ -210,7 +210,7 @@ pub fn Question.hear(self, atlas: Atlas, said: Str, travelling: Travelling) -> A
       turn = hear_turn(word, travelling)
       :turned(turn, sighting.trace(atlas, sighting.turnings else none, sighting.turns + [turn]))
     }
-    :footpath => :on_footpath(hear_yes(word))
+    :footpath => :footpath(Footpath { is_on_one: hear_yes(word), revision: atlas.revision() })
     :passes(id) => match hear_yes(word) {
       some(true) => :passes(Named.of(atlas, atlas.landmark(id).name))
       some(false) => :misses(Asked.about(atlas, id))

@@ -364,3 +364,9 @@ test "an answer about a footpath rules out just the lanes that it did then, and 
     }
   }
 }
+
+test "her door is kept if her widened footpath is mapped as part of the lane that leads to it" {
+  answer = Question.footpath.hear(Atlas(sample.survey()), "yes", :home)
+  joined = `{"lanes":{"hill-path":null,"tank-lane":{"from":"hill","to":"cross","kind":"lane"}}}`
+  expect lanes_left(Atlas(sample.survey_with(joined)), [answer]).keys() == ["tank-lane"]
+}

@@ -21,3 +21,9 @@ test "an old no rules nothing out if it could have been about either of two land
   expect places_after(sample.water_points(), [:passes("mosque"), :misses("Water Point")])
     == ["lane 20", "lane 50", "lane 80"]
 }
+
+test "an old answer about a footpath is taken as given on the map that was upgraded" {
+  changes = `{"lanes":{"hill-path":{"from":"top","to":"hill","kind":"lane"},"x":{"from":"top","to":"well","kind":"lane"}}}`
+  expect places_after(sample.upgraded_with(`{}`), [:on_footpath(true)]) == ["hill-path 0"]
+  expect places_after(sample.upgraded_with(changes), [:on_footpath(true)]) == ["hill-path 0", "x 0"]
+}

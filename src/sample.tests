@@ -16,6 +16,7 @@
 //                 petrol                         Ngong Road
 import json
 import ./atlas { Atlas }
+import ./history { History }
 import ./names { Name }
 import ./story { Answer, Asked, Named }
 import ./survey { Changes, Survey }
@@ -54,10 +55,13 @@ pub const map_json = """
 // The sample, after changes that are written as a mapper would send them.
 pub fn survey_with(changes: Str) -> Survey { drawn([map_json, changes]) }
 
+// The first edit makes revision 0, so that a test can also give answers that an earlier release
+// stored.
 pub fn drawn(edits: [Str]) -> Survey {
   var survey = Survey {}
-  for text in edits {
+  for at, text in edits {
     survey.apply(json.try_decode<Changes>(text) else panic("the test's JSON is wrong"))
+    if at == 0 { survey.history = History {} }
   }
 
   survey
@@ -70,7 +74,7 @@ pub fn upgraded_with(changes: Str) -> Survey {
   stored
 }
 
-pub fn survey() -> Survey { survey_with(`{}`) }
+pub fn survey() -> Survey { drawn([map_json]) }
 
 pub fn point(east: Int, north: Int) -> Text { "\{\"east\":{east},\"north\":{north}}" }
 

@@ -1,8 +1,10 @@
 // What a customer has said about her way home, and the places that it leaves.
 import ./atlas { Atlas }
 import ./geometry { Side, Turn }
+import ./history { Revision }
 import ./names { Name, Slug }
 import ./network { Clue, Door }
+import ./survey { Survey }
 import ./ways { Shift, Ways }
 
 pub const max_turnings = 20
@@ -51,6 +53,17 @@ fn Asked.subjects(self, atlas: Atlas) -> List<Slug> {
 // what that did to the ways from there.
 pub data Trace { named_at: Size, shift: Shift }
 
+// Whether her door is on a footpath, and the map's revision when she said so.
+pub data Footpath { is_on_one: Bool?, revision: Revision }
+
+fn Footpath.summary(self) -> Text {
+  match @is_on_one {
+    some(true) => "on a footpath"
+    some(false) => "not on a footpath"
+    none => "unsure about the footpath"
+  }
+}
+
 // Sides and turns are stored for the way home, and none means that she's unsure.
 pub type Answer =
   | passes(Named)  // The side that follows is about this landmark.
@@ -59,11 +72,12 @@ pub type Answer =
   | turn(Turn?)
   | misses(Asked)
   | unsure_of(Asked)
-  | on_footpath(Bool?)
+  | on_footpath(Bool?)  // Earlier releases stored this in place of `footpath`.
   | nothing_else
   | door(Side?)
   | counted(Turnings?, Trace)  // This replaces any earlier count and turns after its landmark.
   | turned(Turn?, Trace)
+  | footpath(Footpath)
 
 pub fn Answer.summary(self, earlier: [Answer]) -> Text {
   match self {
@@ -79,9 +93,8 @@ pub fn Answer.summary(self, earlier: [Answer]) -> Text {
     }
     :misses(asked) => "doesn't pass {asked.title}"
     :unsure_of(asked) => "unsure about {asked.title}"
-    :on_footpath(some(true)) => "on a footpath"
-    :on_footpath(some(false)) => "not on a footpath"
-    :on_footpath(none) => "unsure about the footpath"
+    :on_footpath(is_on_one) => Footpath { is_on_one, revision: 0 }.summary()
+    :footpath(footpath) => footpath.summary()
     :nothing_else => "knows no other landmark"
     :door(side) => "the door's side, going home: {side?.name else "unsure"}"
   }
@@ -114,7 +127,7 @@ pub data Story {
   sightings: List<Sighting> = [],
   missed: List<Asked> = [],
   unsure_of: List<Asked> = [],
-  on_footpath: Bool?? = none,
+  footpath: Footpath? = none,
   has_nothing_else: Bool = false,
   door: Side?? = none,
 }
@@ -130,7 +143,8 @@ pub fn Story.of(answers: [Answer]) -> Story {
       :turn(turn) => story.latest().turns.push(turn)
       :misses(asked) => story.missed.push(asked)
       :unsure_of(asked) => story.unsure_of.push(asked)
-      :on_footpath(is_on_one) => story.on_footpath = some(is_on_one)
+      :on_footpath(is_on_one) => story.footpath = Footpath { is_on_one, revision: 0 }
+      :footpath(footpath) => story.footpath = footpath
       :nothing_else => story.has_nothing_else = true
       :door(side) => story.door = some(side)
       :counted(count, trace) => {
@@ -239,7 +253,7 @@ pub fn Story.findings(self, atlas: Atlas) -> Findings {
     gates = fit.gates
   }
 
-  if @on_footpath is some(some(is_on_one)) { allowed.push(doors_by_footpath(atlas, is_on_one)) }
+  if @footpath is some(footpath) { allowed.push(footpath.doors(atlas)) }
   places = places_left(atlas.network.stretches.size, allowed)
   left = Set.of(places.map(place => place.stretch))
   var relied_on = Set<Slug>()
@@ -259,10 +273,18 @@ pub fn is_footpath(atlas: Atlas, stretch: Size) -> Bool {
   atlas.survey.lane(atlas.network.stretches[stretch].lane).kind is :footpath
 }
 
-fn doors_by_footpath(atlas: Atlas, is_on_one: Bool) -> Set<Door> {
+// Her own lane may have been widened or narrowed since, so a lane has to be of the wrong kind both
+// then and today.
+fn Footpath.rules_out(self, survey: Survey, lane: Slug) -> Bool {
+  is_on_one = @is_on_one else return false
+  (survey.lane(lane).kind is :footpath) != is_on_one
+    and survey.was_footpath(lane, @revision) == (not is_on_one)
+}
+
+fn Footpath.doors(self, atlas: Atlas) -> Set<Door> {
   var doors = Set<Door>()
   for stretch in 0..atlas.network.stretches.size {
-    if is_footpath(atlas, stretch) != is_on_one { continue }
+    if @rules_out(atlas.survey, atlas.network.stretches[stretch].lane) { continue }
     for side in Side.all { doors.add(Door { stretch, side }) }
   }
 

@@ -2,6 +2,7 @@
 import json { Json }
 import server/store
 import ./geometry { Heading, Point, Side, Turn, length_of }
+import ./history { History, Revision }
 import ./names { Name, Slug }
 
 pub const max_items = 2_000  // of each kind, in one area
@@ -41,12 +42,14 @@ pub data Survey {
   relinked_in: Map<Part, Int> = Map(),  // the latest edition for each, unless that's 0
   // Its edition when places began to keep their lanes' ends, or none if it's had no edit since.
   ends_kept_since: Int? = none,
+  history: History = History {},
 }
 
 pub Survey is Json {
   skip edition
   skip relinked_in
   skip ends_kept_since
+  skip history
 }
 
 pub Survey is store.Row
@@ -62,6 +65,13 @@ fn Survey.has(self, part: Part) -> Bool {
     :lane(id) => @lanes.has(id)
     :junction(id) => @junctions.has(id)
   }
+}
+
+// Whether a lane on today's map was a footpath in this revision, or none if it's been added since.
+pub fn Survey.was_footpath(self, id: Slug, revision: Revision) -> Bool? {
+  if @history.is_new(:lane(id), since: revision) { return none }
+  timeline = @history.timelines.get(:footpath(id)) else return @lane(id).kind is :footpath
+  timeline.held_in(revision)
 }
 
 // Where a landmark is drawn. `metres` and `side` are for someone who starts at `from`.
@@ -183,13 +193,14 @@ pub data Changes is Json {
 // The result may have a flaw.
 pub fn Survey.apply(edit self, changes: Changes) {
   @ends_kept_since = @ends_kept_since else @edition
-  lanes_before = copy @lanes
+  before = copy self
   merge(edit @junctions, changes.junctions)
   merge(edit @lanes, changes.lanes)
   merge(edit @landmarks, changes.landmarks)
 
   // A map that's too large is never saved, and its record could use up the request's memory.
-  if @size_flaw() is none { @record_relinking(lanes_before) }
+  if @size_flaw() is none { @record_relinking(before.lanes) }
+  if @flaw() is none { @history = History.of_edit(before, self) }
 }
 
 fn Survey.record_relinking(edit self, lanes_before: Map<Slug, Lane>) {
@@ -208,7 +219,7 @@ fn Survey.record_relinking(edit self, lanes_before: Map<Slug, Lane>) {
 }
 
 // The junctions that gain or lose a lane. One that's only measured the other way has the same ends.
-fn changed_ends(before: read Lane?, after: read Lane?) -> List<Slug> {
+pub fn changed_ends(before: read Lane?, after: read Lane?) -> List<Slug> {
   var ends = List<Slug>()
   for (lane, other) in [(before, after), (after, before)] {
     Lane { from, to, .. } = lane else continue

@@ -1,0 +1,29 @@
+import ./sample
+
+fn history_after(edits: [Str]) -> History {
+  survey = sample.drawn([sample.map_json] + edits)
+  expect survey.flaw() is none
+  survey.history
+}
+
+const widened = `{"lanes":{"hill-path":{"from":"top","to":"hill","kind":"lane"}}}`
+const closed = `{"lanes":{"hill-path":null}}`
+
+test "a lane is new if it's put back or extended, but not if it's shortened, moved or reversed" {
+  to_gate = `{"lanes":{"hill-path":{"from":"top","to":"gate","kind":"footpath"}}}`
+  reversed = `{"lanes":{"hill-path":{"from":"hill","to":"top","kind":"footpath"}}}`
+  (first, second, is_new) = each(
+    (closed, sample.map_json, true),
+    (`{"junctions":{"gate":{"at":{"east":100,"north":301}}}}`, to_gate, true),
+    (`{"junctions":{"gate":{"at":{"east":100,"north":300}}}}`, to_gate, false),
+    (`{"junctions":{"gate":{"at":{"east":100,"north":250}}}}`, to_gate, false),
+    (`{"junctions":{"hill":{"at":{"east":100,"north":900}}}}`, reversed, false),
+    (widened, sample.map_json, false),
+  )
+  expect history_after([first, second]).is_new(:lane("hill-path"), since: 0) == is_new
+}
+
+test "nothing is kept of what hasn't changed, or of what has gone" {
+  expect history_after([sample.map_json]) == History { revision: 1 }
+  expect history_after([closed, sample.map_json, widened, closed]) == History { revision: 4 }
+}
