@@ -1157,6 +1157,46 @@ test "nor does narrowing her lane, and a footpath that becomes a lane is listed 
   })
 }
 
+// The well is straight on from the top, and the lane to the school forks about 45 degrees right.
+fn fork_cast(school_east: Int, school_north: Int) -> Cast {
+  cast = school_path_cast()
+  lane_from_top(cast.mapper, "c", "school", "lane")
+  move(cast.mapper, "well", 100, 260)
+  move(cast.mapper, "school", school_east, school_north)
+  cast
+}
+
+test "a nudge at a fork doesn't rule out the branch that her turn fitted" {
+  with_server(() => {
+    cast = fork_cast(140, 242)
+    Cast { mapper, ann, bob, home, .. } = cast
+    answers = ["mosque", "left", "1", "straight", "unsure", "left"]
+    expect places_of(save_after(ann, home, answers)) == "uncertain: b 0-60, c 0-58"
+
+    move(mapper, "school", 142, 241)
+    kill()
+    start([])
+    expect ann.get(home).int_at("places_left") == 2 and ann.get(home).json_at("question") == "null"
+    expect not has_changed_turnings(bob.get("{home}/directions"))
+    expect cast.fits_answers("c top 30 left")
+    expect places_of(save_after(ann, home, [])) == "uncertain: b 0-60, c 0-58"
+  })
+}
+
+test "a nudge at a fork adds a branch just while her turn fits it" {
+  with_server(() => {
+    Cast { mapper, ann, bob, home, .. } = fork_cast(142, 241)
+    answers = ["mosque", "left", "1", "straight", "left"]
+    expect places_of(save_after(ann, home, answers)) == "certain: b 0-60"
+
+    move(mapper, "school", 140, 242)
+    expect places_of(bob.get("{home}/directions")) == "certain: b 0-60"
+    expect places_of(save_after(ann, home, [])) == "uncertain: b 0-60, c 0-58"
+    move(mapper, "school", 142, 241)
+    expect places_of(save_after(ann, home, [])) == "certain: b 0-60"
+  })
+}
+
 test "an old session needs the password to delete the account" {
   with_server(() => {
     ann = sign_up("ann")
