@@ -46,8 +46,10 @@ test "the more trusted landmark is asked about first" {
 }
 
 // A landmark of the sample's, which she has named and said nothing else of.
-fn subject(name: Name) -> Subject {
-  Subject { sighting: Story.of([sample.passes(name)]).sightings[0] }
+fn subject(name: Name) -> Subject { first_subject([sample.passes(name)]) }
+
+fn first_subject(answers: [Answer]) -> Subject {
+  Subject { sighting: Story.of(answers).sightings[0] }
 }
 
 test "a left on the way out is a right on the way home" {
@@ -280,6 +282,31 @@ test "nor by any lane that's widened or narrowed, even if it's split too" (seed:
   }
 }
 
+test "nor by moving junctions and bends, however far" (seed: u64) {
+  var rng = random.new(seed)
+  streets = town.random_town(edit rng)
+  var survey = streets.survey()
+  for _ in 0..4 {
+    var resident = Resident { journey: streets.random_journey(edit rng) }, answers = List<Answer>()
+    while answers.size < 15 {
+      // She gives each answer while the map is right.
+      upheaval.keep_up(edit survey, streets)
+      right = Atlas(survey, streets.couriers_misled())
+      question = progress(right, answers).question else break
+      answers.push(resident.answer(edit rng, streets, right, question))
+
+      reach = if rng.below(2) == 0 { 7 } else { 100 }
+      for way in resident.journey.ways {
+        upheaval.shake(edit survey, edit rng, way.street.id, reach)
+      }
+
+      moved = Atlas(survey, streets.couriers_misled())
+      expect resident.is_among(moved, progress(moved, answers).findings)
+      expect not Story.of(answers).sightings.any(it => it.is_stale(moved))
+    }
+  }
+}
+
 test "two questions never share an id, however she takes back her answers" (seed: u64) {
   var rng = random.new(seed)
   streets = town.random_town(edit rng)
@@ -369,4 +396,41 @@ test "her door is kept if her widened footpath is mapped as part of the lane tha
   answer = Question.footpath.hear(Atlas(sample.survey()), "yes", :home)
   joined = `{"lanes":{"hill-path":null,"tank-lane":{"from":"hill","to":"cross","kind":"lane"}}}`
   expect lanes_left(Atlas(sample.survey_with(joined)), [answer]).keys() == ["tank-lane"]
+}
+
+// She names a landmark, counts the turnings after it, and gives each turn on its own map.
+fn answers_on(maps: [Atlas], name: Name, turns: [Text]) -> List<Answer> {
+  var answers: List<Answer> = [:passes(Named.of(maps[0], name))]
+  answers.push(Question.turnings(first_subject(answers)).hear(maps[0], "{turns.size}", :home))
+  for at, turn in turns {
+    answers.push(Question.turn(first_subject(answers), at + 1).hear(maps[at], turn, :home))
+  }
+
+  answers
+}
+
+test "a turn fits just the corners that it did when she gave it, and those that it does today" (
+  seed: u64,
+) {
+  var rng = random.new(seed), survey = town.random_town(edit rng).survey(), maps = List<Atlas>()
+  for _ in 0..5 {
+    for id in survey.lanes.keys() {
+      if rng.below(3) == 0 { upheaval.shake(edit survey, edit rng, id, 60) }
+    }
+
+    maps.push(Atlas(survey))
+  }
+
+  today = maps[4]
+  for landmark in rng.sample(survey.landmarks.values(), min(survey.landmarks.size, 8)) {
+    // She's sure of one turn, so what it fits on each map can be found apart.
+    var turns = List.filled(rng.between(1, 4), Text("unsure"))
+    sure = rng.below(turns.size)
+    turns[sure] = Turn.all[rng.below(3)].name
+    fitted = [sure, 4].map(at => {
+      lanes_left(maps[at], answers_on(List.filled(turns.size, maps[at]), landmark.name, turns))
+    })
+
+    expect lanes_left(today, answers_on(maps, landmark.name, turns)) == fitted[0].union(fitted[1])
+  }
 }

@@ -6,8 +6,9 @@ import ./survey { Changes, LaneKind, Survey }
 import ./town { Home, Journey, Sight, Spot, Street, Town, Way }
 
 // Makes the one edit that brings a map up to date with the town.
-pub fn keep_up(edit survey: Survey, streets: Town) {
-  today = streets.survey()
+pub fn keep_up(edit survey: Survey, streets: Town) { redraw(edit survey, streets.survey()) }
+
+fn redraw(edit survey: Survey, today: Survey) {
   survey.apply(Changes {
     junctions: replacing(survey.junctions, today.junctions),
     lanes: replacing(survey.lanes, today.lanes),
@@ -32,7 +33,7 @@ pub fn shake(edit survey: Survey, edit rng: random.Rng, id: Str, reach: Int) {
     junction.at = strayed(edit rng, junction.at, reach)
   }
 
-  if shaken.flaw() is none { survey = shaken }
+  if shaken.flaw() is none { redraw(edit survey, shaken) }
 }
 
 fn strayed(edit rng: random.Rng, point: Point, reach: Int) -> Point {
