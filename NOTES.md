@@ -1,9 +1,9 @@
 # Notes
 
 ## Open questions
-- Does rule 12 cover her interview too? It's taken to mean the places that she saved or confirmed. Her
-  answers are still read on today's map, so a nudge that makes a fork sharper can change `places_left`,
-  `fits_answers` and what she'd save next.
+- How much can an earlier release's answers settle? They don't say which map they were given on. They're
+  taken as given on the map as it stood at the upgrade, so the upgrade changes no address, and later edits
+  can't rule out her door.
 
 ## What must always hold
 1. If I answer truthfully and the map is right, my door is never ruled out. While I still come home the
@@ -25,9 +25,9 @@
 10. Nothing that a courier is told on reporting a find depends on my answers.
 11. If a point of my lane has moved more than 10 m, however gradually, my place is out of date.
 12. A nudge adds no place to my address and drops none, and doesn't change whether it's certain or
-    confirmed.
-13. If I answered truthfully on a right map, my door isn't ruled out when a footpath is widened, or a
-    lane narrows to a footpath.
+    confirmed. It may add a place to my next save, but never rules out my door.
+13. If I answered truthfully on a right map, my door isn't ruled out when a footpath is widened, a lane
+    narrows to a footpath, or a junction or a bend is moved.
 
 ## Other rules
 - A place that her answers leave is a stretch of one lane, between one landmark or junction and the
@@ -52,6 +52,8 @@
   So it rules out none that's been added since, even under a removed one's id. A lane counts as added when
   it's given another end and made longer, since it may have taken in hers.
 - A fork of about 11 to 45 degrees fits both "straight" and a turn.
+- A turn fits the corners that it fitted when she gave it, however far junctions and bends have moved, and
+  those that it fits today. It doesn't fit one that it only fitted in between.
 - A name means every landmark that has all of its words in one name or nickname, whatever the case,
   accents and punctuation. So "mpesa" means M-Pesa too, and "Njeri" means Njeri's. An unknown name is
   refused, with suggestions.

@@ -27,3 +27,21 @@ test "nothing is kept of what hasn't changed, or of what has gone" {
   expect history_after([sample.map_json]) == History { revision: 1 }
   expect history_after([closed, sample.map_json, widened, closed]) == History { revision: 4 }
 }
+
+test "a move is kept only if it changes which turns fit a corner, and only while that's there" {
+  expect history_after([sample.move("hill", 110, 300)]).timelines.is_empty()
+
+  // It's now a right as well as straight on, and a left on the way back.
+  forked = sample.move("hill", 150, 300)
+  expect history_after([forked]).timelines.size == 2
+  from_well = `{"lanes":{"hill-path":{"from":"well","to":"hill","kind":"footpath"}}}`
+  expect history_after([forked, each(closed, from_well)]).timelines.is_empty()
+}
+
+test "a lane that's extended as it narrows has no past" {
+  gate = `{"junctions":{"gate":{"at":{"east":100,"north":400}}}}`
+  extended = `{"lanes":{"hill-path":{"from":"top","to":"gate","kind":"footpath"}}}`
+  widened_again = extended.replace("footpath", "lane")
+  survey = sample.drawn([sample.map_json, widened, gate, extended, widened_again])
+  expect survey.was_footpath("hill-path", 2) is none and survey.was_footpath("hill-path", 3) == true
+}

@@ -4,6 +4,7 @@ import json { Json }
 import ./atlas { Atlas }
 import ./geometry { Side, Turn }
 import ./names { Name, Slug }
+import ./network { GivenTurn }
 import ./spelling { name_key }
 import ./story {
   Answer, Asked, Findings, Footpath, Named, Sighting, Story, Turnings, is_footpath, max_turnings,
@@ -208,7 +209,8 @@ pub fn Question.hear(self, atlas: Atlas, said: Str, travelling: Travelling) -> A
     }
     :turn(Subject { sighting, .. }, _) => {
       turn = hear_turn(word, travelling)
-      :turned(turn, sighting.trace(atlas, sighting.turnings else none, sighting.turns + [turn]))
+      turns = sighting.turns + [GivenTurn.of(turn, atlas.revision())]
+      :turned(turn, sighting.trace(atlas, sighting.turnings else none, turns))
     }
     :footpath => :footpath(Footpath { is_on_one: hear_yes(word), revision: atlas.revision() })
     :passes(id) => match hear_yes(word) {

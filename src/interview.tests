@@ -300,8 +300,13 @@ test "nor by moving junctions and bends, however far" (seed: u64) {
         upheaval.shake(edit survey, edit rng, way.street.id, reach)
       }
 
+      // If her lane is now drawn too short to reach her door, that's on its last stretch.
+      var drawn = copy resident
+      edit home = drawn.journey.home
+      home.metres = min(home.metres, survey.length(home.street) - 1)
+
       moved = Atlas(survey, streets.couriers_misled())
-      expect resident.is_among(moved, progress(moved, answers).findings)
+      expect drawn.is_among(moved, progress(moved, answers).findings)
       expect not Story.of(answers).sightings.any(it => it.is_stale(moved))
     }
   }
@@ -433,4 +438,10 @@ test "a turn fits just the corners that it did when she gave it, and those that 
 
     expect lanes_left(today, answers_on(maps, landmark.name, turns)) == fitted[0].union(fitted[1])
   }
+}
+
+test "a turn goes on fitting a corner whose lanes are bent, or measured the other way" {
+  answers = answers_from(["mosque", "left", "1", "right"])
+  bent = `{"lanes":{"school-lane":{"from":"school","to":"cross","kind":"lane","bends":[{"east":90,"north":110}]}}}`
+  expect lanes_left(Atlas(sample.survey_with(bent)), answers).keys() == ["school-lane"]
 }

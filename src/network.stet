@@ -1,6 +1,7 @@
 // A survey's lanes cut into stretches, and the search for the doors that fit what a customer saw.
 import graph
 import ./geometry { Heading, Side, Turn }
+import ./history { Corner, Revision, Timeline }
 import ./names { Slug }
 import ./survey { Leg, Part, Survey }
 
@@ -30,6 +31,10 @@ pub type Network {
   spots: List<Spot> = [],
   passes: List<Pass> = [],
   landmarks: Map<Text, (Size, Side)> = Map(),  // each one's spot and side
+
+  // When each turn has fitted a corner, if a move has changed that. A corner is the stretch that
+  // she comes along, and the pass that she leaves by.
+  timelines: Map<(Turn, Size, Size), Timeline> = Map(),
 }
 
 // The survey must have no flaw. An ignored landmark doesn't cut its lane, and no clue may name it.
@@ -58,12 +63,24 @@ pub fn Network.of(survey: Survey, ignored: Set<Text> = Set()) -> Network {
     network.add_lane(survey, id, on_lane)
   }
 
+  for fact, timeline in survey.history.timelines {
+    :fits(turn, Corner { came, junction, onto }) = fact else continue
+    spot = spot_of(junctions, junction)
+    stretch = network.passes[network.exit_by(spot, came)].stretch
+    network.timelines[(turn, stretch, network.exit_by(spot, onto))] = timeline
+  }
+
   network.mark_ways_out(survey.main_road_junctions().map(id => spot_of(junctions, id)))
   network
 }
 
 fn spot_of(junctions: Map<Text, Size>, id: Str) -> Size {
   junctions.get(id) else panic("a survey has each junction that its lanes name")
+}
+
+fn Network.exit_by(self, spot: Size, lane: Str) -> Size {
+  @spots[spot].exits.first_where(at => @stretches[@passes[at].stretch].lane == lane)
+    else panic("a map's history has only the corners that are on it")
 }
 
 fn Network.add_spot(edit self, take junction: Slug? = none) -> Size {
@@ -109,17 +126,24 @@ fn Network.mark_ways_out(edit self, main_road: [Size]) {
   }
 }
 
+// A turn, and the map's revision when she gave it.
+pub data GivenTurn { turn: Turn, revision: Revision }
+
+pub fn GivenTurn.of(turn: Turn?, revision: Revision) -> GivenTurn? {
+  GivenTurn { turn: try turn, revision }
+}
+
 // What a customer says of her way home from one landmark to her door. Whatever she hasn't said, or
 // is unsure of, is none, and rules nothing out. Sides and turns are all for the way home.
 pub data Clue {
   landmarks: List<Slug>,  // each one that she might mean
   side: Side? = none,
   turnings: Size? = none,
-  turns: List<Turn?> = [],  // the way that she goes at the first few of those turnings
+  turns: List<GivenTurn?> = [],  // the way that she goes at the first few of those turnings
   door: Side? = none,
 }
 
-fn Clue.turn_at(self, turning: Size) -> Turn? {
+fn Clue.turn_at(self, turning: Size) -> GivenTurn? {
   if turning < @turns.size { @turns[turning] } else { none }
 }
 
@@ -223,18 +247,25 @@ fn Network.carry_on(
   reached
 }
 
-fn Network.cross_turning(self, reached: [Size], turn: Turn?) -> List<Size> {
+fn Network.cross_turning(self, reached: [Size], turn: GivenTurn?) -> List<Size> {
   var beyond = List<Size>()
   for at in reached {
     pass = @passes[at]
     if not @ends_at_turning(pass) { continue }
     for next in @onward(pass) {
-      if turn is some(way) and not way.describes(pass.leaving, @passes[next].entering) { continue }
+      if turn is some(given) and not @fits_corner(given, pass, next) { continue }
       beyond.push(next)
     }
   }
 
   beyond
+}
+
+// A move may be a correction or a mistake, so a turn fits a corner as it's drawn today, and as it
+// was drawn when she gave it.
+fn Network.fits_corner(self, given: GivenTurn, pass: Pass, next: Size) -> Bool {
+  given.turn.describes(pass.leaving, @passes[next].entering)
+    or @timelines.get((given.turn, pass.stretch, next))?.held_in(given.revision) == true
 }
 
 fn Network.ends_at_turning(self, pass: Pass) -> Bool { @spots[pass.end].exits.size >= 3 }

@@ -2,6 +2,8 @@ import random
 import ./sample
 import ./town { Town, Way }
 
+fn given(turns: List<Turn?>) -> List<GivenTurn?> { turns.map(turn => GivenTurn.of(turn, 0)) }
+
 // The stretches that fit, each with its side if only one does.
 fn fitting(clue: Clue, missed: List<Slug> = [], changes: Str = `{}`) -> List<Text> {
   network = Network.of(sample.survey_with(changes))
@@ -39,8 +41,12 @@ test "a side is taken from the way home, whichever way the lane was drawn" {
 
 test "a landmark on a main road can be passed either way" {
   expect fitting(Clue { landmarks: ["petrol"], side: :left, turnings: 0 }) == ["road-west 0-60"]
-  expect fitting(Clue { landmarks: ["petrol"], side: :right, turnings: 2, turns: [:left, :right] })
-    == ["school-lane 0-100"]
+  expect fitting(Clue {
+    landmarks: ["petrol"],
+    side: :right,
+    turnings: 2,
+    turns: given([:left, :right]),
+  }) == ["school-lane 0-100"]
 }
 
 test "a landmark that she doesn't pass rules out all that's beyond it" {
@@ -75,11 +81,11 @@ test "the ways that fit leave out the junctions before and beyond them, and the 
   expect parts_fitting(Clue { landmarks: ["mosque"], turnings: 0 }) == ["mosque-lane"]
   expect parts_fitting(Clue { landmarks: ["tank"], turnings: 0 })
     == ["hill-path", "tank-lane", "top"]
-  expect parts_fitting(Clue { landmarks: ["mosque"], turnings: 1, turns: [:right] })
+  expect parts_fitting(Clue { landmarks: ["mosque"], turnings: 1, turns: given([:right]) })
     == ["cross", "mosque-lane", "school-lane"]
 
   // Straight on from the market, the road ends with no second turning.
-  expect parts_fitting(Clue { landmarks: ["petrol"], turnings: 2, turns: [none, :left] })
+  expect parts_fitting(Clue { landmarks: ["petrol"], turnings: 2, turns: given([none, :left]) })
     == ["cross", "market", "mosque-lane", "road-west", "well-lane"]
 }
 
@@ -153,7 +159,8 @@ test "the parts on the ways that fit are those that following each way finds" (s
       parts
     })
 
-    parts = network.parts_on_ways(Clue { landmarks, side, turnings: turns.size, turns })
+    parts =
+      network.parts_on_ways(Clue { landmarks, side, turnings: turns.size, turns: given(turns) })
     expect parts.has_all(found[0]) and found[1].has_all(parts)
   }
 }

@@ -27,3 +27,8 @@ test "an old answer about a footpath is taken as given on the map that was upgra
   expect places_after(sample.upgraded_with(`{}`), [:on_footpath(true)]) == ["hill-path 0"]
   expect places_after(sample.upgraded_with(changes), [:on_footpath(true)]) == ["hill-path 0", "x 0"]
 }
+
+test "so is an old turn" {
+  moved = sample.upgraded_with(sample.move("school", 101, 190))
+  expect places_after(moved, [:passes("mosque"), :turnings(1), :turn(:right)]) == ["school-lane 0"]
+}

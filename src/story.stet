@@ -3,7 +3,7 @@ import ./atlas { Atlas }
 import ./geometry { Side, Turn }
 import ./history { Revision }
 import ./names { Name, Slug }
-import ./network { Clue, Door }
+import ./network { Clue, Door, GivenTurn }
 import ./survey { Survey }
 import ./ways { Shift, Ways }
 
@@ -49,9 +49,9 @@ fn Asked.subjects(self, atlas: Atlas) -> List<Slug> {
   if named.size == 1 { named } else { [] }
 }
 
-// The landmark that a count or a turn is about, by the position of the answer that named it, and
-// what that did to the ways from there.
-pub data Trace { named_at: Size, shift: Shift }
+// The landmark that a count or a turn is about, by the position of the answer that named it, what
+// that did to the ways from there, and the map's revision then.
+pub data Trace { named_at: Size, shift: Shift, revision: Revision = 0 }
 
 // Whether her door is on a footpath, and the map's revision when she said so.
 pub data Footpath { is_on_one: Bool?, revision: Revision }
@@ -118,7 +118,7 @@ pub data Sighting {
   meant: List<Slug>,  // what the name could have meant when she gave it
   side: Side?? = none,
   turnings: Turnings?? = none,
-  turns: List<Turn?> = [],
+  turns: List<GivenTurn?> = [],
   ways: Ways = Ways {},  // those that fitted when she gave the count, or the latest turn
   is_recounted: Bool = false,
 }
@@ -140,7 +140,7 @@ pub fn Story.of(answers: [Answer]) -> Story {
         story.sightings.push(Sighting { named_at: at, name: named.name, meant: named.landmarks })
       :side(side) => story.latest().side = some(side)
       :turnings(count) => story.latest().turnings = some(count)
-      :turn(turn) => story.latest().turns.push(turn)
+      :turn(turn) => story.latest().turns.push(GivenTurn.of(turn, 0))
       :misses(asked) => story.missed.push(asked)
       :unsure_of(asked) => story.unsure_of.push(asked)
       :on_footpath(is_on_one) => story.footpath = Footpath { is_on_one, revision: 0 }
@@ -156,7 +156,7 @@ pub fn Story.of(answers: [Answer]) -> Story {
       }
       :turned(turn, trace) => {
         edit sighting = story.sighting(trace.named_at)
-        sighting.turns.push(turn)
+        sighting.turns.push(GivenTurn.of(turn, trace.revision))
         sighting.ways.apply(trace.shift)
       }
     }
@@ -213,7 +213,7 @@ fn Sighting.clue(self, atlas: Atlas, door: Side?) -> Clue? {
 
 // Records the ways that fit today, once this is her count and these are her turns. What she has
 // said of other landmarks doesn't narrow them, since that may stop counting.
-pub fn Sighting.trace(self, atlas: Atlas, count: Turnings?, take turns: List<Turn?>) -> Trace {
+pub fn Sighting.trace(self, atlas: Atlas, count: Turnings?, take turns: List<GivenTurn?>) -> Trace {
   var ways = Ways { edition: atlas.survey.edition }
   if count is some(turnings) {
     landmarks = @landmarks(atlas) else panic("she isn't asked about a landmark that's set aside")
@@ -221,7 +221,7 @@ pub fn Sighting.trace(self, atlas: Atlas, count: Turnings?, take turns: List<Tur
       atlas.network.parts_on_ways(Clue { landmarks, side: @side else none, turnings, turns })
   }
 
-  Trace { named_at: @named_at, shift: @ways.shift_to(ways) }
+  Trace { named_at: @named_at, shift: @ways.shift_to(ways), revision: atlas.revision() }
 }
 
 // A stretch that fits. `side` is for someone who goes forward along its lane, or none if both fit.
