@@ -1197,6 +1197,83 @@ test "a nudge at a fork adds a branch just while her turn fits it" {
   })
 }
 
+// Adds or replaces a landmark, on the left.
+fn put_landmark(mapper: TestClient, id: Str, name: Str, lane: Str, metres: Int) {
+  landmark =
+    json.object().put("name", name).put("lane", lane).put("metres", metres).put("side", "left")
+  redraw(mapper, json.object().object("landmarks", json.object().object(id, landmark)).finish())
+}
+
+const what_else = "What else do you pass on your way home?"
+
+test "a name stays set aside when a new landmark takes the removed one's id" {
+  with_server(() => {
+    Cast { mapper, ann, bob, cy, home } = school_path_cast()
+    put_landmark(mapper, "mpesa", "M-Pesa", "b", 20)
+    expect places_of(save_after(ann, home, ["mpesa", "left", "0", "left"])) == "certain: b 20-60"
+
+    redraw(mapper, `{"landmarks":{"mpesa":null}}`)
+    (name, lane, metres) = each(("Otieno's M-Pesa", "c", 30), ("M-Pesa", "b", 20))
+    put_landmark(mapper, "mpesa", name, lane, metres)
+    kill()
+    start([])
+    expect ann.get(home).json_at("set_aside") == `["mpesa"]`
+    expect ann.get(home).text_at("question.text") == what_else
+    expect warnings_of(bob.get("{home}/directions")) == "[] true false"
+
+    // She never named the new one, so doubting it is no warning about her address.
+    for courier in [bob, cy] { _ = correct(courier, "mpesa") }
+
+    expect warnings_of(bob.get("{home}/directions")) == "[] true false"
+    expect mapper.delete("/areas/kibera/landmarks/mpesa/corrections").status() == 204
+
+    sheet = save_after(ann, home, [])
+    expect sheet.text_at("status") == "uncertain" and sheet.int_at("places.size") == 7
+    expect warnings_of(sheet) == "[] false false"
+  })
+}
+
+test "a landmark that's replaced without being removed is still the one that she named" {
+  with_server(() => {
+    Cast { mapper, ann, home, .. } = school_path_cast()
+    put_landmark(mapper, "mpesa", "M-Pesa", "b", 20)
+    saved = save_after(ann, home, ["mpesa", "left", "0", "left"])
+    put_landmark(mapper, "mpesa", "M-Pesa", "b", 20)
+    expect ann.get("{home}/directions").body == saved.body
+
+    put_landmark(mapper, "mpesa", "Otieno's M-Pesa", "c", 30)
+    expect warnings_of(ann.get("{home}/directions")) == "[] true false"
+    expect places_of(save_after(ann, home, [])) == "certain: c 30-60"
+  })
+}
+
+// Ann doesn't pass the M-Pesa at the top of the mosque's lane.
+fn Cast.save_before_mpesa(self) {
+  put_landmark(@mapper, "m1", "M-Pesa", "a", 180)
+  expect places_of(save_after(@ann, @home, ["mosque", "left", "0", "no", "left"]))
+    == "certain: a 50-180"
+}
+
+test "a no doesn't pass to a new landmark that takes the removed one's id" {
+  with_server(() => {
+    cast = school_path_cast()
+    Cast { mapper, ann, home, .. } = cast
+    cast.save_before_mpesa()
+    redraw(mapper, `{"landmarks":{"m1":null}}`)
+    put_landmark(mapper, "m1", "M-Pesa", "a", 70)
+    expect ann.get(home).int_at("places_left") == 2
+    expect ann.get(home).text_at("question.text")
+      == "Do you pass M-Pesa before you reach your door?"
+    expect places_of(save_after(ann, home, [])) == "uncertain: a 50-70, a 70-200"
+
+    // Nor does one that's on its way.
+    no = json.object().put("question", ann.get(home).text_at("question.id")).put("answer", "no")
+    redraw(mapper, `{"landmarks":{"m1":null}}`)
+    put_landmark(mapper, "m1", "M-Pesa", "a", 60)
+    expect refusal_of(ann.post("{home}/answers", no.finish())) == "409 wrong_question"
+  })
+}
+
 test "an old session needs the password to delete the account" {
   with_server(() => {
     ann = sign_up("ann")
