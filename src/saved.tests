@@ -1,7 +1,7 @@
 import random
 import ./courier
 import ./interview
-import ./resident { Resident }
+import ./resident { Reply, Resident }
 import ./sample
 import ./story { Answer, Story }
 import ./survey { Landmark, Survey }
@@ -241,4 +241,81 @@ test "a route that the first release saved with a U-turn in it is planned again"
   route.legs.push(route.legs[2].reversed())
   route.ridden += 1
   expect saved.sheet(Atlas(sample.survey())).way() == school_sheet(`{}`).way()
+}
+
+// A map that's kept up to date, and an address on it. Its mappers either give each landmark its
+// own id, or take the first that isn't on the map.
+data World {
+  reuses_ids: Bool,
+  ids: Map<Text, Slug> = Map(),
+  atlas: Atlas = Atlas(Survey {}),
+  answers: List<Answer> = [],
+  saved: Saved? = none,
+}
+
+// Returns whether an answer to the question that she was being asked would still be taken.
+fn World.keep_up(edit self, streets: Town) -> Bool {
+  var drawn = copy streets, survey = copy @atlas.survey, taken = Set.of(survey.landmarks.keys())
+  for edit street in drawn.streets {
+    for edit sight in street.sights {
+      if not @reuses_ids { continue }
+      var number = 0
+      while not @ids.has(sight.id) and taken.has("r{number}") { number += 1 }
+
+      sight.id = @ids.get_or_insert(sight.id, "r{number}")
+      taken.add(sight.id)
+    }
+  }
+
+  asked = @question_id()
+  upheaval.keep_up(edit survey, drawn)
+  @atlas = Atlas(survey, drawn.couriers_misled())
+  @question_id() == asked
+}
+
+fn World.question_id(self) -> Text? {
+  interview.progress(@atlas, @answers).question?.id(@atlas, @answers.size)
+}
+
+fn World.answer_and_save(edit self, reply: Reply) {
+  question = interview.progress(@atlas, @answers).question else panic("both worlds ask the same")
+  @answers.push(question.hear(@atlas, reply.said, reply.travelling))
+  @saved = Saved.of(@atlas, Story.of(@answers).findings(@atlas)) catch :too_many_places { return }
+}
+
+// What she and her couriers are told, apart from ids.
+fn World.told(self) -> Text {
+  now = interview.progress(@atlas, @answers)
+  warnings = @saved.map(saved => {
+    sheet = Saved { ..saved, places: [] }.sheet(@atlas)
+    "{sheet.doubted_landmarks} {sheet.has_moved_landmarks}"
+  })
+
+  places = now.findings.places.map(place => "{place.stretch} {place.side?.name else "either"}")
+  "{places} {now.findings.set_aside} {now.question?.wording(@atlas) else ""} {warnings else ""}"
+}
+
+test "it makes no difference whether a new landmark's id is new too" (seed: u64) {
+  var rng = random.new(seed), streets = town.random_town(edit rng)
+  var fresh = World { reuses_ids: false }, reusing = World { reuses_ids: true }
+  var resident = Resident { journey: streets.random_journey(edit rng) }, next: Town? = copy streets
+  for _ in 0..40 {
+    if next is none
+        and rng.below(4) > 0
+        and interview.progress(fresh.atlas, fresh.answers).question is some(question) {
+      reply = resident.reply(edit rng, streets, question, question.wording(fresh.atlas))
+      fresh.answer_and_save(reply)
+      reusing.answer_and_save(reply)
+    } else {
+      match next.take() {
+        some(later) => streets = copy later
+        none => next = upheaval.close_landmark(edit streets, edit rng, resident.journey)
+      }
+
+      expect reusing.keep_up(streets) == fresh.keep_up(streets)
+    }
+
+    expect reusing.told() == fresh.told()
+    expect resident.is_among(reusing.atlas, Story.of(reusing.answers).findings(reusing.atlas))
+  }
 }

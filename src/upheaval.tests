@@ -8,7 +8,7 @@ import ./town { Home, Journey, Sight, Spot, Street, Town, Way }
 // Makes the one edit that brings a map up to date with the town.
 pub fn keep_up(edit survey: Survey, streets: Town) { redraw(edit survey, streets.survey()) }
 
-fn redraw(edit survey: Survey, today: Survey) {
+pub fn redraw(edit survey: Survey, today: Survey) {
   survey.apply(Changes {
     junctions: replacing(survey.junctions, today.junctions),
     lanes: replacing(survey.lanes, today.lanes),
@@ -58,6 +58,27 @@ pub fn change_landmark(edit streets: Town, edit rng: random.Rng) {
     5 => sights[at].nicknames = new.nicknames
     else => _ = sights.remove(at)
   }
+}
+
+// Removes a landmark, often on her way. Returns the town as it will be once another of that name
+// opens, on the same spot or elsewhere.
+pub fn close_landmark(edit streets: Town, edit rng: random.Rng, journey: Journey) -> Town {
+  hers = journey.ways[rng.below(journey.ways.size)].street.id
+  on_her_way = streets.streets.find_where(it => it.id == hers) else panic("her streets stay open")
+  from = if rng.below(4) > 0 { on_her_way } else { rng.below(streets.streets.size) }
+  to = if rng.below(2) == 0 { from } else { rng.below(streets.streets.size) }
+  new = streets.new_sight(edit rng, copy streets.streets[to])
+  count = streets.streets[from].sights.size
+  if count == 0 { return streets }
+
+  closed = streets.streets[from].sights.remove(rng.below(count))
+  spot = if to == from and rng.below(2) == 0 { closed } else { new }
+  var later = copy streets
+  later.streets[to].sights.push(
+    Sight { ..spot, id: new.id, name: closed.name, nicknames: closed.nicknames, corrections: new.corrections }
+  )
+
+  later
 }
 
 // Opens, closes, narrows, widens or redraws a street, unless that would cut one off.
