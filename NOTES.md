@@ -28,6 +28,7 @@
     confirmed. It may add a place to my next save, but never rules out my door.
 13. If I answered truthfully on a right map, my door isn't ruled out when a footpath is widened, a lane
     narrows to a footpath, or a junction or a bend is moved.
+14. What I said of a landmark that's been removed never passes to another.
 
 ## Other rules
 - A place that her answers leave is a stretch of one lane, between one landmark or junction and the
@@ -113,8 +114,12 @@
   `has_moved_landmarks` until she saves again. One that was saved before that field was added never does.
 - An answer is also set aside once a landmark that its name could have meant is removed or renamed. A
   "no" stops counting if its landmark's name or nicknames change.
+- A landmark that's added under a removed one's id is another landmark, even if it's identical. That goes
+  for all of her answers, a question that she's being asked, and couriers' warnings. One that's replaced
+  without being removed is the same landmark.
 - The first release didn't keep which landmarks an answer was about. So its "no" counts only if just
   one landmark has that name, and otherwise she's asked again. Its names mean whatever they match today.
+  Neither counts if all that it matches has been added since the upgrade.
 - Corrections outlast their courier's account and edits to the landmark. They go when a mapper clears
   them or removes the landmark.
 - The admin appoints mappers and couriers, for one area at a time. The admin may delete their own

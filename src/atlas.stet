@@ -64,6 +64,12 @@ pub fn Atlas.new(take survey: Survey, couriers_misled: Map<Text, Size> = Map()) 
 
 pub fn Atlas.revision(self) -> Revision { @survey.history.revision }
 
+// Whether the landmark that had this id in that revision is still on the map. One that has taken
+// its id since is another landmark.
+pub fn Atlas.still_has(self, id: Slug, since: Revision) -> Bool {
+  @survey.landmarks.has(id) and not @survey.history.is_new(:landmark(id), since)
+}
+
 pub fn Atlas.trust_in(self, id: Str) -> Trust { trust_after(@couriers_misled.get(id) else 0) }
 
 pub fn Atlas.doubts(self, id: Str) -> Bool { trust.is_doubted(@trust_in(id)) }

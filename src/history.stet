@@ -8,7 +8,7 @@ import ./survey { Leg, Survey, changed_ends }
 // is the map as it stood at the upgrade.
 pub type Revision = Size
 
-pub type Item = lane(Slug)
+pub type Item = lane(Slug) | landmark(Slug)
 
 // Where someone comes along one lane and leaves by another, whichever way those are measured.
 pub data Corner { came: Slug, junction: Slug, onto: Slug }
@@ -30,7 +30,7 @@ pub data History {
   timelines: Map<Fact, Timeline> = Map(),
 }
 
-fn History.added_in(self, item: Item) -> Revision { @added.get(item) else 0 }
+pub fn History.added_in(self, item: Item) -> Revision { @added.get(item) else 0 }
 
 // Whether an item on today's map wasn't on it then, even if another had its id.
 pub fn History.is_new(self, item: Item, since: Revision) -> Bool { @added_in(item) > since }
@@ -49,10 +49,15 @@ pub fn History.of_edit(before: Survey, after: Survey) -> History {
 fn History.record_items(edit self, before: Survey, after: Survey) {
   @added.retain((item, _) => match item {
     :lane(id) => after.lanes.has(id)
+    :landmark(id) => after.landmarks.has(id)
   })
 
   for id, _ in after.lanes {
     if covers_new_ground(before, after, id) { @added[:lane(id)] = @revision }
+  }
+
+  for id, _ in after.landmarks {
+    if not before.landmarks.has(id) { @added[:landmark(id)] = @revision }
   }
 }
 

@@ -26,6 +26,9 @@ test "a lane is new if it's put back or extended, but not if it's shortened, mov
 test "nothing is kept of what hasn't changed, or of what has gone" {
   expect history_after([sample.map_json]) == History { revision: 1 }
   expect history_after([closed, sample.map_json, widened, closed]) == History { revision: 4 }
+
+  removed = `{"landmarks":{"tank":null}}`
+  expect history_after([removed, sample.map_json, removed]) == History { revision: 3 }
 }
 
 test "a move is kept only if it changes which turns fit a corner, and only while that's there" {

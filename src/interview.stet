@@ -94,7 +94,7 @@ fn best_gate(atlas: Atlas, story: Story, findings: Findings) -> Slug? {
 
 // An answer quotes this, so that it can't be taken for the answer to another question, after a
 // retry, a change to the map or an answer that's taken back. So a question that names a landmark
-// has a checksum of its words.
+// has a checksum of its words, and says when that was added, since its id may have been another's.
 pub fn Question.id(self, atlas: Atlas, answered: Size) -> Text {
   checksum = Int(crc.crc32(0, @wording(atlas))).hex(8)
   topic: Text = match self {
@@ -103,7 +103,10 @@ pub fn Question.id(self, atlas: Atlas, answered: Size) -> Text {
     :turnings(_) => "turnings.{checksum}"
     :turn(_, _) => "turn.{checksum}"
     :footpath => "footpath"
-    :passes(id) => "passes-{id}.{checksum}"
+    :passes(id) => match atlas.survey.history.added_in(:landmark(id)) {
+      0 => "passes-{id}.{checksum}"  // as it was before the upgrade
+      revision => "passes-{id}.{checksum}.{revision}"
+    }
     :door => "door"
   }
 

@@ -32,3 +32,10 @@ test "so is an old turn" {
   moved = sample.upgraded_with(sample.move("school", 101, 190))
   expect places_after(moved, [:passes("mosque"), :turnings(1), :turn(:right)]) == ["school-lane 0"]
 }
+
+test "an old name or no isn't about a landmark that's been added since the upgrade" {
+  replaced = sample.drawn([sample.map_json, `{"landmarks":{"tank":null}}`, sample.map_json])
+  expect places_after(replaced, [:passes("tank"), :turnings(0)]).size == 13
+  expect places_after(replaced, [:passes("blue"), :turnings(0), :misses("Water Tank")])
+    == ["tank-lane 0", "tank-lane 40", "hill-path 0"]
+}

@@ -3,6 +3,7 @@ import json { Json }
 import ./atlas { Atlas }
 import ./directions { Directions }
 import ./geometry { Point, Side, length_of }
+import ./history { Revision }
 import ./names { Slug }
 import ./network { Stretch }
 import ./nudge { Ends }
@@ -56,13 +57,14 @@ fn SavedPlace.stretch_today(self, survey: Survey) -> Stretch? {
   }
 }
 
-// `sitings` has where each landmark in `relied_on` was drawn then, and `counted_on` the ways that
-// her counts were for. Early releases didn't keep those.
+// `sitings` has where each landmark in `relied_on` was drawn in that `revision` of the map, and
+// `counted_on` the ways that her counts were for. Early releases didn't keep those.
 pub data Saved {
   places: List<SavedPlace>,
   relied_on: List<Slug>,
   sitings: Map<Slug, Siting> = Map(),
   counted_on: Ways = Ways {},
+  revision: Revision = 0,
 }
 
 pub type Unsavable = nothing_fits | too_many_places
@@ -95,6 +97,7 @@ pub fn Saved.of(atlas: Atlas, findings: Findings) -> Saved {
       (copy id, atlas.survey.siting(id) else panic("the findings come from the same map"))
     }),
     counted_on: findings.counted_on,
+    revision: atlas.revision(),
   }
 }
 
@@ -164,9 +167,11 @@ pub fn Saved.sheet(self, atlas: Atlas) -> Sheet {
     is_confirmed: false,
     is_out_of_date: places.any(place => place.directions is none),
     doubted_landmarks: @relied_on
-      .filter(id => atlas.doubts(id))
+      .filter(id => atlas.doubts(id) and atlas.still_has(id, since: @revision))
       .map(id => "{atlas.landmark(id).name}"),
-    has_moved_landmarks: @sitings.any((id, then) => atlas.survey.siting(id) != then),
+    has_moved_landmarks: @sitings.any((id, then) => {
+      atlas.survey.siting(id) != then or not atlas.still_has(id, since: @revision)
+    }),
     has_changed_turnings: @counted_on.have_changed(atlas.survey),
     places,
   }

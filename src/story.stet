@@ -10,18 +10,18 @@ import ./ways { Shift, Ways }
 pub const max_turnings = 20
 pub type Turnings = Int where 0 <= it <= max_turnings
 
-// A name that she gave, and the landmarks that it could have meant then. The first release didn't
-// keep those.
-pub data Named { name: Name, landmarks: List<Slug> }
+// A name that she gave, and the landmarks that it could have meant in that revision of the map.
+// The first release didn't keep those.
+pub data Named { name: Name, landmarks: List<Slug>, revision: Revision = 0 }
 
 pub fn Named.of(atlas: Atlas, name: Name) -> Named {
-  Named { name, landmarks: atlas.landmarks_called(name) }
+  Named { name, landmarks: atlas.landmarks_called(name), revision: atlas.revision() }
 }
 
 // A question about whether she passes a landmark. `title` is how it described that one, and
 // `landmarks` has each one that had just that title, since she can't tell those apart. The first
 // release kept only the name, and no landmarks.
-pub data Asked { title: Text, landmarks: List<Slug>? }
+pub data Asked { title: Text, landmarks: List<Slug>?, revision: Revision = 0 }
 
 pub fn Asked.about(atlas: Atlas, id: Str) -> Asked {
   title = atlas.landmark(id).title()
@@ -31,11 +31,17 @@ pub fn Asked.about(atlas: Atlas, id: Str) -> Asked {
     none
   })
 
-  Asked { title, landmarks }
+  Asked { title, landmarks, revision: atlas.revision() }
 }
 
 // The landmarks on today's map that her answer is known to be about.
 fn Asked.subjects(self, atlas: Atlas) -> List<Slug> {
+  claim every id in result { atlas.still_has(id, since: @revision) }
+
+  @described(atlas).filter(id => atlas.still_has(id, since: @revision))
+}
+
+fn Asked.described(self, atlas: Atlas) -> List<Slug> {
   if @landmarks is some(ids) {
     return ids.filter(id => atlas.survey.landmarks.get(id)?.title() == @title)
   }
@@ -115,7 +121,8 @@ fn Answer.earlier_landmark(self, earlier: [Answer]) -> Text? {
 pub data Sighting {
   named_at: Size,  // the position of the answer that named it
   name: Name,
-  meant: List<Slug>,  // what the name could have meant when she gave it
+  meant: List<Slug>,   // what the name could have meant when she gave it
+  revision: Revision,  // the map's, when she gave it
   side: Side?? = none,
   turnings: Turnings?? = none,
   turns: List<GivenTurn?> = [],
@@ -136,8 +143,12 @@ pub fn Story.of(answers: [Answer]) -> Story {
   var story = Story {}
   for at, answer in answers {
     match answer {
-      :passes(named) =>
-        story.sightings.push(Sighting { named_at: at, name: named.name, meant: named.landmarks })
+      :passes(named) => story.sightings.push(Sighting {
+        named_at: at,
+        name: named.name,
+        meant: named.landmarks,
+        revision: named.revision,
+      })
       :side(side) => story.latest().side = some(side)
       :turnings(count) => story.latest().turnings = some(count)
       :turn(turn) => story.latest().turns.push(GivenTurn.of(turn, 0))
@@ -182,9 +193,14 @@ pub fn Story.asked_about(self, atlas: Atlas) -> Set<Slug> {
 // Returns none if the sighting has to be set aside, because a landmark that she may have meant is
 // doubted, or has been removed or renamed. Dropping just that one would send her to a look-alike.
 pub fn Sighting.landmarks(self, atlas: Atlas) -> List<Slug>? {
+  claim if result is not none {
+    every id in @meant { atlas.still_has(id, since: @revision) }
+  }
+
   landmarks = atlas.landmarks_called(@name)
-  if landmarks.is_empty() or landmarks.any(id => atlas.doubts(id)) { return none }
-  if @meant == landmarks or Set.of(landmarks).has_all(Set.of(@meant)) { landmarks } else { none }
+  lasting = landmarks.filter(id => atlas.still_has(id, since: @revision))
+  if lasting.is_empty() or landmarks.any(id => atlas.doubts(id)) { return none }
+  if @meant == lasting or Set.of(lasting).has_all(Set.of(@meant)) { landmarks } else { none }
 }
 
 // Whether her count and turns may no longer be true.

@@ -74,9 +74,13 @@ pub fn close_landmark(edit streets: Town, edit rng: random.Rng, journey: Journey
   closed = streets.streets[from].sights.remove(rng.below(count))
   spot = if to == from and rng.below(2) == 0 { closed } else { new }
   var later = copy streets
-  later.streets[to].sights.push(
-    Sight { ..spot, id: new.id, name: closed.name, nicknames: closed.nicknames, corrections: new.corrections }
-  )
+  later.streets[to].sights.push(Sight {
+    ..spot,
+    id: new.id,
+    name: closed.name,
+    nicknames: closed.nicknames,
+    corrections: new.corrections,
+  })
 
   later
 }
