@@ -1274,6 +1274,42 @@ test "a no doesn't pass to a new landmark that takes the removed one's id" {
   })
 }
 
+// The path of the last step in a sheet's first place.
+fn last_step(sheet: Reply) -> Text {
+  "places.0.directions.steps.{sheet.int_at("places.0.directions.steps.size") - 1}"
+}
+
+fn last_words(sheet: Reply) -> Text { sheet.text_at("{last_step(sheet)}.text") }
+
+test "a door is said to be before a kiosk only if that's the first on its lane" {
+  with_server(() => {
+    Cast { mapper, ann, bob, home, .. } = school_path_cast()
+    for metres in [27, 55] { put_landmark(mapper, "k{metres}", "Kiosk", "b", metres) }
+
+    past_one = accept(ann, home, found(bob, home, "b top 30 left"))
+    expect last_words(past_one).ends_with("The door is on your left within the next 10 m.")
+    expect past_one.json_at("{last_step(past_one)}.landmarks") == "[]"
+    expect last_words(accept(ann, home, found(bob, home, "b top 10 left")))
+      .ends_with("within the next 10 m, before Kiosk on your left.")
+  })
+}
+
+test "a door is no longer said to be before an M-Pesa once another comes first, even if it's doubted" {
+  with_server(() => {
+    cast = school_path_cast()
+    Cast { mapper, bob, cy, home, .. } = cast
+    cast.save_before_mpesa()
+    path = "{home}/directions"
+    expect last_words(bob.get(path)).ends_with("within the next 130 m, before M-Pesa on your left.")
+
+    put_landmark(mapper, "m2", "Otieno's M-Pesa", "a", 70)
+    expect last_words(bob.get(path)).ends_with("within the next 130 m.")
+    for courier in [bob, cy] { expect correct(courier, "m2").status() == 200 }
+
+    expect last_words(bob.get(path)).ends_with("within the next 130 m.")
+  })
+}
+
 test "an old session needs the password to delete the account" {
   with_server(() => {
     ann = sign_up("ann")
