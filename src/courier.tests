@@ -1,7 +1,7 @@
 // A courier who finds his way through a random town by the words of his directions. He never sees
 // the survey, and fails the test if a sentence is untrue or could mean two things.
 import ./directions { Directions }
-import ./town { Home, Spot, Town, Way, leftward, words_for }
+import ./town { Home, Sight, Spot, Town, Way, leftward, words_for }
 
 const compass: List<Text> = [
   "east", "north-east", "north", "north-west", "west", "south-west", "south", "south-east",
@@ -77,6 +77,8 @@ fn is_called(corner: Spot, words: Str) -> Bool {
   words == name or words == "{name} ({by_id})"
 }
 
+fn answers_to(sight: Sight, sign: Str) -> Bool { sight.name.contains(sign) or sight.nicknames.has(sign) }
+
 // He may come along any part of the road, so the words have to fit just one spot on all of it.
 fn Courier.start(edit self, town: Town) {
   name = @way.street.name() else panic("a main road has a name")
@@ -96,7 +98,7 @@ fn Courier.start(edit self, town: Town) {
   sign = landmark.cut_text(" on your ").0
   alike = parts
     .flat_map(street => copy street.sights)
-    .filter(sight => sight.name.contains(sign) or sight.nicknames.has(sign))
+    .filter(sight => answers_to(sight, sign))
   expect alike.size == 1
 
   // No one point of the compass is true all along a road that bends.
@@ -149,6 +151,21 @@ fn Courier.arrive(edit self, directions: Directions, home: Home) {
   expect @way.street.id == home.street and within == directions.door_within_metres
   expect [home.metres, home.metres + 1].all(mark => @gone <= @way.along(mark) <= @gone + within)
   if rest.cut_text(", before ").1 is some(landmark) {
-    expect @sightings(landmark).any(metres => metres >= @gone + within)
+    limit = @first_called(landmark.cut_text(" on your ").0)
+    expect limit >= @gone + within and @sightings(landmark).has(limit)
+    return
   }
+
+  // He's told of the next landmark, unless he'd stop short of it.
+  beyond = @way.street.sights.filter(it => not it.is_doubted() and @way.along(it.metres) >= @gone + within)
+  next = beyond.map(it => @way.along(it.metres)).min() else return
+  expect beyond.any(it => @way.along(it.metres) == next and @first_called(it.name) < next)
+}
+
+// How far along his way he first comes to anything that he'd call this, on either side. Nobody
+// knows where a doubted landmark really is, so that's taken to be where the map has it.
+fn Courier.first_called(self, sign: Str) -> Int {
+  alike = @way.street.sights.filter(sight => answers_to(sight, sign))
+  marks = alike.map(it => if it.is_doubted() { @way.street.length() - it.metres } else { it.metres })
+  marks.map(mark => @way.along(mark)).min() else panic("there's no such landmark")
 }
