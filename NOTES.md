@@ -29,6 +29,8 @@
 13. If I answered truthfully on a right map, my door isn't ruled out when a footpath is widened, a lane
     narrows to a footpath, or a junction or a bend is moved.
 14. What I said of a landmark that's been removed never passes to another.
+15. A courier is never told that my door is before a landmark when another that its name could mean comes
+    first on my lane.
 
 ## Other rules
 - A place that her answers leave is a stretch of one lane, between one landmark or junction and the
@@ -99,6 +101,9 @@
   first footpath on is on foot. Of two routes with equal effort, the one with less walking is taken.
 - Directions start at a landmark only if its name means no other on the same main road. Otherwise they
   start at a junction, and give its id if it has no name or shares one with another on that road.
+- The last step says "before" the next landmark unless the map has another that its name could mean earlier
+  on that lane, as the courier travels, on either side, doubted or not. Then just that phrase is left
+  out. One that faces it isn't earlier.
 - A saved route is kept while it can be followed, even if an easier one is mapped later. If a lane
   on the way closes, narrows or widens so that it can't be, couriers get a newly planned one. Saving
   again plans a new one too.

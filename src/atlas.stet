@@ -118,7 +118,11 @@ pub fn Atlas.sights(self, leg: Leg) -> List<Sight> {
 // someone who says "mosque" may mean the Old Mosque even if another is called just Mosque.
 pub fn Atlas.landmarks_called(self, name: Str) -> List<Slug> {
   said = readings(name)
-  @landmarks_where(key => said.any(words => words.all(word => has_word(key, word))))
+  @landmarks_where(key => could_mean(said, key))
+}
+
+fn could_mean(said: [List<Text>], key: Str) -> Bool {
+  said.any(words => words.all(word => has_word(key, word)))
 }
 
 // Whether a courier could take another landmark on the same main road for this one. A doubted one
@@ -136,6 +140,21 @@ pub fn Atlas.has_namesake_junction(self, road: Leg) -> Bool {
     Lane { from, to, .. } = @survey.lane(lane)
     [from, to].any(id => id != start and @survey.junction(id).name.map(it => name_key(it)) == key)
   })
+}
+
+// Whether a courier on this leg would first come to another landmark that he could take for this
+// one, on either side, doubted or not.
+pub fn Atlas.has_namesake_before(self, leg: Leg, sight: Sight) -> Bool {
+  mark = @landmark(sight.id).metres
+  var earlier = Set<Slug>()
+  for id, other in @survey.landmarks {
+    is_earlier = if leg.is_forward { other.metres < mark } else { other.metres > mark }
+    if other.lane == leg.lane and is_earlier { earlier.add(id) }
+  }
+
+  // A name such as "Thế" has no readings, but he can still match it with a sign.
+  (said, spelled) = (readings(sight.name), split_at_marks(sight.name))
+  @names.any(((id, key)) => earlier.has(id) and (key == spelled or could_mean(said, key)))
 }
 
 // A main road is mapped as many lanes, which share its name.

@@ -77,7 +77,9 @@ fn is_called(corner: Spot, words: Str) -> Bool {
   words == name or words == "{name} ({by_id})"
 }
 
-fn answers_to(sight: Sight, sign: Str) -> Bool { sight.name.contains(sign) or sight.nicknames.has(sign) }
+fn answers_to(sight: Sight, sign: Str) -> Bool {
+  sight.name.contains(sign) or sight.nicknames.has(sign)
+}
 
 // He may come along any part of the road, so the words have to fit just one spot on all of it.
 fn Courier.start(edit self, town: Town) {
@@ -96,9 +98,7 @@ fn Courier.start(edit self, town: Town) {
   @gone = @way.street.length()
   expect @sightings(landmark).has(@gone - number(distance))
   sign = landmark.cut_text(" on your ").0
-  alike = parts
-    .flat_map(street => copy street.sights)
-    .filter(sight => answers_to(sight, sign))
+  alike = parts.flat_map(street => copy street.sights).filter(sight => answers_to(sight, sign))
   expect alike.size == 1
 
   // No one point of the compass is true all along a road that bends.
@@ -157,7 +157,8 @@ fn Courier.arrive(edit self, directions: Directions, home: Home) {
   }
 
   // He's told of the next landmark, unless he'd stop short of it.
-  beyond = @way.street.sights.filter(it => not it.is_doubted() and @way.along(it.metres) >= @gone + within)
+  beyond =
+    @way.street.sights.filter(it => not it.is_doubted() and @way.along(it.metres) >= @gone + within)
   next = beyond.map(it => @way.along(it.metres)).min() else return
   expect beyond.any(it => @way.along(it.metres) == next and @first_called(it.name) < next)
 }
@@ -166,6 +167,7 @@ fn Courier.arrive(edit self, directions: Directions, home: Home) {
 // knows where a doubted landmark really is, so that's taken to be where the map has it.
 fn Courier.first_called(self, sign: Str) -> Int {
   alike = @way.street.sights.filter(sight => answers_to(sight, sign))
-  marks = alike.map(it => if it.is_doubted() { @way.street.length() - it.metres } else { it.metres })
+  marks =
+    alike.map(it => if it.is_doubted() { @way.street.length() - it.metres } else { it.metres })
   marks.map(mark => @way.along(mark)).min() else panic("there's no such landmark")
 }

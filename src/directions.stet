@@ -251,7 +251,8 @@ fn Words.arrive(edit self, atlas: Atlas, leg: Leg, within: Int, door_side: Side?
 
   side: Text = if door_side is some(known) { "on your {known}" } else { "on one side or the other" }
   var limit = ""
-  if atlas.sights(leg).first_where(sight => sight.metres >= @metres + within) is some(sight) {
+  if atlas.sights(leg).first_where(sight => sight.metres >= @metres + within) is some(sight)
+      and not atlas.has_namesake_before(leg, sight) {
     limit = ", before {@mention(sight)}"
   }
 

@@ -1,3 +1,4 @@
+import json
 import random
 import ./courier
 import ./route { Planner }
@@ -65,6 +66,31 @@ test "a junction that has a namesake on the same road is also given its id" {
     directions_to(Stretch { lane: "far-lane", from_metres: 0, to_metres: 50 }, none, twin)
   expect directions.steps[0].text
     == "Start on Ngong Road at Toi Market (the market junction), heading east. Go 300 m."
+}
+
+// A courier goes up the tank's lane against the way that it's measured, and the tank is at 40 m.
+test "the last step leaves out its landmark just if a namesake comes first on the lane" {
+  (name, lane, metres, is_named) = each(
+    ("Old Water Tank", "tank-lane", 41, false),
+    ("water-tank", "tank-lane", 99, false),
+    ("Water Tank", "tank-lane", 40, true),
+    ("Water Tank", "tank-lane", 39, true),
+    ("Water Tank", "mosque-lane", 41, true),
+    ("Tank", "tank-lane", 41, true),
+  )
+  other = json.object().put("name", name).put("lane", lane).put("metres", metres)
+  changes = `{"landmarks":{"other":` + other.put("side", each("left", "right")).finish() + "}}"
+  directions =
+    directions_to(Stretch { lane: "tank-lane", from_metres: 40, to_metres: 50 }, none, changes)
+  ending: Text = if is_named { "10 m, before Water Tank on your right." } else { "10 m." }
+  expect directions.steps[2].text.ends_with(ending)
+}
+
+test "so it does if their name has no word that a customer could find them by" {
+  twins = `{"landmarks":{"tank":{"name":"Thế","lane":"tank-lane","metres":40,"side":"left"},"other":{"name":"Thế","lane":"tank-lane","metres":50,"side":"left"}}}`
+  directions =
+    directions_to(Stretch { lane: "tank-lane", from_metres: 40, to_metres: 50 }, none, twins)
+  expect directions.steps[2].text.ends_with("within the next 10 m.")
 }
 
 test "a courier who follows the directions finds the door, and never rides on a footpath" (
