@@ -1310,6 +1310,45 @@ test "a door is no longer said to be before an M-Pesa once another comes first, 
   })
 }
 
+fn is_asked_if_she_passes(address: Reply) -> Bool {
+  address.text_at("question.text").starts_with("Do you pass ")
+}
+
+test "after an unsure count in a large area, she's asked what else she passes" {
+  with_server(() => {
+    (_, ann) = (map_area("kibera", sample.grid_json(20), lanes: 760), sign_up("ann"))
+    home = new_address(ann)
+    for answer in ["Shop 10north0", "left"] { _ = say(ann, home, answer) }
+
+    unsure = say(ann, home, "unsure")
+    expect unsure.int_at("places_left") == 1_520 and unsure.text_at("question.text") == what_else
+    expect is_asked_if_she_passes(say(ann, home, "unsure"))
+
+    _ = ann.delete("{home}/answers/4")
+    sheet = save_after(ann, home, ["Shop 10north1", "left", "0", "left"])
+    expect places_of(sheet) == "certain: north-10-1 50-100"
+    expect ann.get(home).json_at("question") == "null"
+  })
+}
+
+test "she's asked whether she passes a landmark with 10 places left, but not with 11" {
+  with_server(() => {
+    Cast { mapper, ann, home, .. } = school_path_cast()
+    shops = each(9, 10)
+    for n in 0..shops { put_landmark(mapper, "s{n}", "Shop {n}", "a", 60 + 10 * n) }
+
+    for answer in ["mosque", "left"] { _ = say(ann, home, answer) }
+
+    counted = say(ann, home, "0")
+    expect counted.int_at("places_left") == shops + 1
+    expect if shops == 9 {
+      is_asked_if_she_passes(counted)
+    } else {
+      counted.text_at("question.text") == what_else
+    }
+  })
+}
+
 test "an old session needs the password to delete the account" {
   with_server(() => {
     ann = sign_up("ann")

@@ -189,3 +189,25 @@ pub const split_json = """
     "s": \{"from": "mid", "to": "s-end", "kind": "lane"}
   }}
   """
+
+// Junctions 100 m apart, whose bottom row is the main road. Each lane runs east or north from one,
+// as "north-10-1" does from (1000, 100), and has a shop such as "Shop 10north1" halfway along.
+pub fn grid_json(size: Int) -> Text {
+  var junctions = List<Text>(), lanes = List<Text>(), shops = List<Text>()
+  for y in 0..size {
+    for x in 0..size {
+      junctions.push("\"{x}-{y}\":\{\"at\":{point(100 * x, 100 * y)}}")
+      for (way, to_x, to_y) in [("east", x + 1, y), ("north", x, y + 1)] {
+        if to_x == size or to_y == size { continue }
+        (id, ends) = ("{way}-{x}-{y}", "\"from\":\"{x}-{y}\",\"to\":\"{to_x}-{to_y}\"")
+        kind = if to_y == 0 { `"kind":"main_road","name":"Ngong Road"` } else { `"kind":"lane"` }
+        lanes.push("\"{id}\":\{{ends},{kind}}")
+        shop = json.object().put("name", "Shop {x}{way}{y}").put("lane", id).put("metres", 50)
+        shops.push("\"{id}\":{shop.put("side", "left").finish()}")
+      }
+    }
+  }
+
+  parts = [("junctions", junctions), ("lanes", lanes), ("landmarks", shops)]
+  "\{{parts.map(((name, items)) => "\"{name}\":\{{items.join(",")}}").join(",")}}"
+}
