@@ -31,6 +31,11 @@ pub type Question =
 pub data Progress { findings: Findings, question: Question? }
 
 pub fn progress(atlas: Atlas, answers: [Answer]) -> Progress {
+  // She isn't taken through many places one landmark at a time, while she may know another to name.
+  claim if result.question is some(:passes(_)) {
+    result.findings.places.size <= 10 or Story.of(answers).has_nothing_else
+  }
+
   story = Story.of(answers)
   findings = story.findings(atlas)
   if findings.places.is_empty() { return Progress { findings, question: none } }
@@ -48,6 +53,8 @@ pub fn progress(atlas: Atlas, answers: [Answer]) -> Progress {
 // A stale count comes before anything but the turns of one that she has just given again. The side
 // and the turnings are asked even if one place is left, since they can expose a mix-up.
 fn follow_up(atlas: Atlas, story: Story, findings: Findings) -> Question? {
+  claim result is not some(:passes(_))
+
   stale = story.sightings.filter(it => it.is_stale(atlas))
   recounted = story.sightings.filter(it => it.is_recounted)
   just_recounted = recounted.filter(it => it.ways.edition == atlas.survey.edition)
