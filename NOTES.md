@@ -64,6 +64,8 @@
   "yes" may mean any landmark of that name, since she may not know their nicknames.
 - An answer that would leave no place is refused, and not kept. So is one to any question but the
   current one, or to one whose landmark has since been given another name or nicknames.
+- While more than 10 places are left, she's asked what else she passes in place of "Do you pass…?", until
+  she answers that with `unsure`.
 - She's asked about no more landmarks once she has named 12 or given 200 answers. At most 20 turnings
   may follow one.
 - She may save at any point. Later answers and new landmarks change no saved place until she saves again.

@@ -14,6 +14,9 @@ import ./story {
 const max_sightings = 12
 const max_answers = 200
 
+// With more places than this, it's quicker for her to name a landmark than to be asked about each.
+const few_places = 10
+
 // The landmark that a count or a turn is asked for. It `needs_reminder` if she could think of
 // another that has its name.
 pub data Subject { sighting: Sighting, needs_reminder: Bool = false }
@@ -80,6 +83,7 @@ fn narrowing_question(atlas: Atlas, story: Story, findings: Findings) -> Questio
   on_footpaths = findings.places.count(place => is_footpath(atlas, place.stretch))
   is_mixed = 0 < on_footpaths < findings.places.size
   if is_mixed and story.footpath is none and not findings.clues.is_empty() { return :footpath }
+  if findings.places.size > few_places and not story.has_nothing_else { return :another_landmark }
   if best_gate(atlas, story, findings) is some(id) { return :passes(id) }
   if story.has_nothing_else { none } else { :another_landmark }
 }
