@@ -35,15 +35,13 @@ pub fn History.added_in(self, item: Item) -> Revision { @added.get(item) else 0 
 // Whether an item on today's map wasn't on it then, even if another had its id.
 pub fn History.is_new(self, item: Item, since: Revision) -> Bool { @added_in(item) > since }
 
-// The history after an edit. Neither map may have a flaw.
-pub fn History.of_edit(before: Survey, after: Survey) -> History {
-  var history = copy before.history
-  history.revision += 1
-  history.record_items(before, after)
-  history.forget_facts(after)
-  history.record_footpaths(before, after)
-  history.record_corners(before, after)
-  history
+// Records one edit. Neither map may have a flaw.
+pub fn History.record(edit self, before: Survey, after: Survey) {
+  @revision += 1
+  @record_items(before, after)
+  @forget_facts(after)
+  @record_footpaths(before, after)
+  @record_corners(before, after)
 }
 
 fn History.record_items(edit self, before: Survey, after: Survey) {

@@ -193,6 +193,7 @@ pub data Changes is Json {
 // The result may have a flaw.
 pub fn Survey.apply(edit self, changes: Changes) {
   @ends_kept_since = @ends_kept_since else @edition
+  var history = replace(edit @history, History {})  // so that it isn't copied
   before = copy self
   merge(edit @junctions, changes.junctions)
   merge(edit @lanes, changes.lanes)
@@ -200,7 +201,8 @@ pub fn Survey.apply(edit self, changes: Changes) {
 
   // A map that's too large is never saved, and its record could use up the request's memory.
   if @size_flaw() is none { @record_relinking(before.lanes) }
-  if @flaw() is none { @history = History.of_edit(before, self) }
+  if @flaw() is none { history.record(before, self) }
+  @history = history
 }
 
 fn Survey.record_relinking(edit self, lanes_before: Map<Slug, Lane>) {

@@ -166,6 +166,35 @@ fn longest_directions(api: web.Client) -> Text {
   id
 }
 
+// Junctions of eight lanes have the most corners, and mirroring the map changes nearly all of them.
+fn most_corners(api: web.Client) {
+  var draft = Draft {}, mirrored = Draft {}
+  for at in 0..23 * 23 {
+    (x, y) = (at % 23, at / 23)
+    draft.add_junction(at, 100 * x, 100 * y)
+    mirrored.add_junction(at, -100 * x, 100 * y)
+    for (to_x, to_y) in [(x + 1, y), (x - 1, y + 1), (x, y + 1), (x + 1, y + 1)] {
+      if 0 <= to_x < 23 and to_y < 23 { draft.add_lane(at, 23 * to_y + to_x, []) }
+    }
+  }
+
+  draft.add_landmark("kiosk", 1_000, 50)
+  id = draft.publish(api, "dense")
+  var reply = send(api, "GET", "/addresses/{id}")
+  for said in ["kiosk", "left", "2", "left", "right"] {
+    reply = answer(api, id, reply.at("question").at("id").text(), said)
+  }
+
+  before = saved_lanes(api, id)
+  _ = send(api, "PATCH", "/areas/dense/map", "\{\"junctions\":\{{mirrored.junctions.join(",")}}}")
+  if not saved_lanes(api, id).has_all(before) { panic("a move ruled out a place") }
+}
+
+fn saved_lanes(api: web.Client, id: Str) -> Set<Text> {
+  sheet = send(api, "PUT", "/addresses/{id}/directions")
+  Set.of(sheet.at("places").items().map(place => place.at("stretch").at("lane").text()))
+}
+
 // An edit that fills a request with lanes is refused for having too many, and not for its memory.
 fn oversized_edit(api: web.Client) {
   lanes = List.filled_by(290_000, at => {
@@ -196,6 +225,7 @@ fn main() {
   couriers = List.filled_by(10, at => enter(url, "/join", "courier{at}"))
   longest_interview(api, couriers)
   oversized_edit(api)
+  most_corners(api)
   id = longest_directions(api)
   report_finds(api, couriers, "chain", id, "l1998", "j1999")
 
