@@ -1274,6 +1274,37 @@ test "a no doesn't pass to a new landmark that takes the removed one's id" {
   })
 }
 
+test "a no and a save that cross with the reuse of an id are never about the new landmark" {
+  with_server(() => {
+    Cast { mapper, ann, home, .. } = school_path_cast()
+    put_landmark(mapper, "m1", "M-Pesa", "a", 180)
+    _ = save_after(ann, home, ["mosque", "left", "0"])
+    no = json.object()
+      .put("question", ann.get(home).text_at("question.id"))
+      .put("answer", "no")
+      .finish()
+    _ = simulate(only: [], () => tasks.map_index(3, at => match at {
+      0 => {
+        redraw(mapper, `{"landmarks":{"m1":null}}`)
+        put_landmark(mapper, "m1", "M-Pesa", "a", 70)
+      }
+      1 => _ = ann.post("{home}/answers", no)
+      else => _ = ann.put("{home}/directions", "")
+    }))
+
+    // Her last save was on the map with the first M-Pesa, with neither, or with the second.
+    sheet = ann.get("{home}/directions")
+    expect warnings_of(sheet) == match places_of(sheet) {
+      "certain: a 50-180" => "[] true false"
+      "uncertain: a 50-180, a 180-200" => "[] false false"  // She hadn't yet said no.
+      "certain: a 50-200" | "uncertain: a 50-70, a 70-200" => "[] false false"
+      else => panic("those places fit none of the maps")
+    }
+
+    expect places_of(save_after(ann, home, [])) == "uncertain: a 50-70, a 70-200"
+  })
+}
+
 // The path of the last step in a sheet's first place.
 fn last_step(sheet: Reply) -> Text {
   "places.0.directions.steps.{sheet.int_at("places.0.directions.steps.size") - 1}"
