@@ -1,10 +1,5 @@
 # Notes
 
-## Open questions
-- How much can an earlier release's answers settle? They don't say which map they were given on. They're
-  taken as given on the map as it stood at the upgrade, so the upgrade changes no address, and later edits
-  can't rule out her door.
-
 ## What must always hold
 1. If I answer truthfully and the map is right, my door is never ruled out. While I still come home the
    same way, no side lane that opens or closes afterwards rules it out.
@@ -124,6 +119,8 @@
 - A landmark that's added under a removed one's id is another landmark, even if it's identical. That goes
   for all of her answers, a question that she's being asked, and couriers' warnings. One that's replaced
   without being removed is the same landmark.
+- An answer that was stored before maps had a history is taken as given on the map as it stood at the
+  upgrade that brought one.
 - The first release didn't keep which landmarks an answer was about. So its "no" counts only if just
   one landmark has that name, and otherwise she's asked again. Its names mean whatever they match today.
   Neither counts if all that it matches has been added since the upgrade.
