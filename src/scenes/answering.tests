@@ -1,0 +1,120 @@
+// Giving answers, having them refused, and taking them back.
+import json
+import tasks
+import server/scenarios
+import ../main { with_server }
+import ../sample
+import ./requests { map_area, new_address, say, sign_up }
+
+with scenarios
+
+test "each answer narrows the places, and can be taken back" {
+  with_server(() => {
+    _ = map_area("kibera")
+    ann = sign_up("ann")
+    home = new_address(ann)
+    expect ann.get(home).int_at("places_left") == 13
+    expect say(ann, home, "the mosque").text_at("question.text")
+      == "On your way home, is the mosque on your left or your right?"
+    expect say(ann, home, "right", travelling: "out").int_at("places_left") == 7
+    expect say(ann, home, "1").int_at("places_left") == 6
+    expect say(ann, home, "right").int_at("places_left") == 1
+    expect say(ann, home, "left").json_at("question") == "null"
+
+    undone = ann.delete("{home}/answers/3")
+    expect undone.json_at("answers") == `["passes the mosque","its side, going home: left"]`
+    expect undone.text_at("question.id") == "3-turnings.ff372243"
+    expect ann.delete("{home}/answers/{each(0, 3)}").status() == 404
+  })
+}
+
+test "an answer that can't be used is refused, and not kept" {
+  with_server(() => {
+    _ = map_area("kibera")
+    ann = sign_up("ann")
+    expect ann.post("/addresses", `{"area":"nowhere","label":"Home"}`).status() == 422
+    home = new_address(ann)
+    expect say(ann, home, "mosk").json_at("suggestions") == `["Makina Mosque"]`
+    expect say(ann, home, "mosque").status() == 200
+    expect say(ann, home, "up").text_at("error") == "not_a_choice"
+    expect say(ann, home, "right").text_at("error") == "nothing_fits"
+    expect ann.get(home).int_at("answers.size") == 1
+  })
+}
+
+test "an answer is refused if its landmark has been described differently since she was asked" {
+  with_server(() => {
+    (mapper, ann) = (map_area("kibera", sample.water_points_json, lanes: 2), sign_up("ann"))
+    home = new_address(ann)
+    for answer in ["mosque", "right", "0"] { _ = say(ann, home, answer) }
+
+    no = json.object()
+      .put("question", ann.get(home).text_at("question.id"))
+      .put("answer", "no")
+      .finish()
+    renamed = `{"landmarks":{"njeri":{"name":"Water Point","nicknames":["Kwa Otieno"],"lane":"lane","metres":80,"side":"left"}}}`
+    expect mapper.patch("/areas/kibera/map", renamed).status() == 200
+    expect ann.post("{home}/answers", no).text_at("error") == "wrong_question"
+  })
+}
+
+test "a late answer about a landmark that she took back isn't taken for one about the next" {
+  with_server(() => {
+    _ = map_area("kibera")
+    ann = sign_up("ann")
+    home = new_address(ann)
+    about_mosque = say(ann, home, "mosque").text_at("question.id")
+    _ = ann.delete("{home}/answers/1")
+    _ = say(ann, home, "kiosk")
+
+    late = json.object().put("question", about_mosque).put("answer", "left").finish()
+    refused = ann.post("{home}/answers", late)
+    expect refused.status() == 409 and refused.text_at("error") == "wrong_question"
+  })
+}
+
+test "when a question is answered twice at once, only one answer counts" {
+  with_server(() => {
+    _ = map_area("kibera")
+    ann = sign_up("ann")
+    home = new_address(ann)
+    body = `{"question":"1-landmark","answer":"kiosk"}`
+    statuses =
+      simulate(only: [], () => tasks.map_index(2, _ => ann.post("{home}/answers", body).status()))
+    expect statuses.sorted() == [200, 409] and ann.get(home).int_at("answers.size") == 1
+  })
+}
+
+test "a retried answer gets its first reply" {
+  with_server(() => {
+    _ = map_area("kibera")
+    ann = sign_up("ann")
+    path = "{new_address(ann)}/answers"
+    (retrier, body) =
+      (ann.with_header("idempotency-key", "k"), `{"question":"1-landmark","answer":"kiosk"}`)
+    first = retrier.post(path, body)
+    expect first.status() == 200 and retrier.post(path, body).body == first.body
+    expect ann.post(path, body).text_at("error") == "wrong_question"
+  })
+}
+
+test "an answer and a save at the same time never undo each other" {
+  with_server(() => {
+    _ = map_area("kibera")
+    ann = sign_up("ann")
+    home = new_address(ann)
+    body = `{"question":"1-landmark","answer":"kiosk"}`
+    worked = simulate(only: [], () => tasks.map_index(2, at => {
+      reply = if at == 0 {
+        ann.post("{home}/answers", body)
+      } else {
+        ann.put("{home}/directions", "")
+      }
+
+      reply.status() == 200
+    }))
+
+    expect worked.has(true) and (ann.get(home).int_at("answers.size") == 1) == worked[0]
+    expect (ann.get("{home}/directions").status() == 200) == worked[1]
+  })
+}

@@ -1,0 +1,99 @@
+// The requests that people make in the scenes.
+import json
+import server/scenarios { Reply, TestClient, anonymous, as_user }
+import ../sample
+
+pub fn sign_up(name: Str) -> TestClient {
+  as_user(name).with_login(anonymous().post("/join", "name={name}&password={name}+password", :form))
+}
+
+pub fn log_in(name: Str) -> TestClient {
+  as_user(name)
+    .with_login(anonymous().post("/login", "name={name}&password={name}+password", :form))
+}
+
+// Makes an area with a sample's map, and returns its mapper.
+pub fn map_area(area: Str, map: Str = sample.map_json, lanes: Int = 8) -> TestClient {
+  (root, mapper) = (log_in("root"), sign_up("{area}-mapper"))
+  _ = root.put("/areas/{area}", `{"name":"A neighbourhood"}`)
+  _ = root.put("/areas/{area}/crew/{area}-mapper", `{"duties":["mapper"]}`)
+  expect mapper.patch("/areas/{area}/map", map).int_at("lanes") == lanes
+  mapper
+}
+
+pub fn new_courier(name: Str, area: Str = "kibera") -> TestClient {
+  courier = sign_up(name)
+  expect log_in("root").put("/areas/{area}/crew/{name}", `{"duties":["courier"]}`).status() == 204
+  courier
+}
+
+pub fn redraw(mapper: TestClient, changes: Str) {
+  expect mapper.patch("/areas/kibera/map", changes).status() == 200
+}
+
+pub fn move(mapper: TestClient, junction: Str, east: Int, north: Int) {
+  redraw(mapper, sample.move(junction, east, north))
+}
+
+// Adds or replaces a landmark, on the left.
+pub fn put_landmark(mapper: TestClient, id: Str, name: Str, lane: Str, metres: Int) {
+  landmark =
+    json.object().put("name", name).put("lane", lane).put("metres", metres).put("side", "left")
+  redraw(mapper, json.object().object("landmarks", json.object().object(id, landmark)).finish())
+}
+
+// Returns the new address's path.
+pub fn new_address(customer: TestClient, area: Str = "kibera") -> Text {
+  body = json.object().put("area", area).put("label", "{customer.name} home").finish()
+  "/addresses/{customer.post("/addresses", body).text_at("id")}"
+}
+
+// Answers the question that's being asked.
+pub fn say(customer: TestClient, address: Str, answer: Str, travelling: Str = "home") -> Reply {
+  question = customer.get(address).text_at("question.id")
+  body = json.object().put("question", question).put("answer", answer).put("travelling", travelling)
+  customer.post("{address}/answers", body.finish())
+}
+
+// Gives these answers, and saves.
+pub fn save_after(customer: TestClient, address: Str, answers: [Str]) -> Reply {
+  for answer in answers { expect say(customer, address, answer).status() == 200 }
+
+  customer.put("{address}/directions", "")
+}
+
+// Saves a door on school-lane, and returns the address's path.
+pub fn save_school_address(customer: TestClient, area: Str = "kibera") -> Text {
+  home = new_address(customer, area)
+  for answer in ["mosque", "left", "1", "right", "left"] { _ = say(customer, home, answer) }
+
+  expect customer.put("{home}/directions", "").text_at("status") == "certain"
+  home
+}
+
+pub fn correct(courier: TestClient, landmark: Str, area: Str = "kibera") -> Reply {
+  courier.post("/areas/{area}/landmarks/{landmark}/corrections", `{"fault":"gone"}`)
+}
+
+// `spot` is a lane, an end, a distance and a side, as in "c top 30 left".
+pub fn report(courier: TestClient, address: Str, spot: Str) -> Reply {
+  [lane, from, metres, side] = spot.words().list() else panic("a spot has four words")
+  body = json.object()
+    .put("lane", lane)
+    .put("from", from)
+    .put("metres", metres.to_int() else panic("that isn't a distance"))
+    .put("side", side)
+  courier.post("{address}/finds", body.finish())
+}
+
+// Returns the new find's id.
+pub fn found(courier: TestClient, address: Str, spot: Str) -> Text {
+  reply = report(courier, address, spot)
+  id = reply.text_at("id")
+  expect reply.status() == 201 and reply.body == json.object().put("id", id).finish()
+  id
+}
+
+pub fn accept(customer: TestClient, address: Str, find: Str) -> Reply {
+  customer.put("{address}/confirmation", json.object().put("find", find).finish())
+}
