@@ -4,8 +4,8 @@ import server/access_test { Customer }
 import server/request_search
 import server/scenarios
 import ./scenes/requests {
-  accept, correct, found, log_in, map_area, new_address, new_courier, save_school_address, say,
-  sign_up,
+  accept, correct, found, log_in, map_area, new_address, new_courier, save_after, say, sign_up,
+  to_school_lane,
 }
 
 with scenarios
@@ -24,7 +24,8 @@ fn set_up_customer(name: Str) -> Customer {
     "landmarks": \{"shop": \{"name": "Shop", "nicknames": ["Duka"], "lane": "far-lane", "metres": 9, "side": "left"}}}
     """
   expect mapper.patch("/areas/{name}/map", edit_json).status() == 200
-  home = save_school_address(resident, name)
+  home = new_address(resident, name)
+  expect save_after(resident, home, to_school_lane).text_at("status") == "certain"
   _ = courier.get("{home}/directions")
   _ = found(courier, home, "school-lane cross 30 left")
   _ = say(resident, new_address(resident, name), "kiosk")

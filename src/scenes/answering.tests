@@ -1,10 +1,10 @@
 // Giving answers, having them refused, and taking them back.
-import json
 import tasks
 import server/scenarios
 import ../main { with_server }
 import ../sample
-import ./requests { map_area, new_address, say, sign_up }
+import ./replies { refusal_of }
+import ./requests { answer, map_area, new_address, question_id, say, say_all, sign_up }
 
 with scenarios
 
@@ -46,15 +46,11 @@ test "an answer is refused if its landmark has been described differently since 
   with_server(() => {
     (mapper, ann) = (map_area("kibera", sample.water_points_json, lanes: 2), sign_up("ann"))
     home = new_address(ann)
-    for answer in ["mosque", "right", "0"] { _ = say(ann, home, answer) }
-
-    no = json.object()
-      .put("question", ann.get(home).text_at("question.id"))
-      .put("answer", "no")
-      .finish()
+    say_all(ann, home, ["mosque", "right", "0"])
+    asked = question_id(ann, home)
     renamed = `{"landmarks":{"njeri":{"name":"Water Point","nicknames":["Kwa Otieno"],"lane":"lane","metres":80,"side":"left"}}}`
     expect mapper.patch("/areas/kibera/map", renamed).status() == 200
-    expect ann.post("{home}/answers", no).text_at("error") == "wrong_question"
+    expect answer(ann, home, asked, "no").text_at("error") == "wrong_question"
   })
 }
 
@@ -67,9 +63,7 @@ test "a late answer about a landmark that she took back isn't taken for one abou
     _ = ann.delete("{home}/answers/1")
     _ = say(ann, home, "kiosk")
 
-    late = json.object().put("question", about_mosque).put("answer", "left").finish()
-    refused = ann.post("{home}/answers", late)
-    expect refused.status() == 409 and refused.text_at("error") == "wrong_question"
+    expect refusal_of(answer(ann, home, about_mosque, "left")) == "409 wrong_question"
   })
 }
 
@@ -78,9 +72,10 @@ test "when a question is answered twice at once, only one answer counts" {
     _ = map_area("kibera")
     ann = sign_up("ann")
     home = new_address(ann)
-    body = `{"question":"1-landmark","answer":"kiosk"}`
-    statuses =
-      simulate(only: [], () => tasks.map_index(2, _ => ann.post("{home}/answers", body).status()))
+    statuses = simulate(
+      only: [],
+      () => tasks.map_index(2, _ => answer(ann, home, "1-landmark", "kiosk").status()),
+    )
     expect statuses.sorted() == [200, 409] and ann.get(home).int_at("answers.size") == 1
   })
 }
@@ -89,12 +84,10 @@ test "a retried answer gets its first reply" {
   with_server(() => {
     _ = map_area("kibera")
     ann = sign_up("ann")
-    path = "{new_address(ann)}/answers"
-    (retrier, body) =
-      (ann.with_header("idempotency-key", "k"), `{"question":"1-landmark","answer":"kiosk"}`)
-    first = retrier.post(path, body)
-    expect first.status() == 200 and retrier.post(path, body).body == first.body
-    expect ann.post(path, body).text_at("error") == "wrong_question"
+    (retrier, home) = (ann.with_header("idempotency-key", "k"), new_address(ann))
+    first = answer(retrier, home, "1-landmark", "kiosk")
+    expect first.status() == 200 and answer(retrier, home, "1-landmark", "kiosk").body == first.body
+    expect answer(ann, home, "1-landmark", "kiosk").text_at("error") == "wrong_question"
   })
 }
 
@@ -103,10 +96,9 @@ test "an answer and a save at the same time never undo each other" {
     _ = map_area("kibera")
     ann = sign_up("ann")
     home = new_address(ann)
-    body = `{"question":"1-landmark","answer":"kiosk"}`
     worked = simulate(only: [], () => tasks.map_index(2, at => {
       reply = if at == 0 {
-        ann.post("{home}/answers", body)
+        answer(ann, home, "1-landmark", "kiosk")
       } else {
         ann.put("{home}/directions", "")
       }

@@ -1,5 +1,4 @@
 // Accepting a find as her address, and withdrawing it.
-import json
 import tasks
 import server/scenarios { kill, start }
 import ../main { with_server }
@@ -8,7 +7,7 @@ import ./cast { Cast, save_both_lanes, school_path_cast }
 import ./replies {
   door_side, finds_of, is_confirmed, is_out_of_date, places_of, refusal_of, stop_of, warnings_of,
 }
-import ./requests { accept, correct, found, redraw, report, save_after }
+import ./requests { accept, answer, correct, found, redraw, report, save_after }
 
 with scenarios
 
@@ -35,8 +34,7 @@ test "a find changes nothing until she accepts it, and is then her one place" {
     address = ann.get(home)
     expect address.int_at("places_left") == 1 and address.json_at("question") == "null"
     expect address.json_at("finds") == "[]" and accept(ann, home, find).status() == 404
-    answer = json.object().put("question", shown.text_at("question.id")).put("answer", "no")
-    expect refusal_of(ann.post("{home}/answers", answer.finish())) == "409 confirmed"
+    expect refusal_of(answer(ann, home, shown.text_at("question.id"), "no")) == "409 confirmed"
     expect bob.delete("{home}/confirmation").status() == 404
   })
 }

@@ -3,7 +3,7 @@ import tasks
 import server/scenarios
 import ../main { with_server }
 import ../sample
-import ./requests { correct, map_area, new_address, new_courier, say, sign_up }
+import ./requests { correct, map_area, new_address, new_courier, say, say_all, sign_up }
 
 with scenarios
 
@@ -42,8 +42,7 @@ test "directions prefer trusted landmarks, and leave out doubted ones" {
     _ = map_area("kibera")
     (ann, cy, di) = (sign_up("ann"), new_courier("cy"), new_courier("di"))
     home = new_address(ann)
-    for answer in ["mosque", "left", "1", "straight", "yes"] { _ = say(ann, home, answer) }
-
+    say_all(ann, home, ["mosque", "left", "1", "straight", "yes"])
     path = "{home}/directions"
     expect ann.put(path, "").json_at("places.0.directions.steps.2.landmarks") == `["tank"]`
     _ = correct(cy, "tank")

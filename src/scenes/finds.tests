@@ -4,7 +4,7 @@ import server/scenarios
 import ../main { with_server }
 import ./cast { Cast, save_both_lanes, school_path_cast }
 import ./replies { finds_of, refusal_of }
-import ./requests { found, log_in, map_area, new_address, new_courier, report, say }
+import ./requests { answer, found, log_in, map_area, new_address, new_courier, report, say }
 
 with scenarios
 
@@ -84,7 +84,7 @@ test "reports that cross with her answer are all kept, and so is the answer" {
   with_server(() => {
     Cast { ann, bob, cy, home, .. } = school_path_cast()
     statuses = simulate(only: [], () => tasks.map_index(3, at => match at {
-      0 => ann.post("{home}/answers", `{"question":"1-landmark","answer":"mosque"}`).status()
+      0 => answer(ann, home, "1-landmark", "mosque").status()
       1 => report(bob, home, "b top 30 left").status()
       else => report(cy, home, "c top 30 left").status()
     }))

@@ -4,7 +4,7 @@ import ../main { with_server }
 import ../sample
 import ./cast { Cast, school_path_cast }
 import ./replies { is_asked_if_she_passes, places_of, what_else }
-import ./requests { map_area, new_address, put_landmark, save_after, say, sign_up }
+import ./requests { map_area, new_address, put_landmark, save_after, say, say_all, sign_up }
 
 with scenarios
 
@@ -13,8 +13,7 @@ test "a no to one water point doesn't rule out the door beyond another" {
     _ = map_area("kibera", sample.water_points_json, lanes: 2)
     ann = sign_up("ann")
     home = new_address(ann)
-    for answer in ["mosque", "right"] { _ = say(ann, home, answer) }
-
+    say_all(ann, home, ["mosque", "right"])
     expect say(ann, home, "0").text_at("question.text")
       == "Do you pass Water Point (also called Kwa Njeri) before you reach your door?"
     expect say(ann, home, "no").text_at("question.text")
@@ -33,8 +32,7 @@ test "after an unsure count in a large area, she's asked what else she passes" {
   with_server(() => {
     (_, ann) = (map_area("kibera", sample.grid_json(20), lanes: 760), sign_up("ann"))
     home = new_address(ann)
-    for answer in ["Shop 10north0", "left"] { _ = say(ann, home, answer) }
-
+    say_all(ann, home, ["Shop 10north0", "left"])
     unsure = say(ann, home, "unsure")
     expect unsure.int_at("places_left") == 1_520 and unsure.text_at("question.text") == what_else
     expect is_asked_if_she_passes(say(ann, home, "unsure"))
@@ -52,8 +50,7 @@ test "she's asked whether she passes a landmark with 10 places left, but not wit
     shops = each(9, 10)
     for n in 0..shops { put_landmark(mapper, "s{n}", "Shop {n}", "a", 60 + 10 * n) }
 
-    for answer in ["mosque", "left"] { _ = say(ann, home, answer) }
-
+    say_all(ann, home, ["mosque", "left"])
     counted = say(ann, home, "0")
     expect counted.int_at("places_left") == shops + 1
     expect if shops == 9 {

@@ -1,12 +1,12 @@
 // What her answers mean once a landmark is moved or removed, or its id is reused.
-import json
 import tasks
 import server/scenarios { kill, start }
 import ../main { with_server }
 import ./cast { Cast, school_path_cast }
 import ./replies { places_of, refusal_of, warnings_of, what_else }
 import ./requests {
-  correct, map_area, new_address, new_courier, put_landmark, redraw, save_after, say, sign_up,
+  answer, correct, map_area, new_address, new_courier, put_landmark, question_id, redraw,
+  save_after, say, sign_up,
 }
 
 with scenarios
@@ -83,10 +83,10 @@ test "a no doesn't pass to a new landmark that takes the removed one's id" {
     expect places_of(save_after(ann, home, [])) == "uncertain: a 50-70, a 70-200"
 
     // Nor does one that's on its way.
-    no = json.object().put("question", ann.get(home).text_at("question.id")).put("answer", "no")
+    asked = question_id(ann, home)
     redraw(mapper, `{"landmarks":{"m1":null}}`)
     put_landmark(mapper, "m1", "M-Pesa", "a", 60)
-    expect refusal_of(ann.post("{home}/answers", no.finish())) == "409 wrong_question"
+    expect refusal_of(answer(ann, home, asked, "no")) == "409 wrong_question"
   })
 }
 
@@ -95,16 +95,13 @@ test "a no and a save that cross with the reuse of an id are never about the new
     Cast { mapper, ann, home, .. } = school_path_cast()
     put_landmark(mapper, "m1", "M-Pesa", "a", 180)
     _ = save_after(ann, home, ["mosque", "left", "0"])
-    no = json.object()
-      .put("question", ann.get(home).text_at("question.id"))
-      .put("answer", "no")
-      .finish()
+    asked = question_id(ann, home)
     _ = simulate(only: [], () => tasks.map_index(3, at => match at {
       0 => {
         redraw(mapper, `{"landmarks":{"m1":null}}`)
         put_landmark(mapper, "m1", "M-Pesa", "a", 70)
       }
-      1 => _ = ann.post("{home}/answers", no)
+      1 => _ = answer(ann, home, asked, "no")
       else => _ = ann.put("{home}/directions", "")
     }))
 

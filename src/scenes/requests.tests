@@ -48,28 +48,42 @@ pub fn new_address(customer: TestClient, area: Str = "kibera") -> Text {
   "/addresses/{customer.post("/addresses", body).text_at("id")}"
 }
 
-// Answers the question that's being asked.
-pub fn say(customer: TestClient, address: Str, answer: Str, travelling: Str = "home") -> Reply {
-  question = customer.get(address).text_at("question.id")
-  body = json.object().put("question", question).put("answer", answer).put("travelling", travelling)
+// The id of the question that she's being asked.
+pub fn question_id(customer: TestClient, address: Str) -> Text {
+  customer.get(address).text_at("question.id")
+}
+
+// Answers the question that has this id. She states a direction of travel only if one is given.
+pub fn answer(
+  customer: TestClient,
+  address: Str,
+  question: Str,
+  said: Str,
+  travelling: Str? = none,
+) -> Reply {
+  var body = json.object().put("question", question).put("answer", said)
+  if travelling is some(way) { body = body.put("travelling", way) }
   customer.post("{address}/answers", body.finish())
+}
+
+// Answers the question that's being asked.
+pub fn say(customer: TestClient, address: Str, said: Str, travelling: Str = "home") -> Reply {
+  answer(customer, address, question_id(customer, address), said, travelling)
+}
+
+// Gives these answers in turn, and fails the test if one is refused.
+pub fn say_all(customer: TestClient, address: Str, answers: [Str]) {
+  for said in answers { expect say(customer, address, said).status() == 200 }
 }
 
 // Gives these answers, and saves.
 pub fn save_after(customer: TestClient, address: Str, answers: [Str]) -> Reply {
-  for answer in answers { expect say(customer, address, answer).status() == 200 }
-
+  say_all(customer, address, answers)
   customer.put("{address}/directions", "")
 }
 
-// Saves a door on school-lane, and returns the address's path.
-pub fn save_school_address(customer: TestClient, area: Str = "kibera") -> Text {
-  home = new_address(customer, area)
-  for answer in ["mosque", "left", "1", "right", "left"] { _ = say(customer, home, answer) }
-
-  expect customer.put("{home}/directions", "").text_at("status") == "certain"
-  home
-}
+// On the sample's map, these answers leave one place, which is school-lane.
+pub const to_school_lane = ["mosque", "left", "1", "right", "left"]
 
 pub fn correct(courier: TestClient, landmark: Str, area: Str = "kibera") -> Reply {
   courier.post("/areas/{area}/landmarks/{landmark}/corrections", `{"fault":"gone"}`)

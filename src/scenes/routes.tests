@@ -1,24 +1,16 @@
 // The route to a door, and the words for it.
-import server/scenarios { Reply, TestClient }
+import server/scenarios { Reply }
 import ../main { with_server }
 import ../sample
 import ./cast { Cast, school_path_cast }
 import ./replies { door_side, finds_of, places_of, stop_of }
 import ./requests {
-  accept, correct, found, map_area, new_address, put_landmark, redraw, say, sign_up,
+  accept, correct, found, map_area, new_address, put_landmark, redraw, save_after, sign_up,
 }
 
 with scenarios
 
-// Returns the address's path.
-fn save_salon_address(customer: TestClient) -> Text {
-  home = new_address(customer)
-  for answer in ["salon", "left", "0", "right"] { _ = say(customer, home, answer) }
-
-  expect customer.put("{home}/directions", "").json_at("places.0.stretch")
-    == `{"lane":"home","from_metres":20,"to_metres":60}`
-  home
-}
+const past_the_salon = ["salon", "left", "0", "right"]
 
 // Where the route leaves the main road, and where the motorcycle stops.
 fn route_of(sheet: Reply) -> Text {
@@ -43,7 +35,9 @@ test "a courier rides round, unless walking is less effort" {
     further = each(20, 560, 561)
     (mapper, ann) = (map_area("kibera", sample.salon_json(further), lanes: 5), sign_up("ann"))
     expect mapper.patch("/areas/kibera/map", sample.ride_round_json).status() == 200
-    expect route_of(ann.get("{save_salon_address(ann)}/directions"))
+    home = new_address(ann)
+    expect places_of(save_after(ann, home, past_the_salon)) == "certain: home 20-60"
+    expect route_of(ann.get("{home}/directions"))
       == if further <= 560 { "q null" } else { walk_from_p }
   })
 }
@@ -51,7 +45,9 @@ test "a courier rides round, unless walking is less effort" {
 test "a saved walk is kept when a way to ride is mapped, until she saves again" {
   with_server(() => {
     (mapper, ann) = (map_area("kibera", sample.salon_json(20), lanes: 5), sign_up("ann"))
-    path = "{save_salon_address(ann)}/directions"
+    home = new_address(ann)
+    expect places_of(save_after(ann, home, past_the_salon)) == "certain: home 20-60"
+    path = "{home}/directions"
     expect route_of(ann.get(path)) == walk_from_p
     expect mapper.patch("/areas/kibera/map", sample.ride_round_json).status() == 200
     expect route_of(ann.get(path)) == walk_from_p

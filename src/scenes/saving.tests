@@ -1,8 +1,10 @@
 // Saving an address from her answers.
 import server/scenarios { kill, start }
 import ../main { with_server }
+import ./replies { places_of }
 import ./requests {
-  correct, log_in, map_area, new_address, new_courier, save_school_address, say, sign_up,
+  correct, log_in, map_area, new_address, new_courier, save_after, say, say_all, sign_up,
+  to_school_lane,
 }
 
 with scenarios
@@ -13,8 +15,7 @@ test "an uncertain address stays as it was saved until she saves again" {
     ann = sign_up("ann")
     home = new_address(ann)
     expect ann.get("{home}/directions").text_at("error") == "not_saved"
-    for answer in ["mosque", "left", "1"] { _ = say(ann, home, answer) }
-
+    say_all(ann, home, ["mosque", "left", "1"])
     sheet = ann.put("{home}/directions", "")
     expect sheet.text_at("status") == "uncertain" and sheet.int_at("places.size") == 6
     _ = say(ann, home, "left")
@@ -42,7 +43,8 @@ test "with too many places and no question left, she's told how to go on" {
 test "saving again mends an address whose lane was redrawn" {
   with_server(() => {
     (mapper, ann) = (map_area("kibera"), sign_up("ann"))
-    home = save_school_address(ann)
+    home = new_address(ann)
+    expect places_of(save_after(ann, home, to_school_lane)) == "certain: school-lane 0-100"
     _ = mapper.patch(
       "/areas/kibera/map",
       `{"junctions":{"school":{"at":{"east":150,"north":100}}}}`,
@@ -56,7 +58,8 @@ test "saved directions outlast a crash, and only the area's couriers see them" {
   with_server(() => {
     (mapper, _) = (map_area("kibera"), map_area("mathare"))
     (ann, cy, far) = (sign_up("ann"), new_courier("cy"), new_courier("far", "mathare"))
-    home = save_school_address(ann)
+    home = new_address(ann)
+    expect places_of(save_after(ann, home, to_school_lane)) == "certain: school-lane 0-100"
     kill()
     start([])
 
@@ -80,8 +83,7 @@ test "whatever fails, acknowledged directions and corrections are kept, and a re
     mapper = map_area("kibera")
     (ann, cy) = (sign_up("ann"), new_courier("cy"))
     home = new_address(ann)
-    for answer in ["mosque", "left", "1"] { _ = say(ann, home, answer) }
-
+    say_all(ann, home, ["mosque", "left", "1"])
     (saved, corrected) = simulate(() => (ann.put("{home}/directions", ""), correct(cy, "tank")))
     if saved.end is :status(200) {
       expect cy.get("{home}/directions").int_at("places.size") == 6

@@ -1,5 +1,4 @@
 // What others can learn of her address.
-import json
 import server/scenarios { anonymous }
 import server/two_worlds
 import ../atlas { Atlas }
@@ -7,7 +6,9 @@ import ../interview { Question }
 import ../main { with_server }
 import ../sample
 import ./cast { Cast, school_path_cast }
-import ./requests { accept, found, log_in, map_area, new_address, new_courier, say, sign_up }
+import ./requests {
+  accept, answer, found, log_in, map_area, new_address, new_courier, say, sign_up,
+}
 
 with scenarios
 
@@ -53,8 +54,7 @@ test "nobody else can tell what Ann answered, not even the area's courier" {
 
     // If Ann sent this, it would be accepted in just one of the worlds.
     about_kiosk = Question.side("kiosk").id(Atlas(sample.survey()), 1)
-    body = json.object().put("question", about_kiosk).put("answer", "right").finish()
-    _ = cy.post("{home}/answers", body)
+    _ = answer(cy, home, about_kiosk, "right")
 
     // This door fits her answer in just one of the worlds.
     _ = found(cy, home, "far-lane end 9 left")
@@ -76,9 +76,7 @@ test "only the area's couriers can tell which address Ann has saved directions f
       () => ann.put("{home}/directions", ""),
       () => ann.put("{shop}/directions", ""),
     )
-    for outsider in outsiders {
-      _ = outsider.post("{home}/answers", `{"question":"1-landmark","answer":"kiosk"}`)
-    }
+    for outsider in outsiders { _ = answer(outsider, home, "1-landmark", "kiosk") }
 
     expect far.get("{home}/directions").status() == 404
   })
@@ -97,7 +95,7 @@ test "nobody else can tell which finds are waiting, not even their couriers" {
     )
     for courier in [bob, cy] {
       _ = accept(courier, home, by_bob)
-      _ = courier.post("{home}/answers", `{"question":"1-landmark","answer":"mosque"}`)
+      _ = answer(courier, home, "1-landmark", "mosque")
       _ = courier.delete("{home}/answers/1")
     }
 

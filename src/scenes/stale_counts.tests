@@ -1,11 +1,12 @@
 // Side lanes that open after she has counted her turnings.
-import json
 import tasks
 import server/scenarios { kill, start }
 import ../main { with_server }
 import ../sample
 import ./replies { has_changed_turnings, is_asked_to_count, places_of }
-import ./requests { map_area, new_address, new_courier, redraw, save_after, say, sign_up }
+import ./requests {
+  answer, map_area, new_address, new_courier, question_id, redraw, save_after, say_all, sign_up,
+}
 
 with scenarios
 
@@ -48,8 +49,7 @@ test "when a side lane opens before her turning, she says which of them is hers"
     expect ann.get(home).int_at("places_left") == 5 and is_asked_to_count(ann.get(home), "mosque")
 
     (answers, lane) = each(("2 straight right", "c"), ("1 right", "s"))
-    for answer in answers.words() { _ = say(ann, home, answer) }
-
+    say_all(ann, home, answers.words().list())
     expect cy.get("{home}/directions").body == stale.body
     sheet = save_after(ann, home, [])
     expect places_of(sheet) == "certain: {lane} 0-60" and not has_changed_turnings(sheet)
@@ -82,15 +82,11 @@ test "a turn and a save that cross with a new side lane never leave a wrong addr
     (mapper, ann) = (map_area("kibera", sample.mosque_lane_json, lanes: 3), sign_up("ann"))
     redraw(mapper, sample.fork_json)
     home = new_address(ann)
-    for answer in ["mosque", "left", "1"] { _ = say(ann, home, answer) }
-
-    turn = json.object()
-      .put("question", ann.get(home).text_at("question.id"))
-      .put("answer", "right")
-      .finish()
+    say_all(ann, home, ["mosque", "left", "1"])
+    asked = question_id(ann, home)
     _ = simulate(only: [], () => tasks.map_index(3, at => match at {
       0 => mapper.patch("/areas/kibera/map", sample.split_json)
-      1 => ann.post("{home}/answers", turn)
+      1 => answer(ann, home, asked, "right")
       else => ann.put("{home}/directions", "")
     }))
 
