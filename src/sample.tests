@@ -178,7 +178,14 @@ pub const school_path_json = """
   }}
   """
 
-// Splits it halfway, for a side lane to the right.
+// Adds an M-Pesa near the top of the mosque's lane.
+pub const mpesa_json = """
+  \{"landmarks": \{
+    "m1": \{"name": "M-Pesa", "nicknames": ["Kwa Otieno"], "lane": "a", "metres": 180, "side": "left"}
+  }}
+  """
+
+// Splits the mosque's lane halfway, for a side lane to the right.
 pub const split_json = """
   \{"junctions": \{
     "mid": \{"at": \{"east": 100, "north": 100}},

@@ -1,12 +1,20 @@
 // Giving answers, having them refused, and taking them back.
 import tasks
-import server/scenarios
+import server/scenarios { Reply }
 import ../main { with_server }
 import ../sample
+import ./cast { Cast, school_path_cast }
 import ./replies { refusal_of }
-import ./requests { answer, map_area, new_address, question_id, say, say_all, sign_up }
+import ./requests {
+  answer, map_area, new_address, put_landmark, question_id, redraw, say, say_all, sign_up,
+}
 
 with scenarios
+
+fn last_answers(address: Reply, count: Size) -> List<Text> {
+  first = address.int_at("answers.size") - count
+  List.filled_by(count, at => address.text_at("answers.{first + at}"))
+}
 
 test "each answer narrows the places, and can be taken back" {
   with_server(() => {
@@ -28,6 +36,42 @@ test "each answer narrows the places, and can be taken back" {
   })
 }
 
+test "her answer about a footpath is listed as she gave it" {
+  with_server(() => {
+    Cast { ann, home, .. } = school_path_cast()
+    (said, listed) = each(
+      ("yes", "on a footpath"),
+      ("no", "not on a footpath"),
+      ("unsure", "unsure about the footpath"),
+    )
+    say_all(ann, home, ["mosque", "left", "1", "unsure", said])
+    expect last_answers(ann.get(home), 2) == ["at the next turning, going home: unsure", listed]
+  })
+}
+
+test "her answers list a landmark that she doesn't pass, and her door's side" {
+  with_server(() => {
+    Cast { mapper, ann, home, .. } = school_path_cast()
+    redraw(mapper, sample.mpesa_json)
+    say_all(ann, home, ["mosque", "left", "0", "no", "right"])
+    expect last_answers(ann.get(home), 2)
+      == ["doesn't pass M-Pesa (also called Kwa Otieno)", "the door's side, going home: right"]
+  })
+}
+
+test "her answers list each thing that she was unsure of" {
+  with_server(() => {
+    Cast { mapper, ann, home, .. } = school_path_cast()
+    redraw(mapper, sample.mpesa_json)
+    say_all(ann, home, ["mosque", "left", "0", "unsure", "unsure", "unsure"])
+    expect last_answers(ann.get(home), 3) == [
+      "unsure about M-Pesa (also called Kwa Otieno)",
+      "knows no other landmark",
+      "the door's side, going home: unsure",
+    ]
+  })
+}
+
 test "an answer that can't be used is refused, and not kept" {
   with_server(() => {
     _ = map_area("kibera")
@@ -39,6 +83,17 @@ test "an answer that can't be used is refused, and not kept" {
     expect say(ann, home, "up").text_at("error") == "not_a_choice"
     expect say(ann, home, "right").text_at("error") == "nothing_fits"
     expect ann.get(home).int_at("answers.size") == 1
+  })
+}
+
+test "a misspelt name gets the first five suggestions" {
+  with_server(() => {
+    Cast { mapper, ann, home, .. } = school_path_cast()
+    for n in 1..=6 { put_landmark(mapper, "k{n}", "Kiosk {n}", "b", 5 * n) }
+
+    refused = say(ann, home, "kioks")
+    expect refusal_of(refused) == "422 unknown_landmark"
+    expect refused.json_at("suggestions") == `["Kiosk 1","Kiosk 2","Kiosk 3","Kiosk 4","Kiosk 5"]`
   })
 }
 

@@ -3,7 +3,8 @@ import tasks
 import server/scenarios
 import ../main { with_server }
 import ../sample
-import ./requests { correct, map_area, new_address, new_courier, say, say_all, sign_up }
+import ./cast { Cast, school_path_cast }
+import ./requests { correct, map_area, new_address, new_courier, redraw, say, say_all, sign_up }
 
 with scenarios
 
@@ -20,6 +21,23 @@ test "each courier lowers a landmark's trust once, even if they all report toget
     expect cy.delete("/me").status() == 204
     expect mapper.get("/areas/kibera/corrections").json_at("landmarks.0")
       == `{"landmark":"mosque","trust":25,"is_doubted":true,"faults":["gone","gone"]}`
+  })
+}
+
+test "a mapper's list has the least trusted landmark first, and each courier's latest fault" {
+  with_server(() => {
+    Cast { mapper, bob, cy, .. } = school_path_cast()
+    redraw(mapper, sample.mpesa_json)
+    for fault in ["wrong_side", "easily_confused"] { _ = correct(bob, "m1", fault: fault) }
+
+    for courier in [bob, cy] { _ = correct(courier, "mosque", fault: "wrong_place") }
+
+    listed = mapper.get("/areas/kibera/corrections")
+    expect listed.int_at("landmarks.size") == 2
+    expect listed.json_at("landmarks.0")
+      == `{"landmark":"mosque","trust":25,"is_doubted":true,"faults":["wrong_place","wrong_place"]}`
+    expect listed.json_at("landmarks.1")
+      == `{"landmark":"m1","trust":50,"is_doubted":false,"faults":["easily_confused"]}`
   })
 }
 

@@ -1,8 +1,12 @@
 // Reading and editing an area's map.
+import json
 import tasks
-import server/scenarios
+import server/scenarios { kill, start }
 import ../main { with_server }
-import ./requests { log_in, map_area, sign_up }
+import ../sample
+import ./cast { Cast, school_path_cast }
+import ./replies { refusal_of, warnings_of }
+import ./requests { answer, log_in, map_area, question_id, redraw, save_after, sign_up }
 
 with scenarios
 
@@ -18,6 +22,28 @@ test "a mapper edits only their own area, and a flawed edit changes nothing" {
 
     _ = log_in("root").put("/areas/kibera", `{"name":"Renamed"}`)
     expect other.get("/areas/kibera/map").text_at("landmarks.tank.name") == "Water Tank"
+  })
+}
+
+test "an empty edit, a refused edit and a restart change no question, warning or field of the map" {
+  with_server(() => {
+    Cast { mapper, ann, home, .. } = school_path_cast()
+    redraw(mapper, sample.mpesa_json)
+    expect save_after(ann, home, ["mosque", "left", "0"]).status() == 200
+    expect ann.get(home).text_at("question.text").starts_with("Do you pass M-Pesa")
+    asked = question_id(ann, home)
+
+    redraw(mapper, `{}`)
+    removal = `{"lanes":{"a":null},"landmarks":{"mosque":null,"m1":null}}`
+    expect refusal_of(mapper.patch("/areas/kibera/map", removal)) == "422 cut_off"
+    kill()
+    start([])
+
+    answered = answer(ann, home, asked, "no")
+    expect answered.int_at("places_left") == 1 and answered.json_at("set_aside") == "[]"
+    expect warnings_of(ann.get("{home}/directions")) == "[] false false"
+    fields = json.decode<Map<Text, json.RawJson>>(ann.get("/areas/kibera/map").body)
+    expect fields.keys() == ["junctions", "lanes", "landmarks"]
   })
 }
 

@@ -3,10 +3,25 @@ import server/scenarios
 import ../main { with_server }
 import ../sample
 import ./cast { Cast, school_path_cast }
-import ./replies { is_asked_if_she_passes, places_of, what_else }
-import ./requests { map_area, new_address, put_landmark, save_after, say, say_all, sign_up }
+import ./replies { is_asked_if_she_passes, places_of, refusal_of, what_else }
+import ./requests {
+  map_area, new_address, put_landmark, question_id, redraw, save_after, say, say_all, sign_up,
+}
 
 with scenarios
+
+test "an address has no place and no question until its area is mapped" {
+  with_server(() => {
+    (mapper, ann) = (map_area("kibera", `{}`, lanes: 0), sign_up("ann"))
+    home = new_address(ann)
+    expect ann.get(home).int_at("places_left") == 0 and ann.get(home).json_at("question") == "null"
+    expect refusal_of(save_after(ann, home, [])) == "409 nothing_fits"
+
+    for changes in [sample.mosque_lane_json, sample.school_path_json] { redraw(mapper, changes) }
+
+    expect ann.get(home).int_at("places_left") == 6 and question_id(ann, home) == "1-landmark"
+  })
+}
 
 test "a no to one water point doesn't rule out the door beyond another" {
   with_server(() => {

@@ -85,8 +85,14 @@ pub fn save_after(customer: TestClient, address: Str, answers: [Str]) -> Reply {
 // On the sample's map, these answers leave one place, which is school-lane.
 pub const to_school_lane = ["mosque", "left", "1", "right", "left"]
 
-pub fn correct(courier: TestClient, landmark: Str, area: Str = "kibera") -> Reply {
-  courier.post("/areas/{area}/landmarks/{landmark}/corrections", `{"fault":"gone"}`)
+pub fn correct(
+  courier: TestClient,
+  landmark: Str,
+  area: Str = "kibera",
+  fault: Str = "gone",
+) -> Reply {
+  body = json.object().put("fault", fault).finish()
+  courier.post("/areas/{area}/landmarks/{landmark}/corrections", body)
 }
 
 // `spot` is a lane, an end, a distance and a side, as in "c top 30 left".

@@ -3,12 +3,16 @@ import tasks
 import server/scenarios { kill, start }
 import ../main { with_server }
 import ../sample
+import ./cast { Cast, school_path_cast }
 import ./replies { has_changed_turnings, is_asked_to_count, places_of }
 import ./requests {
-  answer, map_area, new_address, new_courier, question_id, redraw, save_after, say_all, sign_up,
+  answer, map_area, move, new_address, new_courier, put_landmark, question_id, redraw, save_after,
+  say, say_all, sign_up,
 }
 
 with scenarios
+
+const lane_elsewhere = `{"junctions":{"far":{"at":{"east":200,"north":80}}},"lanes":{"x":{"from":"e","to":"far","kind":"lane"}}}`
 
 test "when a side lane splits her own, she's asked to count again" {
   with_server(() => {
@@ -58,13 +62,29 @@ test "when a side lane opens before her turning, she says which of them is hers"
   })
 }
 
+test "the turns of a count that she gave again come before a stale count, until any lane opens" {
+  with_server(() => {
+    Cast { mapper, ann, home, .. } = school_path_cast()
+    put_landmark(mapper, "salon", "Salon", "a", 70)
+    say_all(ann, home, ["mosque", "left", "1", "unsure", "unsure", "salon", "left", "1", "unsure"])
+    redraw(mapper, sample.split_json)
+    expect is_asked_to_count(ann.get(home), "mosque")
+    expect say(ann, home, "2").text_at("question.text").contains("at turning 1 after mosque,")
+
+    move(mapper, "well", 41, 200)
+    expect ann.get(home).text_at("question.text").contains("at turning 1 after mosque,")
+    redraw(mapper, lane_elsewhere)
+    expect is_asked_to_count(ann.get(home), "salon")
+  })
+}
+
 test "a lane that's added elsewhere, or a junction that's moved, makes nothing stale" {
   with_server(() => {
     (mapper, ann) = (map_area("kibera", sample.mosque_lane_json, lanes: 3), sign_up("ann"))
     home = new_address(ann)
     _ = save_after(ann, home, ["mosque", "left", "0", "right"])
     edits = [
-      `{"junctions":{"far":{"at":{"east":200,"north":80}}},"lanes":{"x":{"from":"e","to":"far","kind":"lane"}}}`,
+      lane_elsewhere,
       `{"junctions":{"top":{"at":{"east":101,"north":200}}}}`,
       sample.fork_json,
     ]
