@@ -1,7 +1,7 @@
 // A courier who finds his way through a random town by the words of his directions. He never sees
 // the survey, and fails the test if a sentence is untrue or could mean two things.
 import ./directions { Directions }
-import ./town { Home, Sight, Spot, Town, Way, leftward, words_for }
+import ./town { Feature, Home, Position, Town, Way, leftward, words_for }
 
 const compass: List<Text> = [
   "east", "north-east", "north", "north-west", "west", "south-west", "south", "south-east",
@@ -58,7 +58,7 @@ fn Courier.take_if(edit self, words: Str) -> Text? {
 // How far along his way he'd see each landmark that words like "Kiosk on your left" describe. He
 // can't go by a doubted one.
 fn Courier.sightings(self, words: Str) -> List<Int> {
-  @way.street.sights
+  @way.street.features
     .filter(it => not it.is_doubted())
     .filter(it => words == "{it.name} on your {@way.side_of(it.metres, it.stands_to)}")
     .map(it => @way.along(it.metres))
@@ -71,14 +71,14 @@ fn Courier.is_heading(self, point: Str) -> Bool {
 
 fn number(text: Str) -> Int { text.cut(' ').0.to_int() else panic("that isn't a number") }
 
-fn is_called(corner: Spot, words: Str) -> Bool {
+fn is_called(corner: Position, words: Str) -> Bool {
   by_id = "the {corner.id()} junction"
   name = corner.name() else return words == by_id
   words == name or words == "{name} ({by_id})"
 }
 
-fn answers_to(sight: Sight, sign: Str) -> Bool {
-  sight.name.contains(sign) or sight.nicknames.has(sign)
+fn answers_to(feature: Feature, sign: Str) -> Bool {
+  feature.name.contains(sign) or feature.nicknames.has(sign)
 }
 
 // He may come along any part of the road, so the words have to fit just one spot on all of it.
@@ -98,7 +98,8 @@ fn Courier.start(edit self, town: Town) {
   @gone = @way.street.length()
   expect @sightings(landmark).has(@gone - number(distance))
   sign = landmark.cut_text(" on your ").0
-  alike = parts.flat_map(street => copy street.sights).filter(sight => answers_to(sight, sign))
+  alike =
+    parts.flat_map(street => copy street.features).filter(feature => answers_to(feature, sign))
   expect alike.size == 1
 
   // No one point of the compass is true all along a road that bends.
@@ -157,8 +158,9 @@ fn Courier.arrive(edit self, directions: Directions, home: Home) {
   }
 
   // He's told of the next landmark, unless he'd stop short of it.
-  beyond =
-    @way.street.sights.filter(it => not it.is_doubted() and @way.along(it.metres) >= @gone + within)
+  beyond = @way.street.features.filter(
+    it => not it.is_doubted() and @way.along(it.metres) >= @gone + within
+  )
   next = beyond.map(it => @way.along(it.metres)).min() else return
   expect beyond.any(it => @way.along(it.metres) == next and @first_called(it.name) < next)
 }
@@ -166,7 +168,7 @@ fn Courier.arrive(edit self, directions: Directions, home: Home) {
 // How far along his way he first comes to anything that he'd call this, on either side. Nobody
 // knows where a doubted landmark really is, so that's taken to be where the map has it.
 fn Courier.first_called(self, sign: Str) -> Int {
-  alike = @way.street.sights.filter(sight => answers_to(sight, sign))
+  alike = @way.street.features.filter(feature => answers_to(feature, sign))
   marks =
     alike.map(it => if it.is_doubted() { @way.street.length() - it.metres } else { it.metres })
   marks.map(mark => @way.along(mark)).min() else panic("there's no such landmark")

@@ -339,10 +339,10 @@ test "otherwise, a customer who knows her way ends with one place" (seed: u64) {
   var rng = random.new(seed)
   var streets = town.random_town(edit rng)
   for edit street in streets.streets {
-    for at, edit sight in street.sights {
-      sight.name = "{street.id}n{at}"
-      sight.nicknames = []
-      sight.corrections = min(sight.corrections, 1)
+    for at, edit feature in street.features {
+      feature.name = "{street.id}n{at}"
+      feature.nicknames = []
+      feature.corrections = min(feature.corrections, 1)
     }
   }
 
@@ -351,8 +351,8 @@ test "otherwise, a customer who knows her way ends with one place" (seed: u64) {
     journey = streets.random_journey(edit rng)
     ends = [journey.last_way().start(), journey.last_way().end()]
     events = streets.events_of(journey)
-    last_sight = events.find_last_where(event => event.sight is not none) else continue
-    if events[last_sight..].any(event => event.is_fork) { continue }
+    last_feature = events.find_last_where(event => event.feature is not none) else continue
+    if events[last_feature..].any(event => event.is_fork) { continue }
     if ends.any(corner => streets.exits(corner).size == 2) { continue }
 
     var resident = Resident { journey, is_always_sure: true }, answers = List<Answer>()

@@ -145,10 +145,10 @@ test "the parts on the ways that fit are those that following each way finds" (s
     found = [-0.1, 0.1].map(leeway => {
       var parts = Set<Part>()
       for way in ways_in {
-        is_passed = way.street.sights.any(sight => {
-          landmarks.has(sight.id)
+        is_passed = way.street.features.any(feature => {
+          landmarks.has(feature.id)
             and (side is none
-              or side == survey.landmarks.get(sight.id)?.side.facing(way.is_forward))
+              or side == survey.landmarks.get(feature.id)?.side.facing(way.is_forward))
         })
 
         if is_passed {

@@ -3,7 +3,7 @@ import random
 import ./atlas { Atlas }
 import ./interview { Question, Travelling }
 import ./story { Answer, Findings }
-import ./town { Event, Journey, Sight, Town }
+import ./town { Event, Feature, Journey, Town }
 
 // A landmark that she said she passes, in the answer with this `number`. `turnings` has those that
 // she last counted after it.
@@ -68,37 +68,37 @@ fn Resident.going_home(
   question: Question,
   wording: Str,
 ) -> Text {
-  sights = events.filter_map(event => copy event.sight)
+  features = events.filter_map(event => copy event.feature)
   match question {
     :first_landmark | :another_landmark => {
-      if sights.is_empty() { return "unsure" }
+      if features.is_empty() { return "unsure" }
 
       // She can name only 12, so she gets to the one that's nearest her door before those run out.
       @offered += 1
-      sight = sights[if @offered == 5 { sights.size - 1 } else { rng.below(sights.size) }]
-      whole = rng.choice(sight.nicknames + [sight.name]) else panic("it has a name")
+      feature = features[if @offered == 5 { features.size - 1 } else { rng.below(features.size) }]
+      whole = rng.choice(feature.nicknames + [feature.name]) else panic("it has a name")
       name: Text = if rng.below(2) == 0 { whole.cut(' ').1 else whole } else { whole }
-      @topics.push(Topic { number: @answered, id: sight.id, name })
+      @topics.push(Topic { number: @answered, id: feature.id, name })
       name
     }
     :side(_) => from_topic(events, @topics[@topics.size - 1])[0].side
     :turnings(_) => {
       fewest_lanes = if wording.contains("three or more") { 3 } else { 2 }
-      edit topic = @topics[@topic_of(wording, sights)]
+      edit topic = @topics[@topic_of(wording, features)]
       turnings = from_topic(events, topic).filter(event => event.lanes >= fewest_lanes)
       topic.turnings = turnings
       "{turnings.size}"
     }
     :turn(_, nth) => {
-      turnings = @topics[@topic_of(wording, sights)].turnings else panic("she gave no count")
+      turnings = @topics[@topic_of(wording, features)].turnings else panic("she gave no count")
       turnings[nth - 1].side
     }
     :footpath => if @journey.last_way().street.kind is :footpath { "yes" } else { "no" }
     :passes(_) => {
       heeds_nicknames = rng.below(2) == 0
-      passed = sights.filter(sight => is_asked_about(sight, wording, heeds_nicknames))
-      sight = rng.choice(passed) else return "no"
-      @topics.push(Topic { number: @answered, id: sight.id, name: sight.name })
+      passed = features.filter(feature => is_asked_about(feature, wording, heeds_nicknames))
+      feature = rng.choice(passed) else return "no"
+      @topics.push(Topic { number: @answered, id: feature.id, name: feature.name })
       "yes"
     }
     :door => @journey.last_way().side_of(@journey.home.metres, @journey.home.stands_to)
@@ -106,12 +106,12 @@ fn Resident.going_home(
 }
 
 // She goes by the question's words. If they fit several of her landmarks, she thinks of the latest.
-fn Resident.topic_of(self, wording: Str, sights: [Sight]) -> Size {
+fn Resident.topic_of(self, wording: Str, features: [Feature]) -> Size {
   found = @topics.find_last_where(topic => {
     wording.contains("fter {topic.name},")
       and (not wording.contains("your answer")
         or [",", "."].any(end => wording.contains("your answer {topic.number}{end}")))
-      and sights.any(
+      and features.any(
         it => it.id == topic.id
           and (it.nicknames + [it.name]).any(name => name.contains(topic.name))
       )
@@ -121,16 +121,16 @@ fn Resident.topic_of(self, wording: Str, sights: [Sight]) -> Size {
 }
 
 fn from_topic(events: [Event], topic: Topic) -> List<Event> {
-  at = events.find_where(event => event.sight?.id == topic.id)
+  at = events.find_where(event => event.feature?.id == topic.id)
   copy events[(at else panic("she's asked about a landmark that has gone"))..]
 }
 
 // She may go by the name alone, or tell two landmarks apart by their nicknames.
-fn is_asked_about(sight: Sight, wording: Str, heeds_nicknames: Bool) -> Bool {
+fn is_asked_about(feature: Feature, wording: Str, heeds_nicknames: Bool) -> Bool {
   (name, others) =
     wording.trim_prefix("Do you pass ").cut_text(" before you").0.cut_text(" (also called ")
-  name == sight.name
-    and (not heeds_nicknames or (others?.trim_suffix(")") else "") == sight.nicknames.join(", "))
+  name == feature.name
+    and (not heeds_nicknames or (others?.trim_suffix(")") else "") == feature.nicknames.join(", "))
 }
 
 pub fn Resident.is_among(self, atlas: Atlas, findings: Findings) -> Bool {

@@ -147,9 +147,10 @@ test "however the town changes after she saves, a courier finds her door or is t
       expect sheet.is_out_of_date == is_intact.has(false)
       if sheet.places[hers].directions is some(given) { courier.deliver(streets, given, home) }
 
-      doubted = streets.streets.flat_map(street => street.sights.filter(it => it.is_doubted()))
-      misleading = doubted.filter(sight => saved.relied_on.has(sight.id))
-      expect sheet.doubted_landmarks.sorted() == misleading.map(sight => copy sight.name).sorted()
+      doubted = streets.streets.flat_map(street => street.features.filter(it => it.is_doubted()))
+      misleading = doubted.filter(feature => saved.relied_on.has(feature.id))
+      expect sheet.doubted_landmarks.sorted()
+        == misleading.map(feature => copy feature.name).sorted()
 
       for _ in 0..3 {
         upheaval.change_street(edit streets, edit rng)
@@ -167,7 +168,7 @@ test "if a wrong map lost her door, couriers are warned once it's mended, and no
   // No courier has reported the misplaced landmarks yet.
   wrong = Atlas(streets.survey())
   for edit street in streets.streets {
-    for edit sight in street.sights { sight.corrections = 0 }
+    for edit feature in street.features { feature.corrections = 0 }
   }
 
   mended = Atlas(streets.survey())
@@ -257,13 +258,13 @@ data World {
 fn World.keep_up(edit self, streets: Town) -> Bool {
   var drawn = copy streets, survey = copy @atlas.survey, taken = Set.of(survey.landmarks.keys())
   for edit street in drawn.streets {
-    for edit sight in street.sights {
+    for edit feature in street.features {
       if not @reuses_ids { continue }
       var number = 0
-      while not @ids.has(sight.id) and taken.has("r{number}") { number += 1 }
+      while not @ids.has(feature.id) and taken.has("r{number}") { number += 1 }
 
-      sight.id = @ids.get_or_insert(sight.id, "r{number}")
-      taken.add(sight.id)
+      feature.id = @ids.get_or_insert(feature.id, "r{number}")
+      taken.add(feature.id)
     }
   }
 

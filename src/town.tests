@@ -13,20 +13,20 @@ const signs: List<Text> = [
 
 const nicknames: List<Text> = ["Kwa Otieno", "Kwa Njeri", "Well"]
 
-pub data Spot { x: Int, y: Int }
+pub data Position { x: Int, y: Int }
 
-pub fn Spot.id(self) -> Text { "j{@x}_{@y}" }
+pub fn Position.id(self) -> Text { "j{@x}_{@y}" }
 
 // A third of the corners have a name, and it's the same one.
-pub fn Spot.name(self) -> Name? {
+pub fn Position.name(self) -> Name? {
   if @x % 3 == 0 { "Stage" } else { none }
 }
 
-fn Spot.bearing_to(self, other: Spot) -> F64 {
+fn Position.bearing_to(self, other: Position) -> F64 {
   F64(other.y - @y).atan2(F64(other.x - @x)).to_degrees()
 }
 
-pub fn Spot.metres_to(self, other: Spot) -> Int {
+pub fn Position.metres_to(self, other: Position) -> Int {
   (across, up) = (other.x - @x, other.y - @y)
   F64(across * across + up * up).sqrt().floor().to_int() else panic("a town is small")
 }
@@ -53,8 +53,9 @@ pub fn words_for(angle: F64, leeway: F64 = -0.1) -> List<Text> {
   words
 }
 
-// `stands_to` is its bearing from the street, and `corrections` counts the couriers it has misled.
-pub data Sight {
+// A landmark as it really stands. `stands_to` is its bearing from the street, and `corrections`
+// counts the couriers it has misled.
+pub data Feature {
   id: Text,
   name: Text,
   nicknames: List<Text>,
@@ -63,9 +64,9 @@ pub data Sight {
   corrections: Size,
 }
 
-pub fn Sight.is_doubted(self) -> Bool { @corrections >= 2 }
+pub fn Feature.is_doubted(self) -> Bool { @corrections >= 2 }
 
-pub data Street { id: Text, points: List<Spot>, kind: LaneKind, sights: List<Sight> = [] }
+pub data Street { id: Text, points: List<Position>, kind: LaneKind, features: List<Feature> = [] }
 
 // A main road is made of many streets, and the others have no name.
 pub fn Street.name(self) -> Name? {
@@ -100,11 +101,11 @@ pub data Way { street: Street, is_forward: Bool }
 
 fn Way.reversed(self) -> Way { Way { street: @street, is_forward: not @is_forward } }
 
-pub fn Way.start(self) -> Spot {
+pub fn Way.start(self) -> Position {
   @street.points[if @is_forward { 0 } else { @street.points.size - 1 }]
 }
 
-pub fn Way.end(self) -> Spot {
+pub fn Way.end(self) -> Position {
   @street.points[if @is_forward { @street.points.size - 1 } else { 0 }]
 }
 
@@ -131,11 +132,11 @@ pub fn Way.side_of(self, metres: Int, stands_to: F64) -> Text {
 }
 
 // A grid has straight streets of 100 m, so it's full of ties. Other towns have none of that order.
-pub data Town { is_grid: Bool, corners: List<Spot>, streets: List<Street> = [], built: Int = 0 }
+pub data Town { is_grid: Bool, corners: List<Position>, streets: List<Street> = [], built: Int = 0 }
 
 pub fn Town.street(self, id: Str) -> Street? { copy try @streets.first_where(it => it.id == id) }
 
-pub fn Town.exits(self, corner: Spot) -> List<Way> {
+pub fn Town.exits(self, corner: Position) -> List<Way> {
   var exits = List<Way>()
   for street in @streets {
     if street.points.first() == corner { exits.push(Way { street, is_forward: true }) }
@@ -155,7 +156,7 @@ pub fn random_town(edit rng: random.Rng) -> Town {
   stray = if town.is_grid { 0 } else { 45 }
   for at in 0..blocks * blocks {
     x = 100 * (at % blocks) + rng.between(-stray, stray)
-    town.corners.push(Spot { x, y: 100 * (at / blocks) + rng.between(-stray, stray) })
+    town.corners.push(Position { x, y: 100 * (at / blocks) + rng.between(-stray, stray) })
   }
 
   for row in [0, blocks - 1] {
@@ -183,11 +184,11 @@ pub fn Town.build(edit self, edit rng: random.Rng, from: Int, to: Int, kind: Lan
   (first, last) = (@corners[from], @corners[to])
   bends = if @is_grid or rng.below(2) == 0 { 0 } else { rng.between(1, 3) }
   stray = if rng.below(3) == 0 { 150 } else { 20 }
-  var points: List<Spot> = [first]
+  var points: List<Position> = [first]
   for nth in 1..=bends {
     x = first.x + (last.x - first.x) * nth / (bends + 1) + rng.between(-stray, stray)
     y = first.y + (last.y - first.y) * nth / (bends + 1) + rng.between(-stray, stray)
-    if (Spot { x, y }) != last { points.push_unique(Spot { x, y }) }
+    if (Position { x, y }) != last { points.push_unique(Position { x, y }) }
   }
 
   points.push(last)
@@ -201,13 +202,13 @@ pub fn Town.build(edit self, edit rng: random.Rng, from: Int, to: Int, kind: Lan
   }
 
   @built += 1
-  for _ in 0..rng.below(4) { street.sights.push(@new_sight(edit rng, street)) }
+  for _ in 0..rng.below(4) { street.features.push(@new_feature(edit rng, street)) }
 
   @streets.push(street)
 }
 
 // Landmarks often face each other, or stand at the very end of a street.
-pub fn Town.new_sight(edit self, edit rng: random.Rng, street: Street) -> Sight {
+pub fn Town.new_feature(edit self, edit rng: random.Rng, street: Street) -> Feature {
   length = street.length()
   metres = match rng.below(8) {
     0 => 1
@@ -217,7 +218,7 @@ pub fn Town.new_sight(edit self, edit rng: random.Rng, street: Street) -> Sight 
   }
 
   @built += 1
-  Sight {
+  Feature {
     id: "m{@built}",
     name: signs[rng.below(signs.size)],
     nicknames: rng.sample(nicknames, rng.below(3)),
@@ -248,14 +249,18 @@ pub fn Town.survey(self) -> Survey {
       bends: street.points[1..street.points.size - 1].map(it => Point { east: it.x, north: it.y }),
     }
 
-    for sight in street.sights {
-      drawn = Way { street, is_forward: not sight.is_doubted() }
-      survey.landmarks[sight.id] = Landmark {
-        name: sight.name,
-        nicknames: sight.nicknames.map(nickname => Name(nickname)),
+    for feature in street.features {
+      drawn = Way { street, is_forward: not feature.is_doubted() }
+      survey.landmarks[feature.id] = Landmark {
+        name: feature.name,
+        nicknames: feature.nicknames.map(nickname => Name(nickname)),
         lane: street.id,
-        metres: drawn.along(sight.metres),
-        side: if drawn.side_of(sight.metres, sight.stands_to) == "left" { :left } else { :right },
+        metres: drawn.along(feature.metres),
+        side: if drawn.side_of(feature.metres, feature.stands_to) == "left" {
+          :left
+        } else {
+          :right
+        },
       }
     }
   }
@@ -264,12 +269,12 @@ pub fn Town.survey(self) -> Survey {
 }
 
 pub fn Town.couriers_misled(self) -> Map<Text, Size> {
-  Map.of(@streets.flat_map(street => copy street.sights), it => (copy it.id, it.corrections))
+  Map.of(@streets.flat_map(street => copy street.features), it => (copy it.id, it.corrections))
 }
 
-// What she'd notice on the way. A junction has `lanes` and no sight, and it's a fork if her word
+// What she'd notice on the way. A junction has `lanes` and no feature, and it's a fork if her word
 // for it could also mean another street.
-pub data Event { sight: Sight?, side: Text, lanes: Size = 0, is_fork: Bool = false }
+pub data Event { feature: Feature?, side: Text, lanes: Size = 0, is_fork: Bool = false }
 
 // It's between the mark `metres` on its street and the next.
 pub data Home { street: Text, metres: Int, stands_to: F64 }
@@ -285,9 +290,9 @@ pub fn Town.events_of(self, journey: Journey) -> List<Event> {
   for at, way in journey.ways {
     street = @street(way.street.id) else panic("her streets stay open")
     is_last = at == journey.ways.size - 1
-    for sight in street.sights.sorted_by(sight => way.along(sight.metres)) {
-      if is_last and (sight.metres > journey.home.metres) == way.is_forward { continue }
-      events.push(Event { sight, side: way.side_of(sight.metres, sight.stands_to) })
+    for feature in street.features.sorted_by(feature => way.along(feature.metres)) {
+      if is_last and (feature.metres > journey.home.metres) == way.is_forward { continue }
+      events.push(Event { feature, side: way.side_of(feature.metres, feature.stands_to) })
     }
 
     if not is_last { events.push(journey.junctions[at]) }
@@ -300,7 +305,7 @@ pub fn Town.junction_between(self, edit rng: random.Rng, way: Way, next: Way) ->
   onward = @ways_on(way)
   side = rng.choice(words_for(way.angle_into(next))) else panic("every turn has a word")
   is_fork = onward.count(other => words_for(way.angle_into(other), leeway: 0.1).has(side)) > 1
-  Event { sight: none, side, lanes: onward.size + 1, is_fork }
+  Event { feature: none, side, lanes: onward.size + 1, is_fork }
 }
 
 // Any way from a main road that doesn't come to a junction twice, however roundabout.
@@ -330,8 +335,8 @@ pub fn Journey.drawn_side(self) -> Text {
 }
 
 // How far a corner is from the nearest main road, if `cost` says how long each street is.
-pub fn Town.distances(self, cost: fn(Street) -> Int) -> Map<Spot, Int> {
-  var distances = Map<Spot, Int>()
+pub fn Town.distances(self, cost: fn(Street) -> Int) -> Map<Position, Int> {
+  var distances = Map<Position, Int>()
   for _ in @corners {
     for street in @streets {
       (first, last) = (street.points[0], street.points[street.points.size - 1])

@@ -3,7 +3,7 @@ import random
 import ./geometry { Point }
 import ./names { Slug }
 import ./survey { Changes, LaneKind, Survey }
-import ./town { Home, Journey, Sight, Spot, Street, Town, Way }
+import ./town { Feature, Home, Journey, Position, Street, Town, Way }
 
 // Makes the one edit that brings a map up to date with the town.
 pub fn keep_up(edit survey: Survey, streets: Town) { redraw(edit survey, streets.survey()) }
@@ -46,17 +46,17 @@ fn strayed(edit rng: random.Rng, point: Point, reach: Int) -> Point {
 // Corrects, clears, adds, renames or removes a landmark, wherever it is.
 pub fn change_landmark(edit streets: Town, edit rng: random.Rng) {
   on = rng.below(streets.streets.size)
-  new = streets.new_sight(edit rng, copy streets.streets[on])
-  edit sights = streets.streets[on].sights
-  if sights.is_empty() { return sights.push(new) }
-  at = rng.below(sights.size)
+  new = streets.new_feature(edit rng, copy streets.streets[on])
+  edit features = streets.streets[on].features
+  if features.is_empty() { return features.push(new) }
+  at = rng.below(features.size)
   match rng.below(7) {
-    0 | 1 => sights[at].corrections += 1
-    2 => sights[at].corrections = 0
-    3 => sights.push(new)
-    4 => sights[at].name = new.name
-    5 => sights[at].nicknames = new.nicknames
-    else => _ = sights.remove(at)
+    0 | 1 => features[at].corrections += 1
+    2 => features[at].corrections = 0
+    3 => features.push(new)
+    4 => features[at].name = new.name
+    5 => features[at].nicknames = new.nicknames
+    else => _ = features.remove(at)
   }
 }
 
@@ -67,15 +67,15 @@ pub fn close_landmark(edit streets: Town, edit rng: random.Rng, journey: Journey
   on_her_way = streets.streets.find_where(it => it.id == hers) else panic("her streets stay open")
   from = if rng.below(4) > 0 { on_her_way } else { rng.below(streets.streets.size) }
   to = if rng.below(2) == 0 { from } else { rng.below(streets.streets.size) }
-  new = streets.new_sight(edit rng, copy streets.streets[to])
-  count = streets.streets[from].sights.size
+  new = streets.new_feature(edit rng, copy streets.streets[to])
+  count = streets.streets[from].features.size
   if count == 0 { return streets }
 
-  closed = streets.streets[from].sights.remove(rng.below(count))
-  spot = if to == from and rng.below(2) == 0 { closed } else { new }
+  closed = streets.streets[from].features.remove(rng.below(count))
+  site = if to == from and rng.below(2) == 0 { closed } else { new }
   var later = copy streets
-  later.streets[to].sights.push(Sight {
-    ..spot,
+  later.streets[to].features.push(Feature {
+    ..site,
     id: new.id,
     name: closed.name,
     nicknames: closed.nicknames,
@@ -105,10 +105,10 @@ pub fn change_street(edit streets: Town, edit rng: random.Rng) {
 fn drawn_backwards(street: Street) -> Street {
   way = Way { street, is_forward: false }
   var redrawn = Street { ..street, points: street.points.reversed() }
-  redrawn.sights = street.sights.map(sight => {
-    metres = way.along(sight.metres)
-    turn = if way.side_of(sight.metres, sight.stands_to) == "left" { 90.0 } else { -90.0 }
-    Sight { ..sight, metres, stands_to: redrawn.bearing_at(metres) + turn }
+  redrawn.features = street.features.map(feature => {
+    metres = way.along(feature.metres)
+    turn = if way.side_of(feature.metres, feature.stands_to) == "left" { 90.0 } else { -90.0 }
+    Feature { ..feature, metres, stands_to: redrawn.bearing_at(metres) + turn }
   })
 
   redrawn
@@ -174,12 +174,13 @@ fn split(edit streets: Town, edit rng: random.Rng, id: Str, edit journey: Journe
   whole = streets.street(id) else panic("there's no such street")
   var points = copy whole.points
   if points is [first, last] and (first.x == last.x or first.y == last.y) {
-    points.insert(1, Spot { x: (first.x + last.x) / 2, y: (first.y + last.y) / 2 })
+    points.insert(1, Position { x: (first.x + last.x) / 2, y: (first.y + last.y) / 2 })
   }
 
   if points.size == 2 { return }
   at = rng.between(1, points.size - 2)
-  (mouth, end) = (points[at], Spot { x: points[at].x + 30, y: points[at].y + rng.between(-60, 60) })
+  (mouth, end) =
+    (points[at], Position { x: points[at].x + 30, y: points[at].y + rng.between(-60, 60) })
   streets.built += 1
   var near = Street { ..whole, points: points[..=at] }
   var far = Street { ..whole, id: "s{streets.built}", points: points[at..] }
@@ -188,10 +189,11 @@ fn split(edit streets: Town, edit rng: random.Rng, id: Str, edit journey: Journe
 
   cut = near.length()
   is_taken = streets.corners.has(mouth) or streets.corners.has(end)
-  if is_taken or min(cut, far.length()) < 2 or whole.sights.any(it => it.metres == cut) { return }
-  near.sights = whole.sights.filter(it => it.metres < cut)
-  far.sights =
-    whole.sights.filter(it => it.metres > cut).map(it => Sight { ..it, metres: it.metres - cut })
+  if is_taken or min(cut, far.length()) < 2 or whole.features.any(it => it.metres == cut) { return }
+  near.features = whole.features.filter(it => it.metres < cut)
+  far.features = whole.features
+    .filter(it => it.metres > cut)
+    .map(it => Feature { ..it, metres: it.metres - cut })
 
   var changed = copy streets
   changed.streets.retain(street => street.id != id)
