@@ -4,6 +4,7 @@ import ./courier
 import ./route { Planner }
 import ./sample
 import ./town
+import ./trial { atlas_of }
 
 fn directions_to(stretch: Stretch, side: Side?, changes: Str = `{}`) -> Directions {
   atlas = Atlas(sample.survey_with(changes))
@@ -98,18 +99,16 @@ test "a courier who follows the directions finds the door, and never rides on a 
 ) {
   var rng = random.new(seed)
   streets = town.random_town(edit rng)
-  atlas = Atlas(streets.survey(), streets.couriers_misled())
+  atlas = atlas_of(streets)
   planner = Planner(atlas.survey)
   for _ in 0..10 {
     journey = streets.random_journey(edit rng)
-    home = journey.home
-    stretch = atlas.network.stretches.first_where(stretch => {
-      stretch.lane == home.street and stretch.from_metres <= home.metres < stretch.to_metres
-    }) else panic("every door is on a stretch")
+    stretch = atlas.network.stretches.first_where(stretch => journey.ends_in(stretch))
+      else panic("every door is on a stretch")
 
     side = if rng.below(4) == 0 { none } else { Side.from_name(journey.drawn_side()) }
     directions = describe(atlas, planner.route_to(atlas, stretch), stretch, side)
     expect (directions.door_side is none) == (side is none)
-    courier.deliver(streets, directions, home)
+    courier.deliver(streets, directions, journey.home)
   }
 }

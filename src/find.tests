@@ -3,6 +3,7 @@ import ./courier
 import ./sample
 import ./story { Answer, Story }
 import ./town
+import ./trial { atlas_of }
 import ./upheaval
 
 // School-lane is 100 m long, and is drawn from cross to school.
@@ -140,7 +141,7 @@ test "whichever way either courier comes, the next finds the door or is told tha
     if mark == way.street.length() { continue }
     side = Side.from_name(way.side_of(home.metres, home.stands_to)) else panic("that's a side")
     report = Report { lane: home.street, from: way.start().id(), metres: way.along(mark), side }
-    atlas = Atlas(streets.survey(), streets.couriers_misled())
+    atlas = atlas_of(streets)
     find = Find.of(atlas.survey, report) else panic("a true report was refused")
     confirmed = Confirmation.of(atlas, find) else panic("a new find is out of date")
     offered = list(atlas, [Waiting { id: "f", courier: "cy", find }], [])[0]
@@ -148,7 +149,7 @@ test "whichever way either courier comes, the next finds the door or is told tha
       == [(offered.stretch, offered.directions)]
 
     for _ in 0..8 {
-      today = Atlas(streets.survey(), streets.couriers_misled())
+      today = atlas_of(streets)
       is_intact = streets.street(home.street)?.points == way.street.points
       again = Confirmation.of(today, find)
       expect (again is not none) == is_intact

@@ -1,7 +1,7 @@
 import random
 import ./sample
-import ./resident { Resident }
 import ./town { Journey, Town }
+import ./trial { Trial, atlas_of, leaves_door }
 import ./upheaval
 
 // The id of each question that's asked, without any checksum, and then how many places are left.
@@ -178,18 +178,15 @@ test "a count that an earlier release stored goes stale only with a turn that sh
 }
 
 test "a truthful customer's door is never ruled out, and no answer adds a place" (seed: u64) {
-  var rng = random.new(seed)
-  streets = town.random_town(edit rng)
-  expect streets.survey().flaw() is none
-  atlas = Atlas(streets.survey(), streets.couriers_misled())
+  var rng = random.new(seed), trial = Trial.in_random_town(edit rng)
+  expect trial.atlas.survey.flaw() is none
   for _ in 0..10 {
-    var resident = Resident { journey: streets.random_journey(edit rng) }
-    var answers = List<Answer>(), left = atlas.network.stretches.size
+    trial.next_resident(edit rng)
+    var left = trial.atlas.network.stretches.size
     loop {
-      now = progress(atlas, answers)
-      expect resident.is_among(atlas, now.findings) and now.findings.places.size <= left
-      left = now.findings.places.size
-      answers.push(resident.answer(edit rng, streets, atlas, now.question else break))
+      expect trial.has_her_door() and trial.now.findings.places.size <= left
+      left = trial.now.findings.places.size
+      if not trial.answer(edit rng) { break }
     }
   }
 }
@@ -197,24 +194,20 @@ test "a truthful customer's door is never ruled out, and no answer adds a place"
 test "nor is it ruled out if the town changes between her answers, or as she's answering" (
   seed: u64,
 ) {
-  var rng = random.new(seed), streets = town.random_town(edit rng), survey = streets.survey()
+  var rng = random.new(seed), trial = Trial.in_random_town(edit rng)
   for _ in 0..20 {
-    var resident = Resident { journey: streets.random_journey(edit rng) }
-    var answers = List<Answer>(), atlas = Atlas(survey, streets.couriers_misled())
-    while progress(atlas, answers).question is some(asked) and answers.size < 20 {
-      (id, wording) = (asked.id(atlas, answers.size), asked.wording(atlas))
+    trial.next_resident(edit rng)
+    while trial.now.question is some(asked) and trial.answers.size < 20 {
+      (id, wording) = (trial.question_id(), asked.wording(trial.atlas))
       for _ in 0..rng.below(12) {
-        upheaval.change_around(edit streets, edit rng, resident.journey)
+        upheaval.change_around(edit trial.streets, edit rng, trial.resident.journey)
       }
 
-      upheaval.keep_up(edit survey, streets)
-      atlas = Atlas(survey, streets.couriers_misled())
-      now = progress(atlas, answers)
-      expect resident.is_among(atlas, now.findings)
-      if now.question is some(question) and question.id(atlas, answers.size) == id {
-        reply = resident.reply(edit rng, streets, question, wording)
-        answers.push(question.hear(atlas, reply.said, reply.travelling))
-        expect resident.is_among(atlas, progress(atlas, answers).findings)
+      trial.keep_up()
+      expect trial.has_her_door()
+      if trial.question_id() == id {
+        trial.answer_as_worded(edit rng, wording)
+        expect trial.has_her_door()
       }
     }
   }
@@ -223,37 +216,27 @@ test "nor is it ruled out if the town changes between her answers, or as she's a
 test "nor by any side lane that opens or closes, during her interview or after it" (seed: u64) {
   var rng = random.new(seed)
   for _ in 0..4 {
-    var streets = town.random_town(edit rng), survey = streets.survey()
-    var resident = Resident { journey: streets.random_journey(edit rng) }
-    var answers = List<Answer>(), history = List<(Town, Journey)>()
+    var trial = Trial.in_random_town(edit rng), history = List<(Town, Journey)>()
     for _ in 0..60 {
-      atlas = Atlas(survey, streets.couriers_misled())
-      now = progress(atlas, answers)
-      expect resident.is_among(atlas, now.findings)
-      if now.question is some(question) and rng.below(5) > 0 {
-        answers.push(resident.answer(edit rng, streets, atlas, question))
-        continue
-      }
+      expect trial.has_her_door()
+      if rng.below(5) > 0 and trial.answer(edit rng) { continue }
 
       match rng.below(8) {
-        0 => {
-          answers.truncate(max(answers.size - rng.between(1, 4), 0))
-          resident.take_back(answers.size)
-        }
-        1 => upheaval.change_landmark(edit streets, edit rng)
+        0 => trial.take_back(max(trial.answers.size - rng.between(1, 4), 0))
+        1 => upheaval.change_landmark(edit trial.streets, edit rng)
 
         // This also joins the two halves of a street again.
         2 => if history.pop() is some((earlier, journey)) {
-          streets = Town { ..earlier, built: streets.built }
-          resident.journey = journey
+          trial.streets = Town { ..earlier, built: trial.streets.built }
+          trial.resident.journey = journey
         }
         else => {
-          history.push((streets, resident.journey))
-          upheaval.change_side_lane(edit streets, edit rng, edit resident.journey)
+          history.push((trial.streets, trial.resident.journey))
+          upheaval.change_side_lane(edit trial.streets, edit rng, edit trial.resident.journey)
         }
       }
 
-      upheaval.keep_up(edit survey, streets)
+      trial.keep_up()
     }
   }
 }
@@ -261,53 +244,42 @@ test "nor by any side lane that opens or closes, during her interview or after i
 test "nor by any lane that's widened or narrowed, even if it's split too" (seed: u64) {
   var rng = random.new(seed)
   for _ in 0..4 {
-    var streets = town.random_town(edit rng), survey = streets.survey()
-    var resident = Resident { journey: streets.random_journey(edit rng) }, answers = List<Answer>()
+    var trial = Trial.in_random_town(edit rng)
     for _ in 0..30 {
-      atlas = Atlas(survey, streets.couriers_misled())
-      now = progress(atlas, answers)
-      expect resident.is_among(atlas, now.findings)
-      if now.question is some(question) and rng.below(4) > 0 {
-        answers.push(resident.answer(edit rng, streets, atlas, question))
-        continue
-      }
+      expect trial.has_her_door()
+      if rng.below(4) > 0 and trial.answer(edit rng) { continue }
 
       match rng.below(4) {
-        0 => upheaval.change_side_lane(edit streets, edit rng, edit resident.journey)
-        else => upheaval.change_width(edit streets, edit rng, edit resident.journey)
+        0 => upheaval.change_side_lane(edit trial.streets, edit rng, edit trial.resident.journey)
+        else => upheaval.change_width(edit trial.streets, edit rng, edit trial.resident.journey)
       }
 
-      upheaval.keep_up(edit survey, streets)
+      trial.keep_up()
     }
   }
 }
 
 test "nor by moving junctions and bends, however far" (seed: u64) {
-  var rng = random.new(seed)
-  streets = town.random_town(edit rng)
-  var survey = streets.survey()
+  var rng = random.new(seed), trial = Trial.in_random_town(edit rng)
   for _ in 0..4 {
-    var resident = Resident { journey: streets.random_journey(edit rng) }, answers = List<Answer>()
-    while answers.size < 15 {
+    trial.next_resident(edit rng)
+    while trial.answers.size < 15 {
       // She gives each answer while the map is right.
-      upheaval.keep_up(edit survey, streets)
-      right = Atlas(survey, streets.couriers_misled())
-      question = progress(right, answers).question else break
-      answers.push(resident.answer(edit rng, streets, right, question))
+      trial.keep_up()
+      if not trial.answer(edit rng) { break }
 
+      var drawn = copy trial.resident.journey
       reach = if rng.below(2) == 0 { 7 } else { 100 }
-      for way in resident.journey.ways {
-        upheaval.shake(edit survey, edit rng, way.street.id, reach)
-      }
+      trial.edit_map(
+        survey => for way in drawn.ways {
+          upheaval.shake(edit survey, edit rng, way.street.id, reach)
+        }
+      )
 
       // If her lane is now drawn too short to reach her door, that's on its last stretch.
-      var drawn = copy resident
-      edit home = drawn.journey.home
-      home.metres = min(home.metres, survey.length(home.street) - 1)
-
-      moved = Atlas(survey, streets.couriers_misled())
-      expect drawn.is_among(moved, progress(moved, answers).findings)
-      expect not Story.of(answers).sightings.any(it => it.is_stale(moved))
+      drawn.home.metres = min(drawn.home.metres, trial.atlas.survey.length(drawn.home.street) - 1)
+      expect leaves_door(trial.atlas, trial.now.findings, drawn)
+      expect not Story.of(trial.answers).sightings.any(it => it.is_stale(trial.atlas))
     }
   }
 }
@@ -315,7 +287,7 @@ test "nor by moving junctions and bends, however far" (seed: u64) {
 test "two questions never share an id, however she takes back her answers" (seed: u64) {
   var rng = random.new(seed)
   streets = town.random_town(edit rng)
-  atlas = Atlas(streets.survey(), streets.couriers_misled())
+  atlas = atlas_of(streets)
   names = atlas.survey.landmarks.map((_, landmark) => "{landmark.name}")
   var answers = List<Answer>(), wordings = Map<Text, Text>()
   for _ in 0..60 {
@@ -346,22 +318,21 @@ test "otherwise, a customer who knows her way ends with one place" (seed: u64) {
     }
   }
 
-  atlas = Atlas(streets.survey(), streets.couriers_misled())
+  atlas = atlas_of(streets)
   for _ in 0..5 {
-    journey = streets.random_journey(edit rng)
+    var trial = Trial(edit rng, streets, atlas)
+    journey = trial.resident.journey
     ends = [journey.last_way().start(), journey.last_way().end()]
     events = streets.events_of(journey)
     last_feature = events.find_last_where(event => event.feature is not none) else continue
     if events[last_feature..].any(event => event.is_fork) { continue }
     if ends.any(corner => streets.exits(corner).size == 2) { continue }
 
-    var resident = Resident { journey, is_always_sure: true }, answers = List<Answer>()
-    while progress(atlas, answers).question is some(question) {
-      answers.push(resident.answer(edit rng, streets, atlas, question))
-    }
+    trial.resident.is_always_sure = true
+    trial.answer_all(edit rng)
 
     // The questions stop at one place, even if an earlier fork could lead to its other end.
-    expect progress(atlas, answers).findings.places is [place]
+    expect trial.now.findings.places is [place]
       and (place.side is not none or events.any(event => event.is_fork))
   }
 }

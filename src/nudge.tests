@@ -9,6 +9,7 @@ import ./saved { Saved }
 import ./story { Findings, Story }
 import ./survey { Changes }
 import ./town
+import ./trial { atlas_of }
 import ./upheaval
 
 // Whether school-lane is the same lane after these changes as it was after the earlier ones. It's
@@ -116,7 +117,7 @@ test "once a lane that was drawn a little wrongly is corrected, a courier finds 
 ) {
   var rng = random.new(seed)
   streets = town.random_town(edit rng)
-  right = Atlas(streets.survey(), streets.couriers_misled())
+  right = atlas_of(streets)
   for _ in 0..5 {
     journey = streets.random_journey(edit rng)
     (way, home) = (journey.last_way(), journey.home)

@@ -1,8 +1,6 @@
 // A customer in a random town, who tells the truth about her way home.
 import random
-import ./atlas { Atlas }
 import ./interview { Question, Travelling }
-import ./story { Answer, Findings }
 import ./town { Event, Feature, Journey, Town }
 
 // A landmark that she said she passes, in the answer with this `number`. `turnings` has those that
@@ -48,17 +46,6 @@ pub fn Resident.reply(
   }
 
   Reply { said: mirrored, travelling: :out }
-}
-
-pub fn Resident.answer(
-  edit self,
-  edit rng: random.Rng,
-  streets: Town,
-  atlas: Atlas,
-  question: Question,
-) -> Answer {
-  reply = @reply(edit rng, streets, question, question.wording(atlas))
-  question.hear(atlas, reply.said, reply.travelling)
 }
 
 fn Resident.going_home(
@@ -131,15 +118,6 @@ fn is_asked_about(feature: Feature, wording: Str, heeds_nicknames: Bool) -> Bool
     wording.trim_prefix("Do you pass ").cut_text(" before you").0.cut_text(" (also called ")
   name == feature.name
     and (not heeds_nicknames or (others?.trim_suffix(")") else "") == feature.nicknames.join(", "))
-}
-
-pub fn Resident.is_among(self, atlas: Atlas, findings: Findings) -> Bool {
-  findings.places.any(place => {
-    stretch = atlas.network.stretches[place.stretch]
-    stretch.lane == @journey.home.street
-      and stretch.from_metres <= @journey.home.metres < stretch.to_metres
-      and (place.side is none or place.side?.name == @journey.drawn_side())
-  })
 }
 
 // Whether she'd give each of her counts as she did.

@@ -3,6 +3,7 @@ import ./geometry { Point }
 import ./sample
 import ./survey { Junction }
 import ./town { Town, Way }
+import ./trial { atlas_of }
 
 fn planned(lane: Str, changes: Str = `{}`) -> Route {
   atlas = Atlas(sample.survey_with(changes))
@@ -121,7 +122,7 @@ test "no way from a main road is less effort than the route, or as little with l
 ) {
   var rng = random.new(seed)
   streets = town.random_town(edit rng)
-  atlas = Atlas(streets.survey(), streets.couriers_misled())
+  atlas = atlas_of(streets)
   var tried = Map<(Text, Bool, Bool), (Int, Int)>(), least = Map<Stretch, (Int, Int)>()
   for corner in streets.corners {
     exits = streets.exits(corner)

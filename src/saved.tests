@@ -5,7 +5,8 @@ import ./resident { Reply, Resident }
 import ./sample
 import ./story { Answer, Story }
 import ./survey { Landmark, Survey }
-import ./town { Journey, Town }
+import ./town { Town }
+import ./trial { Trial, atlas_of, leaves_door }
 import ./upheaval
 
 fn saved_from(answers: List<Answer>, survey: Survey = sample.survey()) -> Saved {
@@ -109,18 +110,8 @@ test "a shortened lane cuts its places off, and one with nothing left is out of 
 }
 
 // Returns none if too many places fit.
-fn saved_after_interview(
-  edit rng: random.Rng,
-  streets: Town,
-  atlas: Atlas,
-  journey: Journey,
-) -> Saved? {
-  var resident = Resident { journey }, answers = List<Answer>()
-  while interview.progress(atlas, answers).question is some(question) {
-    answers.push(resident.answer(edit rng, streets, atlas, question))
-  }
-
-  Saved.of(atlas, Story.of(answers).findings(atlas)) catch :too_many_places { return none }
+fn Trial.save(self) -> Saved? {
+  Saved.of(@atlas, @now.findings) catch :too_many_places { return none }
 }
 
 test "however the town changes after she saves, a courier finds her door or is told that he can't" (
@@ -128,24 +119,24 @@ test "however the town changes after she saves, a courier finds her door or is t
 ) {
   var rng = random.new(seed), streets = town.random_town(edit rng)
   for _ in 0..3 {
-    journey = streets.random_journey(edit rng)
-    atlas = Atlas(streets.survey(), streets.couriers_misled())
-    saved = saved_after_interview(edit rng, streets, atlas, journey) else continue
-    (home, then) = (journey.home, copy streets)
-    hers = saved.places.find_where(place => {
-      place.stretch.lane == home.street
-        and place.stretch.from_metres <= home.metres < place.stretch.to_metres
-    }) else panic("her door was ruled out")
+    var trial = Trial(edit rng, streets, atlas_of(streets))
+    trial.answer_all(edit rng)
+    saved = trial.save() else continue
+    (journey, then) = (trial.resident.journey, trial.streets)
+    hers = saved.places.find_where(place => journey.ends_in(place.stretch))
+      else panic("her door was ruled out")
 
     for _ in 0..8 {
-      sheet = saved.sheet(Atlas(streets.survey(), streets.couriers_misled()))
+      sheet = saved.sheet(atlas_of(streets))
       is_intact = saved.places.map(place => {
         streets.street(place.stretch.lane)?.points == then.street(place.stretch.lane)?.points
       })
 
       expect sheet.places.map(place => place.directions is not none) == is_intact
       expect sheet.is_out_of_date == is_intact.has(false)
-      if sheet.places[hers].directions is some(given) { courier.deliver(streets, given, home) }
+      if sheet.places[hers].directions is some(given) {
+        courier.deliver(streets, given, journey.home)
+      }
 
       doubted = streets.streets.flat_map(street => street.features.filter(it => it.is_doubted()))
       misleading = doubted.filter(feature => saved.relied_on.has(feature.id))
@@ -173,18 +164,11 @@ test "if a wrong map lost her door, couriers are warned once it's mended, and no
 
   mended = Atlas(streets.survey())
   for _ in 0..10 {
-    journey = streets.random_journey(edit rng)
-    found = saved_after_interview(edit rng, streets, wrong, journey) catch :nothing_fits {
-      continue
-    }
-
+    var trial = Trial(edit rng, streets, wrong)
+    trial.answer_all(edit rng)
+    found = trial.save() catch :nothing_fits { continue }
     saved = found else continue
-    has_her_door = saved.places.any(place => {
-      place.stretch.lane == journey.home.street
-        and place.stretch.from_metres <= journey.home.metres < place.stretch.to_metres
-        and (place.side is none or place.side?.name == journey.drawn_side())
-    })
-
+    has_her_door = saved.places.any(it => trial.resident.journey.ends_in(it.stretch, it.side))
     expect has_her_door or saved.sheet(mended).has_moved_landmarks
     expect not saved.sheet(wrong).has_moved_landmarks
   }
@@ -193,28 +177,22 @@ test "if a wrong map lost her door, couriers are warned once it's mended, and no
 test "couriers are warned once a count that she saved on is untrue, and until she saves again" (
   seed: u64,
 ) {
-  var rng = random.new(seed), streets = town.random_town(edit rng), survey = streets.survey()
+  var rng = random.new(seed), trial = Trial.in_random_town(edit rng)
   for _ in 0..5 {
-    var resident = Resident { journey: streets.random_journey(edit rng) }, answers = List<Answer>()
-    var atlas = Atlas(survey, streets.couriers_misled())
-    while interview.progress(atlas, answers).question is some(question) {
-      answers.push(resident.answer(edit rng, streets, atlas, question))
-    }
-
-    story = Story.of(answers)
-    saved = Saved.of(atlas, story.findings(atlas)) catch :too_many_places { continue }
+    trial.next_resident(edit rng)
+    trial.answer_all(edit rng)
+    saved = trial.save() else continue
     var was_warned = false
     for _ in 0..6 {
-      upheaval.change_side_lane(edit streets, edit rng, edit resident.journey)
-      upheaval.keep_up(edit survey, streets)
-      atlas = Atlas(survey, streets.couriers_misled())
-      is_warned = saved.sheet(atlas).has_changed_turnings
-      expect is_warned == story.sightings.any(it => it.is_stale(atlas))
-      expect is_warned or (not was_warned and resident.still_counts(streets))
+      upheaval.change_side_lane(edit trial.streets, edit rng, edit trial.resident.journey)
+      trial.keep_up()
+      is_warned = saved.sheet(trial.atlas).has_changed_turnings
+      expect is_warned == Story.of(trial.answers).sightings.any(it => it.is_stale(trial.atlas))
+      expect is_warned or (not was_warned and trial.resident.still_counts(trial.streets))
       was_warned = is_warned
 
-      again = Saved.of(atlas, story.findings(atlas)) catch :too_many_places { continue }
-      expect not again.sheet(atlas).has_changed_turnings
+      again = trial.save() else continue
+      expect not again.sheet(trial.atlas).has_changed_turnings
     }
   }
 }
@@ -317,6 +295,7 @@ test "it makes no difference whether a new landmark's id is new too" (seed: u64)
     }
 
     expect reusing.told() == fresh.told()
-    expect resident.is_among(reusing.atlas, Story.of(reusing.answers).findings(reusing.atlas))
+    findings = Story.of(reusing.answers).findings(reusing.atlas)
+    expect leaves_door(reusing.atlas, findings, resident.journey)
   }
 }

@@ -1,8 +1,9 @@
 // Random towns, and people who walk home through them. This works in degrees anticlockwise from
 // east, and calls none of the service's code, so that it can say what the truth is.
 import random
-import ./geometry { Point }
+import ./geometry { Point, Side }
 import ./names { Name }
+import ./network { Stretch }
 import ./survey { Junction, Landmark, Lane, LaneKind, Survey }
 
 const blocks = 4  // There are this many junctions each way.
@@ -332,6 +333,13 @@ pub fn Town.random_journey(self, edit rng: random.Rng) -> Journey {
 // The door's side for someone who goes the way that its street was drawn.
 pub fn Journey.drawn_side(self) -> Text {
   side_of(@home.stands_to, @last_way().street.bearing_at(@home.metres))
+}
+
+// Whether this stretch has her door, and on this side if one is given.
+pub fn Journey.ends_in(self, stretch: Stretch, side: Side? = none) -> Bool {
+  stretch.lane == @home.street
+    and stretch.from_metres <= @home.metres < stretch.to_metres
+    and (side is none or side?.name == @drawn_side())
 }
 
 // How far a corner is from the nearest main road, if `cost` says how long each street is.
