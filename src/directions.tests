@@ -13,7 +13,7 @@ fn directions_to(stretch: Stretch, side: Side?, changes: Str = `{}`) -> Directio
 
 fn Directions.texts(self) -> List<Text> { @steps.map(step => copy step.text) }
 
-test "sides are the courier's, on a lane that was drawn the other way" {
+test "directions give the courier's left and right, on a lane that was drawn the other way" {
   directions = directions_to(Stretch { lane: "tank-lane", from_metres: 40, to_metres: 70 }, :right)
   expect directions.texts() == [
     "Start on Ngong Road with Petrol Station on your right, and go 40 m east.",
@@ -87,7 +87,7 @@ test "the last step leaves out its landmark just if a namesake comes first on th
   expect directions.steps[2].text.ends_with(ending)
 }
 
-test "so it does if their name has no word that a customer could find them by" {
+test "the last step leaves out a landmark after a namesake, even if their name can't be looked up" {
   twins = `{"landmarks":{"tank":{"name":"Thế","lane":"tank-lane","metres":40,"side":"left"},"other":{"name":"Thế","lane":"tank-lane","metres":50,"side":"left"}}}`
   directions =
     directions_to(Stretch { lane: "tank-lane", from_metres: 40, to_metres: 50 }, none, twins)

@@ -26,7 +26,7 @@ test "couriers who come to a door from opposite ends report the same spot and si
   expect found("school", 100 - metres, his) == Find { ..forward, came_forward: false }
 }
 
-test "a spot is strictly between the ends of a lane, and measured from one of them" {
+test "a find's spot is strictly between the ends of a lane, and measured from one of them" {
   expect found(each("cross", "school"), each(Int.min_value(), -1, 0, 100, Int.max_value())) is none
   expect found("market", 30) is none and found("", 30) is none
   expect found("cross", 30, lane: "zz") is none and found("cross", 30, lane: "School Lane") is none
@@ -128,7 +128,7 @@ test "whether a find fits her answers goes by its spot on today's map" {
   expect shown(reported, between, sample.move("top", 100, 208)).fits_answers == (38 <= metres <= 68)
 }
 
-test "whichever way either courier comes, the next finds the door or is told that he can't" (
+test "a courier finds a confirmed door or is told that he can't, whichever way its finder came" (
   seed: u64,
 ) {
   var rng = random.new(seed), streets = town.random_town(edit rng)

@@ -23,7 +23,7 @@ test "a lane is new if it's put back or extended, but not if it's shortened, mov
   expect history_after([first, second]).is_new(:lane("hill-path"), since: 0) == is_new
 }
 
-test "nothing is kept of what hasn't changed, or of what has gone" {
+test "a map's history keeps nothing of what hasn't changed, or of what has gone" {
   expect history_after([sample.map_json]) == History { revision: 1 }
   expect history_after([closed, sample.map_json, widened, closed]) == History { revision: 4 }
 

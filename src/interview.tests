@@ -191,7 +191,7 @@ test "a truthful customer's door is never ruled out, and no answer adds a place"
   }
 }
 
-test "nor is it ruled out if the town changes between her answers, or as she's answering" (
+test "her door isn't ruled out if the town changes between her answers, or as she's answering" (
   seed: u64,
 ) {
   var rng = random.new(seed), trial = Trial.in_random_town(edit rng)
@@ -213,7 +213,9 @@ test "nor is it ruled out if the town changes between her answers, or as she's a
   }
 }
 
-test "nor by any side lane that opens or closes, during her interview or after it" (seed: u64) {
+test "her door isn't ruled out by a side lane that opens or closes, during her interview or after" (
+  seed: u64,
+) {
   var rng = random.new(seed)
   for _ in 0..4 {
     var trial = Trial.in_random_town(edit rng), history = List<(Town, Journey)>()
@@ -241,7 +243,9 @@ test "nor by any side lane that opens or closes, during her interview or after i
   }
 }
 
-test "nor by any lane that's widened or narrowed, even if it's split too" (seed: u64) {
+test "her door isn't ruled out by a lane that's widened or narrowed, even if it's split too" (
+  seed: u64,
+) {
   var rng = random.new(seed)
   for _ in 0..4 {
     var trial = Trial.in_random_town(edit rng)
@@ -259,7 +263,7 @@ test "nor by any lane that's widened or narrowed, even if it's split too" (seed:
   }
 }
 
-test "nor by moving junctions and bends, however far" (seed: u64) {
+test "her door isn't ruled out by moving junctions and bends, however far" (seed: u64) {
   var rng = random.new(seed), trial = Trial.in_random_town(edit rng)
   for _ in 0..4 {
     trial.next_resident(edit rng)
@@ -307,7 +311,9 @@ test "two questions never share an id, however she takes back her answers" (seed
 // Three kinds of place can't always be told apart: those by look-alike landmarks, those on either
 // side of a junction that has only two lanes, where there's nothing for her to notice, and those
 // beyond a fork that has no landmark after it.
-test "otherwise, a customer who knows her way ends with one place" (seed: u64) {
+test "a customer who knows her way ends with one place, if hers can be told from the others" (
+  seed: u64,
+) {
   var rng = random.new(seed)
   var streets = town.random_town(edit rng)
   for edit street in streets.streets {

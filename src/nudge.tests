@@ -28,7 +28,7 @@ fn bent_at(east: Int, north: Int) -> Text {
 
 const swapped = `{"lanes":{"school-lane":{"from":"school","to":"cross","kind":"lane"}}}`
 
-test "each end and bend may move 10 m in a straight line, and not a fraction more" {
+test "a nudge may move each end and bend 10 m in a straight line, and not a fraction more" {
   (east, north, is_near) = each(
     (0, 0, true),
     (0, -10, true),

@@ -28,7 +28,7 @@ test "an old answer about a footpath is taken as given on the map that was upgra
   expect places_after(sample.upgraded_with(changes), [:on_footpath(true)]) == ["hill-path 0", "x 0"]
 }
 
-test "so is an old turn" {
+test "an old turn is taken as given on the map that was upgraded" {
   moved = sample.upgraded_with(sample.move("school", 101, 190))
   expect places_after(moved, [:passes("mosque"), :turnings(1), :turn(:right)]) == ["school-lane 0"]
 }

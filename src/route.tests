@@ -26,7 +26,7 @@ test "a motorcycle stops at the first footpath, even if a lane follows it" {
   expect planned("school-lane", narrowed).text() == "road-west+ mosque-lane+ school-lane+, riding 1"
 }
 
-test "the check refuses each kind of unsound route" {
+test "the check on routes refuses each kind of unsound one" {
   (survey, good) = (sample.survey(), planned("hill-path"))
   expect good.is_sound(survey, "hill-path") and not good.is_sound(survey, "tank-lane")
   expect not Route { ..good, ridden: each(2, 4) }.is_sound(survey, "hill-path")

@@ -274,7 +274,9 @@ fn World.told(self) -> Text {
   "{places} {now.findings.set_aside} {now.question?.wording(@atlas) else ""} {warnings else ""}"
 }
 
-test "it makes no difference whether a new landmark's id is new too" (seed: u64) {
+test "her places, questions and warnings are the same whether or not a new landmark reuses an id" (
+  seed: u64,
+) {
   var rng = random.new(seed), streets = town.random_town(edit rng)
   var fresh = World { reuses_ids: false }, reusing = World { reuses_ids: true }
   var resident = Resident { journey: streets.random_journey(edit rng) }, next: Town? = copy streets

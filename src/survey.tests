@@ -13,7 +13,7 @@ test "a lane's length and headings follow its bends" {
   expect bent.heading_out_of(leg).compass() == "north-west"
 }
 
-test "a null removes an item, and the others stay" {
+test "a null in an edit removes that item from the map, and the others stay" {
   changed = sample.survey_with(`{"landmarks":{"mosque":null,"never-there":null}}`)
   expect changed.landmarks.keys() == ["petrol", "blue", "tank", "green"] and changed.flaw() is none
 }
@@ -80,7 +80,7 @@ test "an edit relinks just the lanes that get other ends, and the junctions that
     == ["hill-path", "well", "hill"]
 }
 
-test "nothing is relinked by moving, bending, narrowing or reversing it, or sending it again" {
+test "a lane isn't relinked by moving, bending, narrowing or reversing it, or sending it again" {
   changes = each(
     `{"junctions":{"top":{"at":{"east":101,"north":200}}}}`,
     `{"lanes":{"well-lane":{"from":"well","to":"cross","kind":"lane","bends":[{"east":50,"north":90}]}}}`,

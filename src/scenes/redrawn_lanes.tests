@@ -51,7 +51,7 @@ test "widening her footpath doesn't rule out her door, even if it's mapped as a 
   })
 }
 
-test "nor does narrowing her lane, and a footpath that becomes a lane is listed too" {
+test "narrowing her lane doesn't rule out her door, and a footpath that becomes a lane is listed" {
   with_server(() => {
     Cast { mapper, ann, home, .. } = school_path_cast()
     move(mapper, "up", 100, 260)

@@ -82,7 +82,7 @@ test "a no doesn't pass to a new landmark that takes the removed one's id" {
       == "Do you pass M-Pesa before you reach your door?"
     expect places_of(save_after(ann, home, [])) == "uncertain: a 50-70, a 70-200"
 
-    // Nor does one that's on its way.
+    // A no that's still being sent when the id is reused is refused.
     asked = question_id(ann, home)
     redraw(mapper, `{"landmarks":{"m1":null}}`)
     put_landmark(mapper, "m1", "M-Pesa", "a", 60)

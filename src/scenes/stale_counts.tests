@@ -14,7 +14,7 @@ with scenarios
 
 const lane_elsewhere = `{"junctions":{"far":{"at":{"east":200,"north":80}}},"lanes":{"x":{"from":"e","to":"far","kind":"lane"}}}`
 
-test "when a side lane splits her own, she's asked to count again" {
+test "when a side lane splits her own lane, she's asked to count her turnings again" {
   with_server(() => {
     (mapper, ann) = (map_area("kibera", sample.mosque_lane_json, lanes: 3), sign_up("ann"))
     home = new_address(ann)
