@@ -1,7 +1,7 @@
 import random
 import ./courier
-import ./sample
-import ./story { Answer, Story }
+import ./sample { Said }
+import ./story { Story }
 import ./town
 import ./trial { atlas_of }
 import ./upheaval
@@ -33,15 +33,20 @@ test "a find's spot is strictly between the ends of a lane, and measured from on
 }
 
 // How she's shown a find, after these answers and these changes to the map.
-fn shown(reported: Find?, answers: List<Answer> = [], changes: Str = `{}`) -> ListedFind {
-  atlas = Atlas(sample.upgraded_with(changes))
+fn shown(
+  reported: Find?,
+  answers: List<Said> = [],
+  changes: Str = `{}`,
+  survey: Survey = sample.survey(),
+) -> ListedFind {
+  atlas = Atlas(sample.edited(survey, [changes]))
   waiting = Waiting { id: "f", courier: "cy", find: reported else panic("that isn't a spot") }
-  list(atlas, [waiting], Story.of(answers).findings(atlas).places)[0]
+  list(atlas, [waiting], Story.of(sample.answers(answers, survey)).findings(atlas).places)[0]
 }
 
 // This leaves tank-lane from 40 to 70 m. She comes against the way that it's drawn.
-fn between_kiosk_and_tank() -> List<Answer> {
-  [sample.passes("blue"), :side(:left), :turnings(0), :misses(sample.asked("tank"))]
+fn between_kiosk_and_tank() -> List<Said> {
+  [:passes("blue"), :side(:left), :count(0), :misses("tank")]
 }
 
 test "a find fits her answers if its spot is in a place, ends included, on a side that's allowed" {
@@ -75,9 +80,9 @@ test "a find stays good if its lane only gets another name or kind" {
 }
 
 // The stretch that she's shown once school-lane has this length, whichever end was moved.
-fn stretch_at_length(reported: Find?, length: Int) -> Text {
+fn stretch_at_length(reported: Find?, length: Int, survey: Survey = sample.survey()) -> Text {
   changes = each(sample.move("school", 100 + length, 100), sample.move("cross", 200 - length, 100))
-  listed = shown(reported, [], changes)
+  listed = shown(reported, [], changes, survey)
   expect listed.fits_answers == (listed.directions is not none)
   if listed.directions is none { return "none" }
   "{listed.stretch.from_metres}-{listed.stretch.to_metres}"
@@ -118,7 +123,7 @@ test "a find from an earlier release reaches its spot as measured from either en
     (98, 93, "none"),
   )
   stored = found("cross", metres).map(find => Find { ..find, ends: none, came_forward: none })
-  expect stretch_at_length(stored, length) == place
+  expect stretch_at_length(stored, length, sample.upgraded_with([])) == place
 }
 
 test "whether a find fits her answers goes by its spot on today's map" {

@@ -1,7 +1,8 @@
 import ./sample
 
+// The sample begins with no history, so this has just what the edits record.
 fn history_after(edits: [Str]) -> History {
-  survey = sample.drawn([sample.map_json] + edits)
+  survey = sample.upgraded_with(edits)
   expect survey.flaw() is none
   survey.history
 }
@@ -45,6 +46,6 @@ test "a lane that's extended as it narrows has no past" {
   gate = `{"junctions":{"gate":{"at":{"east":100,"north":400}}}}`
   extended = `{"lanes":{"hill-path":{"from":"top","to":"gate","kind":"footpath"}}}`
   widened_again = extended.replace("footpath", "lane")
-  survey = sample.drawn([sample.map_json, widened, gate, extended, widened_again])
+  survey = sample.upgraded_with([widened, gate, extended, widened_again])
   expect survey.was_footpath("hill-path", 2) is none and survey.was_footpath("hill-path", 3) == true
 }

@@ -35,18 +35,12 @@ test "the questions end when she knows no more" {
 test "the more trusted landmark is asked about first" {
   (corrected, other) = each(("tank", "blue"), ("blue", "tank"))
   atlas = Atlas(sample.survey(), Map.of_pairs([("{corrected}", Size(1))]))
-  answers: List<Answer> = [
-    sample.passes("mosque"),
-    :side(:left),
-    :turnings(1),
-    :turn(:straight),
-    :on_footpath(false),
-  ]
+  answers = answers_from(["mosque", "left", "1", "straight", "no"])
   expect progress(atlas, answers).question == :passes(other)
 }
 
 // A landmark of the sample's, which she has named and said nothing else of.
-fn subject(name: Name) -> Subject { first_subject([sample.passes(name)]) }
+fn subject(name: Name) -> Subject { first_subject(sample.answers([:passes(name)])) }
 
 fn first_subject(answers: [Answer]) -> Subject {
   Subject { sighting: Story.of(answers).sightings[0] }
@@ -87,7 +81,7 @@ test "counting turnings as the question says to doesn't rule out a door on the h
   atlas = Atlas(sample.survey())
   question = Question.turnings(subject("tank"))
   count: Text = if question.wording(atlas).contains("three or more") { "0" } else { "1" }
-  answers = [sample.passes("tank"), question.hear(atlas, count, :home)]
+  answers = sample.answers([:passes("tank")]) + [question.hear(atlas, count, :home)]
   expect progress(atlas, answers).findings.places.any(place => is_footpath(atlas, place.stretch))
 }
 
@@ -171,7 +165,7 @@ test "going back to a name that several landmarks have, she's told which one she
 }
 
 test "a count that an earlier release stored goes stale only with a turn that she has given since" {
-  var answers: List<Answer> = [sample.passes("mosque"), :side(:left), :turnings(1)]
+  var answers: List<Answer> = sample.answers([:passes("mosque"), :side(:left)]) + [:turnings(1)]
   expect count_asked([lane_at_top], answers + [:turn(:straight)]) is none
   _ = reply_on([], edit answers, ["straight"])
   expect count_asked([lane_at_top], answers) == "mosque"

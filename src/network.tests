@@ -2,7 +2,10 @@ import random
 import ./sample
 import ./town { Town, Way }
 
-fn given(turns: List<Turn?>) -> List<GivenTurn?> { turns.map(turn => GivenTurn.of(turn, 0)) }
+// No map here is edited after she gives a turn, so any revision would do.
+fn given(turns: List<Turn?>) -> List<GivenTurn?> {
+  turns.map(turn => GivenTurn.of(turn, revision: 1))
+}
 
 // The stretches that fit, each with its side if only one does.
 fn fitting(clue: Clue, missed: List<Slug> = [], changes: Str = `{}`) -> List<Text> {

@@ -1,7 +1,10 @@
+import random
 import ./atlas { Atlas }
+import ./interview
 import ./sample
 import ./story { Story }
 import ./survey { Survey }
+import ./trial { Trial }
 
 fn places_after(survey: Survey, answers: List<AnswerV1>) -> List<Text> {
   (atlas, address) =
@@ -13,29 +16,68 @@ fn places_after(survey: Survey, answers: List<AnswerV1>) -> List<Text> {
 }
 
 test "an old no still counts if just one landmark has that name" {
-  expect places_after(sample.survey(), [:passes("blue"), :turnings(0), :misses("Water Tank")])
-    == ["tank-lane 40"]
+  expect places_after(sample.upgraded_with([]), [
+    :passes("blue"),
+    :turnings(0),
+    :misses("Water Tank"),
+  ]) == ["tank-lane 40"]
 }
 
 test "an old no rules nothing out if it could have been about either of two landmarks" {
-  expect places_after(sample.water_points(), [:passes("mosque"), :misses("Water Point")])
-    == ["lane 20", "lane 50", "lane 80"]
+  expect places_after(sample.upgraded_with([], sample.water_points()), [
+    :passes("mosque"),
+    :misses("Water Point"),
+  ]) == ["lane 20", "lane 50", "lane 80"]
 }
 
 test "an old answer about a footpath is taken as given on the map that was upgraded" {
   changes = `{"lanes":{"hill-path":{"from":"top","to":"hill","kind":"lane"},"x":{"from":"top","to":"well","kind":"lane"}}}`
-  expect places_after(sample.upgraded_with(`{}`), [:on_footpath(true)]) == ["hill-path 0"]
-  expect places_after(sample.upgraded_with(changes), [:on_footpath(true)]) == ["hill-path 0", "x 0"]
+  expect places_after(sample.upgraded_with([`{}`]), [:on_footpath(true)]) == ["hill-path 0"]
+  expect places_after(sample.upgraded_with([changes]), [:on_footpath(true)])
+    == ["hill-path 0", "x 0"]
 }
 
 test "an old turn is taken as given on the map that was upgraded" {
-  moved = sample.upgraded_with(sample.move("school", 101, 190))
+  moved = sample.upgraded_with([sample.move("school", 101, 190)])
   expect places_after(moved, [:passes("mosque"), :turnings(1), :turn(:right)]) == ["school-lane 0"]
 }
 
 test "an old name or no isn't about a landmark that's been added since the upgrade" {
-  replaced = sample.drawn([sample.map_json, `{"landmarks":{"tank":null}}`, sample.map_json])
+  replaced = sample.upgraded_with([`{"landmarks":{"tank":null}}`, sample.map_json])
   expect places_after(replaced, [:passes("tank"), :turnings(0)]).size == 13
   expect places_after(replaced, [:passes("blue"), :turnings(0), :misses("Water Tank")])
     == ["tank-lane 0", "tank-lane 40", "hill-path 0"]
+}
+
+test "an old name that no landmark has any more rules nothing out" {
+  upgraded = sample.upgraded_with([])
+  expect places_after(upgraded, [:passes("church"), :side(:left), :turnings(0)])
+    == places_after(upgraded, [])
+}
+
+// The answer as it was stored before counts could go stale.
+fn retired(answer: Answer) -> Answer {
+  match answer {
+    :counted(count, _) => :turnings(count)
+    :turned(turn, _) => :turn(turn)
+    :footpath(footpath) => :on_footpath(footpath.is_on_one)
+    else => answer
+  }
+}
+
+test "retired answers leave the same places and question as today's, and are listed alike" (
+  seed: u64,
+) {
+  var rng = random.new(seed), trial = Trial.in_random_town(edit rng)
+  for _ in 0..3 {
+    trial.next_resident(edit rng)
+    while trial.answer(edit rng) {
+      (stored, last) = (trial.answers.map(answer => retired(answer)), trial.answers.size - 1)
+      then = interview.progress(trial.atlas, stored)
+      expect then.findings.places == trial.now.findings.places
+      expect then.question?.id(trial.atlas, stored.size) == trial.question_id()
+      expect stored[last].summary(stored[..last])
+        == trial.answers[last].summary(trial.answers[..last])
+    }
+  }
 }

@@ -16,9 +16,10 @@
 //                 petrol                         Ngong Road
 import json
 import ./atlas { Atlas }
-import ./history { History }
-import ./names { Name }
-import ./story { Answer, Asked, Named }
+import ./geometry { Side, Turn }
+import ./interview { Question, Subject }
+import ./names { Name, Slug }
+import ./story { Answer, Story }
 import ./survey { Changes, Survey }
 
 pub const map_json = """
@@ -55,23 +56,21 @@ pub const map_json = """
 // The sample, after changes that are written as a mapper would send them.
 pub fn survey_with(changes: Str) -> Survey { drawn([map_json, changes]) }
 
-// The first edit makes revision 0, so that a test can also give answers that an earlier release
-// stored.
-pub fn drawn(edits: [Str]) -> Survey {
-  var survey = Survey {}
-  for at, text in edits {
-    survey.apply(json.try_decode<Changes>(text) else panic("the test's JSON is wrong"))
-    if at == 0 { survey.history = History {} }
+// A new area's map, after these edits.
+pub fn drawn(edits: [Str]) -> Survey { edited(Survey {}, edits) }
+
+pub fn edited(take map: Survey, edits: [Str]) -> Survey {
+  for text in edits {
+    map.apply(json.try_decode<Changes>(text) else panic("the test's JSON is wrong"))
   }
 
-  survey
+  map
 }
 
-// The same, if an earlier release stored the sample, and these are the first changes since.
-pub fn upgraded_with(changes: Str) -> Survey {
-  var stored = Survey { ..survey(), ends_kept_since: none }
-  stored.apply(json.try_decode<Changes>(changes) else panic("the test's JSON is wrong"))
-  stored
+// A map as the first release stored it, after these edits by today's.
+pub fn upgraded_with(edits: [Str], map: Survey = survey()) -> Survey {
+  Survey { junctions, lanes, landmarks, .. } = map
+  edited(Survey { junctions, lanes, landmarks }, edits)
 }
 
 pub fn survey() -> Survey { drawn([map_json]) }
@@ -83,11 +82,57 @@ pub fn move(junction: Str, east: Int, north: Int) -> Text {
   "\{\"junctions\":\{\"{junction}\":\{\"at\":{point(east, north)}}}}"
 }
 
-// The answer of a customer who gives this name on the sample's map.
-pub fn passes(name: Name) -> Answer { :passes(Named.of(Atlas(survey()), name)) }
+// Something that a customer says, where none is "unsure". A side, a count and a turn are about the
+// landmark that she named last.
+pub type Said =
+  | passes(Name)
+  | side(Side?)
+  | count(Int?)
+  | turn(Turn?)
+  | misses(Slug)
+  | unsure_of(Slug)
+  | footpath(Bool?)
+  | door(Side?)
 
-// The question about one of the sample's landmarks.
-pub fn asked(id: Str) -> Asked { Asked.about(Atlas(survey()), id) }
+// What the service keeps of these on this map, if it has asked for each.
+pub fn answers(all_said: [Said], map: Survey = survey()) -> List<Answer> {
+  atlas = Atlas(map)
+  var kept = List<Answer>()
+  for said in all_said {
+    kept.push(said.question(kept).hear(atlas, said.words(), :home))
+  }
+
+  kept
+}
+
+fn Said.question(self, earlier: [Answer]) -> Question {
+  match self {
+    :passes(_) => :another_landmark
+    :side(_) => :side(latest(earlier).sighting.name)
+    :count(_) => :turnings(latest(earlier))
+    :turn(_) => :turn(latest(earlier), latest(earlier).sighting.turns.size + 1)
+    :misses(id) | :unsure_of(id) => :passes(id)
+    :footpath(_) => :footpath
+    :door(_) => :door
+  }
+}
+
+fn latest(earlier: [Answer]) -> Subject {
+  Subject { sighting: Story.of(earlier).sightings.last() else panic("she has named no landmark") }
+}
+
+fn Said.words(self) -> Text {
+  match self {
+    :passes(name) => name
+    :side(some(side)) | :door(some(side)) => side.name
+    :count(some(count)) => "{count}"
+    :turn(some(turn)) => turn.name
+    :footpath(some(true)) => "yes"
+    :footpath(some(false)) | :misses(_) => "no"
+    :side(none) | :door(none) | :count(none) | :turn(none) | :footpath(none) | :unsure_of(_) =>
+      "unsure"
+  }
+}
 
 // Another area, with one dead-end lane. Only their nicknames tell its two water points apart.
 pub const water_points_json = """

@@ -2,21 +2,21 @@ import random
 import ./courier
 import ./interview
 import ./resident { Reply, Resident }
-import ./sample
+import ./sample { Said }
 import ./story { Answer, Story }
 import ./survey { Landmark, Survey }
 import ./town { Town }
 import ./trial { Trial, atlas_of, leaves_door }
 import ./upheaval
 
-fn saved_from(answers: List<Answer>, survey: Survey = sample.survey()) -> Saved {
+fn saved_from(answers: List<Said>, survey: Survey = sample.survey()) -> Saved {
   atlas = Atlas(survey)
-  Saved.of(atlas, Story.of(answers).findings(atlas))
+  Saved.of(atlas, Story.of(sample.answers(answers, survey)).findings(atlas))
 }
 
 // The sheet for a door on school-lane, after the map has changed.
 fn school_sheet(changes: Str) -> Sheet {
-  saved_from([sample.passes("mosque"), :turnings(1), :turn(:right)])
+  saved_from([:passes("mosque"), :count(1), :turn(:right)])
     .sheet(Atlas(sample.survey_with(changes)))
 }
 
@@ -26,8 +26,7 @@ fn Sheet.way(self) -> Text {
 }
 
 test "an address is uncertain if several places fit, and lists them all" {
-  sheet = saved_from([sample.passes("kiosk"), :turnings(0), :on_footpath(false)])
-    .sheet(Atlas(sample.survey()))
+  sheet = saved_from([:passes("kiosk"), :count(0), :footpath(false)]).sheet(Atlas(sample.survey()))
   expect sheet.status is :uncertain and not sheet.is_out_of_date
   expect sheet.places.map(place => "{place.stretch.lane} {place.stretch.from_metres}")
     == ["tank-lane 0", "tank-lane 40", "far-lane 50"]
@@ -35,7 +34,7 @@ test "an address is uncertain if several places fit, and lists them all" {
 }
 
 test "an address isn't saved with no place, or with more than can be listed" {
-  expect saved_from([sample.passes("mosque"), :side(:right)]) fails :nothing_fits
+  expect saved_from([:passes("mosque"), :side(:right)]) fails :nothing_fits
 
   var survey = sample.survey()
   for metres in 1..=37 {
@@ -83,16 +82,16 @@ fn stretches_after(saved: Saved, edits: [Str]) -> List<Text> {
 }
 
 test "on a nudged lane, a place still goes from its landmark to the lane's end" {
-  saved = saved_from([sample.passes("green"), :turnings(0)])
+  saved = saved_from([:passes("green"), :count(0)])
   more = each(-10, -1, 0, 1, 10)
   edit_json = each(sample.move("end", 400, 100 + more), sample.move("east", 400, -more))
   expect stretches_after(saved, [edit_json]) == ["50-{100 + more}"]
 }
 
 test "a place that an earlier release saved follows a nudge too" {
-  var saved = saved_from([sample.passes("green"), :turnings(0)])
+  var saved = saved_from([:passes("green"), :count(0)])
   saved.places[0].ends = none
-  sheet = saved.sheet(Atlas(sample.upgraded_with(sample.move("end", 400, 108))))
+  sheet = saved.sheet(Atlas(sample.upgraded_with([sample.move("end", 400, 108)])))
   expect not sheet.is_out_of_date and sheet.places[0].stretch.to_metres == 108
 }
 
@@ -198,9 +197,7 @@ test "couriers are warned once a count that she saved on is untrue, and until sh
 }
 
 test "a count that was set aside when she saved gives no warning" {
-  before = Atlas(sample.survey())
-  sighting = Story.of([sample.passes("tank")]).sightings[0]
-  story = Story.of([sample.passes("tank"), :counted(0, sighting.trace(before, 0, []))])
+  story = Story.of(sample.answers([:passes("tank"), :count(0)]))
   couriers: Size = each(0, 2)
   atlas = Atlas(sample.survey(), Map.of_pairs([("tank", couriers)]))
   closed = Atlas(sample.survey_with(`{"lanes":{"hill-path":null}}`))
@@ -215,7 +212,7 @@ test "a saved route is kept even if a nearer main road is mapped" {
 }
 
 test "a route that the first release saved with a U-turn in it is planned again" {
-  var saved = saved_from([sample.passes("mosque"), :turnings(1), :turn(:right)])
+  var saved = saved_from([:passes("mosque"), :count(1), :turn(:right)])
   edit route = saved.places[0].route
   route.legs.push(route.legs[2].reversed())
   route.ridden += 1

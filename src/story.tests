@@ -1,8 +1,8 @@
-import ./sample
+import ./sample { Said }
 
-fn places_after(answers: List<Answer>) -> List<Text> {
+fn places_after(answers: List<Said>) -> List<Text> {
   atlas = Atlas(sample.survey())
-  Story.of(answers).findings(atlas).places.map(place => {
+  Story.of(sample.answers(answers)).findings(atlas).places.map(place => {
     stretch = atlas.network.stretches[place.stretch]
     "{stretch.lane} {stretch.from_metres} {place.side?.name else "either"}"
   })
@@ -11,62 +11,58 @@ fn places_after(answers: List<Answer>) -> List<Text> {
 expect places_after([]).size == 13
 
 test "a place has to fit everything that she said" {
-  var answers: List<Answer> = [sample.passes("mosque"), :side(:left), :turnings(1)]
+  var answers: List<Said> = [:passes("mosque"), :side(:left), :count(1)]
   expect places_after(answers).size == 6
-  answers.push(sample.passes("kiosk"))
+  answers.push(:passes("kiosk"))
   expect places_after(answers)
     == ["tank-lane 0 either", "tank-lane 40 either", "hill-path 0 either"]
-  expect places_after(answers + [:on_footpath(true), :door(:left)]) == ["hill-path 0 left"]
-  expect places_after(answers + [:misses(sample.asked("tank")), :door(:left)])
-    == ["tank-lane 40 right"]
+  expect places_after(answers + [:footpath(true), :door(:left)]) == ["hill-path 0 left"]
+  expect places_after(answers + [:misses("tank"), :door(:left)]) == ["tank-lane 40 right"]
 }
 
 test "being unsure rules nothing out" {
-  unsure: List<Answer> = [
-    :side(none),
-    :turnings(none),
-    :unsure_of(sample.asked("tank")),
-    :on_footpath(none),
-    :door(none),
-  ]
-  named: List<Answer> = [sample.passes("kiosk")]
+  unsure: List<Said> = [:side(none), :count(none), :unsure_of("tank"), :footpath(none), :door(none)]
+  named: List<Said> = [:passes("kiosk")]
   expect places_after(named + unsure) == places_after(named)
 }
 
 test "a landmark that has left the map rules nothing out" {
-  expect places_after([sample.passes("church"), :side(:left), :turnings(0)]) == places_after([])
+  church = `{"landmarks":{"church":{"name":"Church","lane":"far-lane","metres":9,"side":"left"}}}`
+  answers = sample.answers([:passes("church"), :side(:left), :count(0)], sample.survey_with(church))
+  atlas = Atlas(sample.drawn([sample.map_json, church, `{"landmarks":{"church":null}}`]))
+  expect Story.of(answers).findings(atlas).places == Story.of([]).findings(atlas).places
 }
 
 test "a name isn't left to a look-alike when a landmark that it meant is removed or renamed" {
-  answers: List<Answer> = [sample.passes("kiosk"), :side(:right), :turnings(0)]
+  answers: List<Said> = [:passes("kiosk"), :side(:right), :count(0)]
   changes = each(
     `{"landmarks":{"green":null}}`,
     `{"landmarks":{"green":{"name":"Salon","lane":"far-lane","metres":50,"side":"right"}}}`,
   )
   atlas = Atlas(sample.survey_with(changes))
-  findings = Story.of(answers).findings(atlas)
+  findings = Story.of(sample.answers(answers)).findings(atlas)
   expect findings.set_aside == ["kiosk"] and findings.places.size == atlas.network.stretches.size
 }
 
 test "a name also means a look-alike that's mapped later" {
   red = `{"landmarks":{"red":{"name":"Red Kiosk","lane":"school-lane","metres":9,"side":"left"}}}`
-  findings = Story.of([sample.passes("kiosk")]).findings(Atlas(sample.survey_with(red)))
+  findings = Story.of(sample.answers([:passes("kiosk")])).findings(Atlas(sample.survey_with(red)))
   expect findings.relied_on == ["blue", "green", "red"]
 }
 
-fn findings_doubting(landmark: Str, answers: List<Answer>) -> Findings {
-  Story.of(answers).findings(Atlas(sample.survey(), Map.of_pairs([("{landmark}", Size(2))])))
+fn findings_doubting(landmark: Str, answers: List<Said>) -> Findings {
+  Story.of(sample.answers(answers))
+    .findings(Atlas(sample.survey(), Map.of_pairs([("{landmark}", Size(2))])))
 }
 
 test "a name that may mean a doubted landmark rules nothing out" {
-  findings = findings_doubting("blue", [sample.passes("kiosk"), :side(:right), :turnings(0)])
+  findings = findings_doubting("blue", [:passes("kiosk"), :side(:right), :count(0)])
   expect findings.set_aside == ["kiosk"] and findings.places.size == 12
-  expect findings_doubting("blue", [sample.passes("green kiosk"), :turnings(0)]).places.size == 1
+  expect findings_doubting("blue", [:passes("green kiosk"), :count(0)]).places.size == 1
 }
 
 test "a doubted landmark neither divides its lane nor rules out what's beyond it" {
-  findings =
-    findings_doubting("tank", [sample.passes("blue"), :turnings(0), :misses(sample.asked("tank"))])
+  findings = findings_doubting("tank", [:passes("blue"), :count(0), :misses("tank")])
   expect findings.places.size == 2 and findings.relied_on == ["blue"]
 }
 
