@@ -1,7 +1,7 @@
 // An area's map and the trust in its landmarks, prepared for one request's questions.
 import unicode
 import ./geometry { Side }
-import ./history { Revision }
+import ./history { Edition, Revision }
 import ./names { Slug }
 import ./network { Network }
 import ./spelling { has_word, name_key, readings, split_at_marks }
@@ -63,6 +63,7 @@ pub fn Atlas.new(take survey: Survey, couriers_misled: Map<Text, Size> = Map()) 
 }
 
 pub fn Atlas.revision(self) -> Revision { @survey.history.revision }
+pub fn Atlas.edition(self) -> Edition { @survey.history.edition }
 
 // Whether the landmark that had this id in that revision is still on the map. One that has taken
 // its id since is another landmark.

@@ -60,7 +60,7 @@ fn follow_up(atlas: Atlas, story: Story, findings: Findings) -> Question? {
 
   stale = story.sightings.filter(it => it.is_stale(atlas))
   recounted = story.sightings.filter(it => it.is_recounted)
-  just_recounted = recounted.filter(it => it.ways.edition == atlas.survey.edition)
+  just_recounted = recounted.filter(it => it.ways.edition == atlas.edition())
   has_gone_back = not (stale.is_empty() and recounted.is_empty())
   for sighting in just_recounted + stale + recounted + story.sightings.last_items(1) {
     landmarks = sighting.landmarks(atlas) else continue

@@ -1,9 +1,9 @@
 // A survey's lanes cut into stretches, and the search for the doors that fit what a customer saw.
 import graph
 import ./geometry { Heading, Side, Turn }
-import ./history { Corner, Revision, Timeline }
+import ./history { Corner, Part, Revision, Timeline }
 import ./names { Slug }
-import ./survey { Leg, Part, Survey }
+import ./survey { Leg, Survey }
 
 // The part of a lane between one landmark or junction and the next.
 pub data Stretch { lane: Slug, from_metres: Int, to_metres: Int }

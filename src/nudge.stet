@@ -67,9 +67,7 @@ pub fn is_same_lane(survey: Survey, lane_id: Str, shape: List<Point>, ends: Ends
 // upgrade, but a swap or an earlier change only shows as another junction that could have been one.
 fn seems_to_have_its_ends(survey: Survey, lane_id: Str, shape: [Point]) -> Bool {
   id = Slug.of(lane_id) else return false
-  if survey.has_relinked(:lane(id), since: survey.ends_kept_since else survey.edition) {
-    return false
-  }
+  if survey.history.has_relinked(:lane(id), since: survey.history.ends_kept_since) { return false }
 
   lane = survey.lane(id)
   is_nearest(survey, lane.from, shape[0]) and is_nearest(survey, lane.to, shape[shape.size - 1])

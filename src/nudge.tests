@@ -69,7 +69,7 @@ test "a lane that's given another end is the same only if no point has moved" {
 // was made before the upgrade, and the third after it.
 fn old_is_same_after(earlier: Str, before: Str, after: Str?) -> Bool {
   var survey = sample.drawn([sample.map_json, earlier, before])
-  survey.ends_kept_since = none
+  survey.history.ends_kept_since = survey.history.edition
   if after is some(changes) { survey.apply(json.decode<Changes>(changes)) }
   expect survey.flaw() is none
   is_same_lane(survey, "school-lane", sample.survey_with(earlier).shape("school-lane"), none)

@@ -7,7 +7,7 @@ import server/store
 import ./atlas { Atlas }
 import ./find { Confirmation, Find }
 import ./names { Name, Slug }
-import ./old_addresses { AddressV1 }
+import ./old_rows { AddressV1 }
 import ./saved { Saved }
 import ./story { Answer }
 import ./survey { Survey }

@@ -230,7 +230,7 @@ fn Sighting.clue(self, atlas: Atlas, door: Side?) -> Clue? {
 // Records the ways that fit today, once this is her count and these are her turns. What she has
 // said of other landmarks doesn't narrow them, since that may stop counting.
 pub fn Sighting.trace(self, atlas: Atlas, count: Turnings?, take turns: List<GivenTurn?>) -> Trace {
-  var ways = Ways { edition: atlas.survey.edition }
+  var ways = Ways { edition: atlas.edition() }
   if count is some(turnings) {
     landmarks = @landmarks(atlas) else panic("she isn't asked about a landmark that's set aside")
     ways.parts =
@@ -253,7 +253,7 @@ pub data Findings {
 }
 
 pub fn Story.findings(self, atlas: Atlas) -> Findings {
-  var clues = List<Clue>(), counted_on = Ways { edition: atlas.survey.edition }
+  var clues = List<Clue>(), counted_on = Ways { edition: atlas.edition() }
   for sighting in @sightings {
     clue = sighting.clue(atlas, @door else none) else continue
     if clue.turnings is not none { counted_on.parts.add_all(sighting.ways.parts) }
@@ -293,8 +293,9 @@ pub fn is_footpath(atlas: Atlas, stretch: Size) -> Bool {
 // then and today.
 fn Footpath.rules_out(self, survey: Survey, lane: Slug) -> Bool {
   is_on_one = @is_on_one else return false
-  (survey.lane(lane).kind is :footpath) != is_on_one
-    and survey.was_footpath(lane, @revision) == (not is_on_one)
+  is_one_today = survey.lane(lane).kind is :footpath
+  is_one_today != is_on_one
+    and survey.history.was_footpath(lane, @revision, is_one_today) == (not is_on_one)
 }
 
 fn Footpath.doors(self, atlas: Atlas) -> Set<Door> {

@@ -2,8 +2,9 @@
 import json { Json }
 import server/store
 import ./geometry { Heading, Point, Side, Turn, length_of }
-import ./history { History, Revision }
+import ./history { History, Link, Outline }
 import ./names { Name, Slug }
+import ./old_rows { SurveyV1 }
 
 pub const max_items = 2_000  // of each kind, in one area
 const max_exits = 8
@@ -29,49 +30,18 @@ pub fn Landmark.title(self) -> Text {
   if @nicknames.is_empty() { @name } else { "{@name} (also called {@nicknames.join(", ")})" }
 }
 
-// Something that a way can go along or through.
-pub type Part = lane(Slug) | junction(Slug)
-
-// A part is relinked when a lane is added, removed or given other ends, or a junction gains or
-// loses a lane. Each edit that does so makes a new edition of the map.
 pub data Survey {
   junctions: Map<Slug, Junction> = Map(),
   lanes: Map<Slug, Lane> = Map(),
   landmarks: Map<Slug, Landmark> = Map(),
-  edition: Int = 0,
-  relinked_in: Map<Part, Int> = Map(),  // the latest edition for each, unless that's 0
-  // Its edition when places began to keep their lanes' ends, or none if it's had no edit since.
-  ends_kept_since: Int? = none,
   history: History = History {},
 }
 
-pub Survey is Json {
-  skip edition
-  skip relinked_in
-  skip ends_kept_since
-  skip history
-}
+pub Survey is Json { skip history }
 
-pub Survey is store.Row
-
-// Whether a part that was on the map in this edition has been relinked since, even if a later edit
-// has put it back as it was.
-pub fn Survey.has_relinked(self, part: Part, since: Int) -> Bool {
-  not @has(part) or (@relinked_in.get(part) else 0) > since
-}
-
-fn Survey.has(self, part: Part) -> Bool {
-  match part {
-    :lane(id) => @lanes.has(id)
-    :junction(id) => @junctions.has(id)
-  }
-}
-
-// Whether a lane on today's map was a footpath in this revision, or none if it's been added since.
-pub fn Survey.was_footpath(self, id: Slug, revision: Revision) -> Bool? {
-  if @history.is_new(:lane(id), since: revision) { return none }
-  timeline = @history.timelines.get(:footpath(id)) else return @lane(id).kind is :footpath
-  timeline.held_in(revision)
+pub Survey is store.Row {
+  version = 2
+  fn upgrade(take old: SurveyV1) -> Survey { old.upgraded() }
 }
 
 // Where a landmark is drawn. `metres` and `side` are for someone who starts at `from`.
@@ -190,45 +160,24 @@ pub data Changes is Json {
   landmarks: Map<Slug, Landmark?> = Map(),
 }
 
-// The result may have a flaw.
+// The survey must have no flaw. The result may have one, and is then never saved, so that edit is
+// left out of its history.
 pub fn Survey.apply(edit self, changes: Changes) {
-  @ends_kept_since = @ends_kept_since else @edition
-  var history = replace(edit @history, History {})  // so that it isn't copied
-  before = copy self
+  before = @outline()
   merge(edit @junctions, changes.junctions)
   merge(edit @lanes, changes.lanes)
   merge(edit @landmarks, changes.landmarks)
-
-  // A map that's too large is never saved, and its record could use up the request's memory.
-  if @size_flaw() is none { @record_relinking(before.lanes) }
-  if @flaw() is none { history.record(before, self) }
-  @history = history
+  if @flaw() is none { @history.record(before, @outline()) }
 }
 
-fn Survey.record_relinking(edit self, lanes_before: Map<Slug, Lane>) {
-  next_edition = @edition + 1
-  for id in lanes_before.keys() + @lanes.keys() {
-    for junction in changed_ends(lanes_before.get(id), @lanes.get(id)) {
-      @edition = next_edition
-      @relinked_in[:lane(id)] = next_edition
-      @relinked_in[:junction(junction)] = next_edition
-    }
+fn Survey.outline(self) -> Outline {
+  var links = Map<Slug, Link>()
+  for id, lane in @lanes {
+    is_footpath = lane.kind is :footpath
+    links[id] = Link { from: lane.from, to: lane.to, shape: @shape(id), is_footpath }
   }
 
-  for part in @relinked_in.keys() {
-    if not @has(part) { _ = @relinked_in.swap_remove(part) }
-  }
-}
-
-// The junctions that gain or lose a lane. One that's only measured the other way has the same ends.
-pub fn changed_ends(before: read Lane?, after: read Lane?) -> List<Slug> {
-  var ends = List<Slug>()
-  for (lane, other) in [(before, after), (after, before)] {
-    Lane { from, to, .. } = lane else continue
-    ends.append([from, to].filter(end => other?.from != end and other?.to != end))
-  }
-
-  ends
+  Outline(@junctions.keys(), links, @landmarks.keys())
 }
 
 fn merge<T: Copy + Owned>(edit items: Map<Slug, T>, changes: Map<Slug, T?>) {

@@ -61,39 +61,3 @@ test "a junction has at most 8 lanes, and an area at most 2,000 junctions" {
 
   expect crowded.flaw() == Flaw { item: "junctions", problem: :too_many_items }
 }
-
-// The sample's lanes and junctions that these edits relink.
-fn relinked_by(edits: [Str]) -> List<Text> {
-  (before, after) = (sample.survey(), sample.drawn([sample.map_json] + edits))
-  lanes = before.lanes.keys().filter(id => after.has_relinked(:lane(id), before.edition))
-  junctions =
-    before.junctions.keys().filter(id => after.has_relinked(:junction(id), before.edition))
-  (lanes + junctions).map(id => "{id}")
-}
-
-test "an edit relinks just the lanes that get other ends, and the junctions that gain or lose one" {
-  expect relinked_by([`{"lanes":{"x":{"from":"school","to":"end","kind":"lane"}}}`])
-    == ["school", "end"]
-  expect relinked_by([`{"lanes":{"hill-path":null},"junctions":{"hill":null}}`])
-    == ["hill-path", "top", "hill"]
-  expect relinked_by([`{"lanes":{"hill-path":{"from":"top","to":"well","kind":"footpath"}}}`])
-    == ["hill-path", "well", "hill"]
-}
-
-test "a lane isn't relinked by moving, bending, narrowing or reversing it, or sending it again" {
-  changes = each(
-    `{"junctions":{"top":{"at":{"east":101,"north":200}}}}`,
-    `{"lanes":{"well-lane":{"from":"well","to":"cross","kind":"lane","bends":[{"east":50,"north":90}]}}}`,
-    `{"lanes":{"well-lane":{"from":"cross","to":"well","kind":"footpath"}}}`,
-    `{"lanes":{"never-there":null},"landmarks":{"tank":null}}`,
-    sample.map_json,
-  )
-  expect relinked_by([changes]).is_empty()
-  expect sample.survey_with(changes).edition == sample.survey().edition
-}
-
-test "a part that's put back stays relinked, and nothing is kept of one that has gone" {
-  closed = `{"lanes":{"hill-path":null},"junctions":{"hill":null}}`
-  expect relinked_by([closed, sample.map_json]) == ["hill-path", "top", "hill"]
-  expect sample.survey_with(closed).relinked_in.size == sample.survey().relinked_in.size - 2
-}

@@ -1,16 +1,26 @@
 // The ways that a count of turnings was given for, and whether the map has changed under them.
-import ./survey { Part, Survey }
+import ./history { Edition, Part }
+import ./survey { Survey }
 
 // The lanes and junctions on some ways, in one edition of the map.
-pub data Ways { edition: Int = 0, parts: Set<Part> = Set() }
+pub data Ways { edition: Edition = 0, parts: Set<Part> = Set() }
 
 pub fn Ways.have_changed(self, survey: Survey) -> Bool {
-  @parts.any(part => survey.has_relinked(part, since: @edition))
+  @parts.any(
+    part => not is_on_map(survey, part) or survey.history.has_relinked(part, since: @edition)
+  )
+}
+
+fn is_on_map(survey: Survey, part: Part) -> Bool {
+  match part {
+    :lane(id) => survey.lanes.has(id)
+    :junction(id) => survey.junctions.has(id)
+  }
 }
 
 // What one answer did to the ways that fit. Only the difference is stored, since they can cover the
 // whole map, and she may give 20 turns after each landmark.
-pub data Shift { edition: Int, added: List<Part>, dropped: List<Part> }
+pub data Shift { edition: Edition, added: List<Part>, dropped: List<Part> }
 
 pub fn Ways.shift_to(self, later: Ways) -> Shift {
   Shift {

@@ -1,10 +1,41 @@
-// Addresses as the first release saved them, which are converted as they're read.
+// Rows as earlier releases stored them, which are converted as they're read.
 import server/store
 import ./geometry { Side, Turn }
+import ./history { History, Part }
 import ./names { Name, Slug }
 import ./saved { Saved }
 import ./state { Address }
 import ./story { Answer, Asked, Named, Turnings }
+import ./survey { Junction, Landmark, Lane, Survey }
+
+// This has a map's editions apart from the rest of its history.
+pub data SurveyV1 {
+  junctions: Map<Slug, Junction> = Map(),
+  lanes: Map<Slug, Lane> = Map(),
+  landmarks: Map<Slug, Landmark> = Map(),
+  edition: Int = 0,
+  relinked_in: Map<Part, Int> = Map(),
+  ends_kept_since: Int? = none,  // none if it's had no edit since places began to keep them
+  history: History = History {},
+}
+
+pub SurveyV1 is store.Row
+
+pub fn SurveyV1.upgraded(take self) -> Survey {
+  SurveyV1 { junctions, lanes, landmarks, edition, relinked_in, ends_kept_since, history } =
+    take self
+  Survey {
+    junctions,
+    lanes,
+    landmarks,
+    history: History {
+      ..history,
+      edition,
+      relinked: relinked_in,
+      ends_kept_since: ends_kept_since else edition,
+    },
+  }
+}
 
 pub data AddressV1 { area: Slug, label: Name, answers: List<AnswerV1> = [], saved: Saved? = none }
 pub AddressV1 is store.Row

@@ -3,7 +3,6 @@ import ./atlas { Atlas }
 import ./interview
 import ./sample
 import ./story { Story }
-import ./survey { Survey }
 import ./trial { Trial }
 
 fn places_after(survey: Survey, answers: List<AnswerV1>) -> List<Text> {
@@ -80,4 +79,26 @@ test "retired answers leave the same places and question as today's, and are lis
         == trial.answers[last].summary(trial.answers[..last])
     }
   }
+}
+
+test "an old map keeps its whole history, and the edition in which places began to keep their ends" {
+  survey = sample.drawn([sample.mosque_lane_json, sample.fork_json, sample.move("c-end", 101, 260)])
+  Survey { junctions, lanes, landmarks, history } = survey
+  (stored, kept) = each((none, 2), (some(0), 0), (some(1), 1))
+  row = SurveyV1 {
+    junctions,
+    lanes,
+    landmarks,
+    edition: history.edition,
+    relinked_in: history.relinked,
+    ends_kept_since: stored,
+    history: History {
+      revision: history.revision,
+      added: history.added,
+      timelines: history.timelines,
+    },
+  }
+
+  expect row.upgraded()
+    == Survey { ..survey, history: History { ..history, ends_kept_since: kept } }
 }
