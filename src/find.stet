@@ -3,6 +3,7 @@ import json { Json }
 import ./atlas { Atlas }
 import ./directions { Directions }
 import ./geometry { Point, Side, length_of }
+import ./legacy
 import ./names { Slug }
 import ./network { Stretch }
 import ./nudge { Ends }
@@ -17,8 +18,8 @@ const margin = 5  // metres each way from the spot
 pub data Report is Json { lane: Text, from: Text, metres: Int, side: Side }
 
 // `metres` and `side` are for someone who goes forward along the lane as it was drawn then, with
-// this `shape` and these `ends`. `came_forward` says whether its courier did. Earlier releases kept
-// neither that nor the ends.
+// this `shape` and these `ends`. `came_forward` says whether its courier did. That and the ends are
+// none if it's from before the nudges upgrade.
 pub data Find {
   stretch: Stretch,
   metres: Int,
@@ -107,14 +108,10 @@ fn Find.stretch_today(self, survey: Survey) -> Stretch? {
 
   if not nudge.is_same_lane(survey, @stretch.lane, @shape, @ends) { return none }
   length = survey.length(@stretch.lane)
-  var stretch = around(@stretch.lane, length, @spot(length))
+  stretch = around(@stretch.lane, length, @spot(length))
   if stretch.from_metres >= stretch.to_metres { return none }
-
-  // Its courier may have measured from either end, so the place has to reach both spots.
   if @came_forward is none {
-    other = @spot_from_far_end(length)
-    stretch.from_metres = min(stretch.from_metres, max(other, 0))
-    stretch.to_metres = max(stretch.to_metres, other)
+    return legacy.reaching_both_spots(stretch, @spot_from_far_end(length))
   }
 
   stretch

@@ -36,7 +36,7 @@ pub data History {
   timelines: Map<Fact, Timeline> = Map(),
   edition: Edition = 0,
   relinked: Map<Part, Edition> = Map(),  // the latest for each
-  ends_kept_since: Edition = 0,          // when places began to keep their lanes' ends
+  ends_kept_since: Edition = 0,          // its edition at the nudges upgrade, for legacy.stet
 }
 
 pub fn History.added_in(self, item: Item) -> Revision { @added.get(item) else 0 }

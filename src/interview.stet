@@ -3,6 +3,7 @@ import crc
 import json { Json }
 import ./atlas { Atlas }
 import ./geometry { Side, Turn }
+import ./legacy
 import ./names { Name, Slug }
 import ./network { GivenTurn }
 import ./spelling { name_key }
@@ -114,9 +115,9 @@ pub fn Question.id(self, atlas: Atlas, answered: Size) -> Text {
     :turnings(_) => "turnings.{checksum}"
     :turn(_, _) => "turn.{checksum}"
     :footpath => "footpath"
-    :passes(id) => match atlas.survey.history.added_in(:landmark(id)) {
-      0 => "passes-{id}.{checksum}"  // as it was before the upgrade
-      revision => "passes-{id}.{checksum}.{revision}"
+    :passes(id) => {
+      added_in = atlas.survey.history.added_in(:landmark(id))
+      "passes-{id}.{checksum}{legacy.id_suffix(added_in)}"
     }
     :door => "door"
   }

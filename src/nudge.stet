@@ -1,5 +1,6 @@
 // Whether a lane is still the one that a place was put on. A small move is a correction to the map.
 import ./geometry { Point }
+import ./legacy
 import ./names { Slug }
 import ./survey { Survey }
 
@@ -31,7 +32,7 @@ pub spec fn stays_near(survey: Survey, lane_id: Str, shape: [Point]) -> Bool {
 spec fn has_ends(survey: Survey, lane_id: Str, shape: [Point], ends: Ends?) -> Bool {
   survey.lanes.get(lane_id) is some(lane) and match ends {
     some(kept) => lane.from == kept.from and lane.to == kept.to
-    none => seems_to_have_its_ends(survey, lane_id, shape)
+    none => legacy.seems_to_have_its_ends(survey, lane_id, shape)
   }
 }
 
@@ -59,21 +60,6 @@ pub fn is_same_lane(survey: Survey, lane_id: Str, shape: List<Point>, ends: Ends
 
   match ends {
     some(kept) => kept == Ends.of(survey, lane_id)
-    none => seems_to_have_its_ends(survey, lane_id, shape)
+    none => legacy.seems_to_have_its_ends(survey, lane_id, shape)
   }
-}
-
-// Earlier releases kept only the points. The map says whether the lane has had other ends since the
-// upgrade, but a swap or an earlier change only shows as another junction that could have been one.
-fn seems_to_have_its_ends(survey: Survey, lane_id: Str, shape: [Point]) -> Bool {
-  id = Slug.of(lane_id) else return false
-  if survey.history.has_relinked(:lane(id), since: survey.history.ends_kept_since) { return false }
-
-  lane = survey.lane(id)
-  is_nearest(survey, lane.from, shape[0]) and is_nearest(survey, lane.to, shape[shape.size - 1])
-}
-
-fn is_nearest(survey: Survey, junction: Str, point: Point) -> Bool {
-  moved = point.squared_metres_to(survey.junction(junction).at)
-  survey.junctions.all((id, other) => id == junction or point.squared_metres_to(other.at) > moved)
 }

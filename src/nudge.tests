@@ -66,7 +66,7 @@ test "a lane that's given another end is the same only if no point has moved" {
 }
 
 // The same, for a place that an earlier release put on the lane after the first edit. The second
-// was made before the upgrade, and the third after it.
+// was made before the nudges upgrade, and the third after it.
 fn old_is_same_after(earlier: Str, before: Str, after: Str?) -> Bool {
   var survey = sample.drawn([sample.map_json, earlier, before])
   survey.history.ends_kept_since = survey.history.edition
@@ -75,7 +75,7 @@ fn old_is_same_after(earlier: Str, before: Str, after: Str?) -> Bool {
   is_same_lane(survey, "school-lane", sample.survey_with(earlier).shape("school-lane"), none)
 }
 
-// The answer has to be the same whether the edit came before the upgrade or after it.
+// The answer has to be the same whether the edit came before the nudges upgrade or after it.
 fn old_is_same_either_way(changes: Str, earlier: Str = `{}`) -> Bool {
   is_same = old_is_same_after(earlier, `{}`, changes)
   expect old_is_same_after(earlier, changes, none) == is_same

@@ -15,7 +15,7 @@ pub data SurveyV1 {
   landmarks: Map<Slug, Landmark> = Map(),
   edition: Int = 0,
   relinked_in: Map<Part, Int> = Map(),
-  ends_kept_since: Int? = none,  // none if it's had no edit since places began to keep them
+  ends_kept_since: Int? = none,  // none if it's had no edit since the nudges upgrade
   history: History = History {},
 }
 

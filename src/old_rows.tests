@@ -41,7 +41,7 @@ test "an old turn is taken as given on the map that was upgraded" {
   expect places_after(moved, [:passes("mosque"), :turnings(1), :turn(:right)]) == ["school-lane 0"]
 }
 
-test "an old name or no isn't about a landmark that's been added since the upgrade" {
+test "an old name or no isn't about a landmark that's been added since the revisions upgrade" {
   replaced = sample.upgraded_with([`{"landmarks":{"tank":null}}`, sample.map_json])
   expect places_after(replaced, [:passes("tank"), :turnings(0)]).size == 13
   expect places_after(replaced, [:passes("blue"), :turnings(0), :misses("Water Tank")])

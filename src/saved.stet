@@ -4,6 +4,7 @@ import ./atlas { Atlas }
 import ./directions { Directions }
 import ./geometry { Point, Side, length_of }
 import ./history { Revision }
+import ./legacy
 import ./names { Slug }
 import ./network { Stretch }
 import ./nudge { Ends }
@@ -15,8 +16,8 @@ import ./ways { Ways }
 // No place is ever left out, so an address that has more than this isn't saved.
 pub const max_places = 50
 
-// `stretch`, `shape` and `ends` are for the lane as it was drawn then. Earlier releases didn't keep
-// its ends.
+// `stretch`, `shape` and `ends` are for the lane as it was drawn then. A place from before the
+// nudges upgrade has no `ends`.
 pub data SavedPlace {
   stretch: Stretch,
   side: Side?,
@@ -58,13 +59,14 @@ fn SavedPlace.stretch_today(self, survey: Survey) -> Stretch? {
 }
 
 // `sitings` has where each landmark in `relied_on` was drawn in that `revision` of the map, and
-// `counted_on` the ways that her counts were for. Early releases didn't keep those.
+// `counted_on` the ways that her counts were for. They're empty if it's from before the
+// moved-landmarks upgrade and the stale-counts upgrade, respectively.
 pub data Saved {
   places: List<SavedPlace>,
   relied_on: List<Slug>,
   sitings: Map<Slug, Siting> = Map(),
   counted_on: Ways = Ways {},
-  revision: Revision = 0,
+  revision: Revision = legacy.assumed_revision,
 }
 
 pub type Unsavable = nothing_fits | too_many_places

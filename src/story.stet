@@ -2,6 +2,7 @@
 import ./atlas { Atlas }
 import ./geometry { Side, Turn }
 import ./history { Revision }
+import ./legacy
 import ./names { Name, Slug }
 import ./network { Clue, Door, GivenTurn }
 import ./survey { Survey }
@@ -11,17 +12,17 @@ pub const max_turnings = 20
 pub type Turnings = Int where 0 <= it <= max_turnings
 
 // A name that she gave, and the landmarks that it could have meant in that revision of the map.
-// The first release didn't keep those.
-pub data Named { name: Name, landmarks: List<Slug>, revision: Revision = 0 }
+// One from before the landmark-ids upgrade has no landmarks.
+pub data Named { name: Name, landmarks: List<Slug>, revision: Revision = legacy.assumed_revision }
 
 pub fn Named.of(atlas: Atlas, name: Name) -> Named {
   Named { name, landmarks: atlas.landmarks_called(name), revision: atlas.revision() }
 }
 
 // A question about whether she passes a landmark. `title` is how it described that one, and
-// `landmarks` has each one that had just that title, since she can't tell those apart. The first
-// release kept only the name, and no landmarks.
-pub data Asked { title: Text, landmarks: List<Slug>?, revision: Revision = 0 }
+// `landmarks` has each one that had just that title, since she can't tell those apart. One from
+// before the landmark-ids upgrade has only a name.
+pub data Asked { title: Text, landmarks: List<Slug>?, revision: Revision = legacy.assumed_revision }
 
 pub fn Asked.about(atlas: Atlas, id: Str) -> Asked {
   title = atlas.landmark(id).title()
@@ -42,22 +43,13 @@ fn Asked.subjects(self, atlas: Atlas) -> List<Slug> {
 }
 
 fn Asked.described(self, atlas: Atlas) -> List<Slug> {
-  if @landmarks is some(ids) {
-    return ids.filter(id => atlas.survey.landmarks.get(id)?.title() == @title)
-  }
-
-  named = atlas.survey.landmarks.filter_map((id, landmark) => if landmark.name == @title {
-    copy id
-  } else {
-    none
-  })
-
-  if named.size == 1 { named } else { [] }
+  ids = @landmarks else return legacy.landmarks_asked_about(atlas.survey, @title)
+  ids.filter(id => atlas.survey.landmarks.get(id)?.title() == @title)
 }
 
 // The landmark that a count or a turn is about, by the position of the answer that named it, what
 // that did to the ways from there, and the map's revision then.
-pub data Trace { named_at: Size, shift: Shift, revision: Revision = 0 }
+pub data Trace { named_at: Size, shift: Shift, revision: Revision = legacy.assumed_revision }
 
 // Whether her door is on a footpath, and the map's revision when she said so.
 pub data Footpath { is_on_one: Bool?, revision: Revision }
@@ -99,7 +91,7 @@ pub fn Answer.summary(self, earlier: [Answer]) -> Text {
     }
     :misses(asked) => "doesn't pass {asked.title}"
     :unsure_of(asked) => "unsure about {asked.title}"
-    :on_footpath(is_on_one) => Footpath { is_on_one, revision: 0 }.summary()
+    :on_footpath(is_on_one) => Footpath { is_on_one, revision: legacy.assumed_revision }.summary()
     :footpath(footpath) => footpath.summary()
     :nothing_else => "knows no other landmark"
     :door(side) => "the door's side, going home: {side?.name else "unsure"}"
@@ -151,10 +143,13 @@ pub fn Story.of(answers: [Answer]) -> Story {
       })
       :side(side) => story.latest().side = some(side)
       :turnings(count) => story.latest().turnings = some(count)
-      :turn(turn) => story.latest().turns.push(GivenTurn.of(turn, 0))
+      :turn(turn) => story.latest().turns.push(GivenTurn.of(turn, legacy.assumed_revision))
       :misses(asked) => story.missed.push(asked)
       :unsure_of(asked) => story.unsure_of.push(asked)
-      :on_footpath(is_on_one) => story.footpath = Footpath { is_on_one, revision: 0 }
+      :on_footpath(is_on_one) => story.footpath = Footpath {
+        is_on_one,
+        revision: legacy.assumed_revision,
+      }
       :footpath(footpath) => story.footpath = footpath
       :nothing_else => story.has_nothing_else = true
       :door(side) => story.door = some(side)
