@@ -164,13 +164,6 @@ test "going back to a name that several landmarks have, she's told which one she
   )
 }
 
-test "a count that an earlier release stored goes stale only with a turn that she has given since" {
-  var answers: List<Answer> = sample.answers([:passes("mosque"), :side(:left)]) + [:turnings(1)]
-  expect count_asked([lane_at_top], answers + [:turn(:straight)]) is none
-  _ = reply_on([], edit answers, ["straight"])
-  expect count_asked([lane_at_top], answers) == "mosque"
-}
-
 test "a truthful customer's door is never ruled out, and no answer adds a place" (seed: u64) {
   var rng = random.new(seed), trial = Trial.in_random_town(edit rng)
   expect trial.atlas.survey.flaw() is none

@@ -5,9 +5,14 @@ import ./sample
 import ./story { Story }
 import ./trial { Trial }
 
+fn upgraded(answers: List<AnswerV2>) -> List<Answer> {
+  AddressV2 { area: "kibera", label: "Home", answers }.upgraded().answers
+}
+
+// The places that the first release's answers leave.
 fn places_after(survey: Survey, answers: List<AnswerV1>) -> List<Text> {
   (atlas, address) =
-    (Atlas(survey), AddressV1 { area: "kibera", label: "Home", answers }.upgraded())
+    (Atlas(survey), AddressV1 { area: "kibera", label: "Home", answers }.upgraded().upgraded())
   Story.of(address.answers).findings(atlas).places.map(place => {
     stretch = atlas.network.stretches[place.stretch]
     "{stretch.lane} {stretch.from_metres}"
@@ -54,13 +59,50 @@ test "an old name that no landmark has any more rules nothing out" {
     == places_after(upgraded, [])
 }
 
-// The answer as it was stored before counts could go stale.
-fn retired(answer: Answer) -> Answer {
+test "a retired count goes stale only with a turn that she has given since" {
+  (before, after) = (
+    Atlas(sample.upgraded_with([])),
+    Atlas(sample.upgraded_with([`{"lanes":{"x":{"from":"top","to":"well","kind":"lane"}}}`])),
+  )
+  stored: List<AnswerV2> = [:passes(Named.of(before, "mosque")), :side(:left), :turnings(1)]
+  expect interview.progress(after, upgraded(stored + [:turn(:straight)])).question
+    is not some(:turnings(_))
+
+  var answers = upgraded(stored)
+  turn = interview.progress(before, answers).question else panic("she's asked for her turn")
+  answers.push(turn.hear(before, "straight", :home))
+  expect interview.progress(after, answers).question is some(:turnings(subject))
+    and subject.sighting.name == "mosque"
+}
+
+// The answer as it was stored after the revisions upgrade.
+fn as_stored(answer: Answer) -> AnswerV2 {
+  match answer {
+    :passes(named) => :passes(named)
+    :side(side) => :side(side)
+    :misses(asked) => :misses(asked)
+    :unsure_of(asked) => :unsure_of(asked)
+    :nothing_else => :nothing_else
+    :door(side) => :door(side)
+    :counted(count, trace) => :counted(count, trace)
+    :turned(turn, trace) => :turned(turn, trace)
+    :footpath(footpath) => :footpath(footpath)
+  }
+}
+
+test "an address that has no retired answer is upgraded unchanged" (address: Address) {
+  Address { area, label, answers, saved, confirmed } = address
+  row = AddressV2 { area, label, answers: answers.map(it => as_stored(it)), saved, confirmed }
+  expect row.upgraded() == address
+}
+
+// The answer as it was stored before the stale-counts upgrade.
+fn retired(answer: Answer) -> AnswerV2 {
   match answer {
     :counted(count, _) => :turnings(count)
     :turned(turn, _) => :turn(turn)
     :footpath(footpath) => :on_footpath(footpath.is_on_one)
-    else => answer
+    else => as_stored(answer)
   }
 }
 
@@ -71,7 +113,7 @@ test "retired answers leave the same places and question as today's, and are lis
   for _ in 0..3 {
     trial.next_resident(edit rng)
     while trial.answer(edit rng) {
-      (stored, last) = (trial.answers.map(answer => retired(answer)), trial.answers.size - 1)
+      (stored, last) = (upgraded(trial.answers.map(it => retired(it))), trial.answers.size - 1)
       then = interview.progress(trial.atlas, stored)
       expect then.findings.places == trial.now.findings.places
       expect then.question?.id(trial.atlas, stored.size) == trial.question_id()

@@ -7,7 +7,7 @@ import server/store
 import ./atlas { Atlas }
 import ./find { Confirmation, Find }
 import ./names { Name, Slug }
-import ./old_rows { AddressV1 }
+import ./old_rows { AddressV2 }
 import ./saved { Saved }
 import ./story { Answer }
 import ./survey { Survey }
@@ -35,8 +35,8 @@ pub data Address {
 }
 
 pub Address is store.Row {
-  version = 2
-  fn upgrade(take old: AddressV1) -> Address { old.upgraded() }
+  version = 3
+  fn upgrade(take old: AddressV2) -> Address { old.upgraded() }
 }
 
 pub data AddressIndexes { owner: store.Index<Text> }

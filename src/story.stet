@@ -66,11 +66,8 @@ fn Footpath.summary(self) -> Text {
 pub type Answer =
   | passes(Named)  // The side that follows is about this landmark.
   | side(Side?)
-  | turnings(Turnings?)  // Earlier releases stored these two, which are about the latest landmark.
-  | turn(Turn?)
   | misses(Asked)
   | unsure_of(Asked)
-  | on_footpath(Bool?)  // Earlier releases stored this in place of `footpath`.
   | nothing_else
   | door(Side?)
   | counted(Turnings?, Trace)  // This replaces any earlier count and turns after its landmark.
@@ -81,17 +78,16 @@ pub fn Answer.summary(self, earlier: [Answer]) -> Text {
   match self {
     :passes(named) => "passes {named.name}"
     :side(side) => "its side, going home: {side?.name else "unsure"}"
-    :turnings(count) | :counted(count, _) => {
+    :counted(count, _) => {
       said: Text = if count is some(known) { "{known}" } else { "unsure" }
       "turnings after {@earlier_landmark(earlier) else "it"}: {said}"
     }
-    :turn(turn) | :turned(turn, _) => {
+    :turned(turn, _) => {
       after: Text = if @earlier_landmark(earlier) is some(name) { " after {name}" } else { "" }
       "at the next turning{after}, going home: {turn?.name else "unsure"}"
     }
     :misses(asked) => "doesn't pass {asked.title}"
     :unsure_of(asked) => "unsure about {asked.title}"
-    :on_footpath(is_on_one) => Footpath { is_on_one, revision: legacy.assumed_revision }.summary()
     :footpath(footpath) => footpath.summary()
     :nothing_else => "knows no other landmark"
     :door(side) => "the door's side, going home: {side?.name else "unsure"}"
@@ -142,14 +138,8 @@ pub fn Story.of(answers: [Answer]) -> Story {
         revision: named.revision,
       })
       :side(side) => story.latest().side = some(side)
-      :turnings(count) => story.latest().turnings = some(count)
-      :turn(turn) => story.latest().turns.push(GivenTurn.of(turn, legacy.assumed_revision))
       :misses(asked) => story.missed.push(asked)
       :unsure_of(asked) => story.unsure_of.push(asked)
-      :on_footpath(is_on_one) => story.footpath = Footpath {
-        is_on_one,
-        revision: legacy.assumed_revision,
-      }
       :footpath(footpath) => story.footpath = footpath
       :nothing_else => story.has_nothing_else = true
       :door(side) => story.door = some(side)
