@@ -54,28 +54,50 @@ pub fn progress(atlas: Atlas, answers: [Answer]) -> Progress {
   Progress { findings, question }
 }
 
-// A stale count comes before anything but the turns of one that she has just given again. The side
-// and the turnings are asked even if one place is left, since they can expose a mix-up.
+// Why a landmark that she has named may need another question. The most urgent comes first.
+type Urgency =
+  | just_recounted  // She has given its count again, and no lane has been relinked since.
+  | stale
+  | recounted
+  | named_last
+
+fn urgency_of(atlas: Atlas, sighting: Sighting, is_last: Bool) -> Urgency? {
+  if sighting.is_recounted and sighting.ways.edition == atlas.edition() { return :just_recounted }
+  if sighting.is_stale(atlas) { return :stale }
+  if sighting.is_recounted { return :recounted }
+  if is_last { :named_last } else { none }
+}
+
+// The next question about a landmark that she has named. Those that are equally urgent come in the
+// order that she named them.
 fn follow_up(atlas: Atlas, story: Story, findings: Findings) -> Question? {
   claim result is not some(:passes(_))
 
-  stale = story.sightings.filter(it => it.is_stale(atlas))
-  recounted = story.sightings.filter(it => it.is_recounted)
-  just_recounted = recounted.filter(it => it.ways.edition == atlas.edition())
-  has_gone_back = not (stale.is_empty() and recounted.is_empty())
-  for sighting in just_recounted + stale + recounted + story.sightings.last_items(1) {
-    landmarks = sighting.landmarks(atlas) else continue
-    subject = Subject { sighting, needs_reminder: has_gone_back and landmarks.size > 1 }
-    if sighting.side is none { return :side(sighting.name) }
-    if sighting.turnings is none or sighting.is_stale(atlas) { return :turnings(subject) }
-    if sighting.turnings is some(some(count))
-        and sighting.turns.size < count
-        and findings.places.size > 1 {
-      return :turn(subject, sighting.turns.size + 1)
+  count = story.sightings.size
+  urgencies = List.filled_by(count, at => urgency_of(atlas, story.sightings[at], at == count - 1))
+  has_gone_back = urgencies.any(it => it is some(:just_recounted | :stale | :recounted))
+  for urgency in Urgency.all {
+    for at, sighting in story.sightings {
+      if urgencies[at] != urgency { continue }
+      landmarks = sighting.landmarks(atlas) else continue
+      subject = Subject { sighting, needs_reminder: has_gone_back and landmarks.size > 1 }
+      if subject.next_question(atlas, findings) is some(question) { return question }
     }
   }
 
   none
+}
+
+// The side and the turnings are asked even if one place is left, since they can expose a mix-up.
+fn Subject.next_question(take self, atlas: Atlas, findings: Findings) -> Question? {
+  claim result is not some(:passes(_))
+
+  if @sighting.side is none { return :side(@sighting.name) }
+  if @sighting.turnings is none or @sighting.is_stale(atlas) { return :turnings(self) }
+
+  nth = @sighting.turns.size + 1
+  has_turn_left = @sighting.turnings is some(some(count)) and nth <= count
+  if has_turn_left and findings.places.size > 1 { :turn(self, nth) } else { none }
 }
 
 fn narrowing_question(atlas: Atlas, story: Story, findings: Findings) -> Question? {
