@@ -147,9 +147,9 @@ fn Clue.turn_at(self, turning: Size) -> GivenTurn? {
   if turning < @turns.size { @turns[turning] } else { none }
 }
 
-// What's left after one clue. `gates` has the landmarks just before the doors, which are the ones
-// that could tell them apart, each with the stretch that it leads to.
-pub data Fit { doors: Set<Door>, gates: List<(Slug, Size)> }
+// What's left after one clue: the passes on which she could reach her door, and its side as she
+// does.
+pub type Fit { arrivals: List<Size>, door: Side? }
 
 // Follows every way home that matches the clue, and not only the shortest. `missed` has the
 // landmarks that she doesn't pass.
@@ -158,19 +158,34 @@ pub fn Network.fit(self, clue: Clue, missed: Set<Slug>) -> Fit {
     pass.leads_home and not @spots[pass.start].landmarks.any(id => missed.has(id))
   })
 
-  var fit = Fit { doors: Set(), gates: [] }
-  for at in @stages(clue, is_open).last() else panic("there's a stage after the landmark") {
-    pass = @passes[at]
-    for id in @spots[pass.start].landmarks { fit.gates.push((id, pass.stretch)) }
+  var stages = @stages(clue, is_open)
+  Fit { arrivals: stages.pop() else panic("there's a stage after the landmark"), door: clue.door }
+}
 
+pub fn Network.doors(self, fit: Fit) -> Set<Door> {
+  var doors = Set<Door>()
+  for at in fit.arrivals {
+    pass = @passes[at]
     for side in Side.all {
-      if agrees(clue.door, side.facing(pass.is_forward)) {
-        fit.doors.add(Door { stretch: pass.stretch, side })
+      if agrees(fit.door, side.facing(pass.is_forward)) {
+        doors.add(Door { stretch: pass.stretch, side })
       }
     }
   }
 
-  fit
+  doors
+}
+
+// The landmarks that she'd pass just before one of these stretches, which are the ones that could
+// tell them apart. Those along a lane come in order.
+pub fn Network.gates(self, fit: Fit, stretches: Set<Size>) -> List<Slug> {
+  var gates = List<Slug>()
+  for at in fit.arrivals {
+    pass = @passes[at]
+    if stretches.has(pass.stretch) { gates.extend(@spots[pass.start].landmarks) }
+  }
+
+  gates
 }
 
 // The lanes of every way that fits the clue, from its landmark to a door, and the junctions that

@@ -10,7 +10,7 @@ fn given(turns: List<Turn?>) -> List<GivenTurn?> {
 // The stretches that fit, each with its side if only one does.
 fn fitting(clue: Clue, missed: List<Slug> = [], changes: Str = `{}`) -> List<Text> {
   network = Network.of(sample.survey_with(changes))
-  doors = network.fit(clue, Set.of(missed)).doors
+  doors = network.doors(network.fit(clue, Set.of(missed)))
   var found = List<Text>()
   for at, stretch in network.stretches {
     sides = Side.all.filter(side => doors.has(Door { stretch: at, side }))

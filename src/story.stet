@@ -4,7 +4,7 @@ import ./geometry { Side, Turn }
 import ./history { Revision }
 import ./legacy
 import ./names { Name, Slug }
-import ./network { Clue, Door, GivenTurn }
+import ./network { Clue, Door, Fit, GivenTurn }
 import ./survey { Survey }
 import ./ways { Shift, Ways }
 
@@ -238,36 +238,62 @@ pub data Findings {
 }
 
 pub fn Story.findings(self, atlas: Atlas) -> Findings {
-  var clues = List<Clue>(), counted_on = Ways { edition: atlas.edition() }
-  for sighting in @sightings {
-    clue = sighting.clue(atlas, @door else none) else continue
-    if clue.turnings is not none { counted_on.parts.add_all(sighting.ways.parts) }
-    clues.push(clue)
-  }
-
-  missed =
-    Set.of(@missed.flat_map(asked => asked.subjects(atlas)).filter(id => not atlas.doubts(id)))
-  var allowed = List<Set<Door>>(), gates = List<(Slug, Size)>()
-  for clue in clues {
-    fit = atlas.network.fit(clue, missed)
-    allowed.push(fit.doors)
-    gates = fit.gates
-  }
-
-  if @footpath is some(footpath) { allowed.push(footpath.doors(atlas)) }
-  places = places_left(atlas.network.stretches.size, allowed)
-  left = Set.of(places.map(place => place.stretch))
-  var relied_on = Set<Slug>()
-  for clue in clues { relied_on.extend(clue.landmarks) }
-
+  Evidence { clues, set_aside, counted_on } = take @evidence(atlas)
+  missed = @missed_landmarks(atlas)
+  fits = clues.map(clue => atlas.network.fit(clue, missed))
+  places = @places(atlas, fits)
   Findings {
+    gates: gates_before(atlas, places, fits),
+    relied_on: landmarks_in(clues).union(missed).keys(),
     places,
-    relied_on: relied_on.union(missed).keys(),
-    set_aside: @sightings.filter(it => it.landmarks(atlas) is none).map(it => copy it.name),
     clues,
+    set_aside,
     counted_on,
-    gates: gates.filter_map(((id, stretch)) => if left.has(stretch) { copy id } else { none }),
   }
+}
+
+// Her sightings, divided into those that can be used on today's map and those that can't.
+data Evidence { clues: List<Clue> = [], set_aside: List<Name> = [], counted_on: Ways }
+
+fn Story.evidence(self, atlas: Atlas) -> Evidence {
+  var evidence = Evidence { counted_on: Ways { edition: atlas.edition() } }
+  for sighting in @sightings {
+    clue = sighting.clue(atlas, @door else none) else {
+      evidence.set_aside.push(sighting.name)
+      continue
+    }
+
+    if clue.turnings is not none { evidence.counted_on.parts.add_all(sighting.ways.parts) }
+    evidence.clues.push(clue)
+  }
+
+  evidence
+}
+
+// The landmarks that she doesn't pass, apart from any that are doubted.
+fn Story.missed_landmarks(self, atlas: Atlas) -> Set<Slug> {
+  Set.of(@missed.flat_map(asked => asked.subjects(atlas)).filter(id => not atlas.doubts(id)))
+}
+
+fn Story.places(self, atlas: Atlas, fits: [Fit]) -> List<Place> {
+  var allowed = fits.map(fit => atlas.network.doors(fit))
+  if @footpath is some(footpath) { allowed.push(footpath.doors(atlas)) }
+  places_left(atlas.network.stretches.size, allowed)
+}
+
+// Every clue leads to every place that's left, so one clue's gates are enough, and this takes the
+// latest. Joining them all would repeat landmarks, and lose the order by which a question halves a
+// lane.
+fn gates_before(atlas: Atlas, places: [Place], fits: [Fit]) -> List<Slug> {
+  latest = fits.last() else return []
+  atlas.network.gates(latest, Set.of(places.map(place => place.stretch)))
+}
+
+fn landmarks_in(clues: [Clue]) -> Set<Slug> {
+  var landmarks = Set<Slug>()
+  for clue in clues { landmarks.extend(clue.landmarks) }
+
+  landmarks
 }
 
 pub fn is_footpath(atlas: Atlas, stretch: Size) -> Bool {
