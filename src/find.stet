@@ -6,7 +6,7 @@ import ./geometry { Point, Side, length_of }
 import ./legacy
 import ./names { Slug }
 import ./network { Stretch }
-import ./nudge { Ends }
+import ./nudge { DrawnLane, Ends }
 import ./route { Planner, Route }
 import ./saved { ListedPlace, Sheet }
 import ./story { Place }
@@ -29,9 +29,16 @@ pub data Find {
   came_forward: Bool? = none,
 }
 
+fn Find.drawn_lane(self) -> DrawnLane {
+  // The claims below use this too, so it needs its own.
+  claim result.id == @stretch.lane and result.shape == @shape and result.ends == @ends
+
+  DrawnLane { id: @stretch.lane, shape: @shape, ends: @ends }
+}
+
 // Its lane has at most been nudged, and still reaches its place.
 spec fn Find.is_current(self, survey: Survey) -> Bool {
-  nudge.is_unmoved_or_nudged(survey, @stretch.lane, @shape, @ends)
+  @drawn_lane().is_unmoved_or_nudged(survey)
     and survey.length(@stretch.lane) > 0
     and -5 < @spot(survey.length(@stretch.lane)) < survey.length(@stretch.lane) + 5
 }
@@ -103,11 +110,10 @@ fn Find.spot_from_far_end(self, length: Int) -> Int { length - (length_of(@shape
 fn Find.stretch_today(self, survey: Survey) -> Stretch? {
   claim (result is not none) == @is_current(survey)
   claim if result is some(today) {
-    today.lane == @stretch.lane and nudge.stays_near(survey, today.lane, @shape)
+    today.lane == @stretch.lane and @drawn_lane().stays_near(survey)
   }
 
-  if not nudge.is_same_lane(survey, @stretch.lane, @shape, @ends) { return none }
-  length = survey.length(@stretch.lane)
+  length = try @drawn_lane().length_today(survey)
   stretch = around(@stretch.lane, length, @spot(length))
   if stretch.from_metres >= stretch.to_metres { return none }
   if @came_forward is none {

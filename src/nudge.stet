@@ -13,53 +13,57 @@ pub fn Ends.of(survey: Survey, lane_id: Str) -> Ends {
   Ends { from: lane.from, to: lane.to }
 }
 
+// A lane as it was drawn when a saved place or a find was put on it.
+pub data DrawnLane { id: Slug, shape: List<Point>, ends: Ends? }
+
 spec fn is_within_10_metres(then: Point, now: Point) -> Bool {
   (across, up) = (now.east - then.east, now.north - then.north)
   across * across + up * up <= 100
 }
 
 // The lane is on the map with as many bends, and no end or bend is over 10 m from where it was.
-pub spec fn stays_near(survey: Survey, lane_id: Str, shape: [Point]) -> Bool {
-  survey.lanes.get(lane_id) is some(lane)
+pub spec fn DrawnLane.stays_near(self, survey: Survey) -> Bool {
+  survey.lanes.get(@id) is some(lane)
     and survey.junctions.get(lane.from) is some(from)
     and survey.junctions.get(lane.to) is some(to)
-    and shape.size == lane.bends.size + 2
-    and is_within_10_metres(shape[0], from.at)
-    and is_within_10_metres(shape[shape.size - 1], to.at)
-    and every at, bend in lane.bends { is_within_10_metres(shape[at + 1], bend) }
+    and @shape.size == lane.bends.size + 2
+    and is_within_10_metres(@shape[0], from.at)
+    and is_within_10_metres(@shape[@shape.size - 1], to.at)
+    and every at, bend in lane.bends { is_within_10_metres(@shape[at + 1], bend) }
 }
 
-spec fn has_ends(survey: Survey, lane_id: Str, shape: [Point], ends: Ends?) -> Bool {
-  survey.lanes.get(lane_id) is some(lane) and match ends {
+spec fn DrawnLane.has_ends(self, survey: Survey) -> Bool {
+  survey.lanes.get(@id) is some(lane) and match @ends {
     some(kept) => lane.from == kept.from and lane.to == kept.to
-    none => legacy.seems_to_have_its_ends(survey, lane_id, shape)
+    none => legacy.seems_to_have_its_ends(survey, @id, @shape)
   }
 }
 
-pub spec fn is_unmoved_or_nudged(
-  survey: Survey,
-  lane_id: Str,
-  shape: [Point],
-  ends: Ends?,
-) -> Bool {
-  survey.draws(lane_id, shape)
-    or (stays_near(survey, lane_id, shape) and has_ends(survey, lane_id, shape, ends))
+pub spec fn DrawnLane.is_unmoved_or_nudged(self, survey: Survey) -> Bool {
+  survey.draws(@id, @shape) or (@stays_near(survey) and @has_ends(survey))
 }
 
-// Whether a lane that had this shape and these ends is still drawn so, or has only been nudged.
-pub fn is_same_lane(survey: Survey, lane_id: Str, shape: List<Point>, ends: Ends?) -> Bool {
-  claim result == is_unmoved_or_nudged(survey, lane_id, shape, ends)
+// Returns none unless the lane is still drawn so, or has only been nudged.
+pub fn DrawnLane.length_today(self, survey: Survey) -> Int? {
+  claim (result is not none) == @is_unmoved_or_nudged(survey)
+  claim if result is some(length) { length == survey.length(@id) }
 
-  if not survey.lanes.has(lane_id) { return false }
-  today = survey.shape(lane_id)
-  if today == shape { return true }
-  if today.size != shape.size { return false }
-  for at, point in shape {
+  if @is_same_lane(survey) { survey.length(@id) } else { none }
+}
+
+fn DrawnLane.is_same_lane(self, survey: Survey) -> Bool {
+  claim result == @is_unmoved_or_nudged(survey)
+
+  if not survey.lanes.has(@id) { return false }
+  today = survey.shape(@id)
+  if today == @shape { return true }
+  if today.size != @shape.size { return false }
+  for at, point in @shape {
     if point.squared_metres_to(today[at]) > max_move * max_move { return false }
   }
 
-  match ends {
-    some(kept) => kept == Ends.of(survey, lane_id)
-    none => legacy.seems_to_have_its_ends(survey, lane_id, shape)
+  match @ends {
+    some(kept) => kept == Ends.of(survey, @id)
+    none => legacy.seems_to_have_its_ends(survey, @id, @shape)
   }
 }

@@ -12,12 +12,17 @@ import ./town
 import ./trial { atlas_of }
 import ./upheaval
 
+fn school_lane(survey: Survey) -> DrawnLane {
+  id: Slug = "school-lane"
+  DrawnLane { shape: survey.shape(id), ends: Ends.of(survey, id), id }
+}
+
 // Whether school-lane is the same lane after these changes as it was after the earlier ones. It's
 // drawn from cross (100, 100) to school (200, 100).
 fn is_same_after(changes: Str, earlier: Str = `{}`) -> Bool {
   (then, today) = (sample.survey_with(earlier), sample.drawn([sample.map_json, earlier, changes]))
   expect then.flaw() is none and today.flaw() is none
-  is_same_lane(today, "school-lane", then.shape("school-lane"), Ends.of(then, "school-lane"))
+  school_lane(then).is_same_lane(today)
 }
 
 fn bent_at(east: Int, north: Int) -> Text {
@@ -72,7 +77,7 @@ fn old_is_same_after(earlier: Str, before: Str, after: Str?) -> Bool {
   survey.history.ends_kept_since = survey.history.edition
   if after is some(changes) { survey.apply(json.decode<Changes>(changes)) }
   expect survey.flaw() is none
-  is_same_lane(survey, "school-lane", sample.survey_with(earlier).shape("school-lane"), none)
+  DrawnLane { ..school_lane(sample.survey_with(earlier)), ends: none }.is_same_lane(survey)
 }
 
 // The answer has to be the same whether the edit came before the nudges upgrade or after it.

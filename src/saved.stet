@@ -7,7 +7,7 @@ import ./history { Revision }
 import ./legacy
 import ./names { Slug }
 import ./network { Stretch }
-import ./nudge { Ends }
+import ./nudge { DrawnLane, Ends }
 import ./route { Planner, Route }
 import ./story { Findings, Place }
 import ./survey { Siting, Survey }
@@ -26,10 +26,16 @@ pub data SavedPlace {
   ends: Ends? = none,
 }
 
+fn SavedPlace.drawn_lane(self) -> DrawnLane {
+  // The claims below use this too, so it needs its own.
+  claim result.id == @stretch.lane and result.shape == @shape and result.ends == @ends
+
+  DrawnLane { id: @stretch.lane, shape: @shape, ends: @ends }
+}
+
 // Its lane has at most been nudged, and still reaches it.
 spec fn SavedPlace.is_current(self, survey: Survey) -> Bool {
-  nudge.is_unmoved_or_nudged(survey, @stretch.lane, @shape, @ends)
-    and @stretch.from_metres < survey.length(@stretch.lane)
+  @drawn_lane().is_unmoved_or_nudged(survey) and @stretch.from_metres < survey.length(@stretch.lane)
 }
 
 // A stretch ends at a landmark or a junction. A nudge leaves a landmark as far from the lane's
@@ -47,8 +53,7 @@ fn SavedPlace.stretch_today(self, survey: Survey) -> Stretch? {
     }
   }
 
-  if not nudge.is_same_lane(survey, @stretch.lane, @shape, @ends) { return none }
-  length = survey.length(@stretch.lane)
+  length = try @drawn_lane().length_today(survey)
   if @stretch.from_metres >= length { return none }
 
   reached_end = @stretch.to_metres == length_of(@shape)
@@ -153,9 +158,7 @@ pub fn Saved.sheet(self, atlas: Atlas) -> Sheet {
 
   // Nobody is sent to a lane that has a point over 10 m from where it was.
   claim every at, place in @places {
-    if result.places[at].directions is not none {
-      nudge.stays_near(atlas.survey, place.stretch.lane, place.shape)
-    }
+    if result.places[at].directions is not none { place.drawn_lane().stays_near(atlas.survey) }
   }
 
   claim every at, place in @places {
