@@ -212,7 +212,11 @@ pub fn Confirmation.sheet(self, atlas: Atlas) -> Sheet {
     none => result.is_out_of_date
   }
 
-  place = @place(atlas)
+  place = match @find.stretch_today(atlas.survey) {
+    some(stretch) => ListedPlace.reached(atlas, Planner(atlas.survey), @route, stretch, @find.side)
+    none => ListedPlace.out_of_date(@find.stretch)
+  }
+
   Sheet {
     status: :certain,
     is_confirmed: true,
@@ -222,12 +226,4 @@ pub fn Confirmation.sheet(self, atlas: Atlas) -> Sheet {
     has_changed_turnings: false,
     places: [place],
   }
-}
-
-fn Confirmation.place(self, atlas: Atlas) -> ListedPlace {
-  stretch = @find.stretch_today(atlas.survey)
-    else return ListedPlace { stretch: @find.stretch, directions: none }
-
-  route = Planner(atlas.survey).keep_or_replan(atlas, @route, stretch)
-  ListedPlace { stretch, directions: directions.describe(atlas, route, stretch, @find.side) }
 }

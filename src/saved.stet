@@ -121,9 +121,25 @@ fn save_place(atlas: Atlas, planner: Planner, place: Place) -> SavedPlace {
 
 pub type Status = certain | uncertain
 
-// A place that's out of date has no directions, and keeps the stretch that it was saved with.
 pub data ListedPlace { stretch: Stretch, directions: Directions? }
 pub ListedPlace is Json { writes_null = true }
+
+// A place that's out of date has no directions, and keeps the stretch that it had at first.
+pub fn ListedPlace.out_of_date(stretch: Stretch) -> ListedPlace {
+  ListedPlace { stretch, directions: none }
+}
+
+// A place with directions, by its saved route if that can still be followed.
+pub fn ListedPlace.reached(
+  atlas: Atlas,
+  planner: Planner,
+  saved: Route,
+  stretch: Stretch,
+  side: Side?,
+) -> ListedPlace {
+  route = planner.keep_or_replan(atlas, saved, stretch)
+  ListedPlace { stretch, directions: directions.describe(atlas, route, stretch, side) }
+}
 
 // `doubted_landmarks` names those that the places were found by, and that have been doubted since.
 // `has_moved_landmarks` says that a mapper has moved or removed one, so the places may be wrong.
@@ -198,9 +214,6 @@ fn list_place(atlas: Atlas, planner: Planner, place: SavedPlace) -> ListedPlace 
     }
   }
 
-  stretch = place.stretch_today(atlas.survey)
-    else return ListedPlace { stretch: place.stretch, directions: none }
-
-  route = planner.keep_or_replan(atlas, place.route, stretch)
-  ListedPlace { stretch, directions: directions.describe(atlas, route, stretch, place.side) }
+  stretch = place.stretch_today(atlas.survey) else return ListedPlace.out_of_date(place.stretch)
+  ListedPlace.reached(atlas, planner, place.route, stretch, place.side)
 }
