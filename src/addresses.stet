@@ -3,6 +3,7 @@ import error
 import json { Json }
 import server/http { Created, Reply, Request, Response, SignedIn }
 import server/private_rows { Private }
+import server/saved_state { Tx }
 import server/verbs { Verbs }
 import ./access
 import ./atlas { Atlas }
@@ -116,43 +117,54 @@ fn create(caller: SignedIn<Text>, request: Request, new: NewAddress) -> Response
   })
 }
 
-// Searching a large map can take a good part of a second, and every other writer would wait for
-// that inside a change. So `make_edit` runs first, and its edit is saved only if the address is
-// still as it was. The map may have changed by then, which is harmless: it can change at any later
-// time too. An edit that's `accepting` a find also needs that to be waiting still, and clears them
-// all.
+// An edit to an address, and the reply to give once it's saved. Searching a large map can take a
+// good part of a second, and every other writer would wait for that inside a change, so an edit is
+// drafted first.
+pub type Draft { id: Text, before: Address, after: Address, response: Response }
+
+pub fn Draft.make(
+  caller: SignedIn<Text>,
+  request: Request,
+  id: Str,
+  make_edit: pure fn(Atlas, [Waiting], edit Address) -> Response fails error.Error,
+) -> Draft {
+  database.read(request, state => {
+    before = access.address_to_read(state, caller, id)
+    var after = copy before
+    response =
+      make_edit(state.atlas(before.area), access.finds_to_read(state, caller, id), edit after)
+    Draft { id, before, after, response }
+  })
+}
+
+// Fails unless the address is still as it was. The map may have changed, which is harmless: it can
+// change at any later time too.
+pub fn Draft.save(self, edit state: State, tx: Tx) -> Response {
+  if access.address_to_change(state, tx, @id) != @before {
+    fail error.conflict("Another request has just changed this address.", code: "changed")
+  }
+
+  state.addresses.put(@id, Private(tx.user_id, @after))
+  @response
+}
+
+// A retry is refused once its first try has worked. Failing in a write gives it that first reply.
+pub fn refuse(caller: SignedIn<Text>, request: Request, refusal: error.Error) -> Response {
+  database.write(request, caller, (_, _) => fail refusal)
+}
+
+// Drafts an edit, and saves it.
 pub fn revise(
   caller: SignedIn<Text>,
   request: Request,
   id: Str,
-  accepting: Str? = none,
   make_edit: pure fn(Atlas, [Waiting], edit Address) -> Response fails error.Error,
 ) -> Response {
-  (before, after, response) = database.read(request, state => {
-    original = access.address_to_read(state, caller, id)
-    var edited = copy original
-    made =
-      make_edit(state.atlas(original.area), access.finds_to_read(state, caller, id), edit edited)
-    (original, edited, made)
-  }) catch refusal {
-    // A retry is refused once its first try has worked. The write gives it that first reply.
-    return database.write(request, caller, (_, _) => fail refusal)
+  draft = Draft.make(caller, request, id, make_edit) catch refusal {
+    return refuse(caller, request, refusal)
   }
 
-  database.write(request, caller, (state, tx) => {
-    if accepting is some(find_id) {
-      finds = access.finds_to_read(state, caller, id)
-      if not finds.any(waiting => waiting.id == find_id) { fail error.not_found() }
-      state.clear_finds(id)
-    }
-
-    if access.address_to_change(state, tx, id) != before {
-      fail error.conflict("Another request has just changed this address.", code: "changed")
-    }
-
-    state.addresses.put(id, Private(tx.user_id, after))
-    response
-  })
+  database.write(request, caller, (state, tx) => draft.save(edit state, tx))
 }
 
 fn delete(caller: SignedIn<Text>, request: Request, id: Str) -> Response {

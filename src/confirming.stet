@@ -5,9 +5,9 @@ import server/http { Created, Reply, Request, Response, SignedIn }
 import server/private_rows { Private }
 import server/verbs { Verbs }
 import ./access
-import ./addresses
+import ./addresses { Draft }
 import ./atlas { Atlas }
-import ./find { Confirmation, Find, Report }
+import ./find { Confirmation, Find, Report, Waiting }
 import ./state { Address, State, database }
 
 pub fn add_routes(edit router: http.Router<Text>) {
@@ -40,10 +40,14 @@ pub fn find_for(state: State, caller: SignedIn<Text>, id: Str, report: Report) -
   )
 }
 
+// Fails with 404 unless that find is waiting.
+fn waiting_find(finds: [Waiting], find_id: Str) -> Waiting {
+  error.found(finds.first_where(waiting => waiting.id == find_id))
+}
+
 fn reject(caller: SignedIn<Text>, request: Request, id: Str, find: Str) -> Response {
   database.write(request, caller, (state, _) => {
-    finds = access.finds_to_read(state, caller, id)
-    rejected = error.found(finds.first_where(waiting => waiting.id == find))
+    rejected = waiting_find(access.finds_to_read(state, caller, id), find)
     state.finds.remove((id, rejected.id, rejected.courier))
     http.empty(204)
   })
@@ -52,9 +56,17 @@ fn reject(caller: SignedIn<Text>, request: Request, id: Str, find: Str) -> Respo
 data Choice is Json { find: Text }
 
 fn accept(caller: SignedIn<Text>, request: Request, id: Str, choice: Choice) -> Response {
-  addresses.revise(caller, request, id, accepting: choice.find, (atlas, finds, address) => {
-    accepted = error.found(finds.first_where(waiting => waiting.id == choice.find))
-    confirm(atlas, edit address, accepted.find)
+  draft = Draft.make(caller, request, id, (atlas, finds, address) => {
+    confirm(atlas, edit address, waiting_find(finds, choice.find).find)
+  }) catch refusal {
+    return addresses.refuse(caller, request, refusal)
+  }
+
+  database.write(request, caller, (state, tx) => {
+    // It may have been rejected or replaced since the draft was made.
+    _ = waiting_find(access.finds_to_read(state, caller, id), choice.find)
+    state.clear_finds(id)
+    draft.save(edit state, tx)
   })
 }
 
