@@ -28,8 +28,7 @@ fn edit_map(mapper: Mapper, request: Request, area: Slug, changes: Changes) -> R
     // They may have been dismissed while their body was arriving.
     access.permit(state, tx.user_id, area, :mapper)
     var survey = state.survey(area)
-    survey.apply(changes)
-    if survey.flaw() is some(flaw) {
+    if survey.apply(changes) is some(flaw) {
       refusal = error.new(422, "{flaw.problem.explanation}", code: "{flaw.problem}")
       fail error.with_field(refusal, flaw.item)
     }

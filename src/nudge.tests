@@ -1,4 +1,3 @@
-import json
 import random
 import ./atlas { Atlas }
 import ./courier
@@ -7,7 +6,6 @@ import ./geometry { Side }
 import ./sample
 import ./saved { Saved }
 import ./story { Findings, Story }
-import ./survey { Changes }
 import ./town
 import ./trial { atlas_of }
 import ./upheaval
@@ -75,7 +73,7 @@ test "a lane that's given another end is the same only if no point has moved" {
 fn old_is_same_after(earlier: Str, before: Str, after: Str?) -> Bool {
   var survey = sample.drawn([sample.map_json, earlier, before])
   survey.history.ends_kept_since = survey.history.edition
-  if after is some(changes) { survey.apply(json.decode<Changes>(changes)) }
+  if after is some(changes) { survey = sample.edited(survey, [changes]) }
   expect survey.flaw() is none
   DrawnLane { ..school_lane(sample.survey_with(earlier)), ends: none }.is_same_lane(survey)
 }

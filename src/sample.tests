@@ -61,7 +61,7 @@ pub fn drawn(edits: [Str]) -> Survey { edited(Survey {}, edits) }
 
 pub fn edited(take map: Survey, edits: [Str]) -> Survey {
   for text in edits {
-    map.apply(json.try_decode<Changes>(text) else panic("the test's JSON is wrong"))
+    _ = map.apply(json.try_decode<Changes>(text) else panic("the test's JSON is wrong"))
   }
 
   map

@@ -160,14 +160,16 @@ pub data Changes is Json {
   landmarks: Map<Slug, Landmark?> = Map(),
 }
 
-// The survey must have no flaw. The result may have one, and is then never saved, so that edit is
-// left out of its history.
-pub fn Survey.apply(edit self, changes: Changes) {
+// The survey must have no flaw. If the edit gives it one, this returns that and records nothing in
+// its history, since it's then never saved.
+pub fn Survey.apply(edit self, changes: Changes) -> Flaw? {
   before = @outline()
   merge(edit @junctions, changes.junctions)
   merge(edit @lanes, changes.lanes)
   merge(edit @landmarks, changes.landmarks)
-  if @flaw() is none { @history.record(before, @outline()) }
+  flaw = @flaw()
+  if flaw is none { @history.record(before, @outline()) }
+  flaw
 }
 
 fn Survey.outline(self) -> Outline {

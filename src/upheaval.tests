@@ -9,13 +9,13 @@ import ./town { Feature, Home, Journey, Position, Street, Town, Way }
 pub fn keep_up(edit survey: Survey, streets: Town) { redraw(edit survey, streets.survey()) }
 
 pub fn redraw(edit survey: Survey, today: Survey) {
-  survey.apply(Changes {
+  flaw = survey.apply(Changes {
     junctions: replacing(survey.junctions, today.junctions),
     lanes: replacing(survey.lanes, today.lanes),
     landmarks: replacing(survey.landmarks, today.landmarks),
   })
 
-  expect survey.flaw() is none
+  expect flaw is none
 }
 
 fn replacing<T: Copy + Owned>(before: Map<Slug, T>, after: Map<Slug, T>) -> Map<Slug, T?> {
