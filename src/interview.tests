@@ -4,19 +4,28 @@ import ./town { Journey, Town }
 import ./trial { Trial, atlas_of, leaves_door }
 import ./upheaval
 
-// The id of each question that's asked, without any checksum, and then how many places are left.
-fn transcript(replies: [Str], travelling: Travelling = :home) -> Text {
-  atlas = Atlas(sample.survey())
-  var answers = List<Answer>(), asked = ""
+// Gives each reply to the question that's being asked, and returns those questions.
+fn give(atlas: Atlas, edit answers: List<Answer>, replies: [Str]) -> List<Question> {
+  var asked = List<Question>()
   for reply in replies {
     question = progress(atlas, answers).question else panic("the interview ended early")
-    asked.add("{question.id(atlas, answers.size).cut('.').0} ")
-    answers.push(question.hear(atlas, reply, travelling))
+    answers.push(question.hear(atlas, reply, :home))
+    asked.push(question)
   }
+
+  asked
+}
+
+// The id of each question that's asked, without any checksum, and then how many places are left.
+fn transcript(replies: [Str]) -> Text {
+  atlas = Atlas(sample.survey())
+  var answers = List<Answer>()
+  asked = give(atlas, edit answers, replies)
+  ids = List.filled_by(asked.size, at => "{asked[at].id(atlas, at).cut('.').0}")
 
   last = progress(atlas, answers)
   expect last.question is none
-  "{asked}= {last.findings.places.size}"
+  "{ids.join(" ")} = {last.findings.places.size}"
 }
 
 test "the questions go on until one place is left" {
@@ -88,14 +97,7 @@ test "counting turnings as the question says to doesn't rule out a door on the h
 // Gives these replies on the sample's map after these edits, and returns each question's words.
 fn reply_on(edits: [Str], edit answers: List<Answer>, replies: [Str]) -> List<Text> {
   atlas = Atlas(sample.drawn([sample.map_json] + edits))
-  var asked = List<Text>()
-  for reply in replies {
-    question = progress(atlas, answers).question else panic("the interview ended early")
-    asked.push(question.wording(atlas))
-    answers.push(question.hear(atlas, reply, :home))
-  }
-
-  asked
+  give(atlas, edit answers, replies).map(question => question.wording(atlas))
 }
 
 fn answers_from(replies: [Str]) -> List<Answer> {
